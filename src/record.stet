@@ -1,0 +1,89 @@
+// Rewrites whole records from the old layout to the new one, in memory.
+import ./amount
+import ./layout { Field, Layout }
+
+// Two layouts that a file can be converted between.
+pub type Conversion { pub readonly from: Layout, pub readonly to: Layout }
+
+pub type Mismatch = different_fields | different_kind(name: Text) | shorter
+
+pub Mismatch is Shown {
+  fn text(self) -> Text {
+    match self {
+      :different_fields => "both layouts need the same fields, in the same order"
+      :different_kind(name) => "{name} is text in one layout and an amount in the other"
+      :shorter => "the new layout's records are shorter than the old one's"
+    }
+  }
+}
+
+// Why a record can't be converted.
+pub type Misfit =
+  | bad_ending
+  | long_text(field: Text, contents: List<u8>)
+  | bad_amount(field: Text, contents: List<u8>, reason: amount.Misfit)
+
+pub Misfit is Shown {
+  fn text(self) -> Text {
+    match self {
+      :bad_ending => "it doesn't end as the old layout says"
+      :long_text(field, contents) => "{quoted(field, contents)} is too long for the new layout"
+      :bad_amount(field, contents, reason) => "{quoted(field, contents)} {reason.message}"
+    }
+  }
+}
+
+fn quoted(field: Str, contents: [u8]) -> Text { "{field} \"{contents.utf8_lossy()}\"" }
+
+pub fn Conversion.new(take from: Layout, take to: Layout) -> Conversion fails Mismatch {
+  if from.fields.map(field => field.name) != to.fields.map(field => field.name) {
+    fail Mismatch.different_fields
+  }
+
+  for index, field in from.fields {
+    if (field.kind is :text) != (to.fields[index].kind is :text) {
+      fail Mismatch.different_kind(field.name)
+    }
+  }
+
+  if to.size < from.size { fail Mismatch.shorter }
+  Conversion { from, to }
+}
+
+// Text is padded with spaces on the right. Returns false if anything but those would be cut off.
+fn convert_text(source: [u8], edit target: [u8]) -> Bool {
+  kept = min(source.size, target.size)
+  target[..kept].copy_from(source[..kept])
+  target[kept..].fill(' ')
+  amount.is_blank(source[kept..])
+}
+
+fn convert_field(from: Field, source: [u8], to: Field, edit target: [u8]) fails Misfit {
+  if from.kind is :amount(old_format) and to.kind is :amount(new_format) {
+    amount.convert(old_format, source, new_format, edit target) catch reason {
+      fail Misfit.bad_amount(from.name, source, reason)
+    }
+  } else if not convert_text(source, edit target) {
+    fail Misfit.long_text(from.name, source)
+  }
+}
+
+// Fills `target` with the new form of the old record in `source`.
+pub fn Conversion.convert(self, source: [u8], edit target: [u8]) fails Misfit {
+  require source.size == @from.size, target.size == @to.size
+
+  if not source.ends_with(@from.ending.bytes) { fail Misfit.bad_ending }
+  ending = @to.ending.bytes
+  target[target.size - ending.size..].copy_from(ending.bytes)
+
+  for index, from in @from.fields {
+    to = @to.fields[index]
+    convert_field(from, source[from.start..from.end()], to, edit target[to.start..to.end()])
+  }
+}
+
+// Converts the record with this index in a run of old records, to its place in a run of new ones.
+pub fn Conversion.convert_at(self, index: Size, sources: [u8], edit targets: [u8]) fails Misfit {
+  source = sources[index * @from.size..(index + 1) * @from.size]
+  @convert(source, edit targets[index * @to.size..(index + 1) * @to.size])
+}

@@ -1,0 +1,40 @@
+fn between(from: Str, to: Str) -> Conversion { Conversion(layout.parse(from), layout.parse(to)) }
+
+fn converted(from: Str, to: Str, source: Str) -> Text {
+  conversion = between(from, to)
+  var target = List.filled(conversion.to.size, u8('?'))
+  conversion.convert(source, edit target)
+  target.utf8_lossy()
+}
+
+const narrow = "name text 4\ndue amount 5 places=2 sign=floating\nending=lf"
+
+test "each field is widened, and the ending may change" {
+  wide = "name text 6\ndue amount 9 places=3 point=dot sign=trailing\nending=crlf"
+  expect converted(narrow, wide, " Ann-0125\n") == " Ann  0001.250-\r\n"
+}
+
+test "a text may shrink by its trailing spaces, and by nothing else" {
+  to = "name text 3\ndue amount 8 places=2"
+  expect converted(narrow, to, "Ann 00125\n") == "Ann00000125"
+  expect converted(narrow, to, "Anna00125\n") fails :long_text("name", _)
+}
+
+test "a text carries any bytes" (source: [u8; 4]) {
+  var target = [u8(0); 6]
+  between("raw text 4", "raw text 6").convert(source, edit target)
+  expect target[..4] == source[..] and target[4..] == "  ".bytes
+}
+
+test "a misfit names the field and what it holds" {
+  expect converted(narrow, narrow, "Ann 00125 ") fails :bad_ending
+  expect converted(narrow, "name text 4\ndue amount 9 places=2", "Ann -0125\n") fails misfit
+    and "{misfit}" == `due "-0125" is negative, and the new layout has no sign`
+}
+
+test "layouts have to have the same fields, and records can't shrink" {
+  expect between("a text 1\nb text 1", each("a text 9", "b text 1\na text 1")) fails e
+    and "{e}".contains("same fields")
+  expect between("a text 1", "a amount 2") fails Mismatch(:different_kind("a"))
+  expect between("a text 2", "a text 1") fails Mismatch(:shorter)
+}
