@@ -1,0 +1,35 @@
+// The reasons why a command won't go ahead. None of them leaves a record changed.
+import ./record
+
+// Records are numbered from 1.
+pub data BadRecord { number: Int, misfit: record.Misfit }
+
+pub BadRecord is Shown {
+  fn text(self) -> Text { "record {@number}: {@misfit}" }
+}
+
+pub type Refusal =
+  | partial_record(file_size: Int, record_size: Int)
+  | misfits(count: Int, first: List<BadRecord>)
+
+pub Refusal is Shown {
+  fn text(self) -> Text {
+    match self {
+      :partial_record(file_size, record_size) =>
+        "the file's {file_size} bytes aren't a whole number of {record_size}-byte records"
+      :misfits(count, _) => "{count.with_noun("record", "records")} can't be converted"
+    }
+  }
+}
+
+// Returns the lines to print after the reason.
+pub fn Refusal.details(self) -> List<Text> {
+  match self {
+    :misfits(count, first) => {
+      var lines = first.map(bad => "{bad}")
+      if count > first.size { lines.push("and {count - first.size} more") }
+      lines
+    }
+    else => []
+  }
+}

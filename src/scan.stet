@@ -1,0 +1,49 @@
+// Reads a file that's still all in the old layout, to find whether every record can be converted.
+import io
+import ./record { Conversion }
+import ./refusal { BadRecord, Refusal }
+
+// A wrong layout makes every record a misfit, so only the first few are listed.
+const max_listed = 20
+const chunk_bytes = 1 << 20
+
+// Fills `buffer` from a part of the file that's known to exist.
+pub fn read_into(file: io.File, at: Int, edit buffer: [u8]) fails io.Error {
+  if file.read_at(at, edit buffer) != buffer.size { fail file.error(:changed) }
+}
+
+pub fn count_records(file_size: Size, conversion: Conversion) -> Size fails Refusal {
+  record_size = conversion.from.size
+  if file_size % record_size != 0 { fail Refusal.partial_record(file_size, record_size) }
+  file_size / record_size
+}
+
+// Converts each record and throws the result away, so the check can't differ from the real thing.
+fn check_records(file: io.File, count: Size, conversion: Conversion) {
+  size = conversion.from.size
+  chunk_count = chunk_bytes.ceil_div(size)
+  var chunk = List.filled(min(chunk_count, count) * size, u8(0))
+  var scratch = List.filled(conversion.to.size, u8(0))
+  var misfit_count = 0, listed = List<BadRecord>()
+  for first in 0..count by chunk_count {
+    in_chunk = min(chunk_count, count - first)
+    read_into(file, first * size, edit chunk[..in_chunk * size])
+    for index in 0..in_chunk {
+      conversion.convert(chunk[index * size..(index + 1) * size], edit scratch) catch misfit {
+        misfit_count += 1
+        if listed.size < max_listed { listed.push(BadRecord { number: first + index + 1, misfit }) }
+      }
+    }
+  }
+
+  if misfit_count > 0 { fail Refusal.misfits(misfit_count, listed) }
+}
+
+// Returns the number of records, if all of them fit the new layout.
+pub fn check(file: io.File, conversion: Conversion) -> Size {
+  file.fail_if_changed(() => {
+    count = count_records(file.size(), conversion)
+    check_records(file, count, conversion)
+    count
+  })
+}
