@@ -11,6 +11,7 @@ pub BadRecord is Shown {
 pub type Refusal =
   | partial_record(file_size: Int, record_size: Int)
   | misfits(count: Int, first: List<BadRecord>)
+  | damaged_journal(name: Text)
 
 pub Refusal is Shown {
   fn text(self) -> Text {
@@ -18,6 +19,7 @@ pub Refusal is Shown {
       :partial_record(file_size, record_size) =>
         "the file's {file_size} bytes aren't a whole number of {record_size}-byte records"
       :misfits(count, _) => "{count.with_noun("record", "records")} can't be converted"
+      :damaged_journal(name) => "the journal {name} is damaged"
     }
   }
 }

@@ -1,16 +1,12 @@
 // Reads a file that's still all in the old layout, to find whether every record can be converted.
 import io
+import ./disk
 import ./record { Conversion }
 import ./refusal { BadRecord, Refusal }
 
 // A wrong layout makes every record a misfit, so only the first few are listed.
 const max_listed = 20
 const chunk_bytes = 1 << 20
-
-// Fills `buffer` from a part of the file that's known to exist.
-pub fn read_into(file: io.File, at: Int, edit buffer: [u8]) fails io.Error {
-  if file.read_at(at, edit buffer) != buffer.size { fail file.error(:changed) }
-}
 
 pub fn count_records(file_size: Size, conversion: Conversion) -> Size fails Refusal {
   record_size = conversion.from.size
@@ -27,7 +23,7 @@ fn check_records(file: io.File, count: Size, conversion: Conversion) {
   var misfit_count = 0, listed = List<BadRecord>()
   for first in 0..count by chunk_count {
     in_chunk = min(chunk_count, count - first)
-    read_into(file, first * size, edit chunk[..in_chunk * size])
+    disk.read_into(file, first * size, edit chunk[..in_chunk * size])
     for index in 0..in_chunk {
       conversion.convert(chunk[index * size..(index + 1) * size], edit scratch) catch misfit {
         misfit_count += 1

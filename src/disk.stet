@@ -1,0 +1,30 @@
+// File operations that the records and the journal both need.
+import io
+
+const zeros_per_write = 1 << 20
+
+// Fills `buffer` from a part of the file that's known to exist.
+pub fn read_into(file: io.File, at: Int, edit buffer: [u8]) fails io.Error {
+  if file.read_at(at, edit buffer) != buffer.size { fail file.error(:changed) }
+}
+
+pub fn read_range(file: io.File, at: Int, size: Int) -> List<u8> fails io.Error {
+  file.read_exact(at, size) else fail file.error(:changed)
+}
+
+// Grows a file from `old_size` to `new_size`, with disk space behind every byte, even in old holes.
+//
+// The new part is written once as well as allocated. If the first write to a block fails to sync,
+// the block can read as zeros until it's cut off, however often it's written again. That has to
+// happen now, while the block holds nothing and can still be cut off.
+pub fn reserve(file: io.File, old_size: Size, new_size: Size) fails io.Error {
+  if new_size == 0 { return }
+  if Disk.reserve(file.handle, 0, new_size) is :failed(reason) { fail file.error(reason) }
+
+  zeros = List.filled(min(zeros_per_write, new_size), u8(0))
+  for at in old_size..new_size by zeros_per_write {
+    file.write_at(at, zeros.first_items(new_size - at))
+  }
+
+  file.sync()
+}

@@ -1,0 +1,144 @@
+// The journal is a file beside the records. It says how far the conversion has come, and has room
+// for one batch of old records. It's allocated once and then written in place, so a disk that fills
+// up later doesn't stop the conversion.
+//
+//     0     the state
+//     4096  a second copy of the state
+//     8192  the batch
+//
+// Both copies are durable before anything relies on a new state. So whichever one survives a torn
+// write or later damage, it's safe to go on from there.
+import bytes { Bytes }
+import io
+import xxh
+import ./amount { Width }
+import ./disk
+import ./moves { Progress, Shape }
+import ./refusal { Refusal }
+
+const copy_size = 4096
+const batch_start = 2 * copy_size
+const magic = "widen journal 1\n"
+
+// What's fixed when a conversion begins. `capacity` is the most records that a batch can have.
+pub data Plan { layouts_checksum: u64, shape: Shape, capacity: Width }
+
+// No record moves until the stage is `moving`, which lasts once the last one has moved.
+pub type Stage = reserving | moving
+
+pub data State {
+  plan: Plan,
+  stage: Stage,
+  progress: Progress,
+  batch_checksum: u64,   // of the journaled records
+  sample_checksum: u64,  // of a part of the records' file, to tell whether it has been replaced
+} where progress.pending <= plan.shape.count, progress.journaled <= plan.capacity
+
+State is Bytes { is_saved = true }
+
+// `state` is what was read, or else the last that was made durable. `trusted_copy` is the one that
+// was read, which is rewritten last, since the other may be damaged.
+pub type Journal { file: io.File, pub readonly state: State, trusted_copy: Size }
+
+pub fn State.is_finished(self) -> Bool { @stage is :moving and @progress.pending == 0 }
+
+pub fn Plan.journal_size(self) -> Size { batch_start + @capacity * @shape.old_size }
+
+pub fn path_beside(records: Path) -> Path { "{records}.widen" }
+fn draft_beside(records: Path) -> Path { "{records}.widen-draft" }
+
+fn encode(state: State) -> List<u8> {
+  body = bytes.encode(state)
+  concat([magic, u16(body.size).le_bytes(), xxh.xxh64(body).le_bytes(), body])
+}
+
+fn decode(block: [u8]) -> State? {
+  rest = try block.strip_prefix(magic)
+  body = try rest.slice(10, 10 + Int(try rest.le16(0)))
+  if rest.le64(2) != xxh.xxh64(body) { return none }
+  bytes.try_decode<State>(body)
+}
+
+fn load(take file: io.File) -> Journal {
+  var previous = List<u8>()
+  loop {
+    copies = file.read_exact(0, batch_start) else []
+    for trusted_copy, block in copies.chunks(copy_size).list() {
+      if decode(block) is some(state) { return Journal { file, state, trusted_copy } }
+    }
+
+    // A reader may have caught a running conversion in the middle of writing each copy.
+    if copies == previous { fail Refusal.damaged_journal(file.name) }
+    previous = copies
+  }
+}
+
+pub fn open_to_read(records: Path) -> Journal? {
+  load(io.open(path_beside(records)) catch io.Error { reason: :missing, .. } { return none })
+}
+
+// The caller has to hold the records' lock, as it does for `create` and `remove`.
+pub fn open_to_write(records: Path) -> Journal? {
+  file = io.open_to_write(
+    path_beside(records),
+    create: false,
+  ) catch io.Error { reason: :missing, .. } {
+    return none
+  }
+
+  load(file)
+}
+
+// The journal only gets its name once it's whole. It has the same permissions as the records.
+pub fn create(records: Path, state: State) -> Journal fails io.Error {
+  draft = draft_beside(records)
+  io.remove(draft, durable: false)
+  file = io.create_new(draft, replacing: records)
+  disk.reserve(file, 0, state.plan.journal_size())
+  for at in [0, copy_size] { file.write_at(at, encode(state)) }
+  file.sync()
+  io.rename_new(draft, path_beside(records))
+  Journal { file: io.open_to_write(path_beside(records), create: false), state, trusted_copy: 0 }
+}
+
+pub fn remove(records: Path) fails io.Error {
+  io.remove(draft_beside(records), durable: false)
+  io.remove(path_beside(records))
+}
+
+pub fn Journal.commit(edit self, state: State) fails io.Error {
+  block = encode(state)
+  for index in [1 - @trusted_copy, @trusted_copy] {
+    @file.write_at(index * copy_size, block)
+    @file.sync()
+  }
+
+  @state = state
+}
+
+// Makes old records durable, and returns the checksum for the state that will refer to them.
+pub fn Journal.write_batch(self, old_records: [u8]) -> u64 fails io.Error {
+  require @state.progress.journaled == 0
+
+  @file.write_at(batch_start, old_records)
+  @file.sync()
+  xxh.xxh64(old_records)
+}
+
+pub fn Journal.read_batch(self) -> List<u8> {
+  size = @state.progress.journaled * @state.plan.shape.old_size
+  if @file.read_exact(batch_start, size) is some(old_records)
+      and xxh.xxh64(old_records) == @state.batch_checksum {
+    return old_records
+  }
+
+  fail Refusal.damaged_journal(@file.name)
+}
+
+// Gives back the batch's space. The state stays, so that the file can't be converted a second time.
+pub fn Journal.shrink(self) fails io.Error {
+  require @state.is_finished()
+
+  @file.resize(batch_start)
+  @file.sync()
+}

@@ -1,0 +1,73 @@
+import file_details
+import system { FakeDisk }
+
+fn disk_with_records() -> FakeDisk {
+  var fake = FakeDisk.new()
+  fake.files["bills"] = copy "aabbccdd".bytes
+  fake
+}
+
+with Fs, Disk, FileInfo, FileControl = disk_with_records()
+
+const plan = Plan {
+  layouts_checksum: 7,
+  shape: Shape { count: 4, old_size: 2, new_size: 3 },
+  capacity: 2,
+}
+
+fn state_at(pending: Size, journaled: Size = 0, batch_checksum: u64 = 0) -> State {
+  State {
+    plan,
+    stage: :moving,
+    progress: Progress { pending, journaled },
+    batch_checksum,
+    sample_checksum: 0,
+  }
+}
+
+fn reopened() -> Journal { open_to_write("bills") else panic("the journal was created") }
+
+fn damage(at: Int) { Fs.files["bills.widen"][at] ^= 1 }
+
+test "a state and its batch outlast a power cut" {
+  expect open_to_read("bills") is none
+  var journal = create("bills", state_at(4))
+  state = state_at(4, 2, journal.write_batch("ccdd"))
+  journal.commit(state)
+  Disk.restart(each(0..10))
+  expect reopened().state == state and reopened().read_batch() == "ccdd".bytes
+}
+
+test "a commit that's cut short leaves the old state or the new, even with one copy damaged" {
+  _ = create("bills", state_at(4))
+  if each(none, some(20), some(copy_size + 20)) is some(at) { damage(at) }
+  var journal = reopened()
+  Disk.garbles_torn_writes = true
+  Disk.power_loss_after = each(0..4)
+  journal.commit(state_at(2)) catch _ {}
+  Disk.restart(each(0..10))
+  expect reopened().state.progress.pending is 4 | 2
+}
+
+test "damage to one copy never brings back an older state" {
+  var journal = create("bills", state_at(4))
+  journal.commit(state_at(2))
+  damage(each(0, copy_size) + each(0..encode(state_at(2)).size))
+  expect reopened().state == state_at(2)
+}
+
+test "damage to the batch, or to both copies, is reported" {
+  var journal = create("bills", state_at(4))
+  journal.commit(state_at(4, 2, journal.write_batch("ccdd")))
+  damage(batch_start + 3)
+  expect reopened().read_batch() fails Refusal(:damaged_journal("bills.widen"))
+  damage(30)
+  damage(copy_size + 30)
+  expect reopened() fails Refusal(:damaged_journal("bills.widen"))
+}
+
+test "the journal is as private as the records" {
+  file_details.chmod("bills", 0o600)
+  _ = create("bills", state_at(4))
+  expect file_details.metadata("bills.widen", follow: false)?.mode == 0o600
+}
