@@ -5,17 +5,27 @@ import cli
 import file_details
 import io
 import system
+import ./amount { Width }
+import ./convert
+import ./journal
 import ./layout { Layout }
 import ./record { Conversion }
-import ./refusal { Refusal }
+import ./refusal { BadRecord, Refusal }
 import ./scan
 
 // Widens the records of a fixed-width file in place.
 type Command =
-  // test that every record fits
+  // test that every record fits the new layout
   | check(file: cli.File, old_layout: cli.File, new_layout: cli.File)
+  // convert the file, or resume converting it
+  | convert(file: cli.File, old_layout: cli.File, new_layout: cli.File, ConvertOptions)
+
+data ConvertOptions {
+  batch_bytes: Width = 16_777_216,  // how much to move at a time, and so the most to journal
+}
 
 Command is cli.Cli
+ConvertOptions is cli.Cli
 
 const refused_code: u8 = 1
 const usage_code: u8 = 2
@@ -36,6 +46,7 @@ fn read_conversion(old_layout: Path, new_layout: Path) -> Conversion fails BadLa
 fn records(count: Int) -> Text { count.with_noun("record", "records") }
 
 fn check(path: Path, conversion: Conversion) {
+  if journal.open_to_read(path) is not none { fail Refusal.already_begun }
   count = scan.check(file_details.open_regular_file(path), conversion)
   growth = i128(count) * (conversion.to.size - conversion.from.size)
   Console.print("{records(count)} can be converted, and the file will grow by {growth} bytes")
@@ -44,6 +55,11 @@ fn check(path: Path, conversion: Conversion) {
 fn run(command: Command) {
   match command {
     :check(file, from, to) => check(file.path(), read_conversion(from.path(), to.path()))
+    :convert(file, from, to, options) => {
+      conversion = read_conversion(from.path(), to.path())
+      count = convert.run(file.path(), conversion, options.batch_bytes)
+      Console.print("{records(count)} converted")
+    }
   }
 }
 
@@ -64,6 +80,7 @@ fn main() -> u8 {
     return match failure {
       BadLayout(e) => report(usage_code, e.message)
       Refusal(refusal) => report_refusal(refusal)
+      BadRecord(bad) => report(refused_code, "{bad}")
       io.Error(e) => report(io_error_code, e.unquoted())
     }
   }

@@ -1,11 +1,17 @@
 // These tests run the real main on a simulated machine.
-import server/scenarios { CommandResult, read_file, run_command, write_file }
+import server/scenarios { CommandResult, main_host, read_file, run_command, write_file }
 
 const old_layout = "name text 3\ndue amount 5 places=2 sign=floating\nending=lf\n"
 const new_layout = "name text 4\ndue amount 8 places=3 point=dot sign=trailing\nending=lf\n"
 
 // The old records have 9 bytes, and the new ones 13.
 const old_bills = "Ann00125\nBo -0999\nCy      \nDee-0000\nEd    42\nFay99999\nGus00000\nHal  -70\n"
+
+const new_bills = "Ann 001.250+\nBo  009.990-\nCy          \nDee 000.000-\n"
+  + "Ed  000.420+\nFay 999.990+\nGus 000.000+\nHal 000.700-\n"
+
+// With two records to a batch, the last batch misses itself, and the other three are journaled.
+const convert_bills = "convert bills old new --batch-bytes 26"
 
 // Runs a test's commands on a machine that has the two layouts, and these records in `bills`.
 fn with_bills(bills: Str, scene: fn()) {
@@ -59,5 +65,67 @@ test "a wrong command line or layout exits with 2, and a missing file with 3" wi
 
     expect run_command("check missing old new")
       == CommandResult { exit_code: 3, stderr: "widen: ./missing: no such file or folder\n" }
+  })
+}
+
+test "any number of records converts in batches of any size" with scenarios {
+  count = each(0, 1, 2, 7, 8)
+  batch_bytes = each(1, 26, 39, 1000)
+  with_bills(old_bills[..count * 9], () => {
+    expect run_command("convert bills old new --batch-bytes {batch_bytes}")
+      == CommandResult { stdout: "{records(count)} converted\n" }
+    expect read_file("bills") == new_bills[..count * 13]
+    expect run_command("check bills old new") == refused("the file's conversion has already begun")
+  })
+}
+
+test "only a batch that would overlap itself is journaled" with scenarios {
+  with_bills(old_bills, () => {
+    expect run_command(convert_bills).exit_code == 0
+    expect scenarios.count_writes_containing("Hal  -70") == 0
+    expect scenarios.count_writes_containing("Fay99999") == 1
+  })
+}
+
+fn expect_untouched(bills: Str) {
+  expect read_file("bills") == bills
+  expect read_file("bills.widen") is none and read_file("bills.widen-draft") is none
+}
+
+test "one record that won't fit stops the conversion from starting" with scenarios {
+  var records = old_bills.replace("Fay99999", "Fay09999").lines().map(line => "{line}\n")
+  index = each(0..8)
+  records[index] = "Big10000\n"
+  with_bills(records.join(""), () => {
+    write_file("new", new_layout.replace("places=3", "places=4"))
+    expect run_command(convert_bills) == refused("""
+      1 record can't be converted
+        record {index + 1}: due "10000" has too many digits for the new layout
+      """)
+    expect_untouched(records.join(""))
+  })
+}
+
+test "the conversion needs room for the growth and the journal, and no more" with scenarios {
+  with_bills(old_bills, () => {
+    main_host().edit_disk(fake => { fake.free_bytes = 8241 })
+    expect run_command(convert_bills)
+      == refused("the space can't be reserved: 8242 bytes are needed, and 8241 are free")
+    expect_untouched(old_bills)
+
+    main_host().edit_disk(fake => { fake.free_bytes = 8242 })
+    expect run_command(convert_bills).exit_code == 0
+    expect read_file("bills") == new_bills
+  })
+}
+
+test "a reservation that fails is undone" with scenarios {
+  bills = old_bills.repeat(200)
+  limit = each(100, 15_000)  // The first stops the journal, and the second the records.
+  with_bills(bills, () => {
+    main_host().edit_disk(fake => { fake.max_file_size = limit })
+    outcome = run_command(convert_bills)
+    expect outcome.exit_code == 1 and outcome.stderr.contains("the space can't be reserved")
+    expect_untouched(bills)
   })
 }

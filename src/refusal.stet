@@ -1,4 +1,4 @@
-// The reasons why a command won't go ahead. None of them leaves a record changed.
+// The reasons why a command won't go ahead.
 import ./record
 
 // Records are numbered from 1.
@@ -11,6 +11,9 @@ pub BadRecord is Shown {
 pub type Refusal =
   | partial_record(file_size: Int, record_size: Int)
   | misfits(count: Int, first: List<BadRecord>)
+  | no_space(reason: Text)
+  | in_use
+  | already_begun
   | damaged_journal(name: Text)
 
 pub Refusal is Shown {
@@ -19,6 +22,9 @@ pub Refusal is Shown {
       :partial_record(file_size, record_size) =>
         "the file's {file_size} bytes aren't a whole number of {record_size}-byte records"
       :misfits(count, _) => "{count.with_noun("record", "records")} can't be converted"
+      :no_space(reason) => "the space can't be reserved: {reason}"
+      :in_use => "the file is in use by another conversion or another program"
+      :already_begun => "the file's conversion has already begun"
       :damaged_journal(name) => "the journal {name} is damaged"
     }
   }

@@ -1,0 +1,40 @@
+// Checksums that tie a journal to its layouts and its file.
+import io
+import xxh
+import ./disk
+import ./layout { Layout }
+import ./moves { Progress, Shape }
+import ./record { Conversion }
+
+const sample_size = 4096
+
+// Comments, spacing and the order of options make no difference. Journals hold a checksum of this
+// text, so a change to it would strand every unfinished conversion.
+fn describe(layout: Layout) -> Text {
+  var text = ""
+  for field in layout.fields {
+    text.add("{field.name} {field.width}")
+    if field.kind is :amount(format) {
+      style = format.style
+      text.add(" {style.places} {style.point.name} {style.sign.name} {style.padding.name}")
+    }
+
+    text.add("\n")
+  }
+
+  text + "{layout.ending.name}\n"
+}
+
+pub fn layouts_checksum(conversion: Conversion) -> u64 {
+  xxh.xxh64(describe(conversion.from) + describe(conversion.to))
+}
+
+// Covers the start of the unmoved records and the start of the moved ones, which no write touches
+// until the progress changes.
+pub fn file_checksum(file: io.File, shape: Shape, progress: Progress) -> u64 fails io.Error {
+  unmoved_size = (progress.pending - progress.journaled) * shape.old_size
+  moved_start = progress.pending * shape.new_size
+  unmoved = disk.read_range(file, 0, min(unmoved_size, sample_size))
+  moved = disk.read_range(file, moved_start, min(shape.new_file_size() - moved_start, sample_size))
+  xxh.xxh64(unmoved + moved)
+}

@@ -1,0 +1,67 @@
+// All that comes before the first record moves: the check, the journal and the space. If any of it
+// fails, the file is put back as it was.
+import io
+import ./amount { Width }
+import ./disk
+import ./fingerprint
+import ./journal { Journal, Plan, State }
+import ./moves { Progress, Shape }
+import ./record { Conversion }
+import ./refusal { Refusal }
+import ./scan
+
+fn make_plan(count: Size, conversion: Conversion, batch_size: Width) -> Plan fails Refusal {
+  (old_size, new_size) = (conversion.from.size, conversion.to.size)
+  if count > moves.max_file_size / new_size { fail Refusal.no_space("the file would be too large") }
+  Plan {
+    layouts_checksum: fingerprint.layouts_checksum(conversion),
+    shape: Shape { count, old_size, new_size },
+    capacity: max(min(batch_size / new_size, count), 1),
+  }
+}
+
+// A reservation that's bound to fail would fill the disk for everyone else on its way.
+fn refuse_if_short_of_space(file: io.File, plan: Plan) fails Refusal {
+  needed = plan.shape.new_file_size() - plan.shape.old_file_size() + plan.journal_size()
+  if Disk.free_space(file.handle) is :ok(free) and free < needed {
+    fail Refusal.no_space("{needed} bytes are needed, and {free} are free")
+  }
+}
+
+// Cuts off the reserved space, and only then removes the journal, which knows where to cut.
+fn undo(path: Path, edit file: io.File, shape: Shape) fails io.Error {
+  match Disk.truncate_and_reopen(file.handle, shape.old_file_size()) {
+    :ok(handle) => file = io.File.of(handle, path.display())
+    :failed(reason) => fail file.error(reason)
+  }
+
+  journal.remove(path)
+}
+
+// Returns a journal in the stage `reserving`, once all of the space is reserved.
+pub fn begin(path: Path, edit file: io.File, conversion: Conversion, batch_size: Width) -> Journal {
+  checked = file.stat()
+  plan = make_plan(scan.check(file, conversion), conversion, batch_size)
+  refuse_if_short_of_space(file, plan)
+
+  progress = Progress { pending: plan.shape.count }
+  sample_checksum = fingerprint.file_checksum(file, plan.shape, progress)
+  state = State { plan, stage: :reserving, progress, batch_checksum: 0, sample_checksum }
+  log = journal.create(path, state) catch e {
+    journal.remove(path)
+    fail Refusal.no_space(e.unquoted())
+  }
+
+  // Records that were added since the check would be overwritten by the reservation.
+  if file.stat() != checked {
+    journal.remove(path)
+    fail file.error(:changed)
+  }
+
+  disk.reserve(file, plan.shape.old_file_size(), plan.shape.new_file_size()) catch e {
+    undo(path, edit file, plan.shape)
+    fail Refusal.no_space(e.unquoted())
+  }
+
+  log
+}
