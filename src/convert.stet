@@ -1,19 +1,30 @@
 // The convert command.
 import io
 import ./amount { Width }
-import ./journal
+import ./fingerprint
+import ./journal { Journal }
 import ./mover
 import ./prepare
 import ./record { Conversion }
 import ./refusal { Refusal }
 
+// Returns the journal of an earlier run, if that got as far as moving records.
+fn resume(path: Path, edit file: io.File, conversion: Conversion) -> Journal? {
+  log = try journal.open_to_write(path)
+  fingerprint.verify(log.state, file, conversion)
+  if log.state.stage is :moving { return log }
+
+  prepare.undo_interrupted(path, edit file, log.state.plan.shape)
+  none
+}
+
 // Returns the number of records.
 pub fn run(path: Path, conversion: Conversion, batch_size: Width) -> Size {
   var file = io.open_to_write(path, create: false)
   file.lock(wait: 0s) catch io.Error { reason: :busy, .. } { fail Refusal.in_use }
-  if journal.open_to_write(path) is not none { fail Refusal.already_begun }
 
-  var log = prepare.begin(path, edit file, conversion, batch_size)
+  var log =
+    resume(path, edit file, conversion) else prepare.begin(path, edit file, conversion, batch_size)
   mover.finish(file, edit log, conversion)
   log.state.plan.shape.count
 }

@@ -2,9 +2,11 @@
 import io
 import xxh
 import ./disk
+import ./journal { State }
 import ./layout { Layout }
 import ./moves { Progress, Shape }
 import ./record { Conversion }
+import ./refusal { Refusal }
 
 const sample_size = 4096
 
@@ -37,4 +39,16 @@ pub fn file_checksum(file: io.File, shape: Shape, progress: Progress) -> u64 fai
   unmoved = disk.read_range(file, 0, min(unmoved_size, sample_size))
   moved = disk.read_range(file, moved_start, min(shape.new_file_size() - moved_start, sample_size))
   xxh.xxh64(unmoved + moved)
+}
+
+// Fails unless the state describes this file and these layouts.
+pub fn verify(state: State, file: io.File, conversion: Conversion) {
+  if state.plan.layouts_checksum != layouts_checksum(conversion) { fail Refusal.other_layouts }
+
+  shape = state.plan.shape
+  least_size = if state.stage is :reserving { shape.old_file_size() } else { shape.new_file_size() }
+  matches = least_size <= file.size() <= shape.new_file_size()
+    and file_checksum(file, shape, state.progress) == state.sample_checksum
+  if matches { return }
+  fail if state.is_finished() { Refusal.changed_since_finished } else { Refusal.other_file }
 }

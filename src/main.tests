@@ -1,5 +1,8 @@
 // These tests run the real main on a simulated machine.
-import server/scenarios { CommandResult, main_host, read_file, run_command, write_file }
+import sim
+import server/scenarios {
+  CommandResult, kill, main_host, power_loss, read_file, run_command, write_file,
+}
 
 const old_layout = "name text 3\ndue amount 5 places=2 sign=floating\nending=lf\n"
 const new_layout = "name text 4\ndue amount 8 places=3 point=dot sign=trailing\nending=lf\n"
@@ -127,5 +130,106 @@ test "a reservation that fails is undone" with scenarios {
     outcome = run_command(convert_bills)
     expect outcome.exit_code == 1 and outcome.stderr.contains("the space can't be reserved")
     expect_untouched(bills)
+  })
+}
+
+fn expect_to_finish(expected: Str) {
+  expect run_command(convert_bills).exit_code == 0
+  power_loss()
+  expect read_file("bills") == expected
+  expect read_file("bills.widen-draft") is none
+}
+
+test "after a kill, a power cut or a disk error, the same command finishes the job" with scenarios {
+  set_time_limit(120s)
+  with_bills(old_bills, () => {
+    outcome = simulate(() => run_command(convert_bills))
+    if outcome.exit_code == 1 { expect_untouched(old_bills) }
+    if outcome.exit_code == 0 { expect read_file("bills") == new_bills }
+    expect_to_finish(new_bills)
+  })
+}
+
+// A failed sync or a torn write loses whole blocks, so these batches span several.
+test "so does a file of many blocks, when the faults go on into the next run" with scenarios {
+  set_time_limit(120s)
+  with_bills(old_bills.repeat(200), () => {
+    simulate(() => for _ in 0..2 { _ = run_command("convert bills old new --batch-bytes 6000") })
+    expect_to_finish(new_bills.repeat(200))
+  })
+}
+
+// Runs a command, and kills it just before the file operation with this number. Returns false if it
+// finished first.
+fn kill_at(operation: Int, command: Str) -> Bool {
+  sim.pause_at_file_operation(operation, 1m, () => run_command(command), _ => kill()).1 is not none
+}
+
+// Kills conversions later and later, each time from the start, until one leaves this behind.
+fn kill_when(bills: Str, is_wanted: fn() -> Bool) {
+  for operation in 1..1000 {
+    write_file("bills", bills)
+    scenarios.remove_file("bills.widen")
+    expect kill_at(operation, convert_bills)
+    if is_wanted() { return }
+  }
+}
+
+fn bills_contain(text: Str) -> Bool { (read_file("bills") else "").contains(text) }
+
+test "a file is never converted twice, even if it would pass the check again" with scenarios {
+  with_bills("abcd", () => {
+    write_file("old", "letter text 1")
+    write_file("new", "letter text 2")
+    for _ in 0..2 { expect_to_finish("a b c d ") }
+
+    write_file("bills", "a b c d e ")
+    expect run_command(convert_bills)
+      == refused("the file was converted, and has been changed or replaced since")
+  })
+}
+
+test "a resume needs the same layouts, however they're spelled" with scenarios {
+  with_bills(old_bills, () => {
+    kill_when(old_bills, () => bills_contain("Fay 999.990+"))
+    write_file("new", new_layout.replace("places=3", "places=2"))
+    expect run_command(convert_bills) == refused("the file's journal was made for other layouts")
+    write_file("new", "# wider\n" + new_layout.replace("sign=", "  pad=zeros sign="))
+    expect run_command("convert bills old new --batch-bytes 1").exit_code == 0
+    expect read_file("bills") == new_bills
+  })
+}
+
+const other_file = "the file doesn't match its journal, so one of them was changed or replaced"
+
+test "a backup that's restored halfway isn't taken for the half-converted file" with scenarios {
+  // With the second layout, the file's size stays the same.
+  (layout, converted) = each(
+    (new_layout, "Hal 000.700-"),
+    (old_layout.replace("floating", "floating pad=zeros"), "Ed 00042"),
+  )
+  with_bills(old_bills, () => {
+    write_file("new", layout)
+    kill_when(old_bills, () => bills_contain(converted) and not bills_contain("Ed    42"))
+    write_file("bills", old_bills)
+    expect run_command(convert_bills) == refused(other_file)
+    expect read_file("bills") == old_bills
+  })
+}
+
+test "records that are added after an interrupted reservation aren't cut off" with scenarios {
+  with_bills(old_bills, () => {
+    kill_when(old_bills, () => read_file("bills.widen") is not none)
+    write_file("bills", old_bills + "Ivy00001\n")
+    expect run_command(convert_bills) == refused(other_file)
+    expect read_file("bills") == old_bills + "Ivy00001\n"
+  })
+}
+
+test "once it has begun, a conversion needs no more space" with scenarios {
+  with_bills(old_bills, () => {
+    kill_when(old_bills, () => bills_contain("Hal 000.700-"))
+    main_host().edit_disk(fake => { fake.free_bytes = 0 })
+    expect_to_finish(new_bills)
   })
 }

@@ -40,11 +40,17 @@ fn move_batch(
   edit buffers: Buffers,
 ) {
   shape = log.state.plan.shape
-  set_size(edit buffers.old_records, batch.count() * shape.old_size)
-  disk.read_into(file, batch.first * shape.old_size, edit buffers.old_records)
+  is_journaled = log.state.progress.journaled > 0
+  if is_journaled {
+    buffers.old_records = log.read_batch()
+  } else {
+    set_size(edit buffers.old_records, batch.count() * shape.old_size)
+    disk.read_into(file, batch.first * shape.old_size, edit buffers.old_records)
+  }
+
   convert_batch(conversion, batch, edit buffers)
 
-  if shape.overlaps(batch) {
+  if shape.overlaps(batch) and not is_journaled {
     checksum = log.write_batch(buffers.old_records)
     commit(file, edit log, Progress { pending: batch.end, journaled: batch.count() }, checksum)
   }
@@ -56,6 +62,8 @@ fn move_batch(
 
 // Moves every record that's still pending.
 pub fn finish(file: io.File, edit log: Journal, conversion: Conversion) {
+  // This ends the stage `reserving`. On a resume it's needed too, since an earlier run may have
+  // left a state that can be read but isn't durable yet.
   commit(file, edit log, log.state.progress, log.state.batch_checksum)
 
   var buffers = Buffers {}

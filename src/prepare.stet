@@ -38,6 +38,16 @@ fn undo(path: Path, edit file: io.File, shape: Shape) fails io.Error {
   journal.remove(path)
 }
 
+// Undoes a reservation that an earlier run didn't finish. The file was still usable, so another
+// program may have added records to it since, and those mustn't be cut off.
+pub fn undo_interrupted(path: Path, edit file: io.File, shape: Shape) {
+  file.read_with(at: shape.old_file_size(), piece => {
+    if piece.any(byte => byte != 0) { fail Refusal.other_file }
+  })
+
+  undo(path, edit file, shape)
+}
+
 // Returns a journal in the stage `reserving`, once all of the space is reserved.
 pub fn begin(path: Path, edit file: io.File, conversion: Conversion, batch_size: Width) -> Journal {
   checked = file.stat()

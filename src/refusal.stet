@@ -14,6 +14,9 @@ pub type Refusal =
   | no_space(reason: Text)
   | in_use
   | already_begun
+  | other_layouts
+  | other_file
+  | changed_since_finished
   | damaged_journal(name: Text)
 
 pub Refusal is Shown {
@@ -25,6 +28,9 @@ pub Refusal is Shown {
       :no_space(reason) => "the space can't be reserved: {reason}"
       :in_use => "the file is in use by another conversion or another program"
       :already_begun => "the file's conversion has already begun"
+      :other_layouts => "the file's journal was made for other layouts"
+      :other_file => "the file doesn't match its journal, so one of them was changed or replaced"
+      :changed_since_finished => "the file was converted, and has been changed or replaced since"
       :damaged_journal(name) => "the journal {name} is damaged"
     }
   }
