@@ -18,11 +18,18 @@ fn resume(path: Path, edit file: io.File, conversion: Conversion) -> Journal? {
   none
 }
 
+// The lock keeps out other conversions. The billing program may know nothing of locks, so the
+// kernel is also asked whether anyone has the file open for writing.
+fn open_alone(path: Path) -> io.File {
+  if io.is_open_for_writing(path) == true { fail Refusal.in_use }
+  file = io.open_to_write(path, create: false)
+  file.lock(wait: 0s) catch io.Error { reason: :busy, .. } { fail Refusal.in_use }
+  file
+}
+
 // Returns the number of records.
 pub fn run(path: Path, conversion: Conversion, batch_size: Width) -> Size {
-  var file = io.open_to_write(path, create: false)
-  file.lock(wait: 0s) catch io.Error { reason: :busy, .. } { fail Refusal.in_use }
-
+  var file = open_alone(path)
   var log =
     resume(path, edit file, conversion) else prepare.begin(path, edit file, conversion, batch_size)
   mover.finish(file, edit log, conversion)

@@ -9,6 +9,7 @@
 // Both copies are durable before anything relies on a new state. So whichever one survives a torn
 // write or later damage, it's safe to go on from there.
 import bytes { Bytes }
+import file_details
 import io
 import xxh
 import ./amount { Width }
@@ -73,20 +74,30 @@ fn load(take file: io.File) -> Journal {
   }
 }
 
-pub fn open_to_read(records: Path) -> Journal? {
-  load(io.open(path_beside(records)) catch io.Error { reason: :missing, .. } { return none })
+// A journal is found by the file's name. So a missing one only shows that no conversion has begun
+// if the file has no other name.
+fn refuse_other_names(records: Path) {
+  details = file_details.metadata(records, follow: false) else fail io.error(records, :missing)
+  if details.kind is :link or (details.kind is :file and details.links > 1) {
+    fail Refusal.other_names
+  }
 }
 
-// The caller has to hold the records' lock, as it does for `create` and `remove`.
-pub fn open_to_write(records: Path) -> Journal? {
-  file = io.open_to_write(
-    path_beside(records),
-    create: false,
-  ) catch io.Error { reason: :missing, .. } {
+fn open_with(records: Path, open: fn(Path) -> io.File fails io.Error) -> Journal? {
+  file = open(path_beside(records)) catch io.Error { reason: :missing, .. } {
+    refuse_other_names(records)
     return none
   }
 
   load(file)
+}
+
+// Returns none if no conversion has begun.
+pub fn open_to_read(records: Path) -> Journal? { open_with(records, path => io.open(path)) }
+
+// The caller has to hold the records' lock, as it does for `create` and `remove`.
+pub fn open_to_write(records: Path) -> Journal? {
+  open_with(records, path => io.open_to_write(path, create: false))
 }
 
 // The journal only gets its name once it's whole. It has the same permissions as the records.

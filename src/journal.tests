@@ -1,4 +1,3 @@
-import file_details
 import system { FakeDisk }
 
 fn disk_with_records() -> FakeDisk {

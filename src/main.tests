@@ -67,7 +67,7 @@ test "a wrong command line or layout exits with 2, and a missing file with 3" wi
     }
 
     expect run_command("check missing old new")
-      == CommandResult { exit_code: 3, stderr: "widen: ./missing: no such file or folder\n" }
+      == CommandResult { exit_code: 3, stderr: "widen: missing: no such file or folder\n" }
   })
 }
 
@@ -231,5 +231,12 @@ test "once it has begun, a conversion needs no more space" with scenarios {
     kill_when(old_bills, () => bills_contain("Hal 000.700-"))
     main_host().edit_disk(fake => { fake.free_bytes = 0 })
     expect_to_finish(new_bills)
+  })
+}
+
+test "of two conversions at once, one gives way" with scenarios {
+  set_time_limit(120s)
+  with_bills(old_bills, () => {
+    scenarios.check_concurrent(convert_bills, convert_bills, busy: ["in use"])
   })
 }

@@ -13,6 +13,7 @@ pub type Refusal =
   | misfits(count: Int, first: List<BadRecord>)
   | no_space(reason: Text)
   | in_use
+  | other_names
   | already_begun
   | other_layouts
   | other_file
@@ -27,6 +28,8 @@ pub Refusal is Shown {
       :misfits(count, _) => "{count.with_noun("record", "records")} can't be converted"
       :no_space(reason) => "the space can't be reserved: {reason}"
       :in_use => "the file is in use by another conversion or another program"
+      :other_names =>
+        "the file is a symbolic link or has other hard links, which could hide its journal"
       :already_begun => "the file's conversion has already begun"
       :other_layouts => "the file's journal was made for other layouts"
       :other_file => "the file doesn't match its journal, so one of them was changed or replaced"

@@ -25,6 +25,26 @@ printf 'Ann00125\nBo -0999\n' > bills
 expect_exit 0 "$PROGRAM" check bills old new
 expect_text out '2 records can be converted'
 
+# A second name would have no journal beside it.
+ln -s bills soft
+expect_exit 1 "$PROGRAM" convert soft old new
+expect_text err 'symbolic link'
+ln bills hard
+expect_exit 1 "$PROGRAM" convert bills old new
+expect_text err 'hard links'
+rm soft hard
+
+# Another program has the file open to add to it, or has locked it.
+exec 7>> bills
+expect_exit 1 "$PROGRAM" convert bills old new 7>&-
+expect_text err 'in use'
+exec 7>&-
+expect_exit 1 flock bills "$PROGRAM" convert bills old new
+expect_text err 'in use'
+
+expect_exit 0 "$PROGRAM" convert bills old new
+printf 'Ann 001.250+\nBo  009.990-\n' | cmp - bills
+
 expect_exit 3 "$PROGRAM" check missing old new
 expect_text err 'no such file or folder'
 
