@@ -9,6 +9,7 @@ import ./amount { Width }
 import ./convert
 import ./journal
 import ./layout { Layout }
+import ./lookup
 import ./record { Conversion }
 import ./refusal { BadRecord, Refusal }
 import ./scan
@@ -19,6 +20,10 @@ type Command =
   | check(file: cli.File, old_layout: cli.File, new_layout: cli.File)
   // convert the file, or resume converting it
   | convert(file: cli.File, old_layout: cli.File, new_layout: cli.File, ConvertOptions)
+  // print a record in the new layout, at any stage; the first is number 1
+  | lookup(file: cli.File, old_layout: cli.File, new_layout: cli.File, number: RecordNumber)
+
+type RecordNumber = Size where it >= 1
 
 data ConvertOptions {
   batch_bytes: Width = 16_777_216,  // how much to move at a time, and so the most to journal
@@ -59,6 +64,10 @@ fn run(command: Command) {
       conversion = read_conversion(from.path(), to.path())
       count = convert.run(file.path(), conversion, options.batch_bytes)
       Console.print("{records(count)} converted")
+    }
+    :lookup(file, from, to, number) => {
+      conversion = read_conversion(from.path(), to.path())
+      io.write_stdout(lookup.run(file.path(), number - 1, conversion))
     }
   }
 }

@@ -1,5 +1,6 @@
 // These tests run the real main on a simulated machine.
 import sim
+import tasks
 import server/scenarios {
   CommandResult, kill, main_host, power_loss, read_file, run_command, write_file,
 }
@@ -238,5 +239,80 @@ test "of two conversions at once, one gives way" with scenarios {
   set_time_limit(120s)
   with_bills(old_bills, () => {
     scenarios.check_concurrent(convert_bills, convert_bills, busy: ["in use"])
+  })
+}
+
+fn look_up(number: Int) -> CommandResult { run_command("lookup bills old new {number}") }
+
+fn new_bill(number: Int) -> CommandResult {
+  CommandResult { stdout: new_bills[(number - 1) * 13..number * 13] }
+}
+
+fn expect_every_lookup() {
+  for number in 1..=8 { expect look_up(number) == new_bill(number) }
+  expect look_up(9) == refused("the file has only 8 records")
+}
+
+test "a lookup gives the same record before and after the conversion" with scenarios {
+  with_bills(old_bills, () => {
+    expect_every_lookup()
+    expect look_up(0).exit_code == 2
+    expect_to_finish(new_bills)
+    expect_every_lookup()
+    expect run_command("lookup bills new new 1")
+      == refused("the file's journal was made for other layouts")
+  })
+}
+
+test "a lookup reports a record that won't fit, and still reads the others" with scenarios {
+  with_bills("Ann00125\nBo 0x125\n", () => {
+    expect look_up(1) == new_bill(1)
+    expect look_up(2) == refused(`record 2: due "0x125" isn't an amount in the old layout`)
+  })
+}
+
+test "every record can be looked up after any fault" with scenarios {
+  set_time_limit(120s)
+  with_bills(old_bills, () => {
+    _ = simulate(() => run_command(convert_bills))
+    expect_every_lookup()
+  })
+}
+
+test "a lookup is right when a conversion overtakes it" with scenarios {
+  set_time_limit(120s)
+  number = each(1, 4, 8, 9)
+  with_bills(old_bills, () => {
+    scenarios.check_concurrent("lookup bills old new {number}", convert_bills)
+  })
+}
+
+test "a lookup is right when it's made in the middle of a conversion" with scenarios {
+  set_time_limit(120s)
+  number = each(1, 4, 8, 9)
+  with_bills(old_bills, () => {
+    scenarios.check_concurrent(convert_bills, "lookup bills old new {number}")
+  })
+}
+
+test "a lookup that began in the journal is right when the resume overtakes it" with scenarios {
+  set_time_limit(120s)
+  number = each(1, 5, 7)
+  with_bills(old_bills, () => {
+    kill_when(old_bills, () => bills_contain("Fay 999.990+"))
+    scenarios.check_concurrent("lookup bills old new {number}", convert_bills)
+  })
+}
+
+test "lookups are right while they and a conversion take turns at random" with scenarios {
+  set_time_limit(120s)
+  with_bills(old_bills, () => {
+    simulate(only: [:slow], () => tasks.map_index(3, task => {
+      if task == 0 {
+        expect run_command(convert_bills).exit_code == 0
+      } else {
+        for number in [6, 3, 1] { expect look_up(number) == new_bill(number) }
+      }
+    }))
   })
 }

@@ -11,6 +11,7 @@ pub BadRecord is Shown {
 pub type Refusal =
   | partial_record(file_size: Int, record_size: Int)
   | misfits(count: Int, first: List<BadRecord>)
+  | no_such_record(count: Int)
   | no_space(reason: Text)
   | in_use
   | other_names
@@ -26,6 +27,7 @@ pub Refusal is Shown {
       :partial_record(file_size, record_size) =>
         "the file's {file_size} bytes aren't a whole number of {record_size}-byte records"
       :misfits(count, _) => "{count.with_noun("record", "records")} can't be converted"
+      :no_such_record(count) => "the file has only {count.with_noun("record", "records")}"
       :no_space(reason) => "the space can't be reserved: {reason}"
       :in_use => "the file is in use by another conversion or another program"
       :other_names =>

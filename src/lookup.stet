@@ -1,0 +1,88 @@
+// Reads one record, wherever it is at the moment.
+//
+// A lookup takes no lock, so it can't hold up a conversion or wait for one that's suspended. It
+// reads the journal's state before and after the record, and tries again if the record has moved in
+// between. A record moves at most twice, and its place is only overwritten once it has left.
+import file_details
+import io
+import ./disk
+import ./fingerprint
+import ./journal { Journal, State }
+import ./moves { Place }
+import ./record { Conversion }
+import ./refusal { BadRecord, Refusal }
+import ./scan
+
+fn widened(old_record: [u8], index: Size, conversion: Conversion) -> List<u8> fails BadRecord {
+  var new_record = List.filled(conversion.to.size, u8(0))
+  conversion.convert(old_record, edit new_record) catch misfit {
+    fail BadRecord { number: index + 1, misfit }
+  }
+
+  new_record
+}
+
+fn read_unbegun(file: io.File, file_size: Size, index: Size, conversion: Conversion) -> List<u8> {
+  count = scan.count_records(file_size, conversion)
+  if index >= count { fail Refusal.no_such_record(count) }
+  size = conversion.from.size
+  widened(disk.read_range(file, index * size, size), index, conversion)
+}
+
+fn place_of(state: State, index: Size) -> Place? {
+  if index >= state.plan.shape.count { return none }
+  state.plan.shape.locate(state.progress, index)
+}
+
+fn read_begun(file: io.File, log: Journal, index: Size, conversion: Conversion) -> List<u8> {
+  fingerprint.verify(log.state, file, conversion)
+  shape = log.state.plan.shape
+  place = place_of(log.state, index) else fail Refusal.no_such_record(shape.count)
+  match place {
+    :unmoved(at) => widened(disk.read_range(file, at, shape.old_size), index, conversion)
+    :in_journal(at) => widened(log.read_batch()[at..at + shape.old_size], index, conversion)
+    :moved(at) => disk.read_range(file, at, shape.new_size)
+  }
+}
+
+// What a lookup goes by.
+data View { file_size: Size, state: State? }
+
+fn current_view(path: Path, file: io.File) -> View {
+  state = journal.open_to_read(path)?.state
+  View { file_size: file.size(), state }
+}
+
+fn has_stayed(index: Size, before: View, after: View) -> Bool {
+  if before.state is some(first) and after.state is some(second) {
+    return first.plan == second.plan and place_of(first, index) == place_of(second, index)
+  }
+
+  before == after
+}
+
+// Returns none if a running conversion got in the way.
+fn attempt(path: Path, file: io.File, index: Size, conversion: Conversion) -> List<u8>? {
+  file_size = file.size()
+  found = journal.open_to_read(path)
+  before = View { file_size, state: found?.state }
+  new_record = match found {
+    some(log) => read_begun(file, log, index, conversion)
+    none => read_unbegun(file, file_size, index, conversion)
+  } catch e {
+    if current_view(path, file) == before { fail e }
+    return none
+  }
+
+  if has_stayed(index, before, current_view(path, file)) { new_record } else { none }
+}
+
+// Returns a record in the new layout, whether or not it has been converted yet.
+pub fn run(path: Path, index: Size, conversion: Conversion) -> List<u8> {
+  claim never uses files except [files.read]
+
+  file = file_details.open_regular_file(path)
+  loop {
+    if attempt(path, file, index, conversion) is some(new_record) { return new_record }
+  }
+}
