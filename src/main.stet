@@ -22,6 +22,8 @@ type Command =
   | convert(file: cli.File, old_layout: cli.File, new_layout: cli.File, ConvertOptions)
   // print a record in the new layout, at any stage; the first is number 1
   | lookup(file: cli.File, old_layout: cli.File, new_layout: cli.File, number: RecordNumber)
+  // say how far the conversion has come
+  | status(file: cli.File)
 
 type RecordNumber = Size where it >= 1
 
@@ -57,6 +59,17 @@ fn check(path: Path, conversion: Conversion) {
   Console.print("{records(count)} can be converted, and the file will grow by {growth} bytes")
 }
 
+fn status(path: Path) -> Text {
+  log = journal.open_to_read(path) else return "not begun"
+  if log.state.stage is :reserving {
+    return "unfinished: reserving space, and no record has moved"
+  }
+
+  count = log.state.plan.shape.count
+  word = if log.state.is_finished() { "finished" } else { "unfinished" }
+  "{word}: {count - log.state.progress.pending} of {records(count)} converted"
+}
+
 fn run(command: Command) {
   match command {
     :check(file, from, to) => check(file.path(), read_conversion(from.path(), to.path()))
@@ -69,6 +82,7 @@ fn run(command: Command) {
       conversion = read_conversion(from.path(), to.path())
       io.write_stdout(lookup.run(file.path(), number - 1, conversion))
     }
+    :status(file) => Console.print(status(file.path()))
   }
 }
 

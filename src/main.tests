@@ -316,3 +316,15 @@ test "lookups are right while they and a conversion take turns at random" with s
     }))
   })
 }
+
+test "status says how far the conversion has come" with scenarios {
+  with_bills(old_bills, () => {
+    expect run_command("status bills").stdout == "not begun\n"
+    kill_when(old_bills, () => read_file("bills.widen") is not none)
+    expect run_command("status bills").stdout.starts_with("unfinished: reserving space")
+    kill_when(old_bills, () => bills_contain("Fay 999.990+"))
+    expect run_command("status bills").stdout == "unfinished: 2 of 8 records converted\n"
+    expect_to_finish(new_bills)
+    expect run_command("status bills").stdout == "finished: 8 of 8 records converted\n"
+  })
+}
