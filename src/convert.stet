@@ -14,7 +14,7 @@ fn resume(path: Path, edit file: io.File, conversion: Conversion) -> Journal? {
   fingerprint.verify(log.state, file, conversion)
   if log.state.stage is :moving { return log }
 
-  prepare.undo_interrupted(path, edit file, log.state.plan.shape)
+  prepare.undo(path, edit file, log.state.plan.shape)
   none
 }
 

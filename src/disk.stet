@@ -1,5 +1,6 @@
 // File operations that the records and the journal both need.
 import io
+import ./refusal { Refusal }
 
 const zeros_per_write = 1 << 20
 
@@ -12,14 +13,23 @@ pub fn read_range(file: io.File, at: Int, size: Int) -> List<u8> fails io.Error 
   file.read_exact(at, size) else fail file.error(:changed)
 }
 
+// Space that's only reserved reads as zeros. Anything else there was added by another program, and
+// mustn't be overwritten or cut off.
+pub fn refuse_if_added_to(file: io.File, own_size: Size) {
+  file.read_with(at: own_size, piece => {
+    if piece.any(byte => byte != 0) { fail Refusal.added_to(own_size) }
+  })
+}
+
 // Grows a file from `old_size` to `new_size`, with disk space behind every byte, even in old holes.
 //
 // The new part is written once as well as allocated. If the first write to a block fails to sync,
 // the block can read as zeros until it's cut off, however often it's written again. That has to
 // happen now, while the block holds nothing and can still be cut off.
-pub fn reserve(file: io.File, old_size: Size, new_size: Size) fails io.Error {
+pub fn reserve(file: io.File, old_size: Size, new_size: Size) {
   if new_size == 0 { return }
   if Disk.reserve(file.handle, 0, new_size) is :failed(reason) { fail file.error(reason) }
+  refuse_if_added_to(file, old_size)
 
   zeros = List.filled(min(zeros_per_write, new_size), u8(0))
   for at in old_size..new_size by zeros_per_write {

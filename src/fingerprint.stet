@@ -47,8 +47,12 @@ pub fn verify(state: State, file: io.File, conversion: Conversion) {
 
   shape = state.plan.shape
   least_size = if state.stage is :reserving { shape.old_file_size() } else { shape.new_file_size() }
-  matches = least_size <= file.size() <= shape.new_file_size()
-    and file_checksum(file, shape, state.progress) == state.sample_checksum
-  if matches { return }
-  fail if state.is_finished() { Refusal.changed_since_finished } else { Refusal.other_file }
+  size = file.size()
+  matches =
+    size >= least_size and file_checksum(file, shape, state.progress) == state.sample_checksum
+  if matches and size <= shape.new_file_size() { return }
+
+  if state.is_finished() { fail Refusal.changed_since_finished }
+  if not matches { fail Refusal.other_file }
+  fail Refusal.added_to(least_size)
 }

@@ -101,7 +101,7 @@ pub fn open_to_write(records: Path) -> Journal? {
 }
 
 // The journal only gets its name once it's whole. It has the same permissions as the records.
-pub fn create(records: Path, state: State) -> Journal fails io.Error {
+pub fn create(records: Path, state: State) -> Journal {
   draft = draft_beside(records)
   io.remove(draft, durable: false)
   file = io.create_new(draft, replacing: records)

@@ -70,3 +70,12 @@ test "the journal is as private as the records" {
   _ = create("bills", state_at(4))
   expect file_details.metadata("bills.widen", follow: false)?.mode == 0o600
 }
+
+test "a write that stops halfway doesn't spoil the only good copy" {
+  _ = create("bills", state_at(4))
+  damage(each(0, copy_size) + encode(state_at(4)).size - 1)
+  var journal = reopened()
+  Fs.failing_changes = [each(0..4)]
+  expect journal.commit(state_at(2)) fails io.Error { .. }
+  expect reopened().state.progress.pending is 4 | 2
+}

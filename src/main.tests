@@ -222,7 +222,8 @@ test "records that are added after an interrupted reservation aren't cut off" wi
   with_bills(old_bills, () => {
     kill_when(old_bills, () => read_file("bills.widen") is not none)
     write_file("bills", old_bills + "Ivy00001\n")
-    expect run_command(convert_bills) == refused(other_file)
+    expect run_command(convert_bills)
+      == refused("the file has been added to; move all but its first 72 bytes elsewhere to go on")
     expect read_file("bills") == old_bills + "Ivy00001\n"
   })
 }
@@ -326,5 +327,49 @@ test "status says how far the conversion has come" with scenarios {
     expect run_command("status bills").stdout == "unfinished: 2 of 8 records converted\n"
     expect_to_finish(new_bills)
     expect run_command("status bills").stdout == "finished: 8 of 8 records converted\n"
+  })
+}
+
+// Any bytes pass for a text, so here nothing but the journal can show that a record has moved.
+test "a lookup of plain text is right when a conversion overtakes it" with scenarios {
+  set_time_limit(120s)
+  number = each(2, 5)
+  with_bills("abcdefgh", () => {
+    write_file("old", "letter text 1")
+    write_file("new", "letter text 13")
+    if each(false, true) { kill_when("abcdefgh", () => bills_contain("g   ")) }
+    scenarios.check_concurrent("lookup bills old new {number}", convert_bills)
+  })
+}
+
+test "a record that another program adds is never lost, whenever it comes" with scenarios {
+  operation = each(1..=150)
+  with_bills(old_bills, () => {
+    (outcome, added) = sim.pause_at_file_operation(
+      operation,
+      1m,
+      () => run_command(convert_bills),
+      _ => {
+        write_file("bills", "{read_file("bills") else ""}Ivy00001\n")
+      },
+    )
+    if operation == 150 { expect added is none }  // So no operation was left out.
+    if added is none { return }
+
+    if outcome.exit_code == 0 {
+      expect read_file("bills") == new_bills + "Ivy 000.010+\n"
+        or read_file("bills") == new_bills + "Ivy00001\n"
+      return
+    }
+
+    expect bills_contain("Ivy00001\n")
+
+    // Doing as the message says lets the conversion finish.
+    if outcome.stderr.cut_text("its first ").1?.words().first()?.to_int() is some(own_size) {
+      write_file("bills", (read_file("bills") else "")[..own_size])
+      expect_to_finish(new_bills)
+    } else {
+      expect_untouched(old_bills + "Ivy00001\n")
+    }
   })
 }

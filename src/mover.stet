@@ -5,7 +5,7 @@ import ./fingerprint
 import ./journal { Journal, State }
 import ./moves { Batch, Progress }
 import ./record { Conversion }
-import ./refusal { BadRecord }
+import ./refusal { BadRecord, Refusal }
 
 // These are kept from one batch to the next, to save allocating them.
 data Buffers { old_records: List<u8> = [], new_records: List<u8> = [] }
@@ -17,7 +17,9 @@ fn set_size(edit buffer: List<u8>, size: Size) {
 
 fn commit(file: io.File, edit log: Journal, progress: Progress, batch_checksum: u64 = 0) {
   plan = log.state.plan
-  if file.size() != plan.shape.new_file_size() { fail file.error(:changed) }
+  (size, own_size) = (file.size(), plan.shape.new_file_size())
+  if size > own_size { fail Refusal.added_to(own_size) }
+  if size < own_size { fail Refusal.other_file }
   sample_checksum = fingerprint.file_checksum(file, plan.shape, progress)
   log.commit(State { plan, stage: :moving, progress, batch_checksum, sample_checksum })
 }

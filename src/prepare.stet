@@ -29,23 +29,14 @@ fn refuse_if_short_of_space(file: io.File, plan: Plan) fails Refusal {
 }
 
 // Cuts off the reserved space, and only then removes the journal, which knows where to cut.
-fn undo(path: Path, edit file: io.File, shape: Shape) fails io.Error {
+pub fn undo(path: Path, edit file: io.File, shape: Shape) {
+  disk.refuse_if_added_to(file, shape.old_file_size())
   match Disk.truncate_and_reopen(file.handle, shape.old_file_size()) {
     :ok(handle) => file = io.File.of(handle, path.display())
     :failed(reason) => fail file.error(reason)
   }
 
   journal.remove(path)
-}
-
-// Undoes a reservation that an earlier run didn't finish. The file was still usable, so another
-// program may have added records to it since, and those mustn't be cut off.
-pub fn undo_interrupted(path: Path, edit file: io.File, shape: Shape) {
-  file.read_with(at: shape.old_file_size(), piece => {
-    if piece.any(byte => byte != 0) { fail Refusal.other_file }
-  })
-
-  undo(path, edit file, shape)
 }
 
 // Returns a journal in the stage `reserving`, once all of the space is reserved.
@@ -57,18 +48,18 @@ pub fn begin(path: Path, edit file: io.File, conversion: Conversion, batch_size:
   progress = Progress { pending: plan.shape.count }
   sample_checksum = fingerprint.file_checksum(file, plan.shape, progress)
   state = State { plan, stage: :reserving, progress, batch_checksum: 0, sample_checksum }
-  log = journal.create(path, state) catch e {
+  log = journal.create(path, state) catch io.Error(e) {
     journal.remove(path)
     fail Refusal.no_space(e.unquoted())
   }
 
-  // Records that were added since the check would be overwritten by the reservation.
+  // Making the journal takes a while, and what was written meanwhile hasn't been checked.
   if file.stat() != checked {
     journal.remove(path)
     fail file.error(:changed)
   }
 
-  disk.reserve(file, plan.shape.old_file_size(), plan.shape.new_file_size()) catch e {
+  disk.reserve(file, plan.shape.old_file_size(), plan.shape.new_file_size()) catch io.Error(e) {
     undo(path, edit file, plan.shape)
     fail Refusal.no_space(e.unquoted())
   }

@@ -18,6 +18,7 @@ pub type Refusal =
   | already_begun
   | other_layouts
   | other_file
+  | added_to(own_size: Int)
   | changed_since_finished
   | damaged_journal(name: Text)
 
@@ -35,6 +36,8 @@ pub Refusal is Shown {
       :already_begun => "the file's conversion has already begun"
       :other_layouts => "the file's journal was made for other layouts"
       :other_file => "the file doesn't match its journal, so one of them was changed or replaced"
+      :added_to(own_size) =>
+        "the file has been added to; move all but its first {own_size} bytes elsewhere to go on"
       :changed_since_finished => "the file was converted, and has been changed or replaced since"
       :damaged_journal(name) => "the journal {name} is damaged"
     }
