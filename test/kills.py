@@ -1,0 +1,140 @@
+#!/usr/bin/env python3
+"""Converts a large file with the built program, $PROGRAM, and kills it again and again.
+
+Lookups run all the while. What's expected is worked out here, by arithmetic. The file has 2 million
+records, or as many blocks of 10,000 as an argument says.
+"""
+import os
+import random
+import resource
+import signal
+import subprocess
+import sys
+import threading
+import time
+from concurrent.futures import ThreadPoolExecutor
+
+PROGRAM = os.environ["PROGRAM"]
+BLOCKS = int(sys.argv[1]) if len(sys.argv) > 1 else 200
+PER_BLOCK = 10_000
+COUNT = BLOCKS * PER_BLOCK
+FILES = ["bills", "old", "new"]
+
+OLD_LAYOUT = """
+account text 12
+name    text 20
+energy  amount 8
+due     amount 9 places=2 sign=floating
+ending=lf
+"""
+NEW_LAYOUT = """
+account text 12
+name    text 24
+energy  amount 11 places=1 pad=spaces
+due     amount 15 places=4 point=dot sign=trailing
+ending=lf
+"""
+
+
+def make_record(index):
+    """Returns both forms of a record. The stars stand for the number of its block."""
+    energy = random.randrange(10 ** random.randint(1, 8))
+    cents = random.choice([1, -1]) * random.randrange(10 ** random.randint(1, 8))
+    account, name = f"*******{index:05}", f"Customer {random.randrange(10**9)}"
+    due = f"{abs(cents) // 100:09}.{abs(cents) % 100:02}00{'-' if cents < 0 else '+'}"
+    return f"{account}{name:20}{energy:08}{cents:09}\n", f"{account}{name:24}{energy * 10:11}{due}\n"
+
+
+random.seed(1)
+OLD_RECORDS, NEW_RECORDS = zip(*(make_record(index) for index in range(PER_BLOCK)))
+OLD_BLOCK, NEW_BLOCK = "".join(OLD_RECORDS).encode(), "".join(NEW_RECORDS).encode()
+
+
+def numbered(template, block):
+    return template.replace(b"*******", b"%07d" % block)
+
+
+def expect_file(template):
+    with open("bills", "rb") as file:
+        for block in range(BLOCKS):
+            assert file.read(len(template)) == numbered(template, block), f"block {block} differs"
+        assert file.read() == b""
+
+
+def run(*arguments, **options):
+    return subprocess.run([PROGRAM, *arguments], capture_output=True, text=True, **options)
+
+
+def expect_refusal(message, **options):
+    outcome = run("convert", *FILES, **options)
+    assert outcome.returncode == 1 and message in outcome.stderr, outcome
+    assert sorted(os.listdir(".")) == sorted(FILES)
+
+
+def set_last_digit(digit):
+    with open("bills", "r+b") as file:
+        file.seek(-2, os.SEEK_END)
+        file.write(digit)
+
+
+def limit_file_size():
+    signal.signal(signal.SIGXFSZ, signal.SIG_IGN)
+    resource.setrlimit(resource.RLIMIT_FSIZE, (BLOCKS * len(NEW_BLOCK) - 1,) * 2)
+
+
+def converted_count():
+    words = run("status", "bills").stdout.split()
+    return int(words[1]) if words[1].isdigit() else 0
+
+
+def look_up_until(stop):
+    while not stop.is_set():
+        # Half of the lookups aim at the records that are moving.
+        moving = max(COUNT - converted_count() - random.randrange(1, 100_000), 0)
+        for index in (moving, random.randrange(COUNT)):
+            expected = numbered(NEW_RECORDS[index % PER_BLOCK].encode(), index // PER_BLOCK)
+            outcome = run("lookup", *FILES, str(index + 1))
+            assert outcome.stdout == expected.decode(), outcome
+
+
+def convert_with_kills():
+    """Each run gets a little further than the last, and is then killed at a random moment."""
+    kills = 0
+    while True:
+        goal = converted_count() + COUNT // 25
+        process = subprocess.Popen([PROGRAM, "convert", *FILES, "--batch-bytes", "1000000"])
+        while process.poll() is None and converted_count() < goal:
+            time.sleep(0.002)
+        time.sleep(random.random() / 200)
+        process.kill()
+        if process.wait() == 0:
+            return kills
+        assert process.returncode == -signal.SIGKILL, process.returncode
+        kills += 1
+
+
+for name, layout in (("old", OLD_LAYOUT), ("new", NEW_LAYOUT)):
+    with open(name, "w") as file:
+        file.write(layout)
+with open("bills", "wb") as file:
+    for block in range(BLOCKS):
+        file.write(numbered(OLD_BLOCK, block))
+
+set_last_digit(b"x")
+expect_refusal(f"record {COUNT}: due")
+set_last_digit(OLD_BLOCK[-2:-1])
+expect_refusal("the space can't be reserved", preexec_fn=limit_file_size)
+expect_file(OLD_BLOCK)
+
+stop = threading.Event()
+lookups = ThreadPoolExecutor().submit(look_up_until, stop)
+try:
+    kills = convert_with_kills()
+finally:
+    stop.set()
+
+lookups.result()
+assert kills > 0
+expect_file(NEW_BLOCK)
+assert os.path.getsize("bills.widen") == 8192
+print(f"{COUNT} records survived {kills} kills")
