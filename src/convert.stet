@@ -29,6 +29,9 @@ fn open_alone(path: Path) -> io.File {
 
 // Returns the number of records.
 pub fn run(path: Path, conversion: Conversion, batch_size: Width) -> Size {
+  // No record moves unless this run has done the check and the reservation, or an earlier one has.
+  claim before mover.finish(_, log, _) { prepare.begin returned _ or log.state.stage is :moving }
+
   var file = open_alone(path)
   var log =
     resume(path, edit file, conversion) else prepare.begin(path, edit file, conversion, batch_size)

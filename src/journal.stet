@@ -118,6 +118,11 @@ pub fn remove(records: Path) fails io.Error {
 }
 
 pub fn Journal.commit(edit self, state: State) fails io.Error {
+  claim @state == if succeeds { state } else { old @state }
+  claim if succeeds {
+    after io.File.write_at(_, _, _) returned _ { io.File.sync returned _ }
+  }
+
   block = encode(state)
   for index in [1 - @trusted_copy, @trusted_copy] {
     @file.write_at(index * copy_size, block)
@@ -130,6 +135,9 @@ pub fn Journal.commit(edit self, state: State) fails io.Error {
 // Makes old records durable, and returns the checksum for the state that will refer to them.
 pub fn Journal.write_batch(self, old_records: [u8]) -> u64 fails io.Error {
   require @state.progress.journaled == 0
+  claim if succeeds {
+    after io.File.write_at(_, _, _) returned _ { io.File.sync returned _ }
+  }
 
   @file.write_at(batch_start, old_records)
   @file.sync()

@@ -16,6 +16,10 @@ fn set_size(edit buffer: List<u8>, size: Size) {
 }
 
 fn commit(file: io.File, edit log: Journal, progress: Progress, batch_checksum: u64 = 0) {
+  claim if succeeds {
+    log.state.plan == old log.state.plan and log.state.progress == progress
+  }
+
   plan = log.state.plan
   (size, own_size) = (file.size(), plan.shape.new_file_size())
   if size > own_size { fail Refusal.added_to(own_size) }
@@ -26,12 +30,28 @@ fn commit(file: io.File, edit log: Journal, progress: Progress, batch_checksum: 
 
 // Every record passed the check, so one only fails here if another program has changed it since.
 fn convert_batch(conversion: Conversion, batch: Batch, edit buffers: Buffers) fails BadRecord {
+  claim if succeeds {
+    buffers.new_records.size == batch.count() * conversion.to.size
+  }
+
   set_size(edit buffers.new_records, batch.count() * conversion.to.size)
   for index in 0..batch.count() {
     conversion.convert_at(index, buffers.old_records, edit buffers.new_records) catch misfit {
       fail BadRecord { number: batch.first + index + 1, misfit }
     }
   }
+}
+
+// The only write to the records' file once the space is reserved.
+fn overwrite(file: io.File, log: Journal, at: Size, new_records: [u8]) {
+  proved require log.state.plan.shape.is_spare(log.state.progress, at, at + new_records.size)
+  claim before io.File.write_at(_, start, bytes) { start == at and bytes.size == new_records.size }
+  claim if succeeds {
+    after io.File.write_at(_, _, _) returned _ { io.File.sync returned _ }
+  }
+
+  file.write_at(at, new_records)
+  file.sync()
 }
 
 fn move_batch(
@@ -41,6 +61,14 @@ fn move_batch(
   batch: Batch,
   edit buffers: Buffers,
 ) {
+  proved require log.state.progress.next_batch(log.state.plan.capacity) == batch
+  proved require conversion.to.size == log.state.plan.shape.new_size
+
+  // The journal never says that records are somewhere until they're durable there.
+  claim before commit(_, _, progress, _) {
+    if progress.journaled > 0 { Journal.write_batch returned _ } else { overwrite returned _ }
+  }
+
   shape = log.state.plan.shape
   is_journaled = log.state.progress.journaled > 0
   if is_journaled {
@@ -57,13 +85,23 @@ fn move_batch(
     commit(file, edit log, Progress { pending: batch.end, journaled: batch.count() }, checksum)
   }
 
-  file.write_at(batch.first * shape.new_size, buffers.new_records)
-  file.sync()
+  proof moves.target_is_spare(shape, log.state.progress, batch)
+  overwrite(file, log, batch.first * shape.new_size, buffers.new_records)
   commit(file, edit log, Progress { pending: batch.first })
 }
 
 // Moves every record that's still pending.
 pub fn finish(file: io.File, edit log: Journal, conversion: Conversion) {
+  require conversion.to.size == log.state.plan.shape.new_size
+  claim if succeeds { log.state.progress.pending == 0 }
+  claim never uses files except [
+    files.read,
+    overwrite,
+    Journal.write_batch,
+    Journal.commit,
+    Journal.shrink,
+  ]
+
   // This ends the stage `reserving`. On a resume it's needed too, since an earlier run may have
   // left a state that can be read but isn't durable yet.
   commit(file, edit log, log.state.progress, log.state.batch_checksum)

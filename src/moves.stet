@@ -34,8 +34,23 @@ pub fn Shape.locate(self, progress: Progress, index: Size) -> Place {
   :moved(index * @new_size)
 }
 
+// True if the bytes of the file from `start` up to `end` hold no part of any record's trusted copy.
+pub spec fn Shape.is_spare(self, progress: Progress, start: Int, end: Int) -> Bool {
+  every index in 0..@count {
+    match @locate(progress, index) {
+      :unmoved(at) => at + @old_size <= start or end <= at
+      :in_journal(_) => true
+      :moved(at) => at + @new_size <= start or end <= at
+    }
+  }
+}
+
 // A batch that's in the journal may be half written, so it's always the next.
 pub fn Progress.next_batch(self, capacity: Width) -> Batch? {
+  // No record is skipped.
+  claim (result is none) == (@pending == 0)
+  claim if result is some(batch) { batch.end == @pending }
+
   if @pending == 0 { return none }
   count = if @journaled > 0 { @journaled } else { min(capacity, @pending) }
   Batch { first: @pending - count, end: @pending }
@@ -44,6 +59,16 @@ pub fn Progress.next_batch(self, capacity: Width) -> Batch? {
 // Returns true if writing the batch's new records would overwrite any of its old ones.
 pub fn Shape.overlaps(self, batch: Batch) -> Bool {
   require batch.end <= @count
+  claim result
+    == (max(batch.first * @new_size, batch.first * @old_size)
+      < min(batch.end * @new_size, batch.end * @old_size))
 
   batch.first * @new_size < batch.end * @old_size
+}
+
+// A batch's new place is spare if the batch is in the journal, or doesn't overlap itself.
+pub proof fn target_is_spare(shape: Shape, progress: Progress, batch: Batch) {
+  require batch.end == progress.pending, progress.pending <= shape.count
+  require progress.journaled == batch.count() or not shape.overlaps(batch)
+  claim shape.is_spare(progress, batch.first * shape.new_size, batch.end * shape.new_size)
 }

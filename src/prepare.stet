@@ -41,6 +41,14 @@ pub fn undo(path: Path, edit file: io.File, shape: Shape) {
 
 // Returns a journal in the stage `reserving`, once all of the space is reserved.
 pub fn begin(path: Path, edit file: io.File, conversion: Conversion, batch_size: Width) -> Journal {
+  // Nothing is written until the check has passed, and a failure to reserve is never ignored.
+  claim never uses files except [files.read, journal.create, journal.remove, disk.reserve, undo]
+  claim before journal.create(_, _) { scan.check returned _ }
+  claim before disk.reserve(_, _, _) { scan.check returned _ }
+  claim if succeeds {
+    last disk.reserve(_, _, size) returned _ and size == result.state.plan.shape.new_file_size()
+  }
+
   checked = file.stat()
   plan = make_plan(scan.check(file, conversion), conversion, batch_size)
   refuse_if_short_of_space(file, plan)
