@@ -59,12 +59,42 @@ fn Format.column(self, rank: Size) -> Int {
 // What a field holds, apart from its digits. `length` leaves out leading zeros.
 data Reading { is_negative: Bool, length: Size }
 
+// The rank of the digit that belongs in a column, or none for the point or a sign of its own.
+spec fn Format.rank(self, column: Int) -> Int? {
+  from_right = @width - @style.sign.columns_after - 1 - column
+  if from_right < 0 or column < @style.sign.columns_before { return none }
+  if not @style.has_point() or from_right < @style.places { return from_right }
+  if from_right == @style.places { none } else { from_right - 1 }
+}
+
+// True if the field has digits up to the reading's length, and no others but zeros.
+spec fn Format.is_read_as(self, field: [u8], reading: Reading) -> Bool {
+  field.size == @width
+    and reading.length <= @digit_count()
+    and reading.is_negative == field.has('-')
+    and every column in 0..field.size {
+      if @rank(column) is some(rank) and rank < reading.length {
+        field[column].is_digit()
+      } else {
+        field[column] is not '1'..='9'
+      }
+    }
+}
+
 // Either padding is accepted, whichever the format writes, since the value is the same.
 fn Format.read(self, field: [u8]) -> Reading? {
   require field.size == @width
+  claim if result is some(reading) { @is_read_as(field, reading) }
 
   var written: Size = 0, length: Size = 0
   while written < @digit_count() and field[@column(written)].is_digit() {
+    invariant length <= written <= @digit_count()
+    invariant every column in 0..field.size {
+      if @rank(column) is some(rank) and rank < written {
+        field[column].is_digit() and (rank < length or field[column] == '0')
+      }
+    }
+
     if field[@column(written)] != '0' { length = written + 1 }
     written += 1
   }
@@ -117,9 +147,30 @@ fn Format.write_marks(self, edit field: [u8], written: Size, is_negative: Bool) 
   }
 }
 
+// The digit that a reader of the field counts 10 to this power times. Padding counts as 0, and so
+// does any position outside the field.
+spec fn digit_at(style: Style, field: [u8], power: Int) -> Int {
+  fraction_end = if style.sign is :trailing { field.size - 1 } else { field.size }
+  point_width = if style.point is not :implied and power >= 0 { 1 } else { 0 }
+  column = fraction_end - style.places - point_width - 1 - power
+  if 0 <= column < field.size and field[column] is '0'..='9' { field[column] - '0' } else { 0 }
+}
+
 // Fills `target` with the amount that's in `source`. A blank field stays blank.
 pub fn convert(from: Format, source: [u8], to: Format, edit target: [u8]) fails Misfit {
   require source.size == from.width, target.size == to.width
+
+  // The amount keeps its exact value and its sign.
+  claim if succeeds {
+    every power: Int {
+      digit_at(to.style, target, power) == digit_at(from.style, source, power)
+    }
+  }
+
+  claim if succeeds { target.has('-') == source.has('-') }
+
+  // A missing amount never becomes a zero.
+  claim if is_blank(source) { succeeds and is_blank(target) }
 
   target.fill(' ')
   reading = from.read(source) else {
@@ -129,12 +180,25 @@ pub fn convert(from: Format, source: [u8], to: Format, edit target: [u8]) fails 
 
   shift = to.style.places - from.style.places
   for rank in 0..min(-shift, reading.length) {
+    invariant every column in 0..source.size {
+      if from.rank(column) is some(dropped) and dropped < rank { source[column] == '0' }
+    }
+
     if source[from.column(rank)] != '0' { fail Misfit.too_precise }
   }
 
   length = if reading.length == 0 { 0 } else { reading.length + shift }
   written = to.digits_to_write(length, reading.is_negative)
   for rank in 0..written {
+    invariant every column in 0..target.size {
+      target[column]
+        == if to.rank(column) is some(done) and done < rank {
+          if 0 <= done - shift < reading.length { source[from.column(done - shift)] } else { '0' }
+        } else {
+          ' '
+        }
+    }
+
     is_from_source = 0 <= rank - shift < reading.length
     target[to.column(rank)] = if is_from_source { source[from.column(rank - shift)] } else { '0' }
   }

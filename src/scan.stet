@@ -16,15 +16,21 @@ pub fn count_records(file_size: Size, conversion: Conversion) -> Size fails Refu
 
 // Converts each record and throws the result away, so the check can't differ from the real thing.
 fn check_records(file: io.File, count: Size, conversion: Conversion) {
+  claim if succeeds { Conversion.convert never failed }
+
   size = conversion.from.size
   chunk_count = chunk_bytes.ceil_div(size)
   var chunk = List.filled(min(chunk_count, count) * size, u8(0))
   var scratch = List.filled(conversion.to.size, u8(0))
   var misfit_count = 0, listed = List<BadRecord>()
   for first in 0..count by chunk_count {
+    invariant misfit_count >= 0 and (misfit_count > 0 or Conversion.convert never failed)
+
     in_chunk = min(chunk_count, count - first)
     disk.read_into(file, first * size, edit chunk[..in_chunk * size])
     for index in 0..in_chunk {
+      invariant misfit_count >= 0 and (misfit_count > 0 or Conversion.convert never failed)
+
       conversion.convert(chunk[index * size..(index + 1) * size], edit scratch) catch misfit {
         misfit_count += 1
         if listed.size < max_listed { listed.push(BadRecord { number: first + index + 1, misfit }) }
@@ -37,6 +43,8 @@ fn check_records(file: io.File, count: Size, conversion: Conversion) {
 
 // Returns the number of records, if all of them fit the new layout.
 pub fn check(file: io.File, conversion: Conversion) -> Size {
+  claim if succeeds { Conversion.convert never failed }
+
   file.fail_if_changed(() => {
     count = count_records(file.size(), conversion)
     check_records(file, count, conversion)
