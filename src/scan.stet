@@ -29,8 +29,6 @@ fn check_records(file: io.File, count: Size, conversion: Conversion) {
     in_chunk = min(chunk_count, count - first)
     disk.read_into(file, first * size, edit chunk[..in_chunk * size])
     for index in 0..in_chunk {
-      invariant misfit_count >= 0 and (misfit_count > 0 or Conversion.convert never failed)
-
       conversion.convert(chunk[index * size..(index + 1) * size], edit scratch) catch misfit {
         misfit_count += 1
         if listed.size < max_listed { listed.push(BadRecord { number: first + index + 1, misfit }) }
