@@ -373,3 +373,20 @@ test "a record that another program adds is never lost, whenever it comes" with 
     }
   })
 }
+
+test "a record that's spoiled after the check stops the conversion until it's mended"
+    with scenarios {
+  bills = old_bills.repeat(200)
+  at = 800 * 9 + 3
+  with_bills(bills, () => {
+    kill_when(bills, () => bills_contain("Hal 000.700-"))
+    stopped = read_file("bills") else ""
+    write_file("bills", "{stopped[..at]}x{stopped[at + 1..]}")
+    expect run_command(convert_bills)
+      == refused(`record 801: due "x0125" isn't an amount in the old layout`)
+
+    halfway = read_file("bills") else ""
+    write_file("bills", "{halfway[..at]}0{halfway[at + 1..]}")
+    expect_to_finish(new_bills.repeat(200))
+  })
+}

@@ -1,0 +1,5 @@
+// Unfinished conversions rely on this text staying the same from one release to the next.
+test "a layout's description has all that affects its records" {
+  text = "name text 3\ndue amount 8 sign=leading pad=spaces point=comma places=2\nending=crlf"
+  expect describe(layout.parse(text)) == "name 3\ndue 8 2 comma leading spaces\ncrlf\n"
+}
