@@ -6,6 +6,8 @@
   and EBCDIC aren't read as amounts, but a `text` field of unchanged width carries any bytes across.
 - **Does the file have a header or a trailer?** It's taken to have neither: every record has the one
   layout.
+- **Should a begun conversion be reversible?** The spec only asks to resume, so once a record has
+  moved, the only way is forward.
 
 ## Rules that must always hold
 1. No old record is overwritten until its contents are safe elsewhere.
@@ -15,3 +17,25 @@
 4. After a kill, a power cut or a disk error, the same command finishes the job, and the file is the
    same as if nothing had happened. No record is converted twice.
 5. A lookup gives the right record at any moment, whether the conversion is running or has stopped.
+
+## Other rules
+- A field may get narrower, or lose decimal places, if every record loses only padding or zeros.
+- An amount of all spaces stays all spaces. It isn't a zero.
+- A negative zero stays negative, so it doesn't fit an unsigned field.
+- An old amount may be padded with spaces or zeros, whatever its `pad` says, and a positive one may
+  have `+` or a space for its sign. A new leading or trailing sign is always `+` or `-`.
+- Widths count bytes, and a record can have at most 1 GiB, since it has to fit in memory.
+- The first 20 misfits are listed, and the rest are counted.
+- A file system that can't allocate space in advance counts as having no space.
+- A symbolic link, or a file with several hard links, is refused unless its journal is beside it,
+  since a conversion may have begun under another name.
+- `convert` refuses a file that another program has locked or, where Linux can tell, has open for
+  writing.
+- What another program appends during a conversion is kept, and the conversion stops until it has
+  been moved elsewhere. A record that's changed so that it no longer fits stops it until it's mended.
+- A resume keeps the batch size that the conversion began with. If no record could have moved yet, it
+  starts over, with a new check.
+- `check` refuses a file that has a journal.
+- If a converted file's size or first 4 KiB change, `convert` and `lookup` refuse it while the journal
+  is there. With the journal removed, pass the new layout twice to look a record up.
+- `lookup` prints the record's bytes as they are, and adds no line ending.
