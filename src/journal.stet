@@ -119,6 +119,7 @@ pub fn remove(records: Path) fails io.Error {
 
 pub fn Journal.commit(edit self, state: State) fails io.Error {
   claim @state == if succeeds { state } else { old @state }
+  claim if succeeds { io.File.write_at.calls.size == 2 }
   claim if succeeds {
     after io.File.write_at(_, _, _) returned _ { io.File.sync returned _ }
   }
@@ -135,6 +136,7 @@ pub fn Journal.commit(edit self, state: State) fails io.Error {
 // Makes old records durable, and returns the checksum for the state that will refer to them.
 pub fn Journal.write_batch(self, old_records: [u8]) -> u64 fails io.Error {
   require @state.progress.journaled == 0
+  claim if succeeds { io.File.write_at returned _ }
   claim if succeeds {
     after io.File.write_at(_, _, _) returned _ { io.File.sync returned _ }
   }

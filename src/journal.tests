@@ -79,3 +79,13 @@ test "a write that stops halfway doesn't spoil the only good copy" {
   expect journal.commit(state_at(2)) fails io.Error { .. }
   expect reopened().state.progress.pending is 4 | 2
 }
+
+test "a damaged copy is rewritten before the good one is touched" {
+  _ = create("bills", state_at(4))
+  damaged = each(0, copy_size)
+  damage(damaged)
+  var journal = reopened()
+  journal.commit(state_at(2))
+  expect Disk.write_at.calls.last_items(2).map(call => call.args.at)
+    == [damaged, copy_size - damaged]
+}

@@ -46,6 +46,7 @@ fn convert_batch(conversion: Conversion, batch: Batch, edit buffers: Buffers) fa
 fn overwrite(file: io.File, log: Journal, at: Size, new_records: [u8]) {
   proved require log.state.plan.shape.is_spare(log.state.progress, at, at + new_records.size)
   claim before io.File.write_at(_, start, bytes) { start == at and bytes.size == new_records.size }
+  claim if succeeds { io.File.write_at returned _ }
   claim if succeeds {
     after io.File.write_at(_, _, _) returned _ { io.File.sync returned _ }
   }
@@ -66,7 +67,12 @@ fn move_batch(
 
   // The journal never says that records are somewhere until they're durable there.
   claim before commit(_, _, progress, _) {
-    if progress.journaled > 0 { Journal.write_batch returned _ } else { overwrite returned _ }
+    if progress.journaled > 0 {
+      Journal.write_batch returned _
+        and progress == Progress { pending: batch.end, journaled: batch.count() }
+    } else {
+      overwrite returned _ and progress.pending == batch.first
+    }
   }
 
   shape = log.state.plan.shape
