@@ -1,12 +1,13 @@
 // Reads a file that's still all in the old layout, to find whether every record can be converted.
 import io
+import ./amount { Width }
 import ./disk
 import ./record { Conversion }
 import ./refusal { BadRecord, Refusal }
 
 // A wrong layout makes every record a misfit, so only the first few are listed.
 const max_listed = 20
-const chunk_bytes = 1 << 20
+const usual_chunk_bytes = 1 << 20
 
 pub fn count_records(file_size: Size, conversion: Conversion) -> Size fails Refusal {
   record_size = conversion.from.size
@@ -15,7 +16,7 @@ pub fn count_records(file_size: Size, conversion: Conversion) -> Size fails Refu
 }
 
 // Converts each record and throws the result away, so the check can't differ from the real thing.
-fn check_records(file: io.File, count: Size, conversion: Conversion) {
+fn check_records(file: io.File, count: Size, conversion: Conversion, chunk_bytes: Width) {
   claim if succeeds { Conversion.convert never failed }
 
   size = conversion.from.size
@@ -45,7 +46,7 @@ pub fn check(file: io.File, conversion: Conversion) -> Size {
 
   file.fail_if_changed(() => {
     count = count_records(file.size(), conversion)
-    check_records(file, count, conversion)
+    check_records(file, count, conversion, usual_chunk_bytes)
     count
   })
 }

@@ -71,6 +71,11 @@ def expect_refusal(message, **options):
     assert sorted(os.listdir(".")) == sorted(FILES)
 
 
+def write_layout(name, layout):
+    with open(name, "w") as file:
+        file.write(layout)
+
+
 def set_last_digit(digit):
     with open("bills", "r+b") as file:
         file.seek(-2, os.SEEK_END)
@@ -113,12 +118,15 @@ def convert_with_kills():
         kills += 1
 
 
-for name, layout in (("old", OLD_LAYOUT), ("new", NEW_LAYOUT)):
-    with open(name, "w") as file:
-        file.write(layout)
+write_layout("new", NEW_LAYOUT)
 with open("bills", "wb") as file:
     for block in range(BLOCKS):
         file.write(numbered(OLD_BLOCK, block))
+
+# No energy has a sign, so under this layout each record that the check visits is a misfit.
+write_layout("old", OLD_LAYOUT.replace("amount 8", "amount 8 sign=leading"))
+expect_refusal(f"widen: {COUNT:,} records can't be converted")
+write_layout("old", OLD_LAYOUT)
 
 set_last_digit(b"x")
 expect_refusal(f"record {COUNT}: due")
