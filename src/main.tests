@@ -390,3 +390,26 @@ test "a record that's spoiled after the check stops the conversion until it's me
     expect_to_finish(new_bills.repeat(200))
   })
 }
+
+// The change keeps the file's size, so only its time of modification gives it away.
+test "a record that's spoiled before the journal is made stops the conversion from starting"
+    with scenarios {
+  operation = each(1..=40)
+  spoiled = old_bills.replace("Ann00125", "Ann0x125")
+  with_bills(old_bills, () => {
+    (outcome, was_in_time) = sim.pause_at_file_operation(
+      operation,
+      1m,
+      () => run_command(convert_bills),
+      _ => {
+        write_file("bills", spoiled)
+        read_file("bills.widen") is none
+      },
+    )
+    if operation == 40 { expect was_in_time == false }  // So no operation was left out.
+    if was_in_time == false { return }
+
+    expect outcome.exit_code != 0
+    expect_untouched(spoiled)
+  })
+}
