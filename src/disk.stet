@@ -21,18 +21,45 @@ pub fn refuse_if_added_to(file: io.File, own_size: Size) {
   })
 }
 
+spec fn is_written(file: io.File, offset: Int) -> Bool {
+  any io.File.write_at(written, at, bytes) returned _ {
+    written.name == file.name and at <= offset < at + bytes.size
+  }
+}
+
 // Grows a file from `old_size` to `new_size`, with disk space behind every byte, even in old holes.
 //
 // The new part is written once as well as allocated. If the first write to a block fails to sync,
 // the block can read as zeros until it's cut off, however often it's written again. That has to
 // happen now, while the block holds nothing and can still be cut off.
 pub fn reserve(file: io.File, old_size: Size, new_size: Size) {
+  // The whole size is allocated, and all of the new part is written and synced.
+  claim if succeeds and new_size > 0 {
+    any Disk.reserve(_, at, size) returned :done { at == 0 and size == new_size }
+  }
+
+  claim if succeeds {
+    every offset in old_size..new_size { is_written(file, offset) }
+  }
+
+  claim if succeeds {
+    after io.File.write_at(_, _, _) returned _ { io.File.sync returned _ }
+  }
+
+  // No zero lands on an old record, or on anything that another program has added.
+  claim never uses files except [files.read, Disk.reserve, io.File.write_at, io.File.sync]
+  claim before io.File.write_at(_, at, bytes) {
+    old_size <= at and at + bytes.size <= new_size and refuse_if_added_to(_, old_size) returned _
+  }
+
   if new_size == 0 { return }
   if Disk.reserve(file.handle, 0, new_size) is :failed(reason) { fail file.error(reason) }
   refuse_if_added_to(file, old_size)
 
   zeros = List.filled(min(zeros_per_write, new_size), u8(0))
   for at in old_size..new_size by zeros_per_write {
+    invariant every offset in old_size..min(at, new_size) { is_written(file, offset) }
+
     file.write_at(at, zeros.first_items(new_size - at))
   }
 
