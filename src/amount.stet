@@ -56,6 +56,31 @@ fn Format.column(self, rank: Size) -> Int {
   @width - @style.sign.columns_after - 1 - rank - Int(is_before_point)
 }
 
+// The columns between a leading sign and a trailing one.
+spec fn number_start(style: Style) -> Int {
+  if style.sign is :leading { 1 } else { 0 }
+}
+
+spec fn number_end(style: Style, width: Int) -> Int {
+  if style.sign is :trailing { width - 1 } else { width }
+}
+
+// True if the field has a digit, and has its point and its sign where the style puts them. Nothing
+// but spaces comes before a space or a floating sign.
+spec fn is_amount(style: Style, field: [u8]) -> Bool {
+  (start, end) = (number_start(style), number_end(style, field.size))
+  (any byte in field { byte is '0'..='9' }) and every column, byte in field {
+    if column < start or column >= end {
+      byte is '+' | '-' | ' '
+    } else if style.point is not :implied and column == end - style.places - 1 {
+      byte == if style.point is :dot { '.' } else { ',' }
+    } else if byte is not '0'..='9' {
+      (byte == ' ' or (style.sign is :floating and byte is '+' | '-'))
+        and every earlier in start..column { field[earlier] == ' ' }
+    }
+  }
+}
+
 // What a field holds, apart from its digits. `length` leaves out leading zeros.
 data Reading { is_negative: Bool, length: Size }
 
@@ -85,6 +110,10 @@ spec fn Format.is_read_as(self, field: [u8], reading: Reading) -> Bool {
 fn Format.read(self, field: [u8]) -> Reading? {
   require field.size == @width
   claim if result is some(reading) { @is_read_as(field, reading) }
+  claim (result is not none) == is_amount(@style, field)
+  claim if result is some(reading) and reading.length > 0 {
+    field[@column(reading.length - 1)] is '1'..='9'
+  }
 
   var written: Size = 0, length: Size = 0
   while written < @digit_count() and field[@column(written)].is_digit() {
@@ -156,6 +185,25 @@ spec fn digit_at(style: Style, field: [u8], power: Int) -> Int {
   if 0 <= column < field.size and field[column] is '0'..='9' { field[column] - '0' } else { 0 }
 }
 
+// True if a field of this format has a column for each digit of the amount that isn't a zero, and
+// for its sign. It also needs one for each place after a written point, and for at least one digit.
+spec fn has_room(to: Format, from: Style, source: [u8]) -> Bool {
+  style = to.style
+  point_width = if style.point is :implied { 0 } else { 1 }
+  minus_width = if style.sign is :floating and source.has('-') { 1 } else { 0 }
+  room = number_end(style, to.width) - number_start(style) - point_width - minus_width
+  (style.sign is not :unsigned or not source.has('-'))
+    and room >= 1
+    and (style.point is :implied or room >= style.places)
+    and every power: Int {
+      if digit_at(from, source, power) != 0 { -style.places <= power < room - style.places }
+    }
+}
+
+spec fn is_spaces(field: [u8]) -> Bool {
+  every byte in field { byte == ' ' }
+}
+
 // Fills `target` with the amount that's in `source`. A blank field stays blank.
 pub fn convert(from: Format, source: [u8], to: Format, edit target: [u8]) fails Misfit {
   require source.size == from.width, target.size == to.width
@@ -169,8 +217,12 @@ pub fn convert(from: Format, source: [u8], to: Format, edit target: [u8]) fails 
 
   claim if succeeds { target.has('-') == source.has('-') }
 
+  // An amount is only refused if it's malformed, or the new field has no room for it.
+  claim succeeds
+    == (is_spaces(source) or (is_amount(from.style, source) and has_room(to, from.style, source)))
+
   // A missing amount never becomes a zero.
-  claim if is_blank(source) { succeeds and is_blank(target) }
+  claim if is_spaces(source) { succeeds and is_spaces(target) }
 
   target.fill(' ')
   reading = from.read(source) else {
@@ -184,10 +236,13 @@ pub fn convert(from: Format, source: [u8], to: Format, edit target: [u8]) fails 
       if from.rank(column) is some(dropped) and dropped < rank { source[column] == '0' }
     }
 
+    prove digit_at(from.style, source, rank - from.style.places) == source[from.column(rank)] - '0'
     if source[from.column(rank)] != '0' { fail Misfit.too_precise }
   }
 
   length = if reading.length == 0 { 0 } else { reading.length + shift }
+  prove reading.length == 0
+    or digit_at(from.style, source, reading.length - 1 - from.style.places) != 0
   written = to.digits_to_write(length, reading.is_negative)
   for rank in 0..written {
     invariant every column in 0..target.size {
