@@ -1,5 +1,6 @@
 // Rewrites an amount from one fixed-width format to another. It moves digits and does no
 // arithmetic, so an amount can have any length and is never rounded.
+part proofs/amount
 
 pub const max_width = 1 << 30
 
@@ -200,6 +201,26 @@ spec fn has_room(to: Format, from: Style, source: [u8]) -> Bool {
     }
 }
 
+// True if an amount has just the padding and the sign that the style asks for.
+spec fn is_styled(style: Style, field: [u8]) -> Bool {
+  (start, end) = (number_start(style), number_end(style, field.size))
+  has_own_sign = style.sign is :leading | :trailing
+
+  // Zeros before this column are padding. It's the last one before the point, or the last of all.
+  units = if style.point is :implied { end - 1 } else { end - style.places - 2 }
+  every column, byte in field {
+    match byte {
+      '+' => has_own_sign
+      '-' => has_own_sign or column == start or column < units
+      ' ' => style.padding is :spaces and start <= column < units
+      '0' => style.padding is :zeros
+        or column >= units
+        or (column > start and field[column - 1] is '0'..='9')
+      else => true
+    }
+  }
+}
+
 spec fn is_spaces(field: [u8]) -> Bool {
   every byte in field { byte == ' ' }
 }
@@ -216,6 +237,11 @@ pub fn convert(from: Format, source: [u8], to: Format, edit target: [u8]) fails 
   }
 
   claim if succeeds { target.has('-') == source.has('-') }
+
+  // The point, the sign and the padding stand where the new format says.
+  claim if succeeds and not is_spaces(source) {
+    is_amount(to.style, target) and is_styled(to.style, target)
+  }
 
   // An amount is only refused if it's malformed, or the new field has no room for it.
   claim succeeds
@@ -259,4 +285,6 @@ pub fn convert(from: Format, source: [u8], to: Format, edit target: [u8]) fails 
   }
 
   to.write_marks(edit target, written, reading.is_negative)
+  proof written_is_amount(to, target, written, reading.is_negative)
+  proof written_is_styled(to, target, written, reading.is_negative)
 }
