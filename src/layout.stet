@@ -3,7 +3,9 @@ import system
 import ./amount { Format, Padding, Places, Point, Sign, Style, Width }
 
 pub type Kind = text | amount(Format)
+
 pub data Field { name: Text, start: Size, width: Width, kind: Kind }
+  where if kind is :amount(format) { format.width == width } else { true }
 
 pub table Ending | bytes: Str {
   nothing        | ""
@@ -12,7 +14,12 @@ pub table Ending | bytes: Str {
 }
 
 // `size` is the size of a record, with its ending.
-pub data Layout { fields: List<Field>, ending: Ending, size: Width }
+pub type Layout {
+  pub readonly fields: List<Field>,
+  pub readonly ending: Ending,
+  pub readonly size: Width,
+}
+  claim tile(@fields, @size - @ending.bytes.size)
 
 pub table Mistake | message: Str {
   not_a_field     | "expected NAME text WIDTH, NAME amount WIDTH [OPTION...] or ending=ENDING"
@@ -35,6 +42,17 @@ Invalid is Shown {
 }
 
 pub fn Field.end(self) -> Int { @start + @width }
+
+// True if the fields cover the first `size` bytes of a record, in order, with no gap or overlap.
+pub spec fn tile(fields: [Field], size: Int) -> Bool {
+  size == (if fields.last() is some(last) { last.start + last.width } else { 0 })
+    and every index, field in fields {
+      field.start
+          == (if index == 0 { 0 } else { fields[index - 1].start + fields[index - 1].width })
+        and field.start + field.width <= size
+        and every earlier in fields[..index] { earlier.start + earlier.width <= field.start }
+    }
+}
 
 fn parse_places(text: Str) -> Places? { Places.of(try text.parse_digits(10)) }
 fn parse_width(text: Str) -> Width? { Width.of(try text.parse_digits(10)) }
@@ -69,7 +87,8 @@ fn parse_field(words: [Str], start: Size) -> Field fails Mistake {
 }
 
 // A layout as far as it has been read.
-data Draft { fields: List<Field> = [], ending: Ending? = none, size: Size = 0 }
+type Draft { fields: List<Field> = [], ending: Ending? = none, size: Size = 0 }
+  claim tile(@fields, @size - (@ending else :nothing).bytes.size)
 
 fn Draft.add_line(edit self, words: [Str]) fails Mistake {
   if @ending is not none { fail Mistake.after_ending }

@@ -4,6 +4,12 @@ import ./layout { Field, Layout }
 
 // Two layouts that a file can be converted between.
 pub type Conversion { pub readonly from: Layout, pub readonly to: Layout }
+  claim @from.size <= @to.size and @from.fields.size == @to.fields.size
+  claim every index, field in @from.fields {
+    @to.fields.get(index) is some(other)
+      and other.name == field.name
+      and (other.kind is :text) == (field.kind is :text)
+  }
 
 pub type Mismatch = different_fields | different_kind(name: Text) | shorter
 
