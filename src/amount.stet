@@ -225,30 +225,30 @@ spec fn is_spaces(field: [u8]) -> Bool {
   every byte in field { byte == ' ' }
 }
 
+// An amount is only refused if it's malformed, or the new field has no room for it.
+pub spec fn fits(from: Format, source: [u8], to: Format) -> Bool {
+  opaque
+  is_spaces(source) or (is_amount(from.style, source) and has_room(to, from.style, source))
+}
+
+// True if `target` has the exact value and the sign of `source`, with its point, sign and padding
+// where the new style says. A missing amount never becomes a zero.
+pub spec fn is_converted(from: Style, source: [u8], to: Style, target: [u8]) -> Bool {
+  opaque
+  (every power: Int { digit_at(to, target, power) == digit_at(from, source, power) })
+    and target.has('-') == source.has('-')
+    and if is_spaces(source) {
+      is_spaces(target)
+    } else {
+      is_amount(to, target) and is_styled(to, target)
+    }
+}
+
 // Fills `target` with the amount that's in `source`. A blank field stays blank.
 pub fn convert(from: Format, source: [u8], to: Format, edit target: [u8]) fails Misfit {
   require source.size == from.width, target.size == to.width
-
-  // The amount keeps its exact value and its sign.
-  claim if succeeds {
-    every power: Int {
-      digit_at(to.style, target, power) == digit_at(from.style, source, power)
-    }
-  }
-
-  claim if succeeds { target.has('-') == source.has('-') }
-
-  // The point, the sign and the padding stand where the new format says.
-  claim if succeeds and not is_spaces(source) {
-    is_amount(to.style, target) and is_styled(to.style, target)
-  }
-
-  // An amount is only refused if it's malformed, or the new field has no room for it.
-  claim succeeds
-    == (is_spaces(source) or (is_amount(from.style, source) and has_room(to, from.style, source)))
-
-  // A missing amount never becomes a zero.
-  claim if is_spaces(source) { succeeds and is_spaces(target) }
+  claim succeeds == fits(from, source, to)
+  claim if succeeds { is_converted(from.style, source, to.style, target) }
 
   target.fill(' ')
   reading = from.read(source) else {

@@ -56,6 +56,54 @@ pub fn Conversion.new(take from: Layout, take to: Layout) -> Conversion fails Mi
   Conversion { from, to }
 }
 
+// A record's bytes for one of its fields.
+spec fn contents_of(field: Field, record: [u8]) -> [u8] {
+  if field.start + field.width > record.size { return [] }
+  record[field.start..field.start + field.width]
+}
+
+// A text's byte in any column, as if its padding went on forever.
+spec fn padded(text: [u8], column: Int) -> u8 { text.get(column) else ' ' }
+
+spec fn field_fits(from: Field, source: [u8], to: Field) -> Bool {
+  if from.kind is :amount(old_format) and to.kind is :amount(new_format) {
+    amount.fits(old_format, source, new_format)
+  } else {
+    every column in to.width..source.size { source[column] == ' ' }
+  }
+}
+
+spec fn is_field_converted(from: Field, source: [u8], to: Field, target: [u8]) -> Bool {
+  if from.kind is :amount(old_format) and to.kind is :amount(new_format) {
+    amount.is_converted(old_format.style, source, new_format.style, target)
+  } else {
+    every column in 0..max(source.size, target.size) {
+      padded(target, column) == padded(source, column)
+    }
+  }
+}
+
+// True if an old record ends as it should, and each of its fields fits the new layout.
+pub spec fn Conversion.fits(self, source: [u8]) -> Bool {
+  opaque
+  source.ends_with(@from.ending.bytes) and every index, from in @from.fields {
+    field_fits(from, contents_of(from, source), @to.fields[index])
+  }
+}
+
+// True if `target` is a whole new record, and each of its fields has what that field of `source`
+// had.
+pub spec fn Conversion.is_converted(self, source: [u8], target: [u8]) -> Bool {
+  opaque
+  source.size == @from.size
+    and target.size == @to.size
+    and target.ends_with(@to.ending.bytes)
+    and every index, from in @from.fields {
+      to = @to.fields[index]
+      is_field_converted(from, contents_of(from, source), to, contents_of(to, target))
+    }
+}
+
 // Text is padded with spaces on the right. Returns false if anything but those would be cut off.
 fn convert_text(source: [u8], edit target: [u8]) -> Bool {
   kept = min(source.size, target.size)
@@ -65,6 +113,10 @@ fn convert_text(source: [u8], edit target: [u8]) -> Bool {
 }
 
 fn convert_field(from: Field, source: [u8], to: Field, edit target: [u8]) fails Misfit {
+  require source.size == from.width, target.size == to.width
+  claim succeeds == field_fits(from, source, to)
+  claim if succeeds { is_field_converted(from, source, to, target) }
+
   if from.kind is :amount(old_format) and to.kind is :amount(new_format) {
     amount.convert(old_format, source, new_format, edit target) catch reason {
       fail Misfit.bad_amount(from.name, source, reason)
@@ -77,12 +129,22 @@ fn convert_field(from: Field, source: [u8], to: Field, edit target: [u8]) fails 
 // Fills `target` with the new form of the old record in `source`.
 pub fn Conversion.convert(self, source: [u8], edit target: [u8]) fails Misfit {
   require source.size == @from.size, target.size == @to.size
+  claim never panics
+  claim succeeds == @fits(source)
+  claim if succeeds { @is_converted(source, target) }
 
   if not source.ends_with(@from.ending.bytes) { fail Misfit.bad_ending }
   ending = @to.ending.bytes
   target[target.size - ending.size..].copy_from(ending.bytes)
 
   for index, from in @from.fields {
+    invariant target.ends_with(ending)
+    invariant every done in 0..index {
+      (was, now) = (@from.fields[done], @to.fields[done])
+      field_fits(was, contents_of(was, source), now)
+        and is_field_converted(was, contents_of(was, source), now, contents_of(now, target))
+    }
+
     to = @to.fields[index]
     convert_field(from, source[from.start..from.end()], to, edit target[to.start..to.end()])
   }
