@@ -150,6 +150,12 @@ pub fn Conversion.convert(self, source: [u8], edit target: [u8]) fails Misfit {
   }
 }
 
+// The record with this index, in a run of records of one size.
+pub spec fn nth(run: [u8], size: amount.Width, index: Int) -> [u8] {
+  if index < 0 or (index + 1) * size > run.size { return [] }
+  run[index * size..(index + 1) * size]
+}
+
 // Converts the record with this index in a run of old records, to its place in a run of new ones.
 pub fn Conversion.convert_at(self, index: Size, sources: [u8], edit targets: [u8]) fails Misfit {
   source = sources[index * @from.size..(index + 1) * @from.size]

@@ -15,9 +15,20 @@ pub fn count_records(file_size: Size, conversion: Conversion) -> Size fails Refu
   file_size / record_size
 }
 
+spec fn first_records_fit(contents: [u8], count: Int, conversion: Conversion) -> Bool {
+  every index in 0..count {
+    conversion.fits(record.nth(contents, conversion.from.size, index))
+  }
+}
+
 // Converts each record and throws the result away, so the check can't differ from the real thing.
 fn check_records(file: io.File, count: Size, conversion: Conversion, chunk_bytes: Width) {
   claim if succeeds { Conversion.convert never failed }
+  claim every contents: List<u8> {
+    if io.holds(file.name, contents) and not fails io.Error(_) {
+      succeeds == first_records_fit(contents, count, conversion)
+    }
+  }
 
   size = conversion.from.size
   chunk_count = chunk_bytes.ceil_div(size)
@@ -26,10 +37,27 @@ fn check_records(file: io.File, count: Size, conversion: Conversion, chunk_bytes
   var misfit_count = 0, listed = List<BadRecord>()
   for first in 0..count by chunk_count {
     invariant misfit_count >= 0 and (misfit_count > 0 or Conversion.convert never failed)
+    invariant every contents: List<u8> {
+      if io.holds(file.name, contents) {
+        (misfit_count == 0) == first_records_fit(contents, min(first, count), conversion)
+      }
+    }
 
     in_chunk = min(chunk_count, count - first)
     disk.read_into(file, first * size, edit chunk[..in_chunk * size])
     for index in 0..in_chunk {
+      invariant every contents: List<u8> {
+        if io.holds(file.name, contents) {
+          (misfit_count == 0) == first_records_fit(contents, first + index, conversion)
+        }
+      }
+
+      prove every contents: List<u8> {
+        if io.holds(file.name, contents) {
+          record.nth(contents, size, first + index) == chunk[index * size..(index + 1) * size]
+        }
+      }
+
       conversion.convert(chunk[index * size..(index + 1) * size], edit scratch) catch misfit {
         misfit_count += 1
         if listed.size < max_listed { listed.push(BadRecord { number: first + index + 1, misfit }) }
@@ -42,7 +70,19 @@ fn check_records(file: io.File, count: Size, conversion: Conversion, chunk_bytes
 
 // Returns the number of records, if all of them fit the new layout.
 pub fn check(file: io.File, conversion: Conversion) -> Size {
+  claim never uses files except [files.read]
   claim if succeeds { Conversion.convert never failed }
+
+  // It passes just if the file is a whole number of records, and every one of them fits.
+  claim every contents: List<u8> {
+    count = contents.size / conversion.from.size
+    if io.holds(file.name, contents) and not fails io.Error(_) {
+      succeeds
+          == (contents.size == count * conversion.from.size
+            and first_records_fit(contents, count, conversion))
+        and (fails or result == count)
+    }
+  }
 
   file.fail_if_changed(() => {
     count = count_records(file.size(), conversion)
