@@ -28,14 +28,45 @@ fn commit(file: io.File, edit log: Journal, progress: Progress, batch_checksum: 
   log.commit(State { plan, stage: :moving, progress, batch_checksum, sample_checksum })
 }
 
+// Reads the batch's old records from the place where the journal says that they are.
+fn read_old_records(file: io.File, log: Journal, batch: Batch, edit old_records: List<u8>) {
+  claim never uses files except [files.read]
+  claim if succeeds and log.state.progress.journaled > 0 {
+    any Journal.read_batch(_) returned journaled { journaled == old_records }
+  }
+
+  claim every contents: List<u8> {
+    size = log.state.plan.shape.old_size
+    if succeeds and log.state.progress.journaled == 0 and io.holds(file.name, contents) {
+      old_records.size == batch.count() * size
+        and appears_at(contents, old_records, batch.first * size)
+    }
+  }
+
+  if log.state.progress.journaled > 0 {
+    old_records = log.read_batch()
+  } else {
+    size = log.state.plan.shape.old_size
+    set_size(edit old_records, batch.count() * size)
+    disk.read_into(file, batch.first * size, edit old_records)
+  }
+}
+
 // Every record passed the check, so one only fails here if another program has changed it since.
 fn convert_batch(conversion: Conversion, batch: Batch, edit buffers: Buffers) fails BadRecord {
   claim if succeeds {
     buffers.new_records.size == batch.count() * conversion.to.size
+      and conversion.are_converted(buffers.old_records, buffers.new_records, batch.count())
   }
+
+  claim buffers.old_records == old buffers.old_records
+  claim succeeds == conversion.all_fit(buffers.old_records, batch.count())
 
   set_size(edit buffers.new_records, batch.count() * conversion.to.size)
   for index in 0..batch.count() {
+    invariant conversion.all_fit(buffers.old_records, index)
+    invariant conversion.are_converted(buffers.old_records, buffers.new_records, index)
+
     conversion.convert_at(index, buffers.old_records, edit buffers.new_records) catch misfit {
       fail BadRecord { number: batch.first + index + 1, misfit }
     }
@@ -45,7 +76,11 @@ fn convert_batch(conversion: Conversion, batch: Batch, edit buffers: Buffers) fa
 // The only write to the records' file once the space is reserved.
 fn overwrite(file: io.File, log: Journal, at: Size, new_records: [u8]) {
   proved require log.state.plan.shape.is_spare(log.state.progress, at, at + new_records.size)
-  claim before io.File.write_at(_, start, bytes) { start == at and bytes.size == new_records.size }
+  claim never uses files except [io.File.write_at, io.File.sync]
+  claim before io.File.write_at(written, start, bytes) {
+    written.name == file.name and start == at and bytes == new_records
+  }
+
   claim if succeeds { io.File.write_at returned _ }
   claim if succeeds {
     after io.File.write_at(_, _, _) returned _ { io.File.sync returned _ }
@@ -63,12 +98,36 @@ fn move_batch(
   edit buffers: Buffers,
 ) {
   proved require log.state.progress.next_batch(log.state.plan.capacity) == batch
+  proved require conversion.from.size == log.state.plan.shape.old_size
   proved require conversion.to.size == log.state.plan.shape.new_size
+  claim never uses files except [read_old_records, Journal.write_batch, commit, overwrite]
+
+  // The journal gets the batch's old records, and the file gets each one, converted, at the new
+  // place for its number.
+  claim before read_old_records(from, journal, read, _) {
+    from.name == file.name
+      and journal.state == old log.state
+      and read == batch
+      and overwrite never called
+  }
+
+  claim before Journal.write_batch(_, journaled) {
+    any read_old_records(_, _, _, old_records) returned _ { journaled == old_records }
+  }
+
+  claim before overwrite(to, _, at, new_records) {
+    to.name == file.name
+      and at == batch.first * conversion.to.size
+      and new_records.size == batch.count() * conversion.to.size
+      and any read_old_records(_, _, _, old_records) returned _ {
+        conversion.are_converted(old_records, new_records, batch.count())
+      }
+  }
 
   // The journal never says that records are somewhere until they're durable there.
-  claim before commit(_, _, progress, _) {
+  claim before commit(_, _, progress, checksum) {
     if progress.journaled > 0 {
-      Journal.write_batch returned _
+      Journal.write_batch returned checksum
         and progress == Progress { pending: batch.end, journaled: batch.count() }
     } else {
       overwrite returned _ and progress.pending == batch.first
@@ -77,13 +136,7 @@ fn move_batch(
 
   shape = log.state.plan.shape
   is_journaled = log.state.progress.journaled > 0
-  if is_journaled {
-    buffers.old_records = log.read_batch()
-  } else {
-    set_size(edit buffers.old_records, batch.count() * shape.old_size)
-    disk.read_into(file, batch.first * shape.old_size, edit buffers.old_records)
-  }
-
+  read_old_records(file, log, batch, edit buffers.old_records)
   convert_batch(conversion, batch, edit buffers)
 
   if shape.overlaps(batch) and not is_journaled {
@@ -98,6 +151,7 @@ fn move_batch(
 
 // Moves every record that's still pending.
 pub fn finish(file: io.File, edit log: Journal, conversion: Conversion) {
+  require conversion.from.size == log.state.plan.shape.old_size
   require conversion.to.size == log.state.plan.shape.new_size
   claim if succeeds { log.state.progress.pending == 0 }
   claim never uses files except [

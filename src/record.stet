@@ -156,8 +156,29 @@ pub spec fn nth(run: [u8], size: amount.Width, index: Int) -> [u8] {
   run[index * size..(index + 1) * size]
 }
 
+// True if each of the first `count` old records fits.
+pub spec fn Conversion.all_fit(self, sources: [u8], count: Int) -> Bool {
+  every index in 0..count { @fits(nth(sources, @from.size, index)) }
+}
+
+// True if each of the first `count` new records is the old one with the same index, converted.
+pub spec fn Conversion.are_converted(self, sources: [u8], targets: [u8], count: Int) -> Bool {
+  every index in 0..count {
+    @is_converted(nth(sources, @from.size, index), nth(targets, @to.size, index))
+  }
+}
+
 // Converts the record with this index in a run of old records, to its place in a run of new ones.
 pub fn Conversion.convert_at(self, index: Size, sources: [u8], edit targets: [u8]) fails Misfit {
+  claim succeeds == @fits(nth(sources, @from.size, index))
+  claim if succeeds {
+    @is_converted(nth(sources, @from.size, index), nth(targets, @to.size, index))
+  }
+
+  claim every earlier in 0..index {
+    nth(targets, @to.size, earlier) == nth(old targets, @to.size, earlier)
+  }
+
   source = sources[index * @from.size..(index + 1) * @from.size]
   @convert(source, edit targets[index * @to.size..(index + 1) * @to.size])
 }

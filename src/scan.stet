@@ -15,18 +15,12 @@ pub fn count_records(file_size: Size, conversion: Conversion) -> Size fails Refu
   file_size / record_size
 }
 
-spec fn first_records_fit(contents: [u8], count: Int, conversion: Conversion) -> Bool {
-  every index in 0..count {
-    conversion.fits(record.nth(contents, conversion.from.size, index))
-  }
-}
-
 // Converts each record and throws the result away, so the check can't differ from the real thing.
 fn check_records(file: io.File, count: Size, conversion: Conversion, chunk_bytes: Width) {
   claim if succeeds { Conversion.convert never failed }
   claim every contents: List<u8> {
     if io.holds(file.name, contents) and not fails io.Error(_) {
-      succeeds == first_records_fit(contents, count, conversion)
+      succeeds == conversion.all_fit(contents, count)
     }
   }
 
@@ -39,7 +33,7 @@ fn check_records(file: io.File, count: Size, conversion: Conversion, chunk_bytes
     invariant misfit_count >= 0 and (misfit_count > 0 or Conversion.convert never failed)
     invariant every contents: List<u8> {
       if io.holds(file.name, contents) {
-        (misfit_count == 0) == first_records_fit(contents, min(first, count), conversion)
+        (misfit_count == 0) == conversion.all_fit(contents, min(first, count))
       }
     }
 
@@ -48,7 +42,7 @@ fn check_records(file: io.File, count: Size, conversion: Conversion, chunk_bytes
     for index in 0..in_chunk {
       invariant every contents: List<u8> {
         if io.holds(file.name, contents) {
-          (misfit_count == 0) == first_records_fit(contents, first + index, conversion)
+          (misfit_count == 0) == conversion.all_fit(contents, first + index)
         }
       }
 
@@ -78,8 +72,7 @@ pub fn check(file: io.File, conversion: Conversion) -> Size {
     count = contents.size / conversion.from.size
     if io.holds(file.name, contents) and not fails io.Error(_) {
       succeeds
-          == (contents.size == count * conversion.from.size
-            and first_records_fit(contents, count, conversion))
+          == (contents.size == count * conversion.from.size and conversion.all_fit(contents, count))
         and (fails or result == count)
     }
   }
