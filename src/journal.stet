@@ -120,6 +120,18 @@ pub fn remove(records: Path) fails io.Error {
 pub fn Journal.commit(edit self, state: State) fails io.Error {
   claim @state == if succeeds { state } else { old @state }
   claim if succeeds { io.File.write_at.calls.size == 2 }
+
+  // Each copy gets the new state, and one is synced before the other is touched.
+  claim if succeeds {
+    io.File.write_at(_, 0, _) returned _ and io.File.write_at(_, copy_size, _) returned _
+  }
+
+  claim before io.File.write_at(written, _, block) {
+    written.name == old @file.name
+      and block == encode(state)
+      and after io.File.write_at(_, _, _) returned _ { io.File.sync returned _ }
+  }
+
   claim if succeeds {
     after io.File.write_at(_, _, _) returned _ { io.File.sync returned _ }
   }
@@ -136,7 +148,15 @@ pub fn Journal.commit(edit self, state: State) fails io.Error {
 // Makes old records durable, and returns the checksum for the state that will refer to them.
 pub fn Journal.write_batch(self, old_records: [u8]) -> u64 fails io.Error {
   require @state.progress.journaled == 0
-  claim if succeeds { io.File.write_at returned _ }
+  proved require @state.progress.journaled == 0
+  claim if succeeds {
+    io.File.write_at returned _ and result == xxh.xxh64(old_records)
+  }
+
+  claim before io.File.write_at(written, at, bytes) {
+    written.name == @file.name and at == batch_start and bytes == old_records
+  }
+
   claim if succeeds {
     after io.File.write_at(_, _, _) returned _ { io.File.sync returned _ }
   }
@@ -147,6 +167,13 @@ pub fn Journal.write_batch(self, old_records: [u8]) -> u64 fails io.Error {
 }
 
 pub fn Journal.read_batch(self) -> List<u8> {
+  claim never uses files except [files.read]
+  claim if succeeds {
+    result.size == @state.progress.journaled * @state.plan.shape.old_size
+      and xxh.xxh64(result) == @state.batch_checksum
+      and io.File.read_exact(_, batch_start, _) returned some(result)
+  }
+
   size = @state.progress.journaled * @state.plan.shape.old_size
   if @file.read_exact(batch_start, size) is some(old_records)
       and xxh.xxh64(old_records) == @state.batch_checksum {
@@ -159,6 +186,8 @@ pub fn Journal.read_batch(self) -> List<u8> {
 // Gives back the batch's space. The state stays, so that the file can't be converted a second time.
 pub fn Journal.shrink(self) fails io.Error {
   require @state.is_finished()
+  proved require @state.is_finished()
+  claim before io.File.resize(cut, size) { cut.name == @file.name and size == batch_start }
 
   @file.resize(batch_start)
   @file.sync()

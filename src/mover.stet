@@ -17,8 +17,14 @@ fn set_size(edit buffer: List<u8>, size: Size) {
 
 fn commit(file: io.File, edit log: Journal, progress: Progress, batch_checksum: u64 = 0) {
   claim if succeeds {
-    log.state.plan == old log.state.plan and log.state.progress == progress
+    log.state.plan == old log.state.plan
+      and log.state.progress == progress
+      and log.state.stage is :moving
+      and log.state.batch_checksum == batch_checksum
   }
+
+  claim never uses files except [files.read, Journal.commit]
+  claim Journal.commit.calls.size <= 1
 
   plan = log.state.plan
   (size, own_size) = (file.size(), plan.shape.new_file_size())
@@ -149,22 +155,30 @@ fn move_batch(
   commit(file, edit log, Progress { pending: batch.first })
 }
 
+// Ends the stage `reserving`. On a resume it's needed too, since an earlier run may have left a
+// state that can be read but isn't durable yet.
+fn confirm(file: io.File, edit log: Journal) {
+  claim never uses files except [commit]
+  claim before commit(_, _, progress, checksum) {
+    progress == old log.state.progress and checksum == old log.state.batch_checksum
+  }
+
+  commit(file, edit log, log.state.progress, log.state.batch_checksum)
+}
+
 // Moves every record that's still pending.
 pub fn finish(file: io.File, edit log: Journal, conversion: Conversion) {
   require conversion.from.size == log.state.plan.shape.old_size
   require conversion.to.size == log.state.plan.shape.new_size
   claim if succeeds { log.state.progress.pending == 0 }
-  claim never uses files except [
-    files.read,
-    overwrite,
-    Journal.write_batch,
-    Journal.commit,
-    Journal.shrink,
-  ]
+  claim never uses files except [confirm, move_batch, Journal.shrink]
 
-  // This ends the stage `reserving`. On a resume it's needed too, since an earlier run may have
-  // left a state that can be read but isn't durable yet.
-  commit(file, edit log, log.state.progress, log.state.batch_checksum)
+  // No record moves until both copies of the state say `moving`, and they never say otherwise
+  // again.
+  claim before move_batch(_, _, _, _, _) { Journal.commit returned _ }
+  claim before Journal.commit(_, state) { state.stage is :moving }
+
+  confirm(file, edit log)
 
   var buffers = Buffers {}
   while log.state.progress.next_batch(log.state.plan.capacity) is some(batch) {
