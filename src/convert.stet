@@ -8,13 +8,28 @@ import ./prepare
 import ./record { Conversion }
 import ./refusal { Refusal }
 
+// True if this journal was found beside the file, and has been matched to it and to the layouts.
+spec fn is_matched(log: Journal, conversion: Conversion) -> Bool {
+  (any journal.open_to_write(_) returned some(found) { found.state == log.state })
+    and fingerprint.verify(log.state, _, conversion) returned _
+}
+
 // Returns the journal of an earlier run, if that got as far as moving records.
 fn resume(path: Path, edit file: io.File, conversion: Conversion) -> Journal? {
+  claim never uses files except [files.read, journal.open_to_write, prepare.undo]
+  claim before prepare.undo(_, _, log) { is_matched(log, conversion) }
+  claim if succeeds {
+    match result {
+      some(log) => is_matched(log, conversion) and log.state.stage is :moving
+      none => journal.open_to_write returned none or prepare.undo returned _
+    }
+  }
+
   log = try journal.open_to_write(path)
   fingerprint.verify(log.state, file, conversion)
   if log.state.stage is :moving { return log }
 
-  prepare.undo(path, edit file, log.state.plan.shape)
+  prepare.undo(path, edit file, log)
   none
 }
 
@@ -29,8 +44,20 @@ fn open_alone(path: Path) -> io.File {
 
 // Returns the number of records.
 pub fn run(path: Path, conversion: Conversion, batch_size: Width) -> Size {
-  // No record moves unless this run has done the check and the reservation, or an earlier one has.
-  claim before mover.finish(_, log, _) { prepare.begin returned _ or log.state.stage is :moving }
+  claim never uses files except [open_alone, resume, prepare.begin, mover.finish]
+  claim before resume(_, _, _) { io.File.lock returned _ }
+
+  // No record moves unless this run has done the check and the reservation, or an earlier one has
+  // and left a journal that matches.
+  claim before mover.finish(_, log, _) {
+    (any prepare.begin(_, _, _, _) returned begun { begun.state == log.state })
+      or (log.state.stage is :moving and is_matched(log, conversion))
+  }
+
+  // Once a record may have moved, the conversion is never begun again or undone.
+  claim before prepare.begin(_, _, _, _) { resume returned none and mover.finish never called }
+  claim before prepare.undo(_, _, _) { mover.finish never called }
+  claim if succeeds { mover.finish returned _ }
 
   var file = open_alone(path)
   var log =

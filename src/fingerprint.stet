@@ -43,9 +43,34 @@ pub fn file_checksum(file: io.File, shape: Shape, progress: Progress) -> u64 fai
 
 // Fails unless the state describes this file and these layouts.
 pub fn verify(state: State, file: io.File, conversion: Conversion) {
-  if state.plan.layouts_checksum != layouts_checksum(conversion) { fail Refusal.other_layouts }
+  claim never uses files except [files.read]
+  claim if succeeds {
+    state.plan.layouts_checksum == layouts_checksum(conversion)
+      and state.plan.shape.is_for(conversion)
+  }
+
+  claim if succeeds {
+    any file_checksum(sampled, shape, progress) returned checksum {
+      sampled.name == file.name
+        and shape == state.plan.shape
+        and progress == state.progress
+        and checksum == state.sample_checksum
+    }
+  }
+
+  claim every contents: List<u8> {
+    shape = state.plan.shape
+    if succeeds and io.holds(file.name, contents) {
+      shape.count * shape.old_size <= contents.size <= shape.count * shape.new_size
+        and (state.stage is :reserving or contents.size == shape.count * shape.new_size)
+    }
+  }
 
   shape = state.plan.shape
+  if state.plan.layouts_checksum != layouts_checksum(conversion) or not shape.is_for(conversion) {
+    fail Refusal.other_layouts
+  }
+
   least_size = if state.stage is :reserving { shape.old_file_size() } else { shape.new_file_size() }
   size = file.size()
   matches =

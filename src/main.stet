@@ -14,6 +14,9 @@ import ./record { Conversion }
 import ./refusal { BadRecord, Refusal }
 import ./scan
 
+// Only `convert` changes any file.
+claim never uses files except [files.read, convert.run]
+
 // Widens the records of a fixed-width file in place.
 type Command =
   // test that every record fits the new layout

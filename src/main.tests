@@ -413,3 +413,59 @@ test "a record that's spoiled before the journal is made stops the conversion fr
     expect_untouched(spoiled)
   })
 }
+
+// Runs a conversion that has to be refused without a change to the file or the journal.
+fn expect_refusal_to_resume(message: Str) {
+  before = (read_file("bills"), scenarios.read_file_bytes("bills.widen"))
+  expect run_command(convert_bills) == refused(message)
+  expect (read_file("bills"), scenarios.read_file_bytes("bills.widen")) == before
+}
+
+fn added_to(own_size: Int) -> Text {
+  "the file has been added to; move all but its first {own_size} bytes elsewhere to go on"
+}
+
+test "an interrupted reservation isn't cut off another file, or for other layouts" with scenarios {
+  with_bills(old_bills, () => {
+    kill_when(old_bills, () => bills_contain("\0"))
+    reserved = read_file("bills") else ""
+
+    write_file("bills", each(reserved.replace("Ann", "Amy"), copy old_bills[..63]))
+    expect_refusal_to_resume(other_file)
+
+    write_file("bills", reserved)
+    write_file("new", new_layout.replace("places=3", "places=2"))
+    expect_refusal_to_resume("the file's journal was made for other layouts")
+  })
+}
+
+// The file is long enough for the part that the journal samples to stay the same.
+test "records that have moved aren't cut off if an earlier journal is restored" with scenarios {
+  bills = old_bills.repeat(200)
+  with_bills(bills, () => {
+    kill_when(bills, () => read_file("bills.widen") is not none)
+    reserving = scenarios.read_file_bytes("bills.widen") else []
+    kill_when(bills, () => bills_contain("Hal 000.700-"))
+    write_file("bills.widen", reserving)
+    expect_refusal_to_resume(added_to(bills.size))
+  })
+}
+
+test "a resume refuses a file whose size, unmoved records or moved ones have changed"
+    with scenarios {
+  with_bills(old_bills, () => {
+    kill_when(old_bills, () => bills_contain("Fay 999.990+"))
+    halfway = read_file("bills") else ""
+    (changed, message): (Text, Text) = each(
+      (halfway.replace("Ann", "Amy"), other_file),
+      (halfway.replace("Gus 000", "Guy 000"), other_file),
+      (halfway[..halfway.size - 1], other_file),
+      (halfway + "\0", added_to(halfway.size)),
+    )
+    write_file("bills", changed)
+    expect_refusal_to_resume(message)
+
+    write_file("bills", halfway)
+    expect_to_finish(new_bills)
+  })
+}

@@ -104,8 +104,7 @@ fn move_batch(
   edit buffers: Buffers,
 ) {
   proved require log.state.progress.next_batch(log.state.plan.capacity) == batch
-  proved require conversion.from.size == log.state.plan.shape.old_size
-  proved require conversion.to.size == log.state.plan.shape.new_size
+  proved require log.state.plan.shape.is_for(conversion)
   claim never uses files except [read_old_records, Journal.write_batch, commit, overwrite]
 
   // The journal gets the batch's old records, and the file gets each one, converted, at the new
@@ -168,8 +167,8 @@ fn confirm(file: io.File, edit log: Journal) {
 
 // Moves every record that's still pending.
 pub fn finish(file: io.File, edit log: Journal, conversion: Conversion) {
-  require conversion.from.size == log.state.plan.shape.old_size
-  require conversion.to.size == log.state.plan.shape.new_size
+  require log.state.plan.shape.is_for(conversion)
+  proved require log.state.plan.shape.is_for(conversion)
   claim if succeeds { log.state.progress.pending == 0 }
   claim never uses files except [confirm, move_batch, Journal.shrink]
 

@@ -4,6 +4,7 @@
 // backward, so a batch can't land on the records before it. It can land on itself, though, and then
 // it has to be in the journal first.
 import ./amount { Width }
+import ./record { Conversion }
 
 pub const max_file_size = 1 << 56
 
@@ -22,6 +23,10 @@ pub type Place = unmoved(Int) | in_journal(Int) | moved(Int)
 
 pub fn Shape.old_file_size(self) -> Size { @count * @old_size }
 pub fn Shape.new_file_size(self) -> Size { @count * @new_size }
+
+pub fn Shape.is_for(self, conversion: Conversion) -> Bool {
+  @old_size == conversion.from.size and @new_size == conversion.to.size
+}
 
 pub fn Batch.count(self) -> Size { @end - @first }
 

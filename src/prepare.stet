@@ -29,9 +29,21 @@ fn refuse_if_short_of_space(file: io.File, plan: Plan) fails Refusal {
 }
 
 // Cuts off the reserved space, and only then removes the journal, which knows where to cut.
-pub fn undo(path: Path, edit file: io.File, shape: Shape) {
-  disk.refuse_if_added_to(file, shape.old_file_size())
-  match Disk.truncate_and_reopen(file.handle, shape.old_file_size()) {
+pub fn undo(path: Path, edit file: io.File, log: Journal) {
+  // No record has moved, and the cut takes nothing but zeros from after the last old record.
+  proved require log.state.stage is :reserving
+  claim never uses files except [files.read, Disk.truncate_and_reopen, journal.remove]
+  claim before Disk.truncate_and_reopen(_, size) {
+    size == log.state.plan.shape.count * log.state.plan.shape.old_size
+      and disk.refuse_if_added_to(_, size) returned _
+  }
+
+  claim before journal.remove(_) { Disk.truncate_and_reopen returned :ok(_) }
+  claim if succeeds { journal.remove returned _ }
+
+  old_size = log.state.plan.shape.old_file_size()
+  disk.refuse_if_added_to(file, old_size)
+  match Disk.truncate_and_reopen(file.handle, old_size) {
     :ok(handle) => file = io.File.of(handle, path.display())
     :failed(reason) => fail file.error(reason)
   }
@@ -47,6 +59,28 @@ pub fn begin(path: Path, edit file: io.File, conversion: Conversion, batch_size:
   claim before disk.reserve(_, _, _) { scan.check returned _ }
   claim if succeeds {
     last disk.reserve(_, _, size) returned _ and size == result.state.plan.shape.new_file_size()
+  }
+
+  // The journal is for just the records that were checked, and says that none has moved.
+  claim before journal.create(_, state) {
+    any scan.check(_, checked_for) returned count {
+      checked_for == conversion
+        and state.plan.shape.count == count
+        and state.plan.shape.is_for(conversion)
+        and state.stage is :reserving
+        and state.progress == Progress { pending: count }
+    }
+  }
+
+  claim if succeeds { journal.create(_, result.state) returned _ }
+
+  // The zeros begin where the old records end, and a reservation that fails is undone.
+  claim before disk.reserve(_, start, _) {
+    every journal.create(_, state) returned _ { start == state.plan.shape.old_file_size() }
+  }
+
+  claim after journal.create(_, _) returned _ {
+    (fails or disk.reserve returned _) and (disk.reserve never failed io.Error(_) or undo called)
   }
 
   checked = file.stat()
@@ -68,7 +102,7 @@ pub fn begin(path: Path, edit file: io.File, conversion: Conversion, batch_size:
   }
 
   disk.reserve(file, plan.shape.old_file_size(), plan.shape.new_file_size()) catch io.Error(e) {
-    undo(path, edit file, plan.shape)
+    undo(path, edit file, log)
     fail Refusal.no_space(e.unquoted())
   }
 
