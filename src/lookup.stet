@@ -14,6 +14,9 @@ import ./refusal { BadRecord, Refusal }
 import ./scan
 
 fn widened(old_record: [u8], index: Size, conversion: Conversion) -> List<u8> fails BadRecord {
+  claim succeeds == conversion.fits(old_record)
+  claim if succeeds { conversion.is_converted(old_record, result) }
+
   var new_record = List.filled(conversion.to.size, u8(0))
   conversion.convert(old_record, edit new_record) catch misfit {
     fail BadRecord { number: index + 1, misfit }
@@ -23,6 +26,12 @@ fn widened(old_record: [u8], index: Size, conversion: Conversion) -> List<u8> fa
 }
 
 fn read_unbegun(file: io.File, file_size: Size, index: Size, conversion: Conversion) -> List<u8> {
+  claim every contents: List<u8> {
+    if succeeds and io.holds(file.name, contents) {
+      conversion.is_converted(record.nth(contents, conversion.from.size, index), result)
+    }
+  }
+
   count = scan.count_records(file_size, conversion)
   if index >= count { fail Refusal.no_such_record(count) }
   size = conversion.from.size
@@ -35,6 +44,28 @@ fn place_of(state: State, index: Size) -> Place? {
 }
 
 fn read_begun(file: io.File, log: Journal, index: Size, conversion: Conversion) -> List<u8> {
+  claim if succeeds { fingerprint.verify(log.state, _, conversion) returned _ }
+
+  // The answer is the record with this index, from where the journal says that it is.
+  claim every contents: List<u8> {
+    pending = log.state.progress.pending
+    first_journaled = pending - log.state.progress.journaled
+    if succeeds and io.holds(file.name, contents) {
+      if index >= pending {
+        result == record.nth(contents, conversion.to.size, index)
+      } else if index >= first_journaled {
+        any Journal.read_batch(_) returned batch {
+          conversion.is_converted(
+            record.nth(batch, conversion.from.size, index - first_journaled),
+            result,
+          )
+        }
+      } else {
+        conversion.is_converted(record.nth(contents, conversion.from.size, index), result)
+      }
+    }
+  }
+
   fingerprint.verify(log.state, file, conversion)
   shape = log.state.plan.shape
   place = place_of(log.state, index) else fail Refusal.no_such_record(shape.count)
