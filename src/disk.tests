@@ -24,3 +24,14 @@ test "a batch that's written again after a failed sync outlasts a power cut" {
   contents = io.read("bills")
   expect contents.starts_with("old") and contents.count(byte => byte == 'x') == batch.size
 }
+
+test "one added byte is noticed anywhere in the reserved space" {
+  size = 3 * zeros_per_write
+  var contents = concat(["old", List.filled(size - 3, u8(0))])
+  Fs.write_file("bills", contents)
+  refuse_if_added_to(io.open("bills"), 3)
+
+  contents[each(3, 4, zeros_per_write + 3, size - 1)] = 1
+  Fs.write_file("bills", contents)
+  expect refuse_if_added_to(io.open("bills"), 3) fails Refusal(:added_to(3))
+}

@@ -102,6 +102,12 @@ pub fn open_to_write(records: Path) -> Journal? {
 
 // The journal only gets its name once it's whole. It has the same permissions as the records.
 pub fn create(records: Path, state: State) -> Journal {
+  claim if succeeds { result.state == state }
+  claim before io.rename_new(_, _) {
+    disk.reserve(_, 0, state.plan.journal_size()) returned _
+      and after io.File.write_at(_, _, _) returned _ { io.File.sync returned _ }
+  }
+
   draft = draft_beside(records)
   io.remove(draft, durable: false)
   file = io.create_new(draft, replacing: records)

@@ -89,3 +89,9 @@ test "a damaged copy is rewritten before the good one is touched" {
   expect Disk.write_at.calls.last_items(2).map(call => call.args.at)
     == [damaged, copy_size - damaged]
 }
+
+test "a reader that finds neither copy whole looks again, in case they were being written" {
+  _ = create("bills", state_at(4))
+  Disk.read_at.answer_next(:ok(batch_start))  // This read leaves its buffer unfilled.
+  expect reopened().state == state_at(4)
+}

@@ -469,3 +469,29 @@ test "a resume refuses a file whose size, unmoved records or moved ones have cha
     expect_to_finish(new_bills)
   })
 }
+
+test "a converted file is refused once its first 4 KiB have changed" with scenarios {
+  at = each(0, 4095)
+  with_bills(old_bills.repeat(50), () => {
+    expect_to_finish(new_bills.repeat(50))
+    converted = read_file("bills") else ""
+    write_file("bills", "{converted[..at]}x{converted[at + 1..]}")
+    message = "the file was converted, and has been changed or replaced since"
+    expect_refusal_to_resume(message)
+    expect look_up(1) == refused(message)
+  })
+}
+
+// The file shrinks and grows again, and the journal goes and comes back.
+test "a lookup is right while an interrupted reservation is undone and made again" with scenarios {
+  set_time_limit(120s)
+  lookup_command = "lookup bills old new {each(8, 9)}"
+  with_bills(old_bills, () => {
+    kill_when(old_bills, () => bills_contain("\0"))
+    if each(true, false) {
+      scenarios.check_concurrent(lookup_command, convert_bills)
+    } else {
+      scenarios.check_concurrent(convert_bills, lookup_command)
+    }
+  })
+}

@@ -26,6 +26,11 @@ fn commit(file: io.File, edit log: Journal, progress: Progress, batch_checksum: 
   claim never uses files except [files.read, Journal.commit]
   claim Journal.commit.calls.size <= 1
 
+  // The conversion doesn't go on if another program has added to the file, or cut it.
+  claim before Journal.commit(_, state) {
+    last io.File.size returned state.plan.shape.new_file_size()
+  }
+
   plan = log.state.plan
   (size, own_size) = (file.size(), plan.shape.new_file_size())
   if size > own_size { fail Refusal.added_to(own_size) }
