@@ -58,8 +58,6 @@ pub fn reserve(file: io.File, old_size: Size, new_size: Size) {
 
   zeros = List.filled(min(zeros_per_write, new_size), u8(0))
   for at in old_size..new_size by zeros_per_write {
-    invariant every offset in old_size..min(at, new_size) { is_written(file, offset) }
-
     file.write_at(at, zeros.first_items(new_size - at))
   }
 

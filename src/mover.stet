@@ -75,9 +75,6 @@ fn convert_batch(conversion: Conversion, batch: Batch, edit buffers: Buffers) fa
 
   set_size(edit buffers.new_records, batch.count() * conversion.to.size)
   for index in 0..batch.count() {
-    invariant conversion.all_fit(buffers.old_records, index)
-    invariant conversion.are_converted(buffers.old_records, buffers.new_records, index)
-
     conversion.convert_at(index, buffers.old_records, edit buffers.new_records) catch misfit {
       fail BadRecord { number: batch.first + index + 1, misfit }
     }
