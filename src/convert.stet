@@ -36,6 +36,8 @@ fn resume(path: Path, edit file: io.File, conversion: Conversion) -> Journal? {
 // The lock keeps out other conversions. The billing program may know nothing of locks, so the
 // kernel is also asked whether anyone has the file open for writing.
 fn open_alone(path: Path) -> io.File {
+  claim never uses files except [files.read, io.is_open_for_writing, io.open_to_write, io.File.lock]
+
   if io.is_open_for_writing(path) == true { fail Refusal.in_use }
   file = io.open_to_write(path, create: false)
   file.lock(wait: 0s) catch io.Error { reason: :busy, .. } { fail Refusal.in_use }

@@ -46,7 +46,7 @@ pub fn reserve(file: io.File, old_size: Size, new_size: Size) {
     after io.File.write_at(_, _, _) returned _ { io.File.sync returned _ }
   }
 
-  // No zero lands on an old record, or on anything that another program has added.
+  // No zero lands on an old record, and none is written before the search for additions.
   claim never uses files except [files.read, Disk.reserve, io.File.write_at, io.File.sync]
   claim before io.File.write_at(_, at, bytes) {
     old_size <= at and at + bytes.size <= new_size and refuse_if_added_to(_, old_size) returned _

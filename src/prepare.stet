@@ -30,7 +30,8 @@ fn refuse_if_short_of_space(file: io.File, plan: Plan) fails Refusal {
 
 // Cuts off the reserved space, and only then removes the journal, which knows where to cut.
 pub fn undo(path: Path, edit file: io.File, log: Journal) {
-  // No record has moved, and the cut takes nothing but zeros from after the last old record.
+  // No record has moved. The cut is at the end of the old records, and follows a search for
+  // anything that has been added there, which is only tested.
   proved require log.state.stage is :reserving
   claim never uses files except [files.read, Disk.truncate_and_reopen, journal.remove]
   claim before Disk.truncate_and_reopen(_, size) {
