@@ -65,25 +65,49 @@ names in the same order, and the new record can't be shorter than the old.
 
 ## How sure it is
 
-**Proved:**
-- An amount that's converted keeps every digit at its place value, and its sign. A blank one stays
-  blank. Which amounts are refused, how the rest are padded and punctuated, and that each lands in
-  its own field are only tested, against models that use arithmetic.
-- No batch is written over the place where the journal says that any record is. The journal only
-  says that a batch is in it, or has moved, once that batch has been written and synced. That the
-  right bytes are in the batch is only tested.
-- The journal isn't made and the file isn't grown until the check has passed, and it doesn't pass if
-  it meets a misfit. A run only moves records if it has reserved the whole new size, or the journal
-  says that an earlier run did. That the check visits every record, and that a failed reservation is
-  undone, are only tested.
-- A lookup changes no file.
+**Proved,** for every input. What's said of a file's contents supposes that it stays the same while
+it's read.
+- **Amounts.** A converted amount keeps every digit at its place value, and its sign. Its point,
+  sign and padding stand where the new layout says, and a blank one stays blank. An amount is
+  refused just if it's malformed, or the new field has no room for its digits or its sign.
+- **Records.** Fields have no gap or overlap. Each new field holds what the old one of that name
+  held, a text gains or loses only trailing spaces, and the record has the new ending. A record is
+  refused just if a field doesn't fit or its ending is wrong. That a layout file is read as it's
+  written is only tested.
+- **The check.** Unless a file operation fails, it passes just if the file is a whole number of
+  records and every one of them fits. Which misfits it lists, and why, is only tested.
+- **The start.** The journal isn't made and the file isn't grown until the check has passed. A run
+  only moves records if it has allocated the whole new size, and written and synced the new part, or
+  the journal says that an earlier run did. Those writes touch no old record. If one fails, an undo
+  is tried. That it leaves the file as it was is only tested.
+- **Batches.** Each record is read from where the journal says that it is, and is written,
+  converted, at the new place for its number. No batch is written over the place where the journal
+  says that any record is. The journal only says that a batch is in it, or has moved, once those
+  bytes have been written and synced. A conversion that succeeds leaves no record pending.
+- **Undoing.** A reservation is only cut off while the journal says that no record has moved, and
+  at the end of the old records. Both copies of the journal's state stop saying so before the first
+  record moves. Finding what another program has added there is only tested.
+- **Resuming.** A resume cuts and writes nothing until it has the lock, and has matched the journal
+  to the layouts' checksum, the record sizes, the file's size and a checksum of its contents. What
+  those checksums cover, and that a state reads back from the journal as it was saved, are only
+  tested.
+- **Lookups.** The record that's read for a number is the one with that number, from where the
+  journal says that it is, and is converted if it hasn't moved. That a lookup tries again when a
+  running conversion gets in its way is only tested.
+- No command but `convert` changes any file.
+
+The proofs are about one run at a time. That runs with kills between them add up to the right file
+is only tested, as is the command line.
 
 **Tested:** resuming and lookups after a simulated kill, power cut or disk error at each file
-operation; lookups, a second conversion and another program's appends at each point of a conversion;
-and real kills of the built program, on 100 MB in test/kills.py and on 5 GB in slow/huge.sh.
+operation; a batch that's written again after a failed sync; lookups, a second conversion and
+another program's appends at each point of a conversion; a record that's changed between the check
+and the journal's creation; resuming with another file, other layouts or an earlier journal; and
+real kills of the built program, on 100 MB in test/kills.py and on 5 GB in slow/huge.sh.
 
 **Checked as it runs:** the journal's checksums, and that it matches the layouts, the file's size
-and 8 KiB of its contents.
+and 8 KiB of its contents. A change elsewhere in the file that keeps its size isn't noticed once the
+reservation has begun, unless it makes an unmoved record a misfit.
 
 **Assumed:** the disk keeps what it has synced, and a power cut doesn't damage the bytes beside a
 write. A copy-on-write file system, such as Btrfs, can still run out of space after the reservation.
