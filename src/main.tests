@@ -495,3 +495,35 @@ test "a lookup is right while an interrupted reservation is undone and made agai
     }
   })
 }
+
+// Returns the number of the file operation by which a resume cuts off an interrupted reservation.
+fn operation_of_cut() -> Int {
+  for operation in 1..100 {
+    kill_when(old_bills, () => bills_contain("\0"))
+    expect kill_at(operation + 1, convert_bills)
+    if not bills_contain("\0") { return operation }
+  }
+
+  panic("a resume cuts off the reservation")
+}
+
+// Linux has no call that tests a file's size and cuts it in one step, so this ends just short of
+// it.
+test "a record that's added while a reservation is being undone isn't cut off" with scenarios {
+  set_time_limit(120s)
+  with_bills(
+    old_bills,
+    () => for operation in 1..operation_of_cut() {
+      kill_when(old_bills, () => bills_contain("\0"))
+      added = "{read_file("bills") else ""}Ivy00001\n"
+      (outcome, _) = sim.pause_at_file_operation(
+        operation,
+        1m,
+        () => run_command(convert_bills),
+        _ => write_file("bills", added),
+      )
+      expect read_file("bills") == added and outcome.exit_code != 0
+      expect_refusal_to_resume(added_to(old_bills.size))
+    },
+  )
+}
