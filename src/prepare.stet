@@ -42,8 +42,9 @@ pub fn undo(path: Path, edit file: io.File, log: Journal) {
   claim before journal.remove(_) { Disk.truncate_and_reopen returned :ok(_) }
   claim if succeeds { journal.remove returned _ }
 
+  // The search takes a while, and doesn't see what's added once it has begun.
   old_size = log.state.plan.shape.old_file_size()
-  disk.refuse_if_added_to(file, old_size)
+  file.fail_if_changed(() => disk.refuse_if_added_to(file, old_size))
   match Disk.truncate_and_reopen(file.handle, old_size) {
     :ok(handle) => file = io.File.of(handle, path.display())
     :failed(reason) => fail file.error(reason)
