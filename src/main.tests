@@ -527,3 +527,11 @@ test "a record that's added while a reservation is being undone isn't cut off" w
     },
   )
 }
+
+test "a half-made journal doesn't take the room that the next run needs" with scenarios {
+  with_bills(old_bills, () => {
+    main_host().edit_disk(fake => { fake.free_bytes = 8242 })
+    kill_when(old_bills, () => not (read_file("bills.widen-draft") else "").is_empty())
+    expect run_command(convert_bills) == CommandResult { stdout: "8 records converted\n" }
+  })
+}
