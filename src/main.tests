@@ -535,3 +535,12 @@ test "a half-made journal doesn't take the room that the next run needs" with sc
     expect run_command(convert_bills) == CommandResult { stdout: "8 records converted\n" }
   })
 }
+
+test "room that's enough for one run is enough after any fault" with scenarios {
+  set_time_limit(120s)
+  with_bills(old_bills, () => {
+    main_host().edit_disk(fake => { fake.free_bytes = 8242 })
+    _ = simulate(() => run_command(convert_bills))
+    expect_to_finish(new_bills)
+  })
+}
