@@ -100,7 +100,8 @@ pub fn open_to_write(records: Path) -> Journal? {
   open_with(records, path => io.open_to_write(path, create: false))
 }
 
-// The journal only gets its name once it's whole. It has the same permissions as the records.
+// The journal only gets its name once it's whole. It has the same permissions as the records. Any
+// earlier draft has to be removed first.
 pub fn create(records: Path, state: State) -> Journal {
   claim if succeeds { result.state == state }
   claim before io.rename_new(_, _) {
@@ -109,7 +110,6 @@ pub fn create(records: Path, state: State) -> Journal {
   }
 
   draft = draft_beside(records)
-  io.remove(draft, durable: false)
   file = io.create_new(draft, replacing: records)
   disk.reserve(file, 0, state.plan.journal_size())
   for at in [0, copy_size] { file.write_at(at, encode(state)) }
@@ -118,8 +118,12 @@ pub fn create(records: Path, state: State) -> Journal {
   Journal { file: io.open_to_write(path_beside(records), create: false), state, trusted_copy: 0 }
 }
 
-pub fn remove(records: Path) fails io.Error {
+pub fn remove_draft(records: Path) fails io.Error {
   io.remove(draft_beside(records), durable: false)
+}
+
+pub fn remove(records: Path) fails io.Error {
+  remove_draft(records)
   io.remove(path_beside(records))
 }
 

@@ -56,7 +56,14 @@ pub fn undo(path: Path, edit file: io.File, log: Journal) {
 // Returns a journal in the stage `reserving`, once all of the space is reserved.
 pub fn begin(path: Path, edit file: io.File, conversion: Conversion, batch_size: Width) -> Journal {
   // Nothing is written until the check has passed, and a failure to reserve is never ignored.
-  claim never uses files except [files.read, journal.create, journal.remove, disk.reserve, undo]
+  claim never uses files except [
+    files.read,
+    journal.create,
+    journal.remove_draft,
+    journal.remove,
+    disk.reserve,
+    undo,
+  ]
   claim before journal.create(_, _) { scan.check returned _ }
   claim before disk.reserve(_, _, _) { scan.check returned _ }
   claim if succeeds {
@@ -84,6 +91,9 @@ pub fn begin(path: Path, edit file: io.File, conversion: Conversion, batch_size:
   claim after journal.create(_, _) returned _ {
     (fails or disk.reserve returned _) and (disk.reserve never failed io.Error(_) or undo called)
   }
+
+  // A run that was killed may have left a draft, whose space is needed again.
+  journal.remove_draft(path)
 
   checked = file.stat()
   plan = make_plan(scan.check(file, conversion), conversion, batch_size)
