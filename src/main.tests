@@ -1,4 +1,5 @@
 // These tests run the real main on a simulated machine.
+import file_details
 import sim
 import tasks
 import server/scenarios {
@@ -542,5 +543,21 @@ test "room that's enough for one run is enough after any fault" with scenarios {
     main_host().edit_disk(fake => { fake.free_bytes = 8242 })
     _ = simulate(() => run_command(convert_bills))
     expect_to_finish(new_bills)
+  })
+}
+
+// The journal was moved to another disk to save room, and that disk isn't mounted.
+test "a link to a journal that's out of reach isn't taken for no journal" with scenarios {
+  with_bills("abcd", () => {
+    write_file("old", "letter text 1")
+    write_file("new", "letter text 2")
+    kill_when("abcd", () => bills_contain("d "))
+    scenarios.remove_file("bills.widen")
+    main_host().run_function(() => file_details.make_symlink("spare/journal", "bills.widen"))
+
+    failure = CommandResult { exit_code: 3, stderr: "widen: bills.widen: no such file or folder\n" }
+    expect look_up(2) == failure
+    for _ in 0..2 { expect run_command(convert_bills) == failure }
+    expect read_file("bills") == "a b c d "
   })
 }
