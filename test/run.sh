@@ -34,6 +34,16 @@ expect_exit 1 "$PROGRAM" convert bills old new
 expect_text err 'hard links'
 rm soft hard
 
+# Whatever has the journal's name may stand for a begun conversion, even if it can't be read.
+for make in 'ln -s gone' 'ln -s gone/journal' 'ln -s bills.widen' mkdir mkfifo; do
+  $make bills.widen
+  for command in 'status bills' 'check bills old new' 'lookup bills old new 1' 'convert bills old new'
+  do
+    expect_exit 3 timeout 20 "$PROGRAM" $command
+  done
+  rm -d bills.widen  # This fails if a command removed it.
+done
+
 # Another program has the file open to add to it, or has locked it.
 exec 7>> bills
 expect_exit 1 "$PROGRAM" convert bills old new 7>&-
