@@ -84,7 +84,10 @@ fn refuse_other_names(records: Path) {
 }
 
 fn open_with(records: Path, open: fn(Path) -> io.File fails io.Error) -> Journal? {
-  file = open(path_beside(records)) catch io.Error { reason: :missing, .. } {
+  path = path_beside(records)
+  file = open(path) catch io.Error { reason: :missing, .. } {
+    // A link that leads nowhere stands for a journal that's out of reach.
+    if file_details.metadata(path, follow: false)?.kind == :link { fail io.error(path, :missing) }
     refuse_other_names(records)
     return none
   }
@@ -93,7 +96,9 @@ fn open_with(records: Path, open: fn(Path) -> io.File fails io.Error) -> Journal
 }
 
 // Returns none if no conversion has begun.
-pub fn open_to_read(records: Path) -> Journal? { open_with(records, path => io.open(path)) }
+pub fn open_to_read(records: Path) -> Journal? {
+  open_with(records, path => file_details.open_regular_file(path))
+}
 
 // The caller has to hold the records' lock, as it does for `create` and `remove`.
 pub fn open_to_write(records: Path) -> Journal? {
