@@ -55,6 +55,13 @@ expect_text err 'in use'
 expect_exit 0 "$PROGRAM" convert bills old new
 printf 'Ann 001.250+\nBo  009.990-\n' | cmp - bills
 
+# Output may go to a log on the disk that's nearly full.
+printf 'Ann00125\n' > more
+for command in 'status more' 'check more old new' 'lookup more old new 1' 'convert more old new'; do
+  expect_exit 3 sh -c '"$@" > /dev/full' sh "$PROGRAM" $command
+  expect_text err 'standard output: the disk is full'
+done
+
 expect_exit 3 "$PROGRAM" check missing old new
 expect_text err 'no such file or folder'
 
