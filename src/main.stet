@@ -53,13 +53,15 @@ fn read_conversion(old_layout: Path, new_layout: Path) -> Conversion fails BadLa
   Conversion(from, to) catch mismatch { fail BadLayout { message: "{mismatch}" } }
 }
 
+fn print_line(line: Str) fails io.Error { io.write_stdout("{line}\n") }
+
 fn records(count: Int) -> Text { count.with_noun("record", "records") }
 
 fn check(path: Path, conversion: Conversion) {
   if journal.open_to_read(path) is not none { fail Refusal.already_begun }
   count = scan.check(file_details.open_regular_file(path), conversion)
   growth = i128(count) * (conversion.to.size - conversion.from.size)
-  Console.print("{records(count)} can be converted, and the file will grow by {growth} bytes")
+  print_line("{records(count)} can be converted, and the file will grow by {growth} bytes")
 }
 
 fn status(path: Path) -> Text {
@@ -79,13 +81,13 @@ fn run(command: Command) {
     :convert(file, from, to, options) => {
       conversion = read_conversion(from.path(), to.path())
       count = convert.run(file.path(), conversion, options.batch_bytes)
-      Console.print("{records(count)} converted")
+      print_line("{records(count)} converted")
     }
     :lookup(file, from, to, number) => {
       conversion = read_conversion(from.path(), to.path())
       io.write_stdout(lookup.run(file.path(), number - 1, conversion))
     }
-    :status(file) => Console.print(status(file.path()))
+    :status(file) => print_line(status(file.path()))
   }
 }
 
