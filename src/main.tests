@@ -561,3 +561,49 @@ test "a link to a journal that's out of reach isn't taken for no journal" with s
     expect read_file("bills") == "a b c d "
   })
 }
+
+// Lets a running command go on until the file operation with this number, counted from now, and
+// there puts these contents in the file and the journal.
+fn change_at(operation: Int, bills: Str, log: [u8]?) {
+  changed = tasks.Notify.new()
+  _ = sim.pause_at_file_operation(
+    operation,
+    1m,
+    () => changed.wait(1s),
+    _ => {
+      write_file("bills", bills)
+      match log {
+        some(contents) => write_file("bills.widen", contents)
+        none => main_host().run_function(() => journal.remove("bills"))
+      }
+
+      changed.wake_all()
+    },
+  )
+}
+
+// The lookup is held up twice: while a reservation is undone, and while it's made again.
+fn look_up_across_restart(number: Int, first_delay: Int, second_delay: Int) -> CommandResult {
+  reserved = read_file("bills") else ""
+  log = scenarios.read_file_bytes("bills.widen") else []
+  process = scenarios.start_command("lookup bills old new {number}")
+  change_at(first_delay, old_bills, none)
+  change_at(second_delay, reserved, log)
+  exit_code = process.wait_for_exit(1m) else panic("a lookup ends")
+  write_file("bills.widen", log)
+  write_file("bills", reserved)
+  CommandResult { exit_code, stdout: process.stdout(), stderr: process.stderr() }
+}
+
+test "a lookup is right wherever it's held up while a reservation goes and comes back"
+    with scenarios {
+  set_time_limit(120s)
+  with_bills(old_bills, () => {
+    kill_when(old_bills, () => bills_contain("\0"))
+    for first in 1..30 {
+      for second in 1..15 {
+        expect look_up_across_restart(8, first, second) == new_bill(8)
+      }
+    }
+  })
+}
