@@ -76,16 +76,21 @@ fn read_begun(file: io.File, log: Journal, index: Size, conversion: Conversion) 
   }
 }
 
-// What a lookup goes by.
-data View { file_size: Size, state: State? }
+// What a lookup goes by. A reservation and its journal can come and go between two looks, so with
+// no journal, the file's size isn't enough to show that nothing has happened.
+type View = unbegun(io.Stat) | begun(file_size: Int, state: State)
+
+fn view_of(stat: io.Stat, found: State?) -> View {
+  if found is some(state) { :begun(stat.size, state) } else { :unbegun(stat) }
+}
 
 fn current_view(path: Path, file: io.File) -> View {
   state = journal.open_to_read(path)?.state
-  View { file_size: file.size(), state }
+  view_of(file.stat(), state)
 }
 
 fn has_stayed(index: Size, before: View, after: View) -> Bool {
-  if before.state is some(first) and after.state is some(second) {
+  if before is :begun(_, first) and after is :begun(_, second) {
     return first.plan == second.plan and place_of(first, index) == place_of(second, index)
   }
 
@@ -94,12 +99,12 @@ fn has_stayed(index: Size, before: View, after: View) -> Bool {
 
 // Returns none if a running conversion got in the way.
 fn attempt(path: Path, file: io.File, index: Size, conversion: Conversion) -> List<u8>? {
-  file_size = file.size()
+  stat = file.stat()
   found = journal.open_to_read(path)
-  before = View { file_size, state: found?.state }
+  before = view_of(stat, found?.state)
   new_record = match found {
     some(log) => read_begun(file, log, index, conversion)
-    none => read_unbegun(file, file_size, index, conversion)
+    none => read_unbegun(file, stat.size, index, conversion)
   } catch e {
     if current_view(path, file) == before { fail e }
     return none
