@@ -607,3 +607,13 @@ test "a lookup is right wherever it's held up while a reservation goes and comes
     }
   })
 }
+
+// The first run's batch may have been too large for the machine's memory.
+test "a resume can be given a smaller batch" with scenarios {
+  with_bills(old_bills, () => {
+    kill_when(old_bills, () => bills_contain("Hal 000.700-"))
+    expect run_command("convert bills old new --batch-bytes 13").exit_code == 0
+    expect read_file("bills") == new_bills
+    expect scenarios.count_writes_containing("Ann 001.250+\nBo") == 0
+  })
+}
