@@ -617,3 +617,23 @@ test "a resume can be given a smaller batch" with scenarios {
     expect scenarios.count_writes_containing("Ann 001.250+\nBo") == 0
   })
 }
+
+// Counts the writes to the file that have held more than one record.
+fn count_shared_writes() -> Int {
+  new_bills.lines().sum(line => scenarios.count_writes_containing("\n{line}"))
+}
+
+test "wherever a run stopped, only a journaled batch is larger than the resume asks for"
+    with scenarios {
+  operation = each(1..=150)
+  with_bills(old_bills, () => {
+    was_killed = kill_at(operation, convert_bills)
+    if operation == 150 { expect not was_killed }  // So no operation was left out.
+    journaled =
+      main_host().run_function(() => journal.open_to_read("bills")?.state.progress.journaled) else 0
+    earlier = count_shared_writes()
+    expect run_command("convert bills old new --batch-bytes 13").exit_code == 0
+    expect read_file("bills") == new_bills
+    expect count_shared_writes() - earlier == Int(journaled > 0)
+  })
+}
