@@ -33,8 +33,9 @@
   writing.
 - What another program appends during a conversion is kept, and the conversion stops until it has
   been moved elsewhere. A record that's changed so that it no longer fits stops it until it's mended.
-- A resume keeps the batch size that the conversion began with. If no record could have moved yet, it
-  starts over, with a new check.
+- A resume may use a smaller batch than the conversion began with, but not a larger one, and a batch
+  that's already in the journal moves whole. If no record could have moved yet, a resume starts over,
+  with a new check.
 - `check` refuses a file that has a journal.
 - If a converted file's size or first 4 KiB change, `convert` and `lookup` refuse it while the journal
   is there. With the journal removed, pass the new layout twice to look a record up.

@@ -51,7 +51,7 @@ pub fn run(path: Path, conversion: Conversion, batch_size: Width) -> Size {
 
   // No record moves unless this run has done the check and the reservation, or an earlier one has
   // and left a journal that matches.
-  claim before mover.finish(_, log, _) {
+  claim before mover.finish(_, log, _, _) {
     (any prepare.begin(_, _, _, _) returned begun { begun.state == log.state })
       or (log.state.stage is :moving and is_matched(log, conversion))
   }
@@ -64,6 +64,6 @@ pub fn run(path: Path, conversion: Conversion, batch_size: Width) -> Size {
   var file = open_alone(path)
   var log =
     resume(path, edit file, conversion) else prepare.begin(path, edit file, conversion, batch_size)
-  mover.finish(file, edit log, conversion)
+  mover.finish(file, edit log, conversion, batch_size)
   log.state.plan.shape.count
 }

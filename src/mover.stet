@@ -1,5 +1,6 @@
 // Moves the records to their new places, a batch at a time.
 import io
+import ./amount { Width }
 import ./disk
 import ./fingerprint
 import ./journal { Journal, State }
@@ -105,7 +106,7 @@ fn move_batch(
   batch: Batch,
   edit buffers: Buffers,
 ) {
-  proved require log.state.progress.next_batch(log.state.plan.capacity) == batch
+  proved require log.state.progress.next_batch(min(batch.count(), log.state.plan.capacity)) == batch
   proved require log.state.plan.shape.is_for(conversion)
   claim never uses files except [read_old_records, Journal.write_batch, commit, overwrite]
 
@@ -167,8 +168,8 @@ fn confirm(file: io.File, edit log: Journal) {
   commit(file, edit log, log.state.progress, log.state.batch_checksum)
 }
 
-// Moves every record that's still pending.
-pub fn finish(file: io.File, edit log: Journal, conversion: Conversion) {
+// Moves every record that's still pending. A batch can't outgrow the journal's room for it.
+pub fn finish(file: io.File, edit log: Journal, conversion: Conversion, batch_size: Width) {
   require log.state.plan.shape.is_for(conversion)
   proved require log.state.plan.shape.is_for(conversion)
   claim if succeeds { log.state.progress.pending == 0 }
@@ -181,8 +182,11 @@ pub fn finish(file: io.File, edit log: Journal, conversion: Conversion) {
 
   confirm(file, edit log)
 
+  capacity = (batch_size / conversion.to.size).clamp(1, log.state.plan.capacity)
   var buffers = Buffers {}
-  while log.state.progress.next_batch(log.state.plan.capacity) is some(batch) {
+  while log.state.progress.next_batch(capacity) is some(batch) {
+    invariant capacity <= log.state.plan.capacity
+
     move_batch(file, edit log, conversion, batch, edit buffers)
   }
 
