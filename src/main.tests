@@ -1,4 +1,5 @@
 // These tests run the real main on a simulated machine.
+import codec
 import file_details
 import sim
 import tasks
@@ -199,6 +200,20 @@ test "a resume needs the same layouts, however they're spelled" with scenarios {
     write_file("new", "# wider\n" + new_layout.replace("sign=", "  pad=zeros sign="))
     expect run_command("convert bills old new --batch-bytes 1").exit_code == 0
     expect read_file("bills") == new_bills
+  })
+}
+
+// The first version of the program left these when it was killed.
+test "a conversion that the first version began can be read and finished" with scenarios {
+  hex =
+    "776964656e206a6f75726e616c20310a4200427d6ce95407535d85771250288234d9704e85c0b2a41f3c358f5041"
+      + "f5a63f1f949e9c436af0450283e544175a91a583e02f9de045e4090d081fb6564ed16dd19fde0282ed0c83e60206"
+  var block = codec.from_hex(hex) else panic("it's hex")
+  block.grow_to(4096, 0)
+  with_bills("{old_bills[..52]}{new_bills[52..]}", () => {
+    write_file("bills.widen", concat([block, block, "Ed    42\nFay99999\n"]))
+    expect_every_lookup()
+    expect_to_finish(new_bills)
   })
 }
 
