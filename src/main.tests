@@ -652,3 +652,34 @@ test "wherever a run stopped, only a journaled batch is larger than the resume a
     expect count_shared_writes() - earlier == Int(journaled > 0)
   })
 }
+
+// Puts a byte in the first column of these unmoved records' amounts.
+fn set_first_digits(indexes: [Int], byte: u8) {
+  var contents = scenarios.read_file_bytes("bills") else []
+  for index in indexes { contents[index * 9 + 3] = byte }
+  write_file("bills", contents)
+}
+
+// Of 1,200 records, these are spoiled after the check, and are then mended to have a new amount.
+fn expect_mending_to_work(indexes: [Int]) {
+  command = "convert bills old new --batch-bytes 3900"
+  with_bills("Ann00125\n".repeat(1200), () => {
+    (stopped, _) = sim.pause_at_file_operation(
+      45,
+      1m,
+      () => run_command(command),
+      _ => set_first_digits(indexes, 'x'),
+    )
+    expect stopped.exit_code == 1 and stopped.stderr.starts_with("widen: record ")
+    if each(false, true) { expect run_command(command) == stopped }
+
+    set_first_digits(indexes, '7')
+    expect run_command(command) == CommandResult { stdout: "1,200 records converted\n" }
+    expect read_file("bills")
+      == List.filled_by(1200, index => "Ann {7 * Int(indexes.has(index))}01.250+\n").join("")
+  })
+}
+
+test "a spoiled record can be mended even if the journal has sampled it" with scenarios {
+  expect_mending_to_work([0])
+}
