@@ -683,3 +683,9 @@ fn expect_mending_to_work(indexes: [Int]) {
 test "a spoiled record can be mended even if the journal has sampled it" with scenarios {
   expect_mending_to_work([0])
 }
+
+test "any run of spoiled records can be mended at once" with scenarios {
+  first = each(0, 299, 454, 455, 600, 744, 899, 1199)
+  count = min(each(1, 2, 500, 1200), 1200 - first)
+  expect_mending_to_work(List.filled_by(count, offset => first + offset))
+}
