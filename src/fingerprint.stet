@@ -2,7 +2,7 @@
 import io
 import xxh
 import ./disk
-import ./journal { State }
+import ./journal { Samples, State }
 import ./layout { Layout }
 import ./moves { Progress, Shape }
 import ./record { Conversion }
@@ -31,14 +31,42 @@ pub fn layouts_checksum(conversion: Conversion) -> u64 {
   xxh.xxh64(describe(conversion.from) + describe(conversion.to))
 }
 
-// Covers the start of the unmoved records and the start of the moved ones, which no write touches
-// until the progress changes.
-pub fn file_checksum(file: io.File, shape: Shape, progress: Progress) -> u64 fails io.Error {
-  unmoved_size = (progress.pending - progress.journaled) * shape.old_size
+fn unmoved_size(shape: Shape, progress: Progress) -> Int {
+  (progress.pending - progress.journaled) * shape.old_size
+}
+
+// No write touches any of the samples until the progress changes.
+pub fn file_checksum(file: io.File, shape: Shape, progress: Progress, samples: Samples) -> u64
+    fails io.Error {
+  size = min(unmoved_size(shape, progress), sample_size)
   moved_start = progress.pending * shape.new_size
-  unmoved = disk.read_range(file, 0, min(unmoved_size, sample_size))
-  moved = disk.read_range(file, moved_start, min(shape.new_file_size() - moved_start, sample_size))
-  xxh.xxh64(unmoved + moved)
+  var sampled = List<u8>()
+  if samples.has_unmoved_start { sampled += disk.read_range(file, 0, size) }
+  sampled += disk.read_range(
+    file,
+    moved_start,
+    min(shape.new_file_size() - moved_start, sample_size),
+  )
+  xxh.xxh64(sampled)
+}
+
+// Returns true if any of these bytes belongs to an old record that doesn't fit.
+fn has_misfit(file: io.File, conversion: Conversion, start: Int, end: Int) -> Bool fails io.Error {
+  size = conversion.from.size
+  var scratch = List.filled(conversion.to.size, u8(0))
+  for index in start / size..end.ceil_div(size) {
+    old_record = disk.read_range(file, index * size, size)
+    conversion.convert(old_record, edit scratch) catch _ { return true }
+  }
+
+  false
+}
+
+// Leaves out each sample that has to change before the conversion can finish.
+pub fn samples_for_mending(state: State, file: io.File, conversion: Conversion) -> Samples
+    fails io.Error {
+  size = min(unmoved_size(state.plan.shape, state.progress), sample_size)
+  Samples { has_unmoved_start: not has_misfit(file, conversion, 0, size) }
 }
 
 // Fails unless the state describes this file and these layouts.
@@ -50,10 +78,11 @@ pub fn verify(state: State, file: io.File, conversion: Conversion) {
   }
 
   claim if succeeds {
-    any file_checksum(sampled, shape, progress) returned checksum {
+    any file_checksum(sampled, shape, progress, samples) returned checksum {
       sampled.name == file.name
         and shape == state.plan.shape
         and progress == state.progress
+        and samples == state.samples
         and checksum == state.sample_checksum
     }
   }
@@ -73,8 +102,8 @@ pub fn verify(state: State, file: io.File, conversion: Conversion) {
 
   least_size = if state.stage is :reserving { shape.old_file_size() } else { shape.new_file_size() }
   size = file.size()
-  matches =
-    size >= least_size and file_checksum(file, shape, state.progress) == state.sample_checksum
+  matches = size >= least_size
+    and file_checksum(file, shape, state.progress, state.samples) == state.sample_checksum
   if matches and size <= shape.new_file_size() { return }
 
   if state.is_finished() { fail Refusal.changed_since_finished }

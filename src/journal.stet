@@ -27,12 +27,17 @@ pub data Plan { layouts_checksum: u64, shape: Shape, capacity: Width }
 // No record moves until the stage is `moving`, which lasts once the last one has moved.
 pub type Stage = reserving | moving
 
+// The parts of the records' file that are sampled, besides the start of the moved records. The
+// defaults are for a journal that doesn't say.
+pub data Samples { has_unmoved_start: Bool = true }
+
 pub data State {
   plan: Plan,
   stage: Stage,
   progress: Progress,
   batch_checksum: u64,   // of the journaled records
   sample_checksum: u64,  // of a part of the records' file, to tell whether it has been replaced
+  samples: Samples = Samples {},
 } where progress.pending <= plan.shape.count, progress.journaled <= plan.capacity
 
 State is Bytes { is_saved = true }

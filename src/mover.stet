@@ -3,7 +3,7 @@ import io
 import ./amount { Width }
 import ./disk
 import ./fingerprint
-import ./journal { Journal, State }
+import ./journal { Journal, Samples, State }
 import ./moves { Batch, Progress }
 import ./record { Conversion }
 import ./refusal { BadRecord, Refusal }
@@ -16,7 +16,13 @@ fn set_size(edit buffer: List<u8>, size: Size) {
   buffer.truncate(size)
 }
 
-fn commit(file: io.File, edit log: Journal, progress: Progress, batch_checksum: u64 = 0) {
+fn commit(
+  file: io.File,
+  edit log: Journal,
+  progress: Progress,
+  samples: Samples,
+  batch_checksum: u64 = 0,
+) {
   claim if succeeds {
     log.state.plan == old log.state.plan
       and log.state.progress == progress
@@ -36,8 +42,8 @@ fn commit(file: io.File, edit log: Journal, progress: Progress, batch_checksum: 
   (size, own_size) = (file.size(), plan.shape.new_file_size())
   if size > own_size { fail Refusal.added_to(own_size) }
   if size < own_size { fail Refusal.other_file }
-  sample_checksum = fingerprint.file_checksum(file, plan.shape, progress)
-  log.commit(State { plan, stage: :moving, progress, batch_checksum, sample_checksum })
+  sample_checksum = fingerprint.file_checksum(file, plan.shape, progress, samples)
+  log.commit(State { plan, stage: :moving, progress, batch_checksum, sample_checksum, samples })
 }
 
 // Reads the batch's old records from the place where the journal says that they are.
@@ -133,7 +139,7 @@ fn move_batch(
   }
 
   // The journal never says that records are somewhere until they're durable there.
-  claim before commit(_, _, progress, checksum) {
+  claim before commit(_, _, progress, _, checksum) {
     if progress.journaled > 0 {
       Journal.write_batch returned checksum
         and progress == Progress { pending: batch.end, journaled: batch.count() }
@@ -149,23 +155,28 @@ fn move_batch(
 
   if shape.overlaps(batch) and not is_journaled {
     checksum = log.write_batch(buffers.old_records)
-    commit(file, edit log, Progress { pending: batch.end, journaled: batch.count() }, checksum)
+    commit(
+      file,
+      edit log,
+      Progress { pending: batch.end, journaled: batch.count() },
+      Samples {},
+      checksum,
+    )
   }
 
   proof moves.target_is_spare(shape, log.state.progress, batch)
   overwrite(file, log, batch.first * shape.new_size, buffers.new_records)
-  commit(file, edit log, Progress { pending: batch.first })
+  commit(file, edit log, Progress { pending: batch.first }, Samples {})
 }
 
-// Ends the stage `reserving`. On a resume it's needed too, since an earlier run may have left a
-// state that can be read but isn't durable yet.
-fn confirm(file: io.File, edit log: Journal) {
+// Commits the progress that the journal already has.
+fn confirm(file: io.File, edit log: Journal, samples: Samples) {
   claim never uses files except [commit]
-  claim before commit(_, _, progress, checksum) {
+  claim before commit(_, _, progress, _, checksum) {
     progress == old log.state.progress and checksum == old log.state.batch_checksum
   }
 
-  commit(file, edit log, log.state.progress, log.state.batch_checksum)
+  commit(file, edit log, log.state.progress, samples, log.state.batch_checksum)
 }
 
 // Moves every record that's still pending. A batch can't outgrow the journal's room for it.
@@ -173,21 +184,26 @@ pub fn finish(file: io.File, edit log: Journal, conversion: Conversion, batch_si
   require log.state.plan.shape.is_for(conversion)
   proved require log.state.plan.shape.is_for(conversion)
   claim if succeeds { log.state.progress.pending == 0 }
-  claim never uses files except [confirm, move_batch, Journal.shrink]
+  claim never uses files except [files.read, confirm, move_batch, Journal.shrink]
 
   // No record moves until both copies of the state say `moving`, and they never say otherwise
   // again.
   claim before move_batch(_, _, _, _, _) { Journal.commit returned _ }
   claim before Journal.commit(_, state) { state.stage is :moving }
 
-  confirm(file, edit log)
+  // This ends the stage `reserving`. On a resume it's needed too, since an earlier run may have
+  // left a state that can be read but isn't durable yet.
+  confirm(file, edit log, log.state.samples)
 
   capacity = (batch_size / conversion.to.size).clamp(1, log.state.plan.capacity)
   var buffers = Buffers {}
   while log.state.progress.next_batch(capacity) is some(batch) {
     invariant capacity <= log.state.plan.capacity
 
-    move_batch(file, edit log, conversion, batch, edit buffers)
+    move_batch(file, edit log, conversion, batch, edit buffers) catch BadRecord(bad) {
+      confirm(file, edit log, fingerprint.samples_for_mending(log.state, file, conversion))
+      fail bad
+    }
   }
 
   log.shrink()
