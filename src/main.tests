@@ -689,3 +689,50 @@ test "any run of spoiled records can be mended at once" with scenarios {
   count = min(each(1, 2, 500, 1200), 1200 - first)
   expect_mending_to_work(List.filled_by(count, offset => first + offset))
 }
+
+// With no line endings, any run of digits passes for a record, so only the journal can tell.
+fn plain_amounts(width: Int) -> Text {
+  List.filled_by(1200, index => (index * 7919).zero_pad(width)).join("")
+}
+
+fn with_plain_amounts(scene: fn()) {
+  with_bills(plain_amounts(8), () => {
+    write_file("old", "due amount 8")
+    write_file("new", "due amount 10")
+    scene()
+  })
+}
+
+const convert_amounts = "convert bills old new --batch-bytes 2000"
+
+data Snapshot { bills: Text, log: List<u8> }
+
+// Returns each pair of a file and a journal that a kill of the command can leave, in order.
+fn snapshots_of(command: Str) -> List<Snapshot> {
+  original = read_file("bills") else ""
+  var snapshots = List<Snapshot>()
+  for operation in 1..1000 {
+    write_file("bills", original)
+    scenarios.remove_file("bills.widen")
+    was_killed = kill_at(operation, command)
+    if scenarios.read_file_bytes("bills.widen") is some(log) {
+      snapshots.push_unique(Snapshot { bills: read_file("bills") else "", log })
+    }
+
+    if not was_killed { return snapshots }
+  }
+
+  panic("the command ends")
+}
+
+test "an earlier copy of the journal is refused once its unmoved records are overwritten"
+    with scenarios {
+  set_time_limit(120s)
+  with_plain_amounts(() => {
+    snapshots = snapshots_of(convert_amounts)
+    write_file("bills", snapshots[snapshots.size / 2].bills)
+    write_file("bills.widen", snapshots[snapshots.size / 4].log)
+    expect_refusal_to_resume(other_file)
+    expect look_up(900) == refused(other_file)
+  })
+}
