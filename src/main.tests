@@ -736,3 +736,32 @@ test "an earlier copy of the journal is refused once its unmoved records are ove
     expect look_up(900) == refused(other_file)
   })
 }
+
+fn journal_state() -> journal.State {
+  main_host().run_function(() => journal.open_to_read("bills")?.state) else panic("it has begun")
+}
+
+test "a journal is resumed just if the file still has what that journal relies on" with scenarios {
+  set_time_limit(120s)
+  (old_amounts, new_amounts) = (plain_amounts(8), plain_amounts(10))
+  with_plain_amounts(() => {
+    snapshots = snapshots_of(convert_amounts)
+    for log in Set.of(snapshots.map(snapshot => snapshot.log)) {
+      for bills in Set.of(snapshots.map(snapshot => snapshot.bills)) {
+        write_file("bills", bills)
+        write_file("bills.widen", log)
+        state = journal_state()
+        (pending, journaled) = (state.progress.pending, state.progress.journaled)
+        is_safe = bills.starts_with(old_amounts[..(pending - journaled) * 8])
+          and match state.stage {
+            :reserving => bills[old_amounts.size..].bytes.all(byte => byte == 0)
+            :moving =>
+              bills.size == new_amounts.size and bills.ends_with(new_amounts[pending * 10..])
+          }
+
+        expect run_command(convert_amounts).exit_code == if is_safe { 0 } else { 1 }
+        expect read_file("bills") == if is_safe { new_amounts } else { bills }
+      }
+    }
+  })
+}
