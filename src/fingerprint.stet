@@ -10,6 +10,10 @@ import ./refusal { Refusal }
 
 const sample_size = 4096
 
+// The end of the unmoved records is the first part of them that later batches overwrite, so it
+// shows whether a journal is out of date.
+pub const usual_samples = Samples { has_unmoved_end: true }
+
 // Comments, spacing and the order of options make no difference. Journals hold a checksum of this
 // text, so a change to it would strand every unfinished conversion.
 fn describe(layout: Layout) -> Text {
@@ -38,10 +42,12 @@ fn unmoved_size(shape: Shape, progress: Progress) -> Int {
 // No write touches any of the samples until the progress changes.
 pub fn file_checksum(file: io.File, shape: Shape, progress: Progress, samples: Samples) -> u64
     fails io.Error {
-  size = min(unmoved_size(shape, progress), sample_size)
+  end = unmoved_size(shape, progress)
+  size = min(end, sample_size)
   moved_start = progress.pending * shape.new_size
   var sampled = List<u8>()
   if samples.has_unmoved_start { sampled += disk.read_range(file, 0, size) }
+  if samples.has_unmoved_end { sampled += disk.read_range(file, end - size, size) }
   sampled += disk.read_range(
     file,
     moved_start,
@@ -65,8 +71,12 @@ fn has_misfit(file: io.File, conversion: Conversion, start: Int, end: Int) -> Bo
 // Leaves out each sample that has to change before the conversion can finish.
 pub fn samples_for_mending(state: State, file: io.File, conversion: Conversion) -> Samples
     fails io.Error {
-  size = min(unmoved_size(state.plan.shape, state.progress), sample_size)
-  Samples { has_unmoved_start: not has_misfit(file, conversion, 0, size) }
+  end = unmoved_size(state.plan.shape, state.progress)
+  size = min(end, sample_size)
+  Samples {
+    has_unmoved_start: not has_misfit(file, conversion, 0, size),
+    has_unmoved_end: not has_misfit(file, conversion, end - size, end),
+  }
 }
 
 // Fails unless the state describes this file and these layouts.

@@ -29,7 +29,7 @@ pub type Stage = reserving | moving
 
 // The parts of the records' file that are sampled, besides the start of the moved records. The
 // defaults are for a journal that doesn't say.
-pub data Samples { has_unmoved_start: Bool = true }
+pub data Samples { has_unmoved_start: Bool = true, has_unmoved_end: Bool = false }
 
 pub data State {
   plan: Plan,

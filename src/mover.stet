@@ -159,14 +159,14 @@ fn move_batch(
       file,
       edit log,
       Progress { pending: batch.end, journaled: batch.count() },
-      Samples {},
+      fingerprint.usual_samples,
       checksum,
     )
   }
 
   proof moves.target_is_spare(shape, log.state.progress, batch)
   overwrite(file, log, batch.first * shape.new_size, buffers.new_records)
-  commit(file, edit log, Progress { pending: batch.first }, Samples {})
+  commit(file, edit log, Progress { pending: batch.first }, fingerprint.usual_samples)
 }
 
 // Commits the progress that the journal already has.

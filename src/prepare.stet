@@ -4,7 +4,7 @@ import io
 import ./amount { Width }
 import ./disk
 import ./fingerprint
-import ./journal { Journal, Plan, Samples, State }
+import ./journal { Journal, Plan, State }
 import ./moves { Progress, Shape }
 import ./record { Conversion }
 import ./refusal { Refusal }
@@ -100,8 +100,9 @@ pub fn begin(path: Path, edit file: io.File, conversion: Conversion, batch_size:
   refuse_if_short_of_space(file, plan)
 
   progress = Progress { pending: plan.shape.count }
-  sample_checksum = fingerprint.file_checksum(file, plan.shape, progress, Samples {})
-  state = State { plan, stage: :reserving, progress, batch_checksum: 0, sample_checksum }
+  samples = fingerprint.usual_samples
+  sample_checksum = fingerprint.file_checksum(file, plan.shape, progress, samples)
+  state = State { plan, stage: :reserving, progress, batch_checksum: 0, sample_checksum, samples }
   log = journal.create(path, state) catch io.Error(e) {
     journal.remove(path)
     fail Refusal.no_space(e.unquoted())
