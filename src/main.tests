@@ -765,3 +765,20 @@ test "a journal is resumed just if the file still has what that journal relies o
     }
   })
 }
+
+// The amount gains a decimal place from a filler, so the file keeps its size.
+fn write_filler_layouts(note_width: Int) {
+  write_file("old", "note text {note_width}\ndue amount 3 places=2\nfiller text 2")
+  write_file("new", "note text {note_width}\ndue amount 4 places=3\nfiller text 1")
+}
+
+test "a restored backup is noticed even if converting leaves its first 4 KiB as they were"
+    with scenarios {
+  backup = "{"n".repeat(5000)}012  "
+  with_bills(backup, () => {
+    write_filler_layouts(5000)
+    expect_to_finish(backup.replace("012 ", "0120"))
+    write_file("bills", backup)
+    expect_refusal_to_resume("the file was converted, and has been changed or replaced since")
+  })
+}
