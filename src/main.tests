@@ -782,3 +782,23 @@ test "a restored backup is noticed even if converting leaves its first 4 KiB as 
     expect_refusal_to_resume("the file was converted, and has been changed or replaced since")
   })
 }
+
+test "a restored backup is resumed just if no record that has moved was changed" with scenarios {
+  set_time_limit(120s)
+  note = "n".repeat(each(1, 2100, 5000))
+  size = note.size + 5
+  billed = each(0..6)  // The other amounts are blank, which is the same in both layouts.
+  backup =
+    List.filled_by(6, index => note + if index == billed { "012  " } else { "     " }).join("")
+  command = "convert bills old new --batch-bytes {2 * size}"
+  with_bills(backup, () => {
+    write_filler_layouts(note.size)
+    for snapshot in snapshots_of(command) {
+      write_file("bills", backup)
+      write_file("bills.widen", snapshot.log)
+      is_safe = billed < journal_state().progress.pending
+      expect run_command(command).exit_code == if is_safe { 0 } else { 1 }
+      expect read_file("bills") == if is_safe { backup.replace("012 ", "0120") } else { backup }
+    }
+  })
+}
