@@ -53,7 +53,20 @@ pub fn file_checksum(file: io.File, shape: Shape, progress: Progress, samples: S
     moved_start,
     min(shape.new_file_size() - moved_start, sample_size),
   )
+  if samples.changed_byte is some(at) { sampled += disk.read_range(file, at, 1) }
   xxh.xxh64(sampled)
+}
+
+// If the records keep their size, a backup may look like the converted file in every other sample.
+// So this returns the offset of a byte that tells them apart, for a batch that's written at
+// `start`.
+pub fn find_changed_byte(start: Size, old_records: [u8], new_records: [u8]) -> Size? {
+  if old_records.size != new_records.size { return none }
+  for index, byte in old_records {
+    if byte != new_records[index] { return start + index }
+  }
+
+  none
 }
 
 // Returns true if any of these bytes belongs to an old record that doesn't fit.
@@ -74,6 +87,7 @@ pub fn samples_for_mending(state: State, file: io.File, conversion: Conversion) 
   end = unmoved_size(state.plan.shape, state.progress)
   size = min(end, sample_size)
   Samples {
+    ..state.samples,
     has_unmoved_start: not has_misfit(file, conversion, 0, size),
     has_unmoved_end: not has_misfit(file, conversion, end - size, end),
   }

@@ -29,7 +29,11 @@ pub type Stage = reserving | moving
 
 // The parts of the records' file that are sampled, besides the start of the moved records. The
 // defaults are for a journal that doesn't say.
-pub data Samples { has_unmoved_start: Bool = true, has_unmoved_end: Bool = false }
+pub data Samples {
+  has_unmoved_start: Bool = true,
+  has_unmoved_end: Bool = false,
+  changed_byte: Size? = none,  // the offset of one that converting has changed
+}
 
 pub data State {
   plan: Plan,

@@ -153,20 +153,20 @@ fn move_batch(
   read_old_records(file, log, batch, edit buffers.old_records)
   convert_batch(conversion, batch, edit buffers)
 
+  samples = Samples { ..fingerprint.usual_samples, changed_byte: log.state.samples.changed_byte }
   if shape.overlaps(batch) and not is_journaled {
     checksum = log.write_batch(buffers.old_records)
-    commit(
-      file,
-      edit log,
-      Progress { pending: batch.end, journaled: batch.count() },
-      fingerprint.usual_samples,
-      checksum,
-    )
+    progress = Progress { pending: batch.end, journaled: batch.count() }
+    commit(file, edit log, progress, samples, checksum)
   }
 
+  start = batch.first * shape.new_size
   proof moves.target_is_spare(shape, log.state.progress, batch)
-  overwrite(file, log, batch.first * shape.new_size, buffers.new_records)
-  commit(file, edit log, Progress { pending: batch.first }, fingerprint.usual_samples)
+  overwrite(file, log, start, buffers.new_records)
+
+  changed_byte = samples.changed_byte
+    else fingerprint.find_changed_byte(start, buffers.old_records, buffers.new_records)
+  commit(file, edit log, Progress { pending: batch.first }, Samples { ..samples, changed_byte })
 }
 
 // Commits the progress that the journal already has.
