@@ -802,3 +802,23 @@ test "a restored backup is resumed just if no record that has moved was changed"
     }
   })
 }
+
+test "check doesn't pass a file that changes while it's read" with scenarios {
+  with_bills(old_bills, () => {
+    var exit_codes = List<Int>()
+    for operation in 1..40 {
+      write_file("bills", old_bills)
+      (outcome, _) = sim.pause_at_file_operation(
+        operation,
+        1m,
+        () => run_command("check bills old new"),
+        _ => set_first_digits([0], 'x'),
+      )
+      exit_codes.push(outcome.exit_code)
+    }
+
+    // The change comes before the reading, then during it, and then after it.
+    exit_codes.dedup()
+    expect exit_codes == [1, 3, 0]
+  })
+}
