@@ -117,6 +117,12 @@ fn attempt(path: Path, file: io.File, index: Size, conversion: Conversion) -> Li
 pub fn run(path: Path, index: Size, conversion: Conversion) -> List<u8> {
   claim never uses files except [files.read]
 
+  // The answer is one that was read for this index.
+  claim if succeeds {
+    read_begun(_, _, index, conversion) returned result
+      or read_unbegun(_, _, index, conversion) returned result
+  }
+
   file = file_details.open_regular_file(path)
   loop {
     if attempt(path, file, index, conversion) is some(new_record) { return new_record }

@@ -76,6 +76,8 @@ fn status(path: Path) -> Text {
 }
 
 fn run(command: Command) {
+  claim before convert.run(_, _, _) { command is :convert(_, _, _, _) }
+
   match command {
     :check(file, from, to) => check(file.path(), read_conversion(from.path(), to.path()))
     :convert(file, from, to, options) => {

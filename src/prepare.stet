@@ -83,6 +83,9 @@ pub fn begin(path: Path, edit file: io.File, conversion: Conversion, batch_size:
 
   claim if succeeds { journal.create(_, result.state) returned _ }
 
+  // A conversion never goes ahead with its journal removed.
+  claim if succeeds { journal.remove never called }
+
   // The zeros begin where the old records end, and a reservation that fails is undone.
   claim before disk.reserve(_, start, _) {
     every journal.create(_, state) returned _ { start == state.plan.shape.old_file_size() }
