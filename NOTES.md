@@ -8,6 +8,20 @@
   layout.
 - **Should a begun conversion be reversible?** The spec only asks to resume, so once a record has
   moved, the only way is forward.
+- **Can a half-converted file be renamed, or lose its journal?** It then counts as not begun. If its
+  bytes pass for old records, as plain digits with no line endings do, lookups are wrong and `convert`
+  converts it again. A mark on the file itself, in an extended attribute, would stop that, but not
+  every file system or backup keeps one.
+- **Can the billing program run during a conversion, as after a reboot?** It's taken not to. A write
+  in place can spoil a moved record unnoticed. One in a sampled part stops the resume until those
+  bytes are put back, and there's no override. Hiding the file or taking away its write permission
+  meanwhile would keep most programs out.
+- **Can a power cut leave garbage where the disk was writing?** If it does so in the reserved space,
+  that's taken for another program's addition, and has to be cut off by hand. Cutting it off unasked
+  could lose real records.
+- **Should `status` look at the file?** It only reports what the journal says, so it says finished
+  even if a backup has since replaced the file. It could add that the file has changed, but would
+  then say so after ordinary billing too.
 
 ## Rules that must always hold
 1. No old record is overwritten until its contents are safe elsewhere.
@@ -32,11 +46,16 @@
 - `convert` refuses a file that another program has locked or, where Linux can tell, has open for
   writing.
 - What another program appends during a conversion is kept, and the conversion stops until it has
-  been moved elsewhere. A record that's changed so that it no longer fits stops it until it's mended.
+  been moved elsewhere. Two kinds can be lost, before any record has moved: nothing but NUL bytes,
+  which look like reserved space, and an append at the instant that a reservation is cut off.
+- A record that's changed so that it no longer fits stops the conversion until it's mended.
+- Anything at the journal's name that can't be read, such as a dangling link, stops every command.
+- `FILE.widen-draft` is the program's own name, and a new conversion removes a file that has it.
 - A resume may use a smaller batch than the conversion began with, but not a larger one, and a batch
   that's already in the journal moves whole. If no record could have moved yet, a resume starts over,
   with a new check.
 - `check` refuses a file that has a journal.
 - If a converted file's size or first 4 KiB change, `convert` and `lookup` refuse it while the journal
-  is there. With the journal removed, pass the new layout twice to look a record up.
+  is there. If its records kept their size, one other byte is watched too. With the
+  journal removed, pass the new layout twice to look a record up.
 - `lookup` prints the record's bytes as they are, and adds no line ending.

@@ -33,10 +33,12 @@ for it. The first record is number 1.
 
 - **Stop whatever writes to the file** until the conversion has finished, and don't rename it.
 - **Keep `FILE.widen`, the journal, with the file.** Until the end it may hold the only copy of some
-  records. Afterward it shrinks to 8 KiB, and stops the file from being converted twice. Remove it
-  only when `status` says finished, and you want to convert a file of that name again.
+  records, and a backup of it is only good with the file as it was then. Afterward it shrinks to
+  8 KiB, and stops the file from being converted twice. Remove it only when `status` says finished,
+  and you want to convert a file of that name again.
 - It needs free space for the growth and for one batch, which is 16 MiB unless you pass
-  `--batch-bytes N` to `convert`. A 1 GB file took 4 seconds and 31 MB of memory.
+  `--batch-bytes N` to `convert`. A 1 GB file took 4 seconds and 31 MB of memory. If a run is short
+  of memory, resume it with a smaller batch.
 
 | Exit code | Meaning |
 |-|-|
@@ -100,14 +102,18 @@ The proofs are about one run at a time. That runs with kills between them add up
 is only tested, as is the command line.
 
 **Tested:** resuming and lookups after a simulated kill, power cut or disk error at each file
-operation; a batch that's written again after a failed sync; lookups, a second conversion and
-another program's appends at each point of a conversion; a record that's changed between the check
-and the journal's creation; resuming with another file, other layouts or an earlier journal; and
-real kills of the built program, on 100 MB in test/kills.py and on 5 GB in slow/huge.sh.
+operation; resuming with no space to spare, or with a smaller batch; a batch that's written again
+after a failed sync; lookups, a second conversion and another program's appends at each point of a
+conversion; appends while a reservation is undone; records that are spoiled after the check, and
+mended; resuming with another file, other layouts, a restored backup or a journal from any other
+point of the conversion; and real kills of the built program, on 100 MB in test/kills.py and on 5 GB
+in slow/huge.sh.
 
 **Checked as it runs:** the journal's checksums, and that it matches the layouts, the file's size
-and 8 KiB of its contents. A change elsewhere in the file that keeps its size isn't noticed once the
-reservation has begun, unless it makes an unmoved record a misfit.
+and three samples of 4 KiB: each end of the unmoved records, and the start of the moved ones. If the
+records keep their size, a byte that converting has changed is sampled too. A change elsewhere in the
+file that keeps its size isn't noticed once the reservation has begun, unless it makes an unmoved
+record a misfit. Nor is an outdated journal whose samples happen to match, as blank records may.
 
 **Assumed:** the disk keeps what it has synced, and a power cut doesn't damage the bytes beside a
 write. A copy-on-write file system, such as Btrfs, can still run out of space after the reservation.
