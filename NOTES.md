@@ -1,13 +1,6 @@
 # Notes
 
 ## Open questions
-- **How are the company's amounts written?** The spec gives no layout. Amounts are taken to be ASCII
-  digits, with the signs, points and padding that README.md lists. Packed decimal, overpunched signs
-  and EBCDIC aren't read as amounts, but a `text` field of unchanged width carries any bytes across.
-- **Does the file have a header or a trailer?** It's taken to have neither: every record has the one
-  layout.
-- **Should a begun conversion be reversible?** The spec only asks to resume, so once a record has
-  moved, the only way is forward.
 - **Can a half-converted file be renamed, or lose its journal?** It then counts as not begun. If its
   bytes pass for old records, as plain digits with no line endings do, lookups are wrong and `convert`
   converts it again. A mark on the file itself, in an extended attribute, would stop that, but not
@@ -16,9 +9,6 @@
   in place can spoil a moved record unnoticed. One in a sampled part stops the resume until those
   bytes are put back, and there's no override. Hiding the file or taking away its write permission
   meanwhile would keep most programs out.
-- **Can a power cut leave garbage where the disk was writing?** If it does so in the reserved space,
-  that's taken for another program's addition, and has to be cut off by hand. Cutting it off unasked
-  could lose real records.
 - **Should `status` look at the file?** It only reports what the journal says, so it says finished
   even if a backup has since replaced the file. It could add that the file has changed, but would
   then say so after ordinary billing too.
@@ -48,6 +38,10 @@
 - What another program appends during a conversion is kept, and the conversion stops until it has
   been moved elsewhere. Two kinds can be lost, before any record has moved: nothing but NUL bytes,
   which look like reserved space, and an append at the instant that a reservation is cut off.
+- Garbage that a power cut leaves in the reserved space is taken for such an append, and is cut off
+  by hand.
+- A begun conversion isn't reversible: once a record has moved, the only way is forward.
+- A mismatch between the file and its journal has no override.
 - A record that's changed so that it no longer fits stops the conversion until it's mended.
 - Anything at the journal's name that can't be read, such as a dangling link, stops every command.
 - `FILE.widen-draft` is the program's own name, and a new conversion removes a file that has it.

@@ -65,6 +65,10 @@ names in the same order, and the new record can't be shorter than the old.
 | `sign` | `unsigned`, `leading` (`+0125`), `trailing` (`0125-`), `floating` (`-0125`, and no sign if positive) |
 | `pad` | `zeros`, `spaces` |
 
+Today, amounts have only these forms, in ASCII digits. Packed decimal, overpunched signs and EBCDIC
+aren't read as amounts, though a `text` field of unchanged width carries any bytes across. A file
+can't have a header or a trailer: every record has the one layout.
+
 ## How sure it is
 
 **Proved,** for every input. What's said of a file's contents supposes that it stays the same while
