@@ -169,11 +169,11 @@ fn kill_at(operation: Int, command: Str) -> Bool {
 }
 
 // Kills conversions later and later, each time from the start, until one leaves this behind.
-fn kill_when(bills: Str, is_wanted: fn() -> Bool) {
+fn kill_when(bills: Str, command: Str = convert_bills, is_wanted: fn() -> Bool) {
   for operation in 1..1000 {
     write_file("bills", bills)
     scenarios.remove_file("bills.widen")
-    expect kill_at(operation, convert_bills)
+    expect kill_at(operation, command)
     if is_wanted() { return }
   }
 }
@@ -820,5 +820,60 @@ test "check doesn't pass a file that changes while it's read" with scenarios {
     // The change comes before the reading, then during it, and then after it.
     exit_codes.dedup()
     expect exit_codes == [1, 3, 0]
+  })
+}
+
+fn numbered_amounts(width: Int) -> Text {
+  List.filled_by(9000, index => (index + 1).zero_pad(width)).join("")
+}
+
+const convert_numbered = "convert bills old new --batch-bytes 6000"
+
+// The file has the amounts 0001 to 9000, and its conversion was killed with 5,000 of them
+// converted.
+fn with_stopped_amounts(scene: fn()) {
+  amounts = numbered_amounts(4)
+  with_bills(amounts, () => {
+    write_file("old", "due amount 4")
+    write_file("new", "due amount 6")
+    kill_when(amounts, command: convert_numbered, () => {
+      scenarios.read_file_bytes("bills.widen") is not none
+        and journal_state().progress.pending == 4000
+    })
+
+    scene()
+  })
+}
+
+fn rename(from: Str, to: Str) {
+  main_host().run_function(() => io.rename("./{from}", "./{to}"))
+}
+
+fn expect_journal_to_be_missed(name: Str) {
+  contents = read_file(name)
+  for command in [
+    "status {name}",
+    "check {name} old new",
+    "lookup {name} old new 1",
+    "convert {name} old new",
+  ] {
+    expect run_command(command)
+      == refused("the file's conversion is unfinished, and its journal {name}.widen is missing")
+  }
+
+  expect read_file(name) == contents and scenarios.read_file_bytes("{name}.widen") is none
+}
+
+test "a half-converted file that's renamed is refused until its journal is renamed too"
+    with scenarios {
+  set_time_limit(120s)
+  with_stopped_amounts(() => {
+    rename("bills", "moved")
+    expect_journal_to_be_missed("moved")
+
+    rename("bills.widen", "moved.widen")
+    expect run_command("lookup moved old new 8000").stdout == "008000"
+    expect run_command("convert moved old new").stdout == "9,000 records converted\n"
+    expect read_file("moved") == numbered_amounts(6)
   })
 }
