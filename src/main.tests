@@ -877,3 +877,40 @@ test "a half-converted file that's renamed is refused until its journal is renam
     expect read_file("moved") == numbered_amounts(6)
   })
 }
+
+// Tries each way for a run to start: afresh, after a reservation, and with records half moved.
+fn with_each_start(scene: fn()) {
+  with_bills(old_bills, () => {
+    if each(none, some("\0"), some("Fay 999.990+")) is some(text) {
+      kill_when(old_bills, () => bills_contain(text))
+    }
+
+    scene()
+  })
+}
+
+fn is_half_converted() -> Bool {
+  read_file("bills") != old_bills and read_file("bills") != new_bills
+}
+
+fn expect_no_mark() {
+  rename("bills", "moved")
+  expect run_command("status moved") == CommandResult { stdout: "not begun\n" }
+  rename("moved", "bills")
+}
+
+test "after any fault, a half-converted file is known for one under another name" with scenarios {
+  set_time_limit(120s)
+  with_each_start(() => {
+    outcome = simulate(() => run_command(convert_bills))
+    if outcome.exit_code is 0 | 1 { expect_no_mark() }
+    if is_half_converted() {
+      rename("bills", "moved")
+      expect_journal_to_be_missed("moved")
+      rename("moved", "bills")
+    }
+
+    expect_to_finish(new_bills)
+    expect_no_mark()
+  })
+}
