@@ -1,10 +1,6 @@
 # Notes
 
 ## Open questions
-- **Can a half-converted file be renamed, or lose its journal?** It then counts as not begun. If its
-  bytes pass for old records, as plain digits with no line endings do, lookups are wrong and `convert`
-  converts it again. A mark on the file itself, in an extended attribute, would stop that, but not
-  every file system or backup keeps one.
 - **Can the billing program run during a conversion, as after a reboot?** It's taken not to. A write
   in place can spoil a moved record unnoticed. One in a sampled part stops the resume until those
   bytes are put back, and there's no override. Hiding the file or taking away its write permission
@@ -21,6 +17,8 @@
 4. After a kill, a power cut or a disk error, the same command finishes the job, and the file is the
    same as if nothing had happened. No record is converted twice.
 5. A lookup gives the right record at any moment, whether the conversion is running or has stopped.
+6. Where marks are kept, a half-converted file is never taken for an unconverted one, whatever its
+   name and wherever the run was killed.
 
 ## Other rules
 - A field may get narrower, or lose decimal places, if every record loses only padding or zeros.

@@ -31,7 +31,7 @@ widen lookup bills.dat old.layout new.layout 2  # Bo      0000009.990-
 `lookup` prints a record in the new layout before, during or after the conversion, and never waits
 for it. The first record is number 1.
 
-- **Stop whatever writes to the file** until the conversion has finished, and don't rename it.
+- **Stop whatever writes to the file** until the conversion has finished.
 - **Keep `FILE.widen`, the journal, with the file.** Until the end it may hold the only copy of some
   records, and a backup of it is only good with the file as it was then. Afterward it shrinks to
   8 KiB, and stops the file from being converted twice. Remove it only when `status` says finished,
@@ -46,6 +46,16 @@ for it. The first record is number 1.
 | 1 | Refused, as when a record won't fit, there's no space or the journal doesn't match |
 | 2 | A mistake in the command line or a layout |
 | 3 | A file operation failed. Mend the cause, and run the command again |
+
+## A half-converted file
+
+From before the file first changes until its conversion has finished or been undone:
+
+- **It's marked.** Every command refuses a marked file that has no journal beside it, so if you
+  rename the file, rename its journal to match. The mark is the extended attribute `user.widen`,
+  which is left empty afterward.
+
+If the file system keeps no mark, `convert` says so on standard error, and goes on.
 
 ## Layouts
 

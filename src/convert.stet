@@ -5,6 +5,7 @@ import ./fingerprint
 import ./journal { Journal }
 import ./mover
 import ./prepare
+import ./protection
 import ./record { Conversion }
 import ./refusal { Refusal }
 
@@ -16,7 +17,16 @@ spec fn is_matched(log: Journal, conversion: Conversion) -> Bool {
 
 // Returns the journal of an earlier run, if that got as far as moving records.
 fn resume(path: Path, edit file: io.File, conversion: Conversion) -> Journal? {
-  claim never uses files except [files.read, journal.open_to_write, prepare.undo]
+  claim never uses files except [
+    files.read,
+    journal.open_to_write,
+    prepare.undo,
+    protection.protect,
+  ]
+  claim before protection.protect {
+    any journal.open_to_write(_) returned some(log) { is_matched(log, conversion) }
+  }
+
   claim before prepare.undo(_, _, log) { is_matched(log, conversion) }
   claim if succeeds {
     match result {
@@ -27,10 +37,13 @@ fn resume(path: Path, edit file: io.File, conversion: Conversion) -> Journal? {
 
   log = try journal.open_to_write(path)
   fingerprint.verify(log.state, file, conversion)
-  if log.state.stage is :moving { return log }
+  if log.state.stage is :reserving {
+    prepare.undo(path, edit file, log)
+    return none
+  }
 
-  prepare.undo(path, edit file, log)
-  none
+  if not log.state.is_finished() { protection.protect(file) }
+  log
 }
 
 // The lock keeps out other conversions. The billing program may know nothing of locks, so the
@@ -46,7 +59,13 @@ fn open_alone(path: Path) -> io.File {
 
 // Returns the number of records.
 pub fn run(path: Path, conversion: Conversion, batch_size: Width) -> Size {
-  claim never uses files except [open_alone, resume, prepare.begin, mover.finish]
+  claim never uses files except [
+    open_alone,
+    resume,
+    prepare.begin,
+    mover.finish,
+    protection.release,
+  ]
   claim before resume(_, _, _) { io.File.lock returned _ }
 
   // No record moves unless this run has done the check and the reservation, or an earlier one has
@@ -65,5 +84,6 @@ pub fn run(path: Path, conversion: Conversion, batch_size: Width) -> Size {
   var log =
     resume(path, edit file, conversion) else prepare.begin(path, edit file, conversion, batch_size)
   mover.finish(file, edit log, conversion, batch_size)
+  protection.release(file)
   log.state.plan.shape.count
 }

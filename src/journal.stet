@@ -11,10 +11,12 @@
 import bytes { Bytes }
 import file_details
 import io
+import system { FileTime }
 import xxh
 import ./amount { Width }
 import ./disk
 import ./moves { Progress, Shape }
+import ./protection
 import ./refusal { Refusal }
 
 const copy_size = 4096
@@ -83,8 +85,8 @@ fn load(take file: io.File) -> Journal {
   }
 }
 
-// A journal is found by the file's name. So a missing one only shows that no conversion has begun
-// if the file has no other name.
+// A journal is found by the file's name, and not every file system keeps marks. So a missing one
+// only shows that no conversion has begun if the file has no other name.
 fn refuse_other_names(records: Path) {
   details = file_details.metadata(records, follow: false) else fail io.error(records, :missing)
   if details.kind is :link or (details.kind is :file and details.links > 1) {
@@ -92,16 +94,34 @@ fn refuse_other_names(records: Path) {
   }
 }
 
+// Returns when anything about the file last changed, or none if it has no mark.
+fn marked_since(records: Path) -> FileTime? fails io.Error {
+  if io.stat(records)?.kind != :file { return none }
+  file = file_details.open_regular_file(records)
+  if protection.is_marked(file) { file_details.metadata_of(file).changed } else { none }
+}
+
 fn open_with(records: Path, open: fn(Path) -> io.File fails io.Error) -> Journal? {
   path = path_beside(records)
-  file = open(path) catch io.Error { reason: :missing, .. } {
-    // A link that leads nowhere stands for a journal that's out of reach.
-    if file_details.metadata(path, follow: false)?.kind == :link { fail io.error(path, :missing) }
-    refuse_other_names(records)
-    return none
+  var previous: FileTime? = none
+  loop {
+    file = open(path) catch io.Error { reason: :missing, .. } {
+      // A link that leads nowhere stands for a journal that's out of reach.
+      if file_details.metadata(path, follow: false)?.kind == :link { fail io.error(path, :missing) }
+
+      // A running conversion may have made the journal and the mark just now. So the journal is
+      // only lost if the mark was there all through a look for it.
+      since = marked_since(records) else break
+      if since == previous { fail Refusal.missing_journal(path.display()) }
+      previous = since
+      continue
+    }
+
+    return load(file)
   }
 
-  load(file)
+  refuse_other_names(records)
+  none
 }
 
 // Returns none if no conversion has begun.

@@ -168,14 +168,26 @@ fn kill_at(operation: Int, command: Str) -> Bool {
   sim.pause_at_file_operation(operation, 1m, () => run_command(command), _ => kill()).1 is not none
 }
 
+// Puts a new file in place of `bills`, with no journal.
+fn start_afresh(bills: Str) {
+  for name in ["bills", "bills.widen"] { scenarios.remove_file(name) }
+  write_file("bills", bills)
+}
+
 // Kills conversions later and later, each time from the start, until one leaves this behind.
-fn kill_when(bills: Str, command: Str = convert_bills, is_wanted: fn() -> Bool) {
+// Returns the number of the file operation at which that one was killed.
+fn find_kill(bills: Str, command: Str, is_wanted: fn() -> Bool) -> Int {
   for operation in 1..1000 {
-    write_file("bills", bills)
-    scenarios.remove_file("bills.widen")
+    start_afresh(bills)
     expect kill_at(operation, command)
-    if is_wanted() { return }
+    if is_wanted() { return operation }
   }
+
+  panic("the command ends")
+}
+
+fn kill_when(bills: Str, command: Str = convert_bills, is_wanted: fn() -> Bool) {
+  _ = find_kill(bills, command, is_wanted)
 }
 
 fn bills_contain(text: Str) -> Bool { (read_file("bills") else "").contains(text) }
@@ -410,7 +422,7 @@ test "a record that's spoiled after the check stops the conversion until it's me
 // The change keeps the file's size, so only its time of modification gives it away.
 test "a record that's spoiled before the journal is made stops the conversion from starting"
     with scenarios {
-  operation = each(1..=40)
+  operation = each(1..=50)
   spoiled = old_bills.replace("Ann00125", "Ann0x125")
   with_bills(old_bills, () => {
     (outcome, was_in_time) = sim.pause_at_file_operation(
@@ -422,7 +434,7 @@ test "a record that's spoiled before the journal is made stops the conversion fr
         read_file("bills.widen") is none
       },
     )
-    if operation == 40 { expect was_in_time == false }  // So no operation was left out.
+    if operation == 50 { expect was_in_time == false }  // So no operation was left out.
     if was_in_time == false { return }
 
     expect outcome.exit_code != 0
@@ -663,9 +675,12 @@ fn set_first_digits(indexes: [Int], byte: u8) {
 // Of 1,200 records, these are spoiled after the check, and are then mended to have a new amount.
 fn expect_mending_to_work(indexes: [Int]) {
   command = "convert bills old new --batch-bytes 3900"
-  with_bills("Ann00125\n".repeat(1200), () => {
+  bills = "Ann00125\n".repeat(1200)
+  with_bills(bills, () => {
+    once_reserved = find_kill(bills, command, () => bills_contain("\0"))
+    start_afresh(bills)
     (stopped, _) = sim.pause_at_file_operation(
-      45,
+      once_reserved,
       1m,
       () => run_command(command),
       _ => set_first_digits(indexes, 'x'),
@@ -712,8 +727,7 @@ fn snapshots_of(command: Str) -> List<Snapshot> {
   original = read_file("bills") else ""
   var snapshots = List<Snapshot>()
   for operation in 1..1000 {
-    write_file("bills", original)
-    scenarios.remove_file("bills.widen")
+    start_afresh(original)
     was_killed = kill_at(operation, command)
     if scenarios.read_file_bytes("bills.widen") is some(log) {
       snapshots.push_unique(Snapshot { bills: read_file("bills") else "", log })
@@ -850,7 +864,6 @@ fn rename(from: Str, to: Str) {
 }
 
 fn expect_journal_to_be_missed(name: Str) {
-  contents = read_file(name)
   for command in [
     "status {name}",
     "check {name} old new",
@@ -861,15 +874,17 @@ fn expect_journal_to_be_missed(name: Str) {
       == refused("the file's conversion is unfinished, and its journal {name}.widen is missing")
   }
 
-  expect read_file(name) == contents and scenarios.read_file_bytes("{name}.widen") is none
+  expect scenarios.read_file_bytes("{name}.widen") is none
 }
 
 test "a half-converted file that's renamed is refused until its journal is renamed too"
     with scenarios {
   set_time_limit(120s)
   with_stopped_amounts(() => {
+    stopped = read_file("bills")
     rename("bills", "moved")
     expect_journal_to_be_missed("moved")
+    expect read_file("moved") == stopped
 
     rename("bills.widen", "moved.widen")
     expect run_command("lookup moved old new 8000").stdout == "008000"

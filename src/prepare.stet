@@ -1,11 +1,12 @@
-// All that comes before the first record moves: the check, the journal and the space. If any of it
-// fails, the file is put back as it was.
+// All that comes before the first record moves: the check, the journal, the protection and the
+// space. If any of it fails, the file is put back as it was.
 import io
 import ./amount { Width }
 import ./disk
 import ./fingerprint
 import ./journal { Journal, Plan, State }
 import ./moves { Progress, Shape }
+import ./protection
 import ./record { Conversion }
 import ./refusal { Refusal }
 import ./scan
@@ -28,18 +29,28 @@ fn refuse_if_short_of_space(file: io.File, plan: Plan) fails Refusal {
   }
 }
 
-// Cuts off the reserved space, and only then removes the journal, which knows where to cut.
+// Cuts off the reserved space and releases the file. Only then does it remove the journal, which
+// knows how the file was.
 pub fn undo(path: Path, edit file: io.File, log: Journal) {
   // No record has moved. The cut is at the end of the old records, and follows a search for
   // anything that has been added there, which is only tested.
   proved require log.state.stage is :reserving
-  claim never uses files except [files.read, Disk.truncate_and_reopen, journal.remove]
+  claim never uses files except [
+    files.read,
+    Disk.truncate_and_reopen,
+    protection.release,
+    journal.remove,
+  ]
   claim before Disk.truncate_and_reopen(_, size) {
     size == log.state.plan.shape.count * log.state.plan.shape.old_size
       and disk.refuse_if_added_to(_, size) returned _
   }
 
-  claim before journal.remove(_) { Disk.truncate_and_reopen returned :ok(_) }
+  claim before protection.release { Disk.truncate_and_reopen returned :ok(_) }
+  claim before journal.remove(_) {
+    Disk.truncate_and_reopen returned :ok(_) and protection.release returned _
+  }
+
   claim if succeeds { journal.remove returned _ }
 
   // The search takes a while, and doesn't see what's added once it has begun.
@@ -50,6 +61,7 @@ pub fn undo(path: Path, edit file: io.File, log: Journal) {
     :failed(reason) => fail file.error(reason)
   }
 
+  protection.release(file)
   journal.remove(path)
 }
 
@@ -61,6 +73,8 @@ pub fn begin(path: Path, edit file: io.File, conversion: Conversion, batch_size:
     journal.create,
     journal.remove_draft,
     journal.remove,
+    protection.protect,
+    protection.release,
     disk.reserve,
     undo,
   ]
@@ -111,8 +125,14 @@ pub fn begin(path: Path, edit file: io.File, conversion: Conversion, batch_size:
     fail Refusal.no_space(e.unquoted())
   }
 
-  // Making the journal takes a while, and what was written meanwhile hasn't been checked.
+  protection.protect(file) catch e {
+    undo(path, edit file, log)
+    fail Refusal.no_space(e.unquoted())
+  }
+
+  // All that takes a while, and what was written meanwhile hasn't been checked.
   if file.stat() != checked {
+    protection.release(file)
     journal.remove(path)
     fail file.error(:changed)
   }

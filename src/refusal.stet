@@ -21,6 +21,7 @@ pub type Refusal =
   | added_to(own_size: Int)
   | changed_since_finished
   | damaged_journal(name: Text)
+  | missing_journal(name: Text)
 
 pub Refusal is Shown {
   fn text(self) -> Text {
@@ -40,6 +41,8 @@ pub Refusal is Shown {
         "the file has been added to; move all but its first {own_size} bytes elsewhere to go on"
       :changed_since_finished => "the file was converted, and has been changed or replaced since"
       :damaged_journal(name) => "the journal {name} is damaged"
+      :missing_journal(name) =>
+        "the file's conversion is unfinished, and its journal {name} is missing"
     }
   }
 }
