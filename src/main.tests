@@ -929,3 +929,22 @@ test "after any fault, a half-converted file is known for one under another name
     expect_no_mark()
   })
 }
+
+// The simulated disk holds a file's owner to its permissions, as Linux does if that isn't root.
+fn write_in_place(at: Size, text: Str) {
+  failure = main_host().run_function(() => {
+    io.open_to_write("bills").write_at(at, text) catch e { return some(e) }
+    none
+  })
+
+  if failure is some(e) { fail e }
+}
+
+test "billing can't write to a half-converted file, and its owner can still resume" with scenarios {
+  set_time_limit(120s)
+  with_stopped_amounts(() => {
+    expect write_in_place(8499 * 4, "7777") fails io.Error { reason: :denied, .. }
+    expect run_command(convert_numbered) == CommandResult { stdout: "9,000 records converted\n" }
+    expect read_file("bills") == numbered_amounts(6)
+  })
+}
