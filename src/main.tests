@@ -19,10 +19,27 @@ const new_bills = "Ann 001.250+\nBo  009.990-\nCy          \nDee 000.000-\n"
 // With two records to a batch, the last batch misses itself, and the other three are journaled.
 const convert_bills = "convert bills old new --batch-bytes 26"
 
+// Everyone may write, and no default has this mode.
+const bills_mode = 0o762
+
+fn set_mode(mode: Int) {
+  main_host().run_function(() => {
+    file_details.chmod("bills", mode)
+    io.sync("bills")
+  })
+}
+
+// Puts a new file in place of `bills`, with no journal.
+fn start_afresh(bills: Str) {
+  for name in ["bills", "bills.widen"] { scenarios.remove_file(name) }
+  write_file("bills", bills)
+  set_mode(bills_mode)
+}
+
 // Runs a test's commands on a machine that has the two layouts, and these records in `bills`.
 fn with_bills(bills: Str, scene: fn()) {
   scenarios.run(main, autostart: false, files: [("old", old_layout), ("new", new_layout)], () => {
-    write_file("bills", bills)
+    start_afresh(bills)
     scene()
   })
 }
@@ -159,6 +176,8 @@ test "so does a file of many blocks, when the faults go on into the next run" wi
   with_bills(old_bills.repeat(200), () => {
     simulate(() => for _ in 0..2 { _ = run_command("convert bills old new --batch-bytes 6000") })
     expect_to_finish(new_bills.repeat(200))
+    expect current_mode() == bills_mode
+    expect_no_mark()
   })
 }
 
@@ -166,12 +185,6 @@ test "so does a file of many blocks, when the faults go on into the next run" wi
 // finished first.
 fn kill_at(operation: Int, command: Str) -> Bool {
   sim.pause_at_file_operation(operation, 1m, () => run_command(command), _ => kill()).1 is not none
-}
-
-// Puts a new file in place of `bills`, with no journal.
-fn start_afresh(bills: Str) {
-  for name in ["bills", "bills.widen"] { scenarios.remove_file(name) }
-  write_file("bills", bills)
 }
 
 // Kills conversions later and later, each time from the start, until one leaves this behind.
@@ -946,5 +959,24 @@ test "billing can't write to a half-converted file, and its owner can still resu
     expect write_in_place(8499 * 4, "7777") fails io.Error { reason: :denied, .. }
     expect run_command(convert_numbered) == CommandResult { stdout: "9,000 records converted\n" }
     expect read_file("bills") == numbered_amounts(6)
+  })
+}
+
+fn current_mode() -> Int {
+  main_host().run_function(() => file_details.metadata_of(io.open("bills")).mode)
+}
+
+test "after any fault, a half-converted file is read-only, and gets its permissions back"
+    with scenarios {
+  set_time_limit(120s)
+  with_each_start(() => {
+    // A resume has to let the owner write for a moment, to open the file.
+    forbidden = if is_half_converted() { 0o022 } else { 0o222 }
+    outcome = simulate(() => run_command(convert_bills))
+    if outcome.exit_code is 0 | 1 { expect current_mode() == bills_mode }
+    if is_half_converted() { expect (current_mode() & forbidden) == 0 }
+
+    expect_to_finish(new_bills)
+    expect current_mode() == bills_mode
   })
 }
