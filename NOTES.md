@@ -1,10 +1,6 @@
 # Notes
 
 ## Open questions
-- **Can the billing program run during a conversion, as after a reboot?** It's taken not to. A write
-  in place can spoil a moved record unnoticed. One in a sampled part stops the resume until those
-  bytes are put back, and there's no override. Hiding the file or taking away its write permission
-  meanwhile would keep most programs out.
 - **Should `status` look at the file?** It only reports what the journal says, so it says finished
   even if a backup has since replaced the file. It could add that the file has changed, but would
   then say so after ordinary billing too.
@@ -15,7 +11,7 @@
 3. If any record won't fit, or the space can't be reserved, the conversion never starts, and the
    file keeps its contents.
 4. After a kill, a power cut or a disk error, the same command finishes the job, and the file is the
-   same as if nothing had happened. No record is converted twice.
+   same as if nothing had happened, in its bytes and its permissions. No record is converted twice.
 5. A lookup gives the right record at any moment, whether the conversion is running or has stopped.
 6. Where marks are kept, a half-converted file is never taken for an unconverted one, whatever its
    name and wherever the run was killed.

@@ -54,8 +54,13 @@ From before the file first changes until its conversion has finished or been und
 - **It's marked.** Every command refuses a marked file that has no journal beside it, so if you
   rename the file, rename its journal to match. The mark is the extended attribute `user.widen`,
   which is left empty afterward.
+- **Nobody has permission to write to it.** Reading is unaffected, and its owner or root can resume.
+  Afterward the permissions are what they were before it began, and `convert` leaves them alone. To
+  mend a record or cut off an addition by hand, first run `chmod u+w FILE`.
 
-If the file system keeps no mark, `convert` says so on standard error, and goes on.
+If the file system keeps no mark, or you may not change the permissions, `convert` says on standard
+error which protection is missing, and goes on. A conversion that an earlier version began is
+protected once it's resumed.
 
 ## Layouts
 

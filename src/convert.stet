@@ -2,7 +2,7 @@
 import io
 import ./amount { Width }
 import ./fingerprint
-import ./journal { Journal }
+import ./journal { Journal, State }
 import ./mover
 import ./prepare
 import ./protection
@@ -10,23 +10,18 @@ import ./record { Conversion }
 import ./refusal { Refusal }
 
 // True if this journal was found beside the file, and has been matched to it and to the layouts.
+// Only what it says of the protection may have changed since.
 spec fn is_matched(log: Journal, conversion: Conversion) -> Bool {
-  (any journal.open_to_write(_) returned some(found) { found.state == log.state })
-    and fingerprint.verify(log.state, _, conversion) returned _
+  any journal.open_to_write(_) returned some(found) {
+    log.state == State { ..found.state, protection: log.state.protection }
+      and fingerprint.verify(found.state, _, conversion) returned _
+  }
 }
 
 // Returns the journal of an earlier run, if that got as far as moving records.
 fn resume(path: Path, edit file: io.File, conversion: Conversion) -> Journal? {
-  claim never uses files except [
-    files.read,
-    journal.open_to_write,
-    prepare.undo,
-    protection.protect,
-  ]
-  claim before protection.protect {
-    any journal.open_to_write(_) returned some(log) { is_matched(log, conversion) }
-  }
-
+  claim never uses files except [files.read, journal.open_to_write, prepare.undo, protect_again]
+  claim before protect_again(_, log) { is_matched(log, conversion) and not log.state.is_finished() }
   claim before prepare.undo(_, _, log) { is_matched(log, conversion) }
   claim if succeeds {
     match result {
@@ -35,25 +30,75 @@ fn resume(path: Path, edit file: io.File, conversion: Conversion) -> Journal? {
     }
   }
 
-  log = try journal.open_to_write(path)
+  var log = try journal.open_to_write(path)
   fingerprint.verify(log.state, file, conversion)
   if log.state.stage is :reserving {
     prepare.undo(path, edit file, log)
     return none
   }
 
-  if not log.state.is_finished() { protection.protect(file) }
+  if not log.state.is_finished() { protect_again(file, edit log) }
   log
+}
+
+// An earlier version may have begun the conversion, or the file may have lost its protection since.
+fn protect_again(file: io.File, edit log: Journal) {
+  claim never uses files except [protection.choose, Journal.commit_protection, protection.protect]
+  claim log.state == State { ..old log.state, protection: log.state.protection }
+
+  if log.state.protection is not :read_only(_) { log.commit_protection(protection.choose(file)) }
+  protection.protect(file, log.state.protection)
+}
+
+fn lock(file: io.File, shared: Bool = false) {
+  file.lock(wait: 0s, shared: shared) catch io.Error { reason: :busy, .. } { fail Refusal.in_use }
+}
+
+// Opens a file that this user may not write, if it's a stopped conversion that made it so.
+fn open_protected(path: Path, conversion: Conversion) -> io.File {
+  claim never uses files except [
+    files.read,
+    protection.open_to_manage,
+    io.File.lock,
+    io.open_to_write,
+    protection.reopen_to_write,
+  ]
+  claim before protection.reopen_to_write(_, _) {
+    io.File.lock returned _ and any journal.open_to_read(_) returned some(log) {
+      log.state.protection is :read_only(_)
+        and fingerprint.verify(log.state, _, conversion) returned _
+    }
+  }
+
+  file = protection.open_to_manage(path)
+
+  // NFS only gives a reader a shared lock, which still shows that no conversion is running.
+  lock(file) catch io.Error(_) { lock(file, shared: true) }
+  if journal.open_to_read(path) is some(log) and log.state.protection is :read_only(_) {
+    fingerprint.verify(log.state, file, conversion)
+    return protection.reopen_to_write(path, file)
+  }
+
+  io.open_to_write(path, create: false)
 }
 
 // The lock keeps out other conversions. The billing program may know nothing of locks, so the
 // kernel is also asked whether anyone has the file open for writing.
-fn open_alone(path: Path) -> io.File {
-  claim never uses files except [files.read, io.is_open_for_writing, io.open_to_write, io.File.lock]
+fn open_alone(path: Path, conversion: Conversion) -> io.File {
+  claim never uses files except [
+    files.read,
+    io.is_open_for_writing,
+    io.open_to_write,
+    open_protected,
+    io.File.lock,
+  ]
 
   if io.is_open_for_writing(path) == true { fail Refusal.in_use }
-  file = io.open_to_write(path, create: false)
-  file.lock(wait: 0s) catch io.Error { reason: :busy, .. } { fail Refusal.in_use }
+  file = io.open_to_write(path, create: false) catch io.Error { reason: :denied, .. } {
+    open_protected(path, conversion)
+  }
+
+  lock(file)
   file
 }
 
@@ -65,6 +110,7 @@ pub fn run(path: Path, conversion: Conversion, batch_size: Width) -> Size {
     prepare.begin,
     mover.finish,
     protection.release,
+    Journal.commit_protection,
   ]
   claim before resume(_, _, _) { io.File.lock returned _ }
 
@@ -80,10 +126,14 @@ pub fn run(path: Path, conversion: Conversion, batch_size: Width) -> Size {
   claim before prepare.undo(_, _, _) { mover.finish never called }
   claim if succeeds { mover.finish returned _ }
 
-  var file = open_alone(path)
+  var file = open_alone(path, conversion)
   var log =
     resume(path, edit file, conversion) else prepare.begin(path, edit file, conversion, batch_size)
   mover.finish(file, edit log, conversion, batch_size)
-  protection.release(file)
+  if log.state.protection is not :off {
+    protection.release(file, log.state.protection)
+    log.commit_protection(:off)
+  }
+
   log.state.plan.shape.count
 }

@@ -16,7 +16,7 @@ import xxh
 import ./amount { Width }
 import ./disk
 import ./moves { Progress, Shape }
-import ./protection
+import ./protection { Protection }
 import ./refusal { Refusal }
 
 const copy_size = 4096
@@ -44,6 +44,7 @@ pub data State {
   batch_checksum: u64,   // of the journaled records
   sample_checksum: u64,  // of a part of the records' file, to tell whether it has been replaced
   samples: Samples = Samples {},
+  protection: Protection = :off,
 } where progress.pending <= plan.shape.count, progress.journaled <= plan.capacity
 
 State is Bytes { is_saved = true }
@@ -187,6 +188,10 @@ pub fn Journal.commit(edit self, state: State) fails io.Error {
   }
 
   @state = state
+}
+
+pub fn Journal.commit_protection(edit self, to: Protection) fails io.Error {
+  @commit(State { ..@state, protection: to })
 }
 
 // Makes old records durable, and returns the checksum for the state that will refer to them.

@@ -384,7 +384,7 @@ test "a lookup of plain text is right when a conversion overtakes it" with scena
 }
 
 test "a record that another program adds is never lost, whenever it comes" with scenarios {
-  operation = each(1..=150)
+  operation = each(1..=180)
   with_bills(old_bills, () => {
     (outcome, added) = sim.pause_at_file_operation(
       operation,
@@ -394,7 +394,7 @@ test "a record that another program adds is never lost, whenever it comes" with 
         write_file("bills", "{read_file("bills") else ""}Ivy00001\n")
       },
     )
-    if operation == 150 { expect added is none }  // So no operation was left out.
+    if operation == 180 { expect added is none }  // So no operation was left out.
     if added is none { return }
 
     if outcome.exit_code == 0 {
@@ -665,10 +665,10 @@ fn count_shared_writes() -> Int {
 
 test "wherever a run stopped, only a journaled batch is larger than the resume asks for"
     with scenarios {
-  operation = each(1..=150)
+  operation = each(1..=180)
   with_bills(old_bills, () => {
     was_killed = kill_at(operation, convert_bills)
-    if operation == 150 { expect not was_killed }  // So no operation was left out.
+    if operation == 180 { expect not was_killed }  // So no operation was left out.
     journaled =
       main_host().run_function(() => journal.open_to_read("bills")?.state.progress.journaled) else 0
     earlier = count_shared_writes()

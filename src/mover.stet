@@ -43,7 +43,14 @@ fn commit(
   if size > own_size { fail Refusal.added_to(own_size) }
   if size < own_size { fail Refusal.other_file }
   sample_checksum = fingerprint.file_checksum(file, plan.shape, progress, samples)
-  log.commit(State { plan, stage: :moving, progress, batch_checksum, sample_checksum, samples })
+  log.commit(State {
+    ..log.state,
+    stage: :moving,
+    progress,
+    batch_checksum,
+    sample_checksum,
+    samples,
+  })
 }
 
 // Reads the batch's old records from the place where the journal says that they are.

@@ -61,7 +61,7 @@ pub fn undo(path: Path, edit file: io.File, log: Journal) {
     :failed(reason) => fail file.error(reason)
   }
 
-  protection.release(file)
+  protection.release(file, log.state.protection)
   journal.remove(path)
 }
 
@@ -73,6 +73,7 @@ pub fn begin(path: Path, edit file: io.File, conversion: Conversion, batch_size:
     journal.create,
     journal.remove_draft,
     journal.remove,
+    protection.choose,
     protection.protect,
     protection.release,
     disk.reserve,
@@ -119,20 +120,29 @@ pub fn begin(path: Path, edit file: io.File, conversion: Conversion, batch_size:
   progress = Progress { pending: plan.shape.count }
   samples = fingerprint.usual_samples
   sample_checksum = fingerprint.file_checksum(file, plan.shape, progress, samples)
-  state = State { plan, stage: :reserving, progress, batch_checksum: 0, sample_checksum, samples }
+  state = State {
+    plan,
+    stage: :reserving,
+    progress,
+    batch_checksum: 0,
+    sample_checksum,
+    samples,
+    protection: protection.choose(file),
+  }
+
   log = journal.create(path, state) catch io.Error(e) {
     journal.remove(path)
     fail Refusal.no_space(e.unquoted())
   }
 
-  protection.protect(file) catch e {
+  protection.protect(file, log.state.protection) catch e {
     undo(path, edit file, log)
     fail Refusal.no_space(e.unquoted())
   }
 
   // All that takes a while, and what was written meanwhile hasn't been checked.
   if file.stat() != checked {
-    protection.release(file)
+    protection.release(file, log.state.protection)
     journal.remove(path)
     fail file.error(:changed)
   }

@@ -1,16 +1,26 @@
 // What protects the records' file while its conversion is unfinished: a mark that goes wherever the
-// file does.
+// file does, and the loss of everyone's permission to write to it.
 //
 // The mark is an extended attribute. Stet has no call that removes one, so an empty one is no mark.
+import file_details
 import io
-import system { FsError }
 import unix { FileControl, FileInfo }
 
 const mark_name = "user.widen"
 const mark_value = "unfinished"
+const owner_may_write = 0o200
+const anyone_may_write = 0o222
 
-// True if it's the file system or this user's rights that are in the way, and not a fault.
-fn is_unavailable(reason: FsError) -> Bool { reason is :unsupported | :denied }
+pub type Mode = Int where 0 <= it <= 0o7777
+
+// What may have been done to the file, and has to be undone. The journal has this before it's done.
+pub type Protection = off | mark_only | read_only(original_mode: Mode)
+
+// Returns false if the file system or this user's rights rule the change out.
+fn try_change(change: fn() fails io.Error) -> Bool fails io.Error {
+  change() catch io.Error { reason: :unsupported | :denied, .. } { return false }
+  true
+}
 
 pub fn is_marked(file: io.File) -> Bool fails io.Error {
   match FileInfo.get_attribute(file.handle, mark_name) {
@@ -26,21 +36,76 @@ fn set_mark(file: io.File, value: Str) fails io.Error {
   }
 }
 
-// Protects the file durably, and says what can't be had.
-pub fn protect(file: io.File) fails io.Error {
-  set_mark(file, mark_value) catch e {
-    if not is_unavailable(e.reason) { fail e }
+fn mode_of(file: io.File) -> Mode fails io.Error { file_details.metadata_of(file).mode }
+
+fn set_mode(file: io.File, mode: Mode) fails io.Error {
+  file_details.set_metadata(file, mode: mode)
+}
+
+// Unless the owner is root, it needs this to open the file for writing or to change its mark.
+fn let_owner_write(file: io.File) fails io.Error {
+  mode = mode_of(file)
+  if (mode & owner_may_write) == 0 { _ = try_change(() => set_mode(file, mode | owner_may_write)) }
+}
+
+fn forbid_writing(file: io.File) fails io.Error {
+  _ = try_change(() => set_mode(file, mode_of(file) & ~anyone_may_write))
+}
+
+// Returns the protection that this user can give the file, and leaves the file as it is.
+pub fn choose(file: io.File) -> Protection fails io.Error {
+  mode = mode_of(file)
+  if try_change(() => set_mode(file, mode)) { :read_only(mode) } else { :mark_only }
+}
+
+// Protects the file durably. Some file systems ignore a change, so it looks at the outcome to say
+// what's missing.
+pub fn protect(file: io.File, protection: Protection) fails io.Error {
+  if not is_marked(file) {
+    let_owner_write(file)
+    _ = try_change(() => set_mark(file, mark_value))
   }
+
+  if protection is :read_only(_) { forbid_writing(file) }
+  file.sync()
 
   if not is_marked(file) {
     Log.line("widen: the file can't be marked, so don't rename it until it's converted")
   }
 
-  file.sync()
+  if (mode_of(file) & anyone_may_write) != 0 {
+    Log.line("widen: the file's write permissions can't be taken away, so keep writers stopped")
+  }
 }
 
 // An earlier run may have done this without making it durable, so it always syncs.
-pub fn release(file: io.File) fails io.Error {
-  if is_marked(file) { set_mark(file, "") }
+pub fn release(file: io.File, protection: Protection) fails io.Error {
+  if protection is :off { return }
+  if is_marked(file) {
+    let_owner_write(file)
+    set_mark(file, "")
+  }
+
+  if protection is :read_only(mode) and mode_of(file) != mode { set_mode(file, mode) }
   file.sync()
+}
+
+// Opens a file that can't be written, to lock it and to change its permissions.
+pub fn open_to_manage(path: Path) -> io.File fails io.Error {
+  match Disk.open(:path(path), :manage, :default) {
+    :ok(handle) => io.File.of(handle, path.display())
+    :failed(reason) => fail io.error(path, reason)
+  }
+}
+
+// Linux only tests permissions as a file is opened, so the owner needs them just for that moment.
+pub fn reopen_to_write(path: Path, file: io.File) -> io.File fails io.Error {
+  let_owner_write(file)
+  reopened = io.open_to_write(path, create: false) catch e {
+    forbid_writing(file)
+    fail e
+  }
+
+  forbid_writing(file)
+  reopened
 }
