@@ -113,6 +113,8 @@ test "only a batch that would overlap itself is journaled" with scenarios {
 fn expect_untouched(bills: Str) {
   expect read_file("bills") == bills
   expect read_file("bills.widen") is none and read_file("bills.widen-draft") is none
+  expect current_mode() == bills_mode
+  expect_no_mark()
 }
 
 test "one record that won't fit stops the conversion from starting" with scenarios {
@@ -158,6 +160,8 @@ fn expect_to_finish(expected: Str) {
   power_loss()
   expect read_file("bills") == expected
   expect read_file("bills.widen-draft") is none
+  expect current_mode() == bills_mode
+  expect_no_mark()
 }
 
 test "after a kill, a power cut or a disk error, the same command finishes the job" with scenarios {
@@ -176,8 +180,6 @@ test "so does a file of many blocks, when the faults go on into the next run" wi
   with_bills(old_bills.repeat(200), () => {
     simulate(() => for _ in 0..2 { _ = run_command("convert bills old new --batch-bytes 6000") })
     expect_to_finish(new_bills.repeat(200))
-    expect current_mode() == bills_mode
-    expect_no_mark()
   })
 }
 
@@ -187,19 +189,31 @@ fn kill_at(operation: Int, command: Str) -> Bool {
   sim.pause_at_file_operation(operation, 1m, () => run_command(command), _ => kill()).1 is not none
 }
 
-// Kills conversions later and later, each time from the start, until one leaves this behind.
-// Returns the number of the file operation at which that one was killed.
-fn find_kill(bills: Str, command: Str, is_wanted: fn() -> Bool) -> Int {
+// Starts afresh, and kills the conversion at the first file operation where this holds. Returns
+// that operation's number.
+fn find_kill(bills: Str, command: Str, is_wanted: concurrent fn() -> Bool) -> Int {
+  start_afresh(bills)
+  _ = scenarios.start_command(command)
   for operation in 1..1000 {
-    start_afresh(bills)
-    expect kill_at(operation, command)
-    if is_wanted() { return operation }
+    looked = tasks.Notify.new()
+    (_, was_killed) = sim.pause_at_file_operation(
+      1,
+      1m,
+      () => looked.wait(1s),
+      _ => {
+        is_found = is_wanted()
+        if is_found { kill() }
+        looked.wake_all()
+        is_found
+      },
+    )
+    if was_killed == true { return operation }
   }
 
-  panic("the command ends")
+  panic("the conversion comes to that point")
 }
 
-fn kill_when(bills: Str, command: Str = convert_bills, is_wanted: fn() -> Bool) {
+fn kill_when(bills: Str, command: Str = convert_bills, is_wanted: concurrent fn() -> Bool) {
   _ = find_kill(bills, command, is_wanted)
 }
 
@@ -229,7 +243,7 @@ test "a resume needs the same layouts, however they're spelled" with scenarios {
 }
 
 // The first version of the program left these when it was killed.
-test "a conversion that the first version began can be read and finished" with scenarios {
+fn with_first_version(scene: fn()) {
   hex =
     "776964656e206a6f75726e616c20310a4200427d6ce95407535d85771250288234d9704e85c0b2a41f3c358f5041"
       + "f5a63f1f949e9c436af0450283e544175a91a583e02f9de045e4090d081fb6564ed16dd19fde0282ed0c83e60206"
@@ -237,6 +251,12 @@ test "a conversion that the first version began can be read and finished" with s
   block.grow_to(4096, 0)
   with_bills("{old_bills[..52]}{new_bills[52..]}", () => {
     write_file("bills.widen", concat([block, block, "Ed    42\nFay99999\n"]))
+    scene()
+  })
+}
+
+test "a conversion that the first version began can be read and finished" with scenarios {
+  with_first_version(() => {
     expect_every_lookup()
     expect_to_finish(new_bills)
   })
@@ -457,9 +477,9 @@ test "a record that's spoiled before the journal is made stops the conversion fr
 
 // Runs a conversion that has to be refused without a change to the file or the journal.
 fn expect_refusal_to_resume(message: Str) {
-  before = (read_file("bills"), scenarios.read_file_bytes("bills.widen"))
+  before = (read_file("bills"), scenarios.read_file_bytes("bills.widen"), current_mode())
   expect run_command(convert_bills) == refused(message)
-  expect (read_file("bills"), scenarios.read_file_bytes("bills.widen")) == before
+  expect (read_file("bills"), scenarios.read_file_bytes("bills.widen"), current_mode()) == before
 }
 
 fn added_to(own_size: Int) -> Text {
@@ -921,6 +941,12 @@ fn is_half_converted() -> Bool {
   read_file("bills") != old_bills and read_file("bills") != new_bills
 }
 
+fn expect_mark() {
+  rename("bills", "moved")
+  expect_journal_to_be_missed("moved")
+  rename("moved", "bills")
+}
+
 fn expect_no_mark() {
   rename("bills", "moved")
   expect run_command("status moved") == CommandResult { stdout: "not begun\n" }
@@ -932,14 +958,8 @@ test "after any fault, a half-converted file is known for one under another name
   with_each_start(() => {
     outcome = simulate(() => run_command(convert_bills))
     if outcome.exit_code is 0 | 1 { expect_no_mark() }
-    if is_half_converted() {
-      rename("bills", "moved")
-      expect_journal_to_be_missed("moved")
-      rename("moved", "bills")
-    }
-
+    if is_half_converted() { expect_mark() }
     expect_to_finish(new_bills)
-    expect_no_mark()
   })
 }
 
@@ -977,6 +997,90 @@ test "after any fault, a half-converted file is read-only, and gets its permissi
     if is_half_converted() { expect (current_mode() & forbidden) == 0 }
 
     expect_to_finish(new_bills)
-    expect current_mode() == bills_mode
+  })
+}
+
+fn expect_protection() {
+  expect current_mode() == 0o540
+  expect_mark()
+}
+
+test "a conversion that the first version began is protected before it goes on" with scenarios {
+  set_time_limit(120s)
+  with_first_version(() => {
+    _ = simulate(() => run_command(convert_bills))
+    if is_half_converted() and bills_contain("Dee 000.000-") { expect_protection() }
+    expect_to_finish(new_bills)
+  })
+}
+
+test "a resume protects a copy that has lost its mark, whatever its permissions" with scenarios {
+  with_bills(old_bills, () => {
+    kill_when(old_bills, () => bills_contain("Hal 000.700-"))
+    stopped = read_file("bills") else ""
+    scenarios.remove_file("bills")
+    write_file("bills", stopped)
+    set_mode(each(0o540, 0o740))
+    expect kill_at(80, convert_bills) and read_file("bills") != stopped
+    expect_protection()
+    expect_to_finish(new_bills)
+  })
+}
+
+test "a reservation that fails is undone after any fault, with its protection" with scenarios {
+  set_time_limit(120s)
+  bills = old_bills.repeat(200)
+  with_bills(bills, () => {
+    main_host().edit_disk(fake => { fake.max_file_size = 15_000 })
+    _ = simulate(() => run_command(convert_bills))
+    expect run_command(convert_bills).exit_code == 1
+    power_loss()
+    expect read_file("bills") == bills and current_mode() == bills_mode
+    expect_no_mark()
+  })
+}
+
+test "a run that's killed again and again ends with the original permissions" with scenarios {
+  with_bills(old_bills, () => {
+    var operation = 1
+    while kill_at(operation, convert_bills) { operation += 1 }
+    expect_to_finish(new_bills)
+  })
+}
+
+test "once it has finished, convert leaves the permissions alone" with scenarios {
+  (mode, exit_code) = each((0o600, 0), (0o666, 0), (0o540, 3))
+  with_bills(old_bills, () => {
+    expect_to_finish(new_bills)
+    set_mode(mode)
+    for operation in 1..50 {
+      _ = kill_at(operation, convert_bills)
+      expect current_mode() == mode
+    }
+
+    expect not kill_at(50, convert_bills)  // So no operation was left out.
+    expect run_command(convert_bills).exit_code == exit_code and current_mode() == mode
+  })
+}
+
+test "only root can convert a file that was read-only to begin with" with scenarios {
+  is_root = each(false, true)
+  with_bills(old_bills, () => {
+    set_mode(0o440)
+    main_host().edit_disk(fake => { fake.ignores_modes = is_root })
+    expect run_command(convert_bills).exit_code == if is_root { 0 } else { 3 }
+    expect read_file("bills") == if is_root { new_bills } else { old_bills }
+    expect current_mode() == 0o440
+  })
+}
+
+test "of two resumes at once, one gives way, and the permissions come back" with scenarios {
+  set_time_limit(120s)
+  with_bills(old_bills, () => {
+    kill_when(old_bills, () => bills_contain("Fay 999.990+"))
+    outcomes = simulate(only: [:slow], () => tasks.map_index(2, _ => run_command(convert_bills)))
+    expect outcomes.any(outcome => outcome.exit_code == 0)
+    expect outcomes.all(outcome => outcome.exit_code == 0 or outcome.stderr.contains("in use"))
+    expect read_file("bills") == new_bills and current_mode() == bills_mode
   })
 }
