@@ -1084,3 +1084,20 @@ test "of two resumes at once, one gives way, and the permissions come back" with
     expect read_file("bills") == new_bills and current_mode() == bills_mode
   })
 }
+
+test "status doesn't vouch for a restored backup, a missing file or a folder" with scenarios {
+  with_stopped_amounts(() => {
+    expect run_command(convert_numbered).exit_code == 0
+    write_file("bills", numbered_amounts(4))
+    expect run_command("status bills")
+      == refused("the file was converted, and has been changed or replaced since")
+
+    scenarios.remove_file("bills")
+    expect run_command("status bills")
+      == CommandResult { exit_code: 3, stderr: "widen: ./bills: no such file or folder\n" }
+
+    write_file("archive/bills", old_bills)
+    folder = run_command("status archive")
+    expect folder.exit_code == 3 and folder.stdout == "" and folder.stderr.contains("archive")
+  })
+}
