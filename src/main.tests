@@ -6,6 +6,7 @@ import tasks
 import server/scenarios {
   CommandResult, kill, main_host, power_loss, read_file, run_command, write_file,
 }
+import ./protection
 
 const old_layout = "name text 3\ndue amount 5 places=2 sign=floating\nending=lf\n"
 const new_layout = "name text 4\ndue amount 8 places=3 point=dot sign=trailing\nending=lf\n"
@@ -1099,5 +1100,50 @@ test "status doesn't vouch for a restored backup, a missing file or a folder" wi
     write_file("archive/bills", old_bills)
     folder = run_command("status archive")
     expect folder.exit_code == 3 and folder.stdout == "" and folder.stderr.contains("archive")
+  })
+}
+
+test "status refuses just the pairs of a file and a journal that a lookup does, in its words"
+    with scenarios {
+  set_time_limit(120s)
+  with_bills(old_bills, () => {
+    snapshots = snapshots_of(convert_bills)
+    var files = Set.of(snapshots.map(snapshot => snapshot.bills))
+    files.extend(["", new_bills + "Cy  000.500+\n", new_bills.replace("Ann", "Amy")])
+    for log in Set.of(snapshots.map(snapshot => snapshot.log)) {
+      for bills in files {
+        write_file("bills", bills)
+        write_file("bills.widen", log)
+
+        // A lookup past the end does nothing but match the file to its journal.
+        (looked_up, reported) = (look_up(9), run_command("status bills"))
+        if looked_up == refused("the file has only 8 records") {
+          expect reported.exit_code == 0
+        } else {
+          expect reported == looked_up
+        }
+
+        if reported.stdout.starts_with("finished") { expect bills == new_bills }
+      }
+    }
+  })
+}
+
+fn expect_true_status(outcome: CommandResult) {
+  expect outcome.exit_code == 0
+  if outcome.stdout.starts_with("finished") {
+    expect read_file("bills") == new_bills and current_mode() == bills_mode
+    expect not main_host().run_function(() => protection.is_marked(io.open("bills")))
+  }
+}
+
+test "after any fault, status only says finished of a file that's ready for billing"
+    with scenarios {
+  set_time_limit(120s)
+  with_each_start(() => {
+    _ = simulate(() => run_command(convert_bills))
+    expect_true_status(run_command("status bills"))
+    expect_to_finish(new_bills)
+    expect run_command("status bills").stdout.starts_with("finished")
   })
 }
