@@ -1,9 +1,7 @@
 # Notes
 
 ## Open questions
-- **Should `status` look at the file?** It only reports what the journal says, so it says finished
-  even if a backup has since replaced the file. It could add that the file has changed, but would
-  then say so after ordinary billing too.
+None.
 
 ## Rules that must always hold
 1. No old record is overwritten until its contents are safe elsewhere.
@@ -15,6 +13,8 @@
 5. A lookup gives the right record at any moment, whether the conversion is running or has stopped.
 6. Where marks are kept, a half-converted file is never taken for an unconverted one, whatever its
    name and wherever the run was killed.
+7. `status` changes nothing, never waits for a running conversion, and never reports a mismatch
+   because one is running.
 
 ## Other rules
 - A field may get narrower, or lose decimal places, if every record loses only padding or zeros.
@@ -43,7 +43,8 @@
   that's already in the journal moves whole. If no record could have moved yet, a resume starts over,
   with a new check.
 - `check` refuses a file that has a journal.
-- If a converted file's size or first 4 KiB change, `convert` and `lookup` refuse it while the journal
-  is there. If its records kept their size, one other byte is watched too. With the
-  journal removed, pass the new layout twice to look a record up.
+- If a converted file's size or first 4 KiB change, `convert`, `lookup` and `status` refuse it while
+  the journal is there, as they do a marked file beside a finished journal. If its records kept their
+  size, one other byte is watched too. With the journal removed, pass the new layout twice to look a
+  record up.
 - `lookup` prints the record's bytes as they are, and adds no line ending.

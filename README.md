@@ -29,13 +29,18 @@ widen lookup bills.dat old.layout new.layout 2  # Bo      0000009.990-
 ```
 
 `lookup` prints a record in the new layout before, during or after the conversion, and never waits
-for it. The first record is number 1.
+for it. The first record is number 1. `status` doesn't wait either, and both refuse a file that doesn't
+match its journal. `status` only says finished once the file has lost its mark and has its permissions
+back.
 
 - **Stop whatever writes to the file** until the conversion has finished.
 - **Keep `FILE.widen`, the journal, with the file.** Until the end it may hold the only copy of some
   records, and a backup of it is only good with the file as it was then. Afterward it shrinks to
-  8 KiB, and stops the file from being converted twice. Remove it only when `status` says finished,
-  and you want to convert a file of that name again.
+  8 KiB, and stops the file from being converted twice.
+- **Start billing once `status` has said finished.** Billing changes the file, so `status`, `lookup`
+  and `convert` may then refuse it as "changed or replaced since". The journal may be removed if
+  `status` has said finished, and you know that no backup has replaced the file since. Nothing then
+  stops a second conversion, so don't use the old layout again.
 - It needs free space for the growth and for one batch, which is 16 MiB unless you pass
   `--batch-bytes N` to `convert`. A 1 GB file took 4 seconds and 31 MB of memory. If a run is short
   of memory, resume it with a smaller batch.
@@ -45,7 +50,7 @@ for it. The first record is number 1.
 | 0 | Done |
 | 1 | Refused, as when a record won't fit, there's no space or the journal doesn't match |
 | 2 | A mistake in the command line or a layout |
-| 3 | A file operation failed. Mend the cause, and run the command again |
+| 3 | A file operation failed, or the file is missing or isn't a regular one. Mend the cause, and run the command again |
 
 ## A half-converted file
 

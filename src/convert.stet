@@ -130,7 +130,7 @@ pub fn run(path: Path, conversion: Conversion, batch_size: Width) -> Size {
   var log =
     resume(path, edit file, conversion) else prepare.begin(path, edit file, conversion, batch_size)
   mover.finish(file, edit log, conversion, batch_size)
-  if log.state.protection is not :off {
+  if not log.state.has_ended() {
     protection.release(file, log.state.protection)
     log.commit_protection(:off)
   }

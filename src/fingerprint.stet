@@ -5,6 +5,7 @@ import ./disk
 import ./journal { Samples, State }
 import ./layout { Layout }
 import ./moves { Progress, Shape }
+import ./protection
 import ./record { Conversion }
 import ./refusal { Refusal }
 
@@ -102,6 +103,22 @@ pub fn verify(state: State, file: io.File, conversion: Conversion) {
   }
 
   claim if succeeds {
+    any verify_file(matched, to) returned _ { matched == state and to.name == file.name }
+  }
+
+  plan = state.plan
+  if plan.layouts_checksum != layouts_checksum(conversion) or not plan.shape.is_for(conversion) {
+    fail Refusal.other_layouts
+  }
+
+  verify_file(state, file)
+}
+
+// Fails unless the state describes this file.
+pub fn verify_file(state: State, file: io.File) {
+  claim never uses files except [files.read]
+  claim if succeeds and state.has_ended() { protection.is_marked returned false }
+  claim if succeeds {
     any file_checksum(sampled, shape, progress, samples) returned checksum {
       sampled.name == file.name
         and shape == state.plan.shape
@@ -119,11 +136,10 @@ pub fn verify(state: State, file: io.File, conversion: Conversion) {
     }
   }
 
-  shape = state.plan.shape
-  if state.plan.layouts_checksum != layouts_checksum(conversion) or not shape.is_for(conversion) {
-    fail Refusal.other_layouts
-  }
+  // This journal's own file has lost its mark, so a marked one is another conversion's.
+  if state.has_ended() and protection.is_marked(file) { fail Refusal.changed_since_finished }
 
+  shape = state.plan.shape
   least_size = if state.stage is :reserving { shape.old_file_size() } else { shape.new_file_size() }
   size = file.size()
   matches = size >= least_size

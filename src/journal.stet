@@ -55,6 +55,9 @@ pub type Journal { file: io.File, pub readonly state: State, trusted_copy: Size 
 
 pub fn State.is_finished(self) -> Bool { @stage is :moving and @progress.pending == 0 }
 
+// True once the file has been released too, so that no further run is needed.
+pub fn State.has_ended(self) -> Bool { @is_finished() and @protection is :off }
+
 pub fn Plan.journal_size(self) -> Size { batch_start + @capacity * @shape.old_size }
 
 pub fn path_beside(records: Path) -> Path { "{records}.widen" }

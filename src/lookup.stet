@@ -1,4 +1,4 @@
-// Reads one record, wherever it is at the moment.
+// Reads one record, wherever it is at the moment, or just how far the conversion has come.
 //
 // A lookup takes no lock, so it can't hold up a conversion or wait for one that's suspended. It
 // reads the journal's state before and after the record, and tries again if the record has moved in
@@ -126,5 +126,28 @@ pub fn run(path: Path, index: Size, conversion: Conversion) -> List<u8> {
   file = file_details.open_regular_file(path)
   loop {
     if attempt(path, file, index, conversion) is some(new_record) { return new_record }
+  }
+}
+
+// Returns a state that has been matched to the file, or none if no conversion has begun.
+pub fn matched_state(path: Path) -> State? {
+  claim never uses files except [files.read]
+  claim if succeeds {
+    match result {
+      some(state) => fingerprint.verify_file(state, _) returned _
+      none => journal.open_to_read returned none
+    }
+  }
+
+  file = file_details.open_regular_file(path)
+  loop {
+    stat = file.stat()
+    state = try journal.open_to_read(path)?.state
+    fingerprint.verify_file(state, file) catch e {
+      if current_view(path, file) == view_of(stat, state) { fail e }
+      continue
+    }
+
+    return state
   }
 }

@@ -65,14 +65,15 @@ fn check(path: Path, conversion: Conversion) {
 }
 
 fn status(path: Path) -> Text {
-  log = journal.open_to_read(path) else return "not begun"
-  if log.state.stage is :reserving {
+  state = lookup.matched_state(path) else return "not begun"
+  if state.stage is :reserving {
     return "unfinished: reserving space, and no record has moved"
   }
 
-  count = log.state.plan.shape.count
-  word = if log.state.is_finished() { "finished" } else { "unfinished" }
-  "{word}: {count - log.state.progress.pending} of {records(count)} converted"
+  count = state.plan.shape.count
+  converted = count - state.progress.pending
+  word = if state.has_ended() { "finished" } else { "unfinished" }
+  "{word}: {converted.with_commas()} of {records(count)} converted"
 }
 
 fn run(command: Command) {

@@ -227,8 +227,7 @@ test "a file is never converted twice, even if it would pass the check again" wi
     for _ in 0..2 { expect_to_finish("a b c d ") }
 
     write_file("bills", "a b c d e ")
-    expect run_command(convert_bills)
-      == refused("the file was converted, and has been changed or replaced since")
+    expect run_command(convert_bills) == refused(changed_since)
   })
 }
 
@@ -263,6 +262,7 @@ test "a conversion that the first version began can be read and finished" with s
   })
 }
 
+const changed_since = "the file was converted, and has been changed or replaced since"
 const other_file = "the file doesn't match its journal, so one of them was changed or replaced"
 
 test "a backup that's restored halfway isn't taken for the half-converted file" with scenarios {
@@ -538,9 +538,8 @@ test "a converted file is refused once its first 4 KiB have changed" with scenar
     expect_to_finish(new_bills.repeat(50))
     converted = read_file("bills") else ""
     write_file("bills", "{converted[..at]}x{converted[at + 1..]}")
-    message = "the file was converted, and has been changed or replaced since"
-    expect_refusal_to_resume(message)
-    expect look_up(1) == refused(message)
+    expect_refusal_to_resume(changed_since)
+    expect look_up(1) == refused(changed_since)
   })
 }
 
@@ -827,7 +826,7 @@ test "a restored backup is noticed even if converting leaves its first 4 KiB as 
     write_filler_layouts(5000)
     expect_to_finish(backup.replace("012 ", "0120"))
     write_file("bills", backup)
-    expect_refusal_to_resume("the file was converted, and has been changed or replaced since")
+    expect_refusal_to_resume(changed_since)
   })
 }
 
@@ -1090,8 +1089,7 @@ test "status doesn't vouch for a restored backup, a missing file or a folder" wi
   with_stopped_amounts(() => {
     expect run_command(convert_numbered).exit_code == 0
     write_file("bills", numbered_amounts(4))
-    expect run_command("status bills")
-      == refused("the file was converted, and has been changed or replaced since")
+    expect run_command("status bills") == refused(changed_since)
 
     scenarios.remove_file("bills")
     expect run_command("status bills")
@@ -1145,5 +1143,78 @@ test "after any fault, status only says finished of a file that's ready for bill
     expect_true_status(run_command("status bills"))
     expect_to_finish(new_bills)
     expect run_command("status bills").stdout.starts_with("finished")
+  })
+}
+
+test "status groups both counts" with scenarios {
+  with_stopped_amounts(() => {
+    expect run_command("status bills").stdout == "unfinished: 5,000 of 9,000 records converted\n"
+
+    start_afresh("0123456789".repeat(100))
+    write_file("old", "due amount 1")
+    write_file("new", "due amount 2")
+    expect run_command("convert bills old new").stdout == "1,000 records converted\n"
+    expect run_command("status bills").stdout == "finished: 1,000 of 1,000 records converted\n"
+  })
+}
+
+test "status refuses a converted file for as long as it's changed" with scenarios {
+  finished = CommandResult { stdout: "finished: 2 of 2 records converted\n" }
+  (backup, converted) = (old_bills[..18], new_bills[..26])
+  with_bills(backup, () => {
+    expect run_command("convert bills old new").stdout == "2 records converted\n"
+    expect run_command("status bills") == finished
+    write_file("bills", each(copy backup, converted + "Cy  000.500+\n"))
+    expect run_command("status bills") == refused(changed_since)
+    write_file("bills", converted)
+    expect run_command("status bills") == finished
+  })
+}
+
+test "another conversion's journal doesn't vouch for a file that's still marked" with scenarios {
+  with_bills(old_bills, () => {
+    expect_to_finish(new_bills)
+    ended = scenarios.read_file_bytes("bills.widen") else []
+    kill_when(old_bills, () => read_file("bills") == new_bills)
+    write_file("bills.widen", ended)
+    expect run_command("status bills") == refused(changed_since)
+  })
+}
+
+test "status answers at once, wherever a conversion is held up" with scenarios {
+  set_time_limit(120s)
+  operation = each(1..=220)
+  with_each_start(() => {
+    (outcome, waited) = sim.pause_at_file_operation(
+      operation,
+      1m,
+      () => run_command(convert_bills),
+      _ => {
+        start = Clock.monotonic()
+        expect_true_status(run_command("status bills"))
+        Clock.monotonic() - start
+      },
+    )
+    if operation == 220 { expect waited is none }  // So no operation was left out.
+    expect outcome.exit_code == 0 and (waited else 0s) < 1s
+  })
+}
+
+test "status finds no mismatch and misses no journal when a conversion overtakes it"
+    with scenarios {
+  set_time_limit(120s)
+  operation = each(1..=20)
+  progress = each(10, 30, 45, 60, 80, 100, 120, 1000)
+  with_each_start(() => {
+    (outcome, overtaken) = sim.pause_at_file_operation(
+      operation,
+      1m,
+      () => run_command("status bills"),
+      _ => {
+        _ = scenarios.start_command(convert_bills).wait_for_exit(1ms * progress)
+      },
+    )
+    if operation == 20 { expect overtaken is none }  // So no operation was left out.
+    expect_true_status(outcome)
   })
 }

@@ -88,7 +88,9 @@ def limit_file_size():
 
 
 def converted_count():
-    words = run("status", "bills").stdout.split()
+    outcome = run("status", "bills")
+    assert outcome.returncode == 0, outcome
+    words = outcome.stdout.replace(",", "").split()
     return int(words[1]) if words[1].isdigit() else 0
 
 
