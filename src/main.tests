@@ -1014,13 +1014,18 @@ test "a conversion that the first version began is protected before it goes on" 
   })
 }
 
+fn replace_with_copy(mode: Int) {
+  contents = read_file("bills") else ""
+  scenarios.remove_file("bills")
+  write_file("bills", contents)
+  set_mode(mode)
+}
+
 test "a resume protects a copy that has lost its mark, whatever its permissions" with scenarios {
   with_bills(old_bills, () => {
     kill_when(old_bills, () => bills_contain("Hal 000.700-"))
     stopped = read_file("bills") else ""
-    scenarios.remove_file("bills")
-    write_file("bills", stopped)
-    set_mode(each(0o540, 0o740))
+    replace_with_copy(each(0o540, 0o740))
     expect kill_at(80, convert_bills) and read_file("bills") != stopped
     expect_protection()
     expect_to_finish(new_bills)
@@ -1216,5 +1221,22 @@ test "status finds no mismatch and misses no journal when a conversion overtakes
     )
     if operation == 20 { expect overtaken is none }  // So no operation was left out.
     expect_true_status(outcome)
+  })
+}
+
+test "when root resumes, nobody else gets a moment to write, and the mark is the last to go"
+    with scenarios {
+  set_time_limit(120s)
+  with_bills(old_bills, () => {
+    main_host().edit_disk(fake => { fake.ignores_modes = true })
+    kill_when(old_bills, () => bills_contain("Fay 999.990+"))
+    if each(false, true) { replace_with_copy(0o540) }
+
+    _ = simulate(() => run_command(convert_bills))
+    if is_half_converted() {
+      expect current_mode() == 0o540
+    } else if current_mode() != bills_mode {
+      expect_mark()
+    }
   })
 }

@@ -30,7 +30,7 @@ pub fn is_marked(file: io.File) -> Bool fails io.Error {
   }
 }
 
-fn set_mark(file: io.File, value: Str) fails io.Error {
+fn write_mark(file: io.File, value: Str) fails io.Error {
   if FileControl.set_attribute(file.handle, mark_name, value) is :failed(reason) {
     fail file.error(reason)
   }
@@ -52,6 +52,17 @@ fn forbid_writing(file: io.File) fails io.Error {
   _ = try_change(() => set_mode(file, mode_of(file) & ~anyone_may_write))
 }
 
+fn set_mark(file: io.File, value: Str) fails io.Error {
+  write_mark(file, value) catch io.Error { reason: :denied, .. } {
+    let_owner_write(file)
+    write_mark(file, value)
+  }
+}
+
+fn restore_mode(file: io.File, protection: Protection) fails io.Error {
+  if protection is :read_only(mode) and mode_of(file) != mode { set_mode(file, mode) }
+}
+
 // Returns the protection that this user can give the file, and leaves the file as it is.
 pub fn choose(file: io.File) -> Protection fails io.Error {
   mode = mode_of(file)
@@ -61,11 +72,7 @@ pub fn choose(file: io.File) -> Protection fails io.Error {
 // Protects the file durably. Some file systems ignore a change, so it looks at the outcome to say
 // what's missing.
 pub fn protect(file: io.File, protection: Protection) fails io.Error {
-  if not is_marked(file) {
-    let_owner_write(file)
-    _ = try_change(() => set_mark(file, mark_value))
-  }
-
+  if not is_marked(file) { _ = try_change(() => set_mark(file, mark_value)) }
   if protection is :read_only(_) { forbid_writing(file) }
   file.sync()
 
@@ -81,12 +88,12 @@ pub fn protect(file: io.File, protection: Protection) fails io.Error {
 // An earlier run may have done this without making it durable, so it always syncs.
 pub fn release(file: io.File, protection: Protection) fails io.Error {
   if protection is :off { return }
+  restore_mode(file, protection)
   if is_marked(file) {
-    let_owner_write(file)
     set_mark(file, "")
+    restore_mode(file, protection)  // The owner may have needed permission for that.
   }
 
-  if protection is :read_only(mode) and mode_of(file) != mode { set_mode(file, mode) }
   file.sync()
 }
 
