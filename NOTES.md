@@ -41,10 +41,14 @@ None.
 - `FILE.widen-draft` is the program's own name, and a new conversion removes a file that has it.
 - A resume may use a smaller batch than the conversion began with, but not a larger one, and a batch
   that's already in the journal moves whole. If no record could have moved yet, a resume starts over,
-  with a new check.
+  with a new check, during which the file is as it was and has no protection.
+- A file that was read-only before its conversion, or has been made so since it finished, isn't made
+  writable: `convert` exits with 3, unless it's run by root.
+- If the permissions were taken away, only a user who may change them can end the conversion, unless
+  they've been put back by hand. For anyone else `convert` exits with 3.
 - `check` refuses a file that has a journal.
 - If a converted file's size or first 4 KiB change, `convert`, `lookup` and `status` refuse it while
-  the journal is there, as they do a marked file beside a finished journal. If its records kept their
-  size, one other byte is watched too. With the journal removed, pass the new layout twice to look a
-  record up.
+  the journal is there, as they do a marked file beside a finished journal. If its records kept
+  their size, one other byte is watched too. With the journal removed, pass the new layout twice to
+  look a record up.
 - `lookup` prints the record's bytes as they are, and adds no line ending.

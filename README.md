@@ -29,9 +29,9 @@ widen lookup bills.dat old.layout new.layout 2  # Bo      0000009.990-
 ```
 
 `lookup` prints a record in the new layout before, during or after the conversion, and never waits
-for it. The first record is number 1. `status` doesn't wait either, and both refuse a file that doesn't
-match its journal. `status` only says finished once the file has lost its mark and has its permissions
-back.
+for it. The first record is number 1. `status` doesn't wait either, and both refuse a file that
+doesn't match its journal. `status` only says finished once the file has lost its mark and has its
+permissions back.
 
 - **Stop whatever writes to the file** until the conversion has finished.
 - **Keep `FILE.widen`, the journal, with the file.** Until the end it may hold the only copy of some
@@ -66,6 +66,20 @@ From before the file first changes until its conversion has finished or been und
 If the file system keeps no mark, or you may not change the permissions, `convert` says on standard
 error which protection is missing, and goes on. A conversion that an earlier version began is
 protected once it's resumed.
+
+The protection has limits:
+- Permissions don't stop root, a program that already has the file open, or one that changes them or
+  replaces the file. So still stop whatever writes to it.
+- An owner who isn't root needs write permission to open the file, so a resume gives it to the owner
+  for a moment. A kill or a fault just then leaves it there until the next run.
+- A copy or a backup may drop the mark, as plain `cp`, `tar` and `rsync` do. Beside its journal it's
+  marked again when it's resumed, but without one it passes for an unconverted file.
+- The journal has the file's original permissions, and holds those to give back. So whoever could
+  write to the file can still tamper with the journal.
+
+**To start afresh from a backup** of the old records, remove both `FILE` and `FILE.widen`, and then
+restore the backup as a new file, with the permissions that you want. Copying it over the file isn't
+enough, since that keeps the mark.
 
 ## Layouts
 
@@ -120,6 +134,13 @@ it's read.
 - **Lookups.** The record that's read for a number is the one with that number, from where the
   journal says that it is, and is converted if it hasn't moved. That a lookup tries again when a
   running conversion gets in its way is only tested.
+- **Protection.** The file isn't grown and no record moves until the step that marks it and makes it
+  read-only has run and been synced. Once records have begun to move, that isn't taken back until all
+  have. What that step sets, that the permissions come back, and that a marked file is refused
+  without its journal, are only tested.
+- **Status.** The progress that's found for it has been matched to the file's size and a checksum of
+  its contents. What it prints, and that a running conversion never looks like a mismatch, are only
+  tested.
 - No command but `convert` changes any file.
 
 The proofs are about one run at a time. That runs with kills between them add up to the right file
@@ -130,8 +151,10 @@ operation; resuming with no space to spare, or with a smaller batch; a batch tha
 after a failed sync; lookups, a second conversion and another program's appends at each point of a
 conversion; appends while a reservation is undone; records that are spoiled after the check, and
 mended; resuming with another file, other layouts, a restored backup or a journal from any other
-point of the conversion; and real kills of the built program, on 100 MB in test/kills.py and on 5 GB
-in slow/huge.sh.
+point of the conversion; the mark, the permissions and `status` after each of those faults, and
+`status` at each point of a conversion; and real kills of the built program, on 100 MB in
+test/kills.py and on 5 GB in slow/huge.sh. Users who aren't root, and file systems that keep no mark
+or no permissions, are simulated.
 
 **Checked as it runs:** the journal's checksums, and that it matches the layouts, the file's size
 and three samples of 4 KiB: each end of the unmoved records, and the start of the moved ones. If the

@@ -45,6 +45,7 @@ fn resume(path: Path, edit file: io.File, conversion: Conversion) -> Journal? {
 fn protect_again(file: io.File, edit log: Journal) {
   claim never uses files except [protection.choose, Journal.commit_protection, protection.protect]
   claim log.state == State { ..old log.state, protection: log.state.protection }
+  claim if succeeds { protection.protect returned _ }
 
   if log.state.protection is not :read_only(_) { log.commit_protection(protection.choose(file)) }
   protection.protect(file, log.state.protection)
@@ -125,6 +126,13 @@ pub fn run(path: Path, conversion: Conversion, batch_size: Width) -> Size {
   claim before prepare.begin(_, _, _, _) { resume returned none and mover.finish never called }
   claim before prepare.undo(_, _, _) { mover.finish never called }
   claim if succeeds { mover.finish returned _ }
+
+  // Records only move once the file has been protected, and it isn't released until all have.
+  claim before mover.finish(_, log, _, _) {
+    log.state.is_finished() or protection.protect returned _
+  }
+
+  claim before protection.release { mover.finish never called or mover.finish returned _ }
 
   var file = open_alone(path, conversion)
   var log =

@@ -98,6 +98,19 @@ pub fn begin(path: Path, edit file: io.File, conversion: Conversion, batch_size:
 
   claim if succeeds { journal.create(_, result.state) returned _ }
 
+  // The journal knows how to undo the protection, which comes before any change to the file.
+  claim before protection.protect(_, chosen) {
+    any journal.create(_, state) returned _ { state.protection == chosen }
+  }
+
+  claim before disk.reserve(_, _, _) {
+    journal.create never returned _ or protection.protect returned _
+  }
+
+  claim if succeeds {
+    protection.protect returned _ and protection.release never called
+  }
+
   // A conversion never goes ahead with its journal removed.
   claim if succeeds { journal.remove never called }
 

@@ -65,13 +65,29 @@ fn restore_mode(file: io.File, protection: Protection) fails io.Error {
 
 // Returns the protection that this user can give the file, and leaves the file as it is.
 pub fn choose(file: io.File) -> Protection fails io.Error {
+  claim never uses files except [files.read, file_details.set_metadata]
+
   mode = mode_of(file)
   if try_change(() => set_mode(file, mode)) { :read_only(mode) } else { :mark_only }
+}
+
+spec fn are_changes_synced() -> Bool {
+  io.File.sync returned _
+    and (after FileControl.set_attribute returned _ { io.File.sync returned _ })
+    and (after file_details.set_metadata returned _ { io.File.sync returned _ })
 }
 
 // Protects the file durably. Some file systems ignore a change, so it looks at the outcome to say
 // what's missing.
 pub fn protect(file: io.File, protection: Protection) fails io.Error {
+  claim never uses files except [
+    files.read,
+    FileControl.set_attribute,
+    file_details.set_metadata,
+    io.File.sync,
+  ]
+  claim if succeeds { are_changes_synced() }
+
   if not is_marked(file) { _ = try_change(() => set_mark(file, mark_value)) }
   if protection is :read_only(_) { forbid_writing(file) }
   file.sync()
@@ -87,6 +103,14 @@ pub fn protect(file: io.File, protection: Protection) fails io.Error {
 
 // An earlier run may have done this without making it durable, so it always syncs.
 pub fn release(file: io.File, protection: Protection) fails io.Error {
+  claim never uses files except [
+    files.read,
+    FileControl.set_attribute,
+    file_details.set_metadata,
+    io.File.sync,
+  ]
+  claim if succeeds and protection is not :off { are_changes_synced() }
+
   if protection is :off { return }
   restore_mode(file, protection)
   if is_marked(file) {
@@ -107,6 +131,8 @@ pub fn open_to_manage(path: Path) -> io.File fails io.Error {
 
 // Linux only tests permissions as a file is opened, so the owner needs them just for that moment.
 pub fn reopen_to_write(path: Path, file: io.File) -> io.File fails io.Error {
+  claim never uses files except [files.read, file_details.set_metadata, io.open_to_write]
+
   let_owner_write(file)
   reopened = io.open_to_write(path, create: false) catch e {
     forbid_writing(file)

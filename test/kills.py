@@ -4,6 +4,7 @@
 Lookups run all the while. What's expected is worked out here, by arithmetic. The file has 2 million
 records, or as many blocks of 10,000 as an argument says.
 """
+import errno
 import os
 import random
 import resource
@@ -19,6 +20,7 @@ BLOCKS = int(sys.argv[1]) if len(sys.argv) > 1 else 200
 PER_BLOCK = 10_000
 COUNT = BLOCKS * PER_BLOCK
 FILES = ["bills", "old", "new"]
+MODE = 0o762
 
 OLD_LAYOUT = """
 account text 12
@@ -65,10 +67,33 @@ def run(*arguments, **options):
     return subprocess.run([PROGRAM, *arguments], capture_output=True, text=True, **options)
 
 
+def current_mode():
+    return os.stat("bills").st_mode & 0o7777
+
+
+def is_marked():
+    """A second name has no journal beside it, so it shows the mark as renaming the file would."""
+    os.symlink("bills", "alias")
+    outcome = run("status", "alias")
+    os.remove("alias")
+    return "alias.widen is missing" in outcome.stderr
+
+
+def keeps_marks():
+    try:
+        os.setxattr("new", "user.test", b"yes")
+    except OSError as error:
+        if error.errno != errno.ENOTSUP:
+            raise
+        return False
+    return True
+
+
 def expect_refusal(message, **options):
     outcome = run("convert", *FILES, **options)
     assert outcome.returncode == 1 and message in outcome.stderr, outcome
     assert sorted(os.listdir(".")) == sorted(FILES)
+    assert current_mode() == MODE and not is_marked()
 
 
 def write_layout(name, layout):
@@ -118,12 +143,15 @@ def convert_with_kills():
             return kills
         assert process.returncode == -signal.SIGKILL, process.returncode
         kills += 1
+        if 0 < converted_count() < COUNT:
+            assert current_mode() == 0o540 and is_marked() == keeps_marks()
 
 
 write_layout("new", NEW_LAYOUT)
 with open("bills", "wb") as file:
     for block in range(BLOCKS):
         file.write(numbered(OLD_BLOCK, block))
+os.chmod("bills", MODE)
 
 # No energy has a sign, so under this layout each record that the check visits is a misfit.
 write_layout("old", OLD_LAYOUT.replace("amount 8", "amount 8 sign=leading"))
@@ -146,5 +174,6 @@ finally:
 lookups.result()
 assert kills > 0
 expect_file(NEW_BLOCK)
+assert current_mode() == MODE and not is_marked()
 assert os.path.getsize("bills.widen") == 8192
 print(f"{COUNT} records survived {kills} kills")

@@ -62,6 +62,11 @@ for command in 'status more' 'check more old new' 'lookup more old new 1' 'conve
   expect_text err 'standard output: the disk is full'
 done
 
+mkfifo pipe
+for name in pipe /dev/null . missing; do
+  expect_exit 3 timeout 20 "$PROGRAM" status $name
+done
+
 expect_exit 3 "$PROGRAM" check missing old new
 expect_text err 'no such file or folder'
 
