@@ -1,7 +1,10 @@
 # Notes
 
 ## Open questions
-None.
+- May a tag hold a space or `#`? Both are printable ASCII, but in a layout a space ends a word and
+  `#` begins a comment. For now it may not.
+- Is `counts=bill,fee` the same control as `counts=fee,bill`? For now it isn't, since both layouts
+  need the same controls "in the same order".
 
 ## Rules that must always hold
 1. No old record is overwritten until its contents are safe elsewhere.
@@ -15,6 +18,11 @@ None.
    name and wherever the run was killed.
 7. `status` changes nothing, never waits for a running conversion, and never reports a mismatch
    because one is running.
+8. No conversion starts unless every control agrees with the records, and in the converted file each
+   still does.
+9. Every record keeps its number and its kind, and is converted by that kind's fields.
+
+A header and a trailer are records, so all of these hold for them, whatever their lengths.
 
 ## Other rules
 - A field may get narrower, or lose decimal places, if every record loses only padding or zeros.
@@ -23,7 +31,14 @@ None.
 - An old amount may be padded with spaces or zeros, whatever its `pad` says, and a positive one may
   have `+` or a space for its sign. A new leading or trailing sign is always `+` or `-`.
 - Widths count bytes, and a record can have at most 1 GiB, since it has to fit in memory.
-- The first 20 misfits are listed, and the rest are counted.
+- A kind's length includes its tag and its ending.
+- The header and the trailer are known by their places, so their tags may be the same as any other.
+- A control that names a `KIND.FIELD` that could be two fields, because of dots in their names, is a
+  mistake in the layout.
+- The first 20 misfits are listed, and the rest are counted. Every control that disagrees is listed.
+- What the records come to is shown with more decimal places than its control has, if it needs them.
+- Controls aren't compared again once a record has moved, so they don't stop a resume after a record
+  was mended to another amount.
 - A file system that can't allocate space in advance counts as having no space.
 - A symbolic link, or a file with several hard links, is refused unless its journal is beside it,
   since a conversion may have begun under another name.
@@ -48,7 +63,7 @@ None.
   they've been put back by hand. For anyone else `convert` exits with 3.
 - `check` refuses a file that has a journal.
 - If a converted file's size or first 4 KiB change, `convert`, `lookup` and `status` refuse it while
-  the journal is there, as they do a marked file beside a finished journal. If its records kept
-  their size, one other byte is watched too. With the journal removed, pass the new layout twice to
+  the journal is there, as they do a marked file beside a finished journal. If the file kept
+  its size, one other byte is watched too. With the journal removed, pass the new layout twice to
   look a record up.
 - `lookup` prints the record's bytes as they are, and adds no line ending.
