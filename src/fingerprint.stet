@@ -21,7 +21,7 @@ fn describe(layout: Layout) -> Text {
   var text = ""
   for field in layout.fields {
     text.add("{field.name} {field.width}")
-    if field.kind is :amount(format) {
+    if field.data_type is :amount(format) {
       style = format.style
       text.add(" {style.places} {style.point.name} {style.sign.name} {style.padding.name}")
     }

@@ -2,10 +2,10 @@
 import system
 import ./amount { Format, Padding, Places, Point, Sign, Style, Width }
 
-pub type Kind = text | amount(Format)
+pub type DataType = text | amount(Format)
 
-pub data Field { name: Text, start: Size, width: Width, kind: Kind }
-  where if kind is :amount(format) { format.width == width } else { true }
+pub data Field { name: Text, start: Size, width: Width, data_type: DataType }
+  where if data_type is :amount(format) { format.width == width } else { true }
 
 pub table Ending | bytes: Str {
   nothing        | ""
@@ -76,14 +76,17 @@ fn parse_style(options: [Str]) -> Style fails Mistake {
 }
 
 fn parse_field(words: [Str], start: Size) -> Field fails Mistake {
-  [name, kind, digits, ..] = words else fail Mistake.not_a_field
+  [name, data_type, digits, ..] = words else fail Mistake.not_a_field
   width = parse_width(digits) else fail Mistake.bad_width
-  if kind == "text" and words.size == 3 { return Field { name, start, width, kind: :text } }
-  if kind != "amount" { fail Mistake.not_a_field }
+  if data_type == "text" and words.size == 3 {
+    return Field { name, start, width, data_type: :text }
+  }
+
+  if data_type != "amount" { fail Mistake.not_a_field }
 
   style = parse_style(words[3..])
   if not style.fits_in(width) { fail Mistake.too_narrow }
-  Field { name, start, width, kind: :amount(Format { width, style }) }
+  Field { name, start, width, data_type: :amount(Format { width, style }) }
 }
 
 // A layout as far as it has been read.

@@ -3,8 +3,8 @@ test "fields follow one another, and the ending counts in the size" {
     parse("# bills\nname text 5\n\ndue amount 7 sign=trailing places=2  # owed\nending=crlf\n")
   format = Format { width: 7, style: Style { places: 2, sign: :trailing } }
   expect layout.fields == [
-    Field { name: "name", start: 0, width: 5, kind: :text },
-    Field { name: "due", start: 5, width: 7, kind: :amount(format) },
+    Field { name: "name", start: 0, width: 5, data_type: :text },
+    Field { name: "due", start: 5, width: 7, data_type: :amount(format) },
   ]
   expect layout.ending == :crlf and layout.size == 14
   expect parse("name text 5").size == 5

@@ -8,16 +8,16 @@ pub type Conversion { pub readonly from: Layout, pub readonly to: Layout }
   claim every index, field in @from.fields {
     @to.fields.get(index) is some(other)
       and other.name == field.name
-      and (other.kind is :text) == (field.kind is :text)
+      and (other.data_type is :text) == (field.data_type is :text)
   }
 
-pub type Mismatch = different_fields | different_kind(name: Text) | shorter
+pub type Mismatch = different_fields | different_type(name: Text) | shorter
 
 pub Mismatch is Shown {
   fn text(self) -> Text {
     match self {
       :different_fields => "both layouts need the same fields, in the same order"
-      :different_kind(name) => "{name} is text in one layout and an amount in the other"
+      :different_type(name) => "{name} is text in one layout and an amount in the other"
       :shorter => "the new layout's records are shorter than the old one's"
     }
   }
@@ -47,8 +47,8 @@ pub fn Conversion.new(take from: Layout, take to: Layout) -> Conversion fails Mi
   }
 
   for index, field in from.fields {
-    if (field.kind is :text) != (to.fields[index].kind is :text) {
-      fail Mismatch.different_kind(field.name)
+    if (field.data_type is :text) != (to.fields[index].data_type is :text) {
+      fail Mismatch.different_type(field.name)
     }
   }
 
@@ -66,7 +66,7 @@ spec fn contents_of(field: Field, record: [u8]) -> [u8] {
 spec fn padded(text: [u8], column: Int) -> u8 { text.get(column) else ' ' }
 
 spec fn field_fits(from: Field, source: [u8], to: Field) -> Bool {
-  if from.kind is :amount(old_format) and to.kind is :amount(new_format) {
+  if from.data_type is :amount(old_format) and to.data_type is :amount(new_format) {
     amount.fits(old_format, source, new_format)
   } else {
     every column in to.width..source.size { source[column] == ' ' }
@@ -74,7 +74,7 @@ spec fn field_fits(from: Field, source: [u8], to: Field) -> Bool {
 }
 
 spec fn is_field_converted(from: Field, source: [u8], to: Field, target: [u8]) -> Bool {
-  if from.kind is :amount(old_format) and to.kind is :amount(new_format) {
+  if from.data_type is :amount(old_format) and to.data_type is :amount(new_format) {
     amount.is_converted(old_format.style, source, new_format.style, target)
   } else {
     every column in 0..max(source.size, target.size) {
@@ -117,7 +117,7 @@ fn convert_field(from: Field, source: [u8], to: Field, edit target: [u8]) fails 
   claim succeeds == field_fits(from, source, to)
   claim if succeeds { is_field_converted(from, source, to, target) }
 
-  if from.kind is :amount(old_format) and to.kind is :amount(new_format) {
+  if from.data_type is :amount(old_format) and to.data_type is :amount(new_format) {
     amount.convert(old_format, source, new_format, edit target) catch reason {
       fail Misfit.bad_amount(from.name, source, reason)
     }

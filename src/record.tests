@@ -35,6 +35,6 @@ test "a misfit names the field and what it holds" {
 test "layouts have to have the same fields, and records can't shrink" {
   expect between("a text 1\nb text 1", each("a text 9", "b text 1\na text 1")) fails e
     and "{e}".contains("same fields")
-  expect between("a text 1", "a amount 2") fails Mismatch(:different_kind("a"))
+  expect between("a text 1", "a amount 2") fails Mismatch(:different_type("a"))
   expect between("a text 2", "a text 1") fails Mismatch(:shorter)
 }
