@@ -3,7 +3,7 @@ import io
 import xxh
 import ./disk
 import ./journal { Samples, State }
-import ./layout { Layout }
+import ./layout { Kind, Layout }
 import ./moves { Progress, Shape }
 import ./protection
 import ./record { Conversion }
@@ -15,11 +15,10 @@ const sample_size = 4096
 // shows whether a journal is out of date.
 pub const usual_samples = Samples { has_unmoved_end: true }
 
-// Comments, spacing and the order of options make no difference. Journals hold a checksum of this
-// text, so a change to it would strand every unfinished conversion.
-fn describe(layout: Layout) -> Text {
+fn describe_kind(kind: Kind) -> Text {
   var text = ""
-  for field in layout.fields {
+  if not kind.name.is_empty() { text.add("[{kind.name} {kind.tag}]\n") }
+  for field in kind.fields {
     text.add("{field.name} {field.width}")
     if field.data_type is :amount(format) {
       style = format.style
@@ -29,8 +28,12 @@ fn describe(layout: Layout) -> Text {
     text.add("\n")
   }
 
-  text + "{layout.ending.name}\n"
+  text + "{kind.ending.name}\n"
 }
+
+// Comments, spacing and the order of options make no difference. Journals hold a checksum of this
+// text, so a change to it would strand every unfinished conversion.
+fn describe(layout: Layout) -> Text { layout.kinds.map(kind => describe_kind(kind)).join("") }
 
 pub fn layouts_checksum(conversion: Conversion) -> u64 {
   xxh.xxh64(describe(conversion.from) + describe(conversion.to))

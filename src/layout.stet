@@ -1,4 +1,4 @@
-// Reads a layout file, which lists a record's fields in order. README.md has the syntax.
+// Reads a layout file, which lists each kind of record and its fields. README.md has the syntax.
 import system
 import ./amount { Format, Padding, Places, Point, Sign, Style, Width }
 
@@ -13,24 +13,36 @@ pub table Ending | bytes: Str {
   crlf           | "\r\n"
 }
 
-// `size` is the size of a record, with its ending.
-pub type Layout {
+// A kind of record. `size` includes the tag and the ending. A kind with no tag has an empty one.
+pub type Kind {
+  pub readonly name: Text,
+  pub readonly tag: Text,
   pub readonly fields: List<Field>,
   pub readonly ending: Ending,
   pub readonly size: Width,
 }
-  claim tile(@fields, @size - @ending.bytes.size)
+  claim tile(@fields, @tag.size, @size - @ending.bytes.size)
 
-pub table Mistake | message: Str {
-  not_a_field     | "expected NAME text WIDTH, NAME amount WIDTH [OPTION...] or ending=ENDING"
-  bad_width       | "a width is a whole number, from 1 up to 1 GiB for the whole record"
-  bad_option      | "the options are places=N, point=implied|dot|comma, pad=zeros|spaces and sign=unsigned|leading|trailing|floating"
-  repeated_option | "an option is given twice"
-  repeated_name   | "two fields have this name"
-  too_narrow      | "the width has no room for the sign, the point and the digits"
-  bad_ending      | "the ending is lf, crlf or nothing"
-  after_ending    | "the ending has to come last"
-  no_fields       | "there are no fields"
+// A layout that names no kinds has one, whose name is empty.
+pub type Layout { pub readonly kinds: List<Kind>, pub readonly size: Width }
+  claim every kind in @kinds { kind.size == @size }
+  claim are_distinct(@kinds)
+
+pub table Mistake  | message: Str {
+  not_a_field      | "expected NAME text WIDTH, NAME amount WIDTH [OPTION...] or ending=ENDING"
+  bad_width        | "a width is a whole number, from 1 up to 1 GiB for the whole record"
+  bad_option       | "the options are places=N, point=implied|dot|comma, pad=zeros|spaces and sign=unsigned|leading|trailing|floating"
+  repeated_option  | "an option is given twice"
+  repeated_name    | "two fields have this name"
+  too_narrow       | "the width has no room for the sign, the point and the digits"
+  bad_ending       | "the ending is lf, crlf or nothing"
+  after_ending     | "the ending has to come last"
+  no_fields        | "there are no fields"
+  bad_heading      | "expected [NAME] or [NAME TAG], with a tag of printable ASCII"
+  before_kind      | "a field comes before this first kind"
+  repeated_kind    | "two kinds have this name"
+  ambiguous_tag    | "several body kinds each need a tag, and none of those may begin another"
+  different_length | "all body kinds need the same length"
 }
 
 pub data Invalid { line_number: Int, mistake: Mistake }
@@ -43,15 +55,41 @@ Invalid is Shown {
 
 pub fn Field.end(self) -> Int { @start + @width }
 
-// True if the fields cover the first `size` bytes of a record, in order, with no gap or overlap.
-pub spec fn tile(fields: [Field], size: Int) -> Bool {
-  size == (if fields.last() is some(last) { last.start + last.width } else { 0 })
+// True if the fields cover a record from `start` up to `end`, in order, with no gap or overlap.
+pub spec fn tile(fields: [Field], start: Int, end: Int) -> Bool {
+  start <= end
+    and end == (if fields.last() is some(last) { last.start + last.width } else { start })
     and every index, field in fields {
       field.start
-          == (if index == 0 { 0 } else { fields[index - 1].start + fields[index - 1].width })
-        and field.start + field.width <= size
+          == (if index == 0 { start } else { fields[index - 1].start + fields[index - 1].width })
+        and start <= field.start
+        and field.start + field.width <= end
         and every earlier in fields[..index] { earlier.start + earlier.width <= field.start }
     }
+}
+
+// Returns true if a record could be taken for either kind.
+fn Kind.clashes_with(self, other: Kind) -> Bool {
+  @tag.bytes.starts_with(other.tag) or other.tag.bytes.starts_with(@tag)
+}
+
+spec fn are_distinct(kinds: [Kind]) -> Bool {
+  every index, kind in kinds {
+    every earlier in 0..index { not kinds[earlier].clashes_with(kind) }
+  }
+}
+
+// True if the record has the tag of the kind with this index, and of no other.
+pub spec fn Layout.has_kind(self, record: [u8], index: Int) -> Bool {
+  0 <= index < @kinds.size
+    and every other, kind in @kinds { record.starts_with(kind.tag) == (other == index) }
+}
+
+// Returns the index of the record's kind.
+pub fn Layout.find_kind(self, record: [u8]) -> Int? {
+  claim every index: Int { (result == index) == @has_kind(record, index) }
+
+  @kinds.find_where(kind => record.starts_with(kind.tag))
 }
 
 fn parse_places(text: Str) -> Places? { Places.of(try text.parse_digits(10)) }
@@ -89,24 +127,63 @@ fn parse_field(words: [Str], start: Size) -> Field fails Mistake {
   Field { name, start, width, data_type: :amount(Format { width, style }) }
 }
 
-// A layout as far as it has been read.
-type Draft { fields: List<Field> = [], ending: Ending? = none, size: Size = 0 }
-  claim tile(@fields, @size - (@ending else :nothing).bytes.size)
+// A kind as far as it has been read, which is without its ending.
+type KindDraft { line_number: Int, name: Text, tag: Text, fields: List<Field>, size: Size }
+  claim tile(@fields, @tag.size, @size)
 
-fn Draft.add_line(edit self, words: [Str]) fails Mistake {
+fn KindDraft.new(line_number: Int, name: Str, tag: Str) -> KindDraft {
+  KindDraft { line_number, name, tag, fields: [], size: tag.size }
+}
+
+fn KindDraft.add_field(edit self, words: [Str]) fails Mistake {
+  field = parse_field(words, @size)
+  if @fields.any(other => other.name == field.name) { fail Mistake.repeated_name }
+  @size += field.width
+  @fields.push(field)
+  if @size > amount.max_width { fail Mistake.bad_width }
+}
+
+fn KindDraft.finish(self, ending: Ending, earlier: [Kind]) -> Kind fails Mistake {
+  if @fields.is_empty() { fail Mistake.no_fields }
+  kind = Kind { name: @name, tag: @tag, fields: @fields, ending, size: @size + ending.bytes.size }
+  if earlier.any(other => other.name == kind.name) { fail Mistake.repeated_kind }
+  if earlier.any(other => other.clashes_with(kind)) { fail Mistake.ambiguous_tag }
+  if earlier.any(other => other.size != kind.size) { fail Mistake.different_length }
+  kind
+}
+
+// A field's name may begin with a bracket too.
+fn is_heading(words: [Str]) -> Bool {
+  words[0].starts_with("[") and words is not [_, "text" | "amount", ..]
+}
+
+fn parse_heading(line_number: Int, line: Str) -> KindDraft? {
+  words = (try line.trim_prefix("[").strip_suffix("]")).words().list()
+  tag = words.get(1) else ""
+  if words.size > 2 or tag.bytes.any(byte => byte is not '!'..='~') { return none }
+  KindDraft(line_number, try words.first(), tag)
+}
+
+// A layout as far as it has been read.
+type Draft { kinds: List<KindDraft> = [], ending: Ending? = none }
+
+fn Draft.add_line(edit self, line_number: Int, words: [Str]) fails Mistake {
   if @ending is not none { fail Mistake.after_ending }
   if words is [word] and word.strip_prefix("ending=") is some(name) {
     ending = Ending.from_name(name) else fail Mistake.bad_ending
-    @ending = ending
-    @size += ending.bytes.size
-  } else {
-    field = parse_field(words, @size)
-    if @fields.any(other => other.name == field.name) { fail Mistake.repeated_name }
-    @size += field.width
-    @fields.push(field)
-  }
+    if @kinds.any(kind => kind.size + ending.bytes.size > amount.max_width) {
+      fail Mistake.bad_width
+    }
 
-  if @size > amount.max_width { fail Mistake.bad_width }
+    @ending = ending
+  } else if is_heading(words) {
+    kind = parse_heading(line_number, words.join(" ")) else fail Mistake.bad_heading
+    if @kinds is [first] and first.name.is_empty() { fail Mistake.before_kind }
+    @kinds.push(kind)
+  } else {
+    if @kinds.is_empty() { @kinds.push(KindDraft(line_number, "", "")) }
+    @kinds[@kinds.size - 1].add_field(words)
+  }
 }
 
 pub fn parse(text: Str) -> Layout fails Invalid {
@@ -115,9 +192,18 @@ pub fn parse(text: Str) -> Layout fails Invalid {
     line_number = index + 1
     words = line.cut('#').0.words().list()
     if words.is_empty() { continue }
-    draft.add_line(words) catch mistake { fail Invalid { line_number, mistake } }
+    draft.add_line(line_number, words) catch mistake { fail Invalid { line_number, mistake } }
   }
 
-  if draft.fields.is_empty() { fail Invalid { line_number, mistake: :no_fields } }
-  Layout { fields: draft.fields, ending: draft.ending else :nothing, size: draft.size }
+  var kinds = List<Kind>()
+  for kind in draft.kinds {
+    finished = kind.finish(draft.ending else :nothing, kinds) catch mistake {
+      fail Invalid { line_number: kind.line_number, mistake }
+    }
+
+    kinds.push(finished)
+  }
+
+  size = kinds.first()?.size else fail Invalid { line_number, mistake: :no_fields }
+  Layout { kinds, size }
 }

@@ -2,11 +2,11 @@ test "fields follow one another, and the ending counts in the size" {
   layout =
     parse("# bills\nname text 5\n\ndue amount 7 sign=trailing places=2  # owed\nending=crlf\n")
   format = Format { width: 7, style: Style { places: 2, sign: :trailing } }
-  expect layout.fields == [
+  expect layout.kinds[0].fields == [
     Field { name: "name", start: 0, width: 5, data_type: :text },
     Field { name: "due", start: 5, width: 7, data_type: :amount(format) },
   ]
-  expect layout.ending == :crlf and layout.size == 14
+  expect layout.kinds[0].ending == :crlf and layout.size == 14
   expect parse("name text 5").size == 5
 }
 
@@ -42,8 +42,65 @@ test "a mistake is reported with its line" {
 }
 
 test "a damaged layout is refused or read, with no panic" (position: u8, byte: u8) {
-  var text = copy "a text 1\nb amount 9 places=2 point=dot sign=leading pad=spaces\nending=lf".bytes
+  whole = each(
+    "a text 1\nb amount 9 places=2 point=dot sign=leading pad=spaces\nending=lf",
+    "[a A]\nb text 2\n[c CD]\nb amount 1\nending=lf",
+  )
+  var text = copy whole.bytes
   text[position % text.size] = byte
   layout = parse(text.utf8_lossy()) catch _ { return }
-  expect layout.size == layout.fields.sum(field => field.width) + layout.ending.bytes.size
+  for kind in layout.kinds {
+    expect layout.size
+      == kind.tag.size + kind.fields.sum(field => field.width) + kind.ending.bytes.size
+  }
+}
+
+test "a kind's fields follow its tag, and the ending applies to every kind" {
+  layout = parse("[bill B]  # owed\ndue amount 3\n  [fee  FE]\ndue amount 2\nending=lf")
+  expect layout.kinds.map(kind => "{kind.name} {kind.tag} {kind.fields[0].start} {kind.size}")
+    == ["bill B 1 5", "fee FE 2 5"]
+  expect parse("[bill]\ndue amount 3").kinds[0].tag == ""
+  expect parse("[bill [~]]\ndue amount 3").kinds[0].tag == "[~]"
+  expect parse("[bill text]\ndue amount 3").kinds[0].tag == "text"
+}
+
+test "a field's name may still have brackets" {
+  name = each("[a]", "[a", "[")
+  expect parse("{name} text 1").kinds[0].fields[0].name == name
+}
+
+// A slash stands for a line break.
+fn expect_mistake(text: Str, line_number: Int, mistake: Mistake) {
+  expect parse(text.replace(" / ", "\n")) fails e and e == Invalid { line_number, mistake }
+}
+
+test "a mistake in the kinds is reported with its line" {
+  for heading in [
+    "[]",
+    "[bill",
+    "[bill B",
+    "[bill B C]",
+    "[bill B] x",
+    "[bill é]",
+    "[bill \u{7f}]",
+  ] {
+    expect_mistake("{heading} / a text 1", 1, :bad_heading)
+  }
+
+  expect_mistake("a text 1 / [bill B] / a text 1", 2, :before_kind)
+  expect_mistake("[bill B] / [fee F] / a text 1", 1, :no_fields)
+  expect_mistake("[bill B] / a text 1 / [fee F] / ending=lf", 3, :no_fields)
+  expect_mistake("[bill B] / a text 1 / a text 1", 3, :repeated_name)
+  expect_mistake("[bill B] / a text 1 / [bill F] / a text 1", 3, :repeated_kind)
+  expect_mistake("[bill B] / a text 1 / [fee FE] / a text 1", 3, :different_length)
+  expect_mistake("[bill B] / a text 1 / ending=lf / [fee F] / a text 1", 4, :after_ending)
+  expect_mistake("[bill B] / a text 1073741824", 2, :bad_width)
+  expect_mistake("[bill B] / a text 1073741823 / ending=lf", 3, :bad_width)
+  for (first, second) in [("B", "B"), ("B", "BF"), ("BF", "B"), ("", "F"), ("B", ""), ("", "")] {
+    expect_mistake(
+      "[bill {first}] / a text {3 - first.size} / [fee {second}] / a text {3 - second.size}",
+      3,
+      :ambiguous_tag,
+    )
+  }
 }

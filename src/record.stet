@@ -1,30 +1,49 @@
 // Rewrites whole records from the old layout to the new one, in memory.
 import ./amount
-import ./layout { Field, Layout }
+import ./layout { Field, Kind, Layout }
 
 // Two layouts that a file can be converted between.
 pub type Conversion { pub readonly from: Layout, pub readonly to: Layout }
-  claim @from.size <= @to.size and @from.fields.size == @to.fields.size
-  claim every index, field in @from.fields {
-    @to.fields.get(index) is some(other)
-      and other.name == field.name
-      and (other.data_type is :text) == (field.data_type is :text)
+  claim @from.size <= @to.size and @from.kinds.size == @to.kinds.size
+  claim every index, kind in @from.kinds {
+    @to.kinds.get(index) is some(other) and are_alike(kind, other)
   }
 
-pub type Mismatch = different_fields | different_type(name: Text) | shorter
+spec fn are_alike(from: Kind, to: Kind) -> Bool {
+  from.name == to.name
+    and from.tag == to.tag
+    and from.fields.size == to.fields.size
+    and every index, field in from.fields {
+      other = to.fields[index]
+      other.name == field.name and (other.data_type is :text) == (field.data_type is :text)
+    }
+}
+
+pub type Mismatch =
+  | different_kinds
+  | different_fields(kind: Text)
+  | different_type(name: Text)
+  | shorter(kind: Text)
 
 pub Mismatch is Shown {
   fn text(self) -> Text {
     match self {
-      :different_fields => "both layouts need the same fields, in the same order"
+      :different_kinds => "both layouts need the same kinds and tags, in the same order"
+      :different_fields(kind) =>
+        "both layouts need the same {of_kind(kind, "fields")}, in the same order"
       :different_type(name) => "{name} is text in one layout and an amount in the other"
-      :shorter => "the new layout's records are shorter than the old one's"
+      :shorter(kind) => "the new layout's {of_kind(kind, "records")} are shorter than the old one's"
     }
   }
 }
 
+fn of_kind(kind: Str, noun: Str) -> Text {
+  if kind.is_empty() { noun } else { "{kind} {noun}" }
+}
+
 // Why a record can't be converted.
 pub type Misfit =
+  | bad_tag
   | bad_ending
   | long_text(field: Text, contents: List<u8>)
   | bad_amount(field: Text, contents: List<u8>, reason: amount.Misfit)
@@ -32,6 +51,7 @@ pub type Misfit =
 pub Misfit is Shown {
   fn text(self) -> Text {
     match self {
+      :bad_tag => "it doesn't start with a tag that the old layout allows there"
       :bad_ending => "it doesn't end as the old layout says"
       :long_text(field, contents) => "{quoted(field, contents)} is too long for the new layout"
       :bad_amount(field, contents, reason) => "{quoted(field, contents)} {reason.message}"
@@ -41,18 +61,26 @@ pub Misfit is Shown {
 
 fn quoted(field: Str, contents: [u8]) -> Text { "{field} \"{contents.utf8_lossy()}\"" }
 
-pub fn Conversion.new(take from: Layout, take to: Layout) -> Conversion fails Mismatch {
+fn match_kinds(from: Kind, to: Kind) fails Mismatch {
+  claim if succeeds { are_alike(from, to) and from.size <= to.size }
+
+  if from.name != to.name or from.tag != to.tag { fail Mismatch.different_kinds }
   if from.fields.map(field => field.name) != to.fields.map(field => field.name) {
-    fail Mismatch.different_fields
+    fail Mismatch.different_fields(from.name)
   }
 
   for index, field in from.fields {
     if (field.data_type is :text) != (to.fields[index].data_type is :text) {
-      fail Mismatch.different_type(field.name)
+      fail Mismatch.different_type(of_kind(from.name, field.name))
     }
   }
 
-  if to.size < from.size { fail Mismatch.shorter }
+  if to.size < from.size { fail Mismatch.shorter(from.name) }
+}
+
+pub fn Conversion.new(take from: Layout, take to: Layout) -> Conversion fails Mismatch {
+  if from.kinds.size != to.kinds.size { fail Mismatch.different_kinds }
+  for index, kind in from.kinds { match_kinds(kind, to.kinds[index]) }
   Conversion { from, to }
 }
 
@@ -83,25 +111,39 @@ spec fn is_field_converted(from: Field, source: [u8], to: Field, target: [u8]) -
   }
 }
 
-// True if an old record ends as it should, and each of its fields fits the new layout.
-pub spec fn Conversion.fits(self, source: [u8]) -> Bool {
+spec fn fits_as(from: Kind, source: [u8], to: Kind) -> Bool {
   opaque
-  source.ends_with(@from.ending.bytes) and every index, from in @from.fields {
-    field_fits(from, contents_of(from, source), @to.fields[index])
+  source.ends_with(from.ending.bytes) and every index, was in from.fields {
+    to.fields.get(index) is some(now) and field_fits(was, contents_of(was, source), now)
   }
 }
 
-// True if `target` is a whole new record, and each of its fields has what that field of `source`
-// had.
+spec fn is_converted_as(from: Kind, source: [u8], to: Kind, target: [u8]) -> Bool {
+  opaque
+  target.ends_with(to.ending.bytes) and every index, was in from.fields {
+    to.fields.get(index) is some(now)
+      and is_field_converted(was, contents_of(was, source), now, contents_of(now, target))
+  }
+}
+
+// True if an old record is of a known kind and ends as it should, and each of that kind's fields
+// fits the new layout.
+pub spec fn Conversion.fits(self, source: [u8]) -> Bool {
+  opaque
+  any index, from in @from.kinds {
+    @from.has_kind(source, index) and fits_as(from, source, @to.kinds[index])
+  }
+}
+
+// True if `target` is a whole new record of the same kind as `source`, and each of its fields has
+// what that field of `source` had.
 pub spec fn Conversion.is_converted(self, source: [u8], target: [u8]) -> Bool {
   opaque
-  source.size == @from.size
-    and target.size == @to.size
-    and target.ends_with(@to.ending.bytes)
-    and every index, from in @from.fields {
-      to = @to.fields[index]
-      is_field_converted(from, contents_of(from, source), to, contents_of(to, target))
-    }
+  source.size == @from.size and target.size == @to.size and any index, from in @from.kinds {
+    @from.has_kind(source, index)
+      and @to.has_kind(target, index)
+      and is_converted_as(from, source, @to.kinds[index], target)
+  }
 }
 
 // Text is padded with spaces on the right. Returns false if anything but those would be cut off.
@@ -126,6 +168,38 @@ fn convert_field(from: Field, source: [u8], to: Field, edit target: [u8]) fails 
   }
 }
 
+fn convert_as(from: Kind, source: [u8], to: Kind, edit target: [u8]) fails Misfit {
+  require source.size == from.size, target.size == to.size
+  proved require are_alike(from, to)
+  claim never panics
+  claim succeeds == fits_as(from, source, to)
+  claim if succeeds {
+    target.starts_with(to.tag) and is_converted_as(from, source, to, target)
+  }
+
+  if not source.ends_with(from.ending.bytes) { fail Misfit.bad_ending }
+  ending = to.ending.bytes
+  target[..to.tag.size].copy_from(to.tag.bytes)
+  target[target.size - ending.size..].copy_from(ending.bytes)
+
+  for index, was in from.fields {
+    invariant target.starts_with(to.tag) and target.ends_with(ending)
+    invariant every done in 0..index {
+      (before, after) = (from.fields[done], to.fields[done])
+      field_fits(before, contents_of(before, source), after)
+        and is_field_converted(
+          before,
+          contents_of(before, source),
+          after,
+          contents_of(after, target),
+        )
+    }
+
+    now = to.fields[index]
+    convert_field(was, source[was.start..was.end()], now, edit target[now.start..now.end()])
+  }
+}
+
 // Fills `target` with the new form of the old record in `source`.
 pub fn Conversion.convert(self, source: [u8], edit target: [u8]) fails Misfit {
   require source.size == @from.size, target.size == @to.size
@@ -133,21 +207,8 @@ pub fn Conversion.convert(self, source: [u8], edit target: [u8]) fails Misfit {
   claim succeeds == @fits(source)
   claim if succeeds { @is_converted(source, target) }
 
-  if not source.ends_with(@from.ending.bytes) { fail Misfit.bad_ending }
-  ending = @to.ending.bytes
-  target[target.size - ending.size..].copy_from(ending.bytes)
-
-  for index, from in @from.fields {
-    invariant target.ends_with(ending)
-    invariant every done in 0..index {
-      (was, now) = (@from.fields[done], @to.fields[done])
-      field_fits(was, contents_of(was, source), now)
-        and is_field_converted(was, contents_of(was, source), now, contents_of(now, target))
-    }
-
-    to = @to.fields[index]
-    convert_field(from, source[from.start..from.end()], to, edit target[to.start..to.end()])
-  }
+  index = @from.find_kind(source) else fail Misfit.bad_tag
+  convert_as(@from.kinds[index], source, @to.kinds[index], edit target)
 }
 
 // The record with this index, in a run of records of one size.

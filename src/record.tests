@@ -36,5 +36,27 @@ test "layouts have to have the same fields, and records can't shrink" {
   expect between("a text 1\nb text 1", each("a text 9", "b text 1\na text 1")) fails e
     and "{e}".contains("same fields")
   expect between("a text 1", "a amount 2") fails Mismatch(:different_type("a"))
-  expect between("a text 2", "a text 1") fails Mismatch(:shorter)
+  expect between("a text 2", "a text 1") fails Mismatch(:shorter(""))
+}
+
+const two_kinds = "[bill B]\ndue amount 3\n[note NO]\ndue text 2"
+
+test "a record keeps its tag, and is converted by its own kind's fields" {
+  wide = "[bill B]\ndue amount 5 places=1\n[note NO]\ndue text 4"
+  expect converted(two_kinds, wide, "B012") == "B00120"
+  expect converted(two_kinds, wide, "NO12") == "NO12  "
+  expect converted(two_kinds, wide, each("N012", "b012", " B12")) fails :bad_tag
+}
+
+test "layouts have to have the same kinds and tags, in the same order" {
+  other: Text = each(
+    two_kinds.replace("note", "memo"),
+    two_kinds.replace("NO", "NB"),
+    "[note NO]\ndue text 2\n[bill B]\ndue amount 3",
+    "[bill B]\ndue amount 3",
+  )
+  expect between(two_kinds, other) fails Mismatch(:different_kinds)
+  expect between("due amount 3", "[bill]\ndue amount 3") fails Mismatch(:different_kinds)
+  expect between(two_kinds, two_kinds.replace("due text", "words text")) fails e
+    and "{e}" == "both layouts need the same note fields, in the same order"
 }
