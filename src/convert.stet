@@ -143,5 +143,5 @@ pub fn run(path: Path, conversion: Conversion, batch_size: Width) -> Size {
     log.commit_protection(:off)
   }
 
-  log.state.plan.shape.count
+  log.state.plan.shape.count()
 }

@@ -2,6 +2,7 @@
 import io
 import xxh
 import ./disk
+import ./geometry { Geometry }
 import ./journal { Samples, State }
 import ./layout { Kind, Layout }
 import ./moves { Progress, Shape }
@@ -40,7 +41,7 @@ pub fn layouts_checksum(conversion: Conversion) -> u64 {
 }
 
 fn unmoved_size(shape: Shape, progress: Progress) -> Int {
-  (progress.pending - progress.journaled) * shape.old_size
+  shape.from.start(progress.first_journaled())
 }
 
 // No write touches any of the samples until the progress changes.
@@ -48,7 +49,7 @@ pub fn file_checksum(file: io.File, shape: Shape, progress: Progress, samples: S
     fails io.Error {
   end = unmoved_size(shape, progress)
   size = min(end, sample_size)
-  moved_start = progress.pending * shape.new_size
+  moved_start = shape.to.start(progress.pending)
   var sampled = List<u8>()
   if samples.has_unmoved_start { sampled += disk.read_range(file, 0, size) }
   if samples.has_unmoved_end { sampled += disk.read_range(file, end - size, size) }
@@ -74,11 +75,17 @@ pub fn find_changed_byte(start: Size, old_records: [u8], new_records: [u8]) -> S
 }
 
 // Returns true if any of these bytes belongs to an old record that doesn't fit.
-fn has_misfit(file: io.File, conversion: Conversion, start: Int, end: Int) -> Bool fails io.Error {
-  size = conversion.from.size
-  var scratch = List.filled(conversion.to.size, u8(0))
-  for index in start / size..end.ceil_div(size) {
-    old_record = disk.read_range(file, index * size, size)
+fn has_misfit(
+  file: io.File,
+  geometry: Geometry,
+  conversion: Conversion,
+  start: Int,
+  end: Int,
+) -> Bool fails io.Error {
+  if start == end { return false }
+  for index in geometry.index_at(start)..=geometry.index_at(end - 1) {
+    old_record = disk.read_range(file, geometry.start(index), geometry.size_of(index))
+    var scratch = List.filled(conversion.to.size, u8(0))
     conversion.convert(old_record, edit scratch) catch _ { return true }
   }
 
@@ -92,8 +99,8 @@ pub fn samples_for_mending(state: State, file: io.File, conversion: Conversion) 
   size = min(end, sample_size)
   Samples {
     ..state.samples,
-    has_unmoved_start: not has_misfit(file, conversion, 0, size),
-    has_unmoved_end: not has_misfit(file, conversion, end - size, end),
+    has_unmoved_start: not has_misfit(file, state.plan.shape.from, conversion, 0, size),
+    has_unmoved_end: not has_misfit(file, state.plan.shape.from, conversion, end - size, end),
   }
 }
 
@@ -134,8 +141,8 @@ pub fn verify_file(state: State, file: io.File) {
   claim every contents: List<u8> {
     shape = state.plan.shape
     if succeeds and io.holds(file.name, contents) {
-      shape.count * shape.old_size <= contents.size <= shape.count * shape.new_size
-        and (state.stage is :reserving or contents.size == shape.count * shape.new_size)
+      shape.from.file_size() <= contents.size <= shape.to.file_size()
+        and (state.stage is :reserving or contents.size == shape.to.file_size())
     }
   }
 

@@ -45,7 +45,9 @@ pub data State {
   sample_checksum: u64,  // of a part of the records' file, to tell whether it has been replaced
   samples: Samples = Samples {},
   protection: Protection = :off,
-} where progress.pending <= plan.shape.count, progress.journaled <= plan.capacity
+}
+  where plan.shape.has_run(progress.first_journaled(), progress.pending),
+    progress.journaled <= plan.capacity
 
 State is Bytes { is_saved = true }
 
@@ -58,7 +60,14 @@ pub fn State.is_finished(self) -> Bool { @stage is :moving and @progress.pending
 // True once the file has been released too, so that no further run is needed.
 pub fn State.has_ended(self) -> Bool { @is_finished() and @protection is :off }
 
-pub fn Plan.journal_size(self) -> Size { batch_start + @capacity * @shape.old_size }
+pub fn Plan.journal_size(self) -> Size {
+  sizes = @shape.from.sizes
+  batch_start + max(@capacity * sizes.body, max(sizes.header, sizes.trailer))
+}
+
+fn State.batch_size(self) -> Int {
+  @progress.journaled * @plan.shape.from.size_of(@progress.first_journaled())
+}
 
 pub fn path_beside(records: Path) -> Path { "{records}.widen" }
 fn draft_beside(records: Path) -> Path { "{records}.widen-draft" }
@@ -221,13 +230,12 @@ pub fn Journal.write_batch(self, old_records: [u8]) -> u64 fails io.Error {
 pub fn Journal.read_batch(self) -> List<u8> {
   claim never uses files except [files.read]
   claim if succeeds {
-    result.size == @state.progress.journaled * @state.plan.shape.old_size
+    result.size == @state.batch_size()
       and xxh.xxh64(result) == @state.batch_checksum
       and io.File.read_exact(_, batch_start, _) returned some(result)
   }
 
-  size = @state.progress.journaled * @state.plan.shape.old_size
-  if @file.read_exact(batch_start, size) is some(old_records)
+  if @file.read_exact(batch_start, @state.batch_size()) is some(old_records)
       and xxh.xxh64(old_records) == @state.batch_checksum {
     return old_records
   }

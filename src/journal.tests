@@ -1,4 +1,5 @@
 import system { FakeDisk }
+import ./geometry { Sizes }
 
 fn disk_with_records() -> FakeDisk {
   var fake = FakeDisk.new()
@@ -10,7 +11,7 @@ with Fs, Disk, FileInfo, FileControl = disk_with_records()
 
 const plan = Plan {
   layouts_checksum: 7,
-  shape: Shape { count: 4, old_size: 2, new_size: 3 },
+  shape: Shape(4, Sizes { body: 2 }, Sizes { body: 3 }),
   capacity: 2,
 }
 

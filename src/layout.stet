@@ -1,6 +1,7 @@
 // Reads a layout file, which lists each kind of record and its fields. README.md has the syntax.
 import system
 import ./amount { Format, Padding, Places, Point, Sign, Style, Width }
+import ./geometry { Sizes }
 
 pub type DataType = text | amount(Format)
 
@@ -52,6 +53,8 @@ Invalid is Shown {
     "line {@line_number}: {system.unquoted_line(@mistake.message)}"
   }
 }
+
+pub fn Layout.sizes(self) -> Sizes { Sizes { body: @size } }
 
 pub fn Field.end(self) -> Int { @start + @width }
 

@@ -39,7 +39,7 @@ fn read_unbegun(file: io.File, file_size: Size, index: Size, conversion: Convers
 }
 
 fn place_of(state: State, index: Size) -> Place? {
-  if index >= state.plan.shape.count { return none }
+  if index >= state.plan.shape.count() { return none }
   state.plan.shape.locate(state.progress, index)
 }
 
@@ -48,31 +48,33 @@ fn read_begun(file: io.File, log: Journal, index: Size, conversion: Conversion) 
 
   // The answer is the record with this index, from where the journal says that it is.
   claim every contents: List<u8> {
+    from = log.state.plan.shape.from
     pending = log.state.progress.pending
     first_journaled = pending - log.state.progress.journaled
     if succeeds and io.holds(file.name, contents) {
       if index >= pending {
-        result == record.nth(contents, conversion.to.size, index)
+        result == log.state.plan.shape.to.record(contents, index)
       } else if index >= first_journaled {
         any Journal.read_batch(_) returned batch {
           conversion.is_converted(
-            record.nth(batch, conversion.from.size, index - first_journaled),
+            record.nth(batch, from.size_of(index), index - first_journaled),
             result,
           )
         }
       } else {
-        conversion.is_converted(record.nth(contents, conversion.from.size, index), result)
+        conversion.is_converted(from.record(contents, index), result)
       }
     }
   }
 
   fingerprint.verify(log.state, file, conversion)
   shape = log.state.plan.shape
-  place = place_of(log.state, index) else fail Refusal.no_such_record(shape.count)
+  place = place_of(log.state, index) else fail Refusal.no_such_record(shape.count())
+  old_size = shape.from.size_of(index)
   match place {
-    :unmoved(at) => widened(disk.read_range(file, at, shape.old_size), index, conversion)
-    :in_journal(at) => widened(log.read_batch()[at..at + shape.old_size], index, conversion)
-    :moved(at) => disk.read_range(file, at, shape.new_size)
+    :unmoved(at) => widened(disk.read_range(file, at, old_size), index, conversion)
+    :in_journal(at) => widened(log.read_batch()[at..at + old_size], index, conversion)
+    :moved(at) => disk.read_range(file, at, shape.to.size_of(index))
   }
 }
 

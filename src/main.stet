@@ -70,7 +70,7 @@ fn status(path: Path) -> Text {
     return "unfinished: reserving space, and no record has moved"
   }
 
-  count = state.plan.shape.count
+  count = state.plan.shape.count()
   converted = count - state.progress.pending
   word = if state.has_ended() { "finished" } else { "unfinished" }
   "{word}: {converted.with_commas()} of {records(count)} converted"

@@ -242,16 +242,33 @@ test "a resume needs the same layouts, however they're spelled" with scenarios {
   })
 }
 
-// The first version of the program left these when it was killed.
-fn with_first_version(scene: fn()) {
-  hex =
-    "776964656e206a6f75726e616c20310a4200427d6ce95407535d85771250288234d9704e85c0b2a41f3c358f5041"
-      + "f5a63f1f949e9c436af0450283e544175a91a583e02f9de045e4090d081fb6564ed16dd19fde0282ed0c83e60206"
-  var block = codec.from_hex(hex) else panic("it's hex")
+// An earlier version of the program left these when it was killed.
+fn with_earlier_version(state_hex: Str, scene: fn()) {
+  var block = codec.from_hex(state_hex) else panic("it's hex")
   block.grow_to(4096, 0)
   with_bills("{old_bills[..52]}{new_bills[52..]}", () => {
     write_file("bills.widen", concat([block, block, "Ed    42\nFay99999\n"]))
     scene()
+  })
+}
+
+fn with_first_version(scene: fn()) {
+  hex =
+    "776964656e206a6f75726e616c20310a4200427d6ce95407535d85771250288234d9704e85c0b2a41f3c358f5041"
+      + "f5a63f1f949e9c436af0450283e544175a91a583e02f9de045e4090d081fb6564ed16dd19fde0282ed0c83e60206"
+  with_earlier_version(hex, scene)
+}
+
+test "a conversion that the last version without kinds began can be read and finished"
+    with scenarios {
+  hex =
+    "776964656e206a6f75726e616c20310a5600776d2fd321724f90877712721e50288234d9704e859aafc0b2a4c141"
+      + "3019f2011ff435d1d54a12f7331f949e9c436af0450283e544175a91a583e02f9de045e4090d081fb6564ed16dd1"
+      + "9fde0282ed0c83e6020683a7179f5bc2c901e001"
+  with_earlier_version(hex, () => {
+    set_mode(0o540)
+    expect_every_lookup()
+    expect_to_finish(new_bills)
   })
 }
 

@@ -61,19 +61,19 @@ fn read_old_records(file: io.File, log: Journal, batch: Batch, edit old_records:
   }
 
   claim every contents: List<u8> {
-    size = log.state.plan.shape.old_size
+    from = log.state.plan.shape.from
     if succeeds and log.state.progress.journaled == 0 and io.holds(file.name, contents) {
-      old_records.size == batch.count() * size
-        and appears_at(contents, old_records, batch.first * size)
+      old_records.size == batch.count() * from.size_of(batch.first)
+        and appears_at(contents, old_records, from.start(batch.first))
     }
   }
 
   if log.state.progress.journaled > 0 {
     old_records = log.read_batch()
   } else {
-    size = log.state.plan.shape.old_size
-    set_size(edit old_records, batch.count() * size)
-    disk.read_into(file, batch.first * size, edit old_records)
+    from = log.state.plan.shape.from
+    set_size(edit old_records, batch.count() * from.size_of(batch.first))
+    disk.read_into(file, from.start(batch.first), edit old_records)
   }
 }
 
@@ -119,7 +119,10 @@ fn move_batch(
   batch: Batch,
   edit buffers: Buffers,
 ) {
-  proved require log.state.progress.next_batch(min(batch.count(), log.state.plan.capacity)) == batch
+  proved require log.state.plan.shape.next_batch(
+    log.state.progress,
+    min(batch.count(), log.state.plan.capacity),
+  ) == batch
   proved require log.state.plan.shape.is_for(conversion)
   claim never uses files except [read_old_records, Journal.write_batch, commit, overwrite]
 
@@ -138,7 +141,7 @@ fn move_batch(
 
   claim before overwrite(to, _, at, new_records) {
     to.name == file.name
-      and at == batch.first * conversion.to.size
+      and at == (old log.state.plan.shape).to.start(batch.first)
       and new_records.size == batch.count() * conversion.to.size
       and any read_old_records(_, _, _, old_records) returned _ {
         conversion.are_converted(old_records, new_records, batch.count())
@@ -167,7 +170,7 @@ fn move_batch(
     commit(file, edit log, progress, samples, checksum)
   }
 
-  start = batch.first * shape.new_size
+  start = shape.to.start(batch.first)
   proof moves.target_is_spare(shape, log.state.progress, batch)
   overwrite(file, log, start, buffers.new_records)
 
@@ -204,7 +207,7 @@ pub fn finish(file: io.File, edit log: Journal, conversion: Conversion, batch_si
 
   capacity = (batch_size / conversion.to.size).clamp(1, log.state.plan.capacity)
   var buffers = Buffers {}
-  while log.state.progress.next_batch(capacity) is some(batch) {
+  while log.state.plan.shape.next_batch(log.state.progress, capacity) is some(batch) {
     invariant capacity <= log.state.plan.capacity
 
     move_batch(file, edit log, conversion, batch, edit buffers) catch BadRecord(bad) {

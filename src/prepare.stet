@@ -4,6 +4,7 @@ import io
 import ./amount { Width }
 import ./disk
 import ./fingerprint
+import ./geometry
 import ./journal { Journal, Plan, State }
 import ./moves { Progress, Shape }
 import ./protection
@@ -12,12 +13,16 @@ import ./refusal { Refusal }
 import ./scan
 
 fn make_plan(count: Size, conversion: Conversion, batch_size: Width) -> Plan fails Refusal {
-  (old_size, new_size) = (conversion.from.size, conversion.to.size)
-  if count > moves.max_file_size / new_size { fail Refusal.no_space("the file would be too large") }
+  sizes = conversion.to.sizes()
+  if sizes.file_size(count) > geometry.max_file_size {
+    fail Refusal.no_space("the file would be too large")
+  }
+
+  shape = Shape(count, conversion.from.sizes(), sizes)
   Plan {
     layouts_checksum: fingerprint.layouts_checksum(conversion),
-    shape: Shape { count, old_size, new_size },
-    capacity: max(min(batch_size / new_size, count), 1),
+    shape,
+    capacity: max(min(batch_size / sizes.body, shape.to.body_count()), 1),
   }
 }
 
@@ -42,8 +47,7 @@ pub fn undo(path: Path, edit file: io.File, log: Journal) {
     journal.remove,
   ]
   claim before Disk.truncate_and_reopen(_, size) {
-    size == log.state.plan.shape.count * log.state.plan.shape.old_size
-      and disk.refuse_if_added_to(_, size) returned _
+    size == log.state.plan.shape.from.file_size() and disk.refuse_if_added_to(_, size) returned _
   }
 
   claim before protection.release { Disk.truncate_and_reopen returned :ok(_) }
@@ -89,7 +93,7 @@ pub fn begin(path: Path, edit file: io.File, conversion: Conversion, batch_size:
   claim before journal.create(_, state) {
     any scan.check(_, checked_for) returned count {
       checked_for == conversion
-        and state.plan.shape.count == count
+        and state.plan.shape.count() == count
         and state.plan.shape.is_for(conversion)
         and state.stage is :reserving
         and state.progress == Progress { pending: count }
@@ -130,7 +134,7 @@ pub fn begin(path: Path, edit file: io.File, conversion: Conversion, batch_size:
   plan = make_plan(scan.check(file, conversion), conversion, batch_size)
   refuse_if_short_of_space(file, plan)
 
-  progress = Progress { pending: plan.shape.count }
+  progress = Progress { pending: plan.shape.count() }
   samples = fingerprint.usual_samples
   sample_checksum = fingerprint.file_checksum(file, plan.shape, progress, samples)
   state = State {
