@@ -4,6 +4,11 @@ import ./refusal { Refusal }
 
 const zeros_per_write = 1 << 20
 
+pub fn set_size(edit buffer: List<u8>, size: Size) {
+  buffer.grow_to(size, 0)
+  buffer.truncate(size)
+}
+
 // Fills `buffer` from a part of the file that's known to exist.
 pub fn read_into(file: io.File, at: Int, edit buffer: [u8]) fails io.Error {
   if file.read_at(at, edit buffer) != buffer.size { fail file.error(:changed) }

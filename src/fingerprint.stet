@@ -62,11 +62,11 @@ pub fn file_checksum(file: io.File, shape: Shape, progress: Progress, samples: S
   xxh.xxh64(sampled)
 }
 
-// If the records keep their size, a backup may look like the converted file in every other sample.
+// If the file keeps its size, a backup may look like the converted file in every other sample.
 // So this returns the offset of a byte that tells them apart, for a batch that's written at
 // `start`.
-pub fn find_changed_byte(start: Size, old_records: [u8], new_records: [u8]) -> Size? {
-  if old_records.size != new_records.size { return none }
+pub fn find_changed_byte(shape: Shape, start: Size, old_records: [u8], new_records: [u8]) -> Size? {
+  if shape.old_file_size() != shape.new_file_size() { return none }
   for index, byte in old_records {
     if byte != new_records[index] { return start + index }
   }
@@ -85,8 +85,9 @@ fn has_misfit(
   if start == end { return false }
   for index in geometry.index_at(start)..=geometry.index_at(end - 1) {
     old_record = disk.read_range(file, geometry.start(index), geometry.size_of(index))
-    var scratch = List.filled(conversion.to.size, u8(0))
-    conversion.convert(old_record, edit scratch) catch _ { return true }
+    section = geometry.section(index)
+    var scratch = List.filled(conversion.to.sizes.of(section), u8(0))
+    conversion.convert(section, old_record, edit scratch) catch _ { return true }
   }
 
   false

@@ -63,6 +63,11 @@ pub fn Geometry.first_in_section(self, index: Int) -> Int {
   if @section(index) is :body { @first_in_body() } else { index }
 }
 
+// Returns the index after the last record in this record's section.
+pub fn Geometry.end_of_section(self, index: Size) -> Int {
+  if @section(index) is :body { @first_in_body() + @body_count() } else { index + 1 }
+}
+
 pub fn Geometry.size_of(self, index: Int) -> Width { @sizes.of(@section(index)) }
 
 // Returns the offset of a record, or the file's size if the index is past the last.

@@ -3,6 +3,7 @@ fn expect_records(geometry: Geometry, sections: [Section]) {
   for index, section in sections {
     expect geometry.section(index) == section and geometry.start(index) == offset
     expect geometry.first_in_section(index) == sections.find(section)
+    expect geometry.end_of_section(index) - 1 == sections.find_last_where(other => other == section)
     for _ in 0..geometry.size_of(index) {
       expect geometry.index_at(offset) == index
       offset += 1

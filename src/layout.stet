@@ -1,7 +1,7 @@
 // Reads a layout file, which lists each kind of record and its fields. README.md has the syntax.
 import system
 import ./amount { Format, Padding, Places, Point, Sign, Style, Width }
-import ./geometry { Sizes }
+import ./geometry { Section, Sizes }
 
 pub type DataType = text | amount(Format)
 
@@ -17,6 +17,7 @@ pub table Ending | bytes: Str {
 // A kind of record. `size` includes the tag and the ending. A kind with no tag has an empty one.
 pub type Kind {
   pub readonly name: Text,
+  pub readonly section: Section,
   pub readonly tag: Text,
   pub readonly fields: List<Field>,
   pub readonly ending: Ending,
@@ -25,8 +26,8 @@ pub type Kind {
   claim tile(@fields, @tag.size, @size - @ending.bytes.size)
 
 // A layout that names no kinds has one, whose name is empty.
-pub type Layout { pub readonly kinds: List<Kind>, pub readonly size: Width }
-  claim every kind in @kinds { kind.size == @size }
+pub type Layout { pub readonly kinds: List<Kind>, pub readonly sizes: Sizes }
+  claim every kind in @kinds { kind.size == @sizes.of(kind.section) }
   claim are_distinct(@kinds)
 
 pub table Mistake  | message: Str {
@@ -44,6 +45,8 @@ pub table Mistake  | message: Str {
   repeated_kind    | "two kinds have this name"
   ambiguous_tag    | "several body kinds each need a tag, and none of those may begin another"
   different_length | "all body kinds need the same length"
+  out_of_order     | "the header has to be the first kind, and the trailer the last"
+  no_body          | "there has to be a kind besides the header and the trailer"
 }
 
 pub data Invalid { line_number: Int, mistake: Mistake }
@@ -53,8 +56,6 @@ Invalid is Shown {
     "line {@line_number}: {system.unquoted_line(@mistake.message)}"
   }
 }
-
-pub fn Layout.sizes(self) -> Sizes { Sizes { body: @size } }
 
 pub fn Field.end(self) -> Int { @start + @width }
 
@@ -73,7 +74,8 @@ pub spec fn tile(fields: [Field], start: Int, end: Int) -> Bool {
 
 // Returns true if a record could be taken for either kind.
 fn Kind.clashes_with(self, other: Kind) -> Bool {
-  @tag.bytes.starts_with(other.tag) or other.tag.bytes.starts_with(@tag)
+  @section == other.section
+    and (@tag.bytes.starts_with(other.tag) or other.tag.bytes.starts_with(@tag))
 }
 
 spec fn are_distinct(kinds: [Kind]) -> Bool {
@@ -82,17 +84,18 @@ spec fn are_distinct(kinds: [Kind]) -> Bool {
   }
 }
 
-// True if the record has the tag of the kind with this index, and of no other.
-pub spec fn Layout.has_kind(self, record: [u8], index: Int) -> Bool {
-  0 <= index < @kinds.size
-    and every other, kind in @kinds { record.starts_with(kind.tag) == (other == index) }
+// True if the record has the section and the tag of the kind with this index, and of no other.
+pub spec fn Layout.has_kind(self, section: Section, record: [u8], index: Int) -> Bool {
+  0 <= index < @kinds.size and every other, kind in @kinds {
+    (kind.section == section and record.starts_with(kind.tag)) == (other == index)
+  }
 }
 
 // Returns the index of the record's kind.
-pub fn Layout.find_kind(self, record: [u8]) -> Int? {
-  claim every index: Int { (result == index) == @has_kind(record, index) }
+pub fn Layout.find_kind(self, section: Section, record: [u8]) -> Int? {
+  claim every index: Int { (result == index) == @has_kind(section, record, index) }
 
-  @kinds.find_where(kind => record.starts_with(kind.tag))
+  @kinds.find_where(kind => kind.section == section and record.starts_with(kind.tag))
 }
 
 fn parse_places(text: Str) -> Places? { Places.of(try text.parse_digits(10)) }
@@ -148,10 +151,23 @@ fn KindDraft.add_field(edit self, words: [Str]) fails Mistake {
 
 fn KindDraft.finish(self, ending: Ending, earlier: [Kind]) -> Kind fails Mistake {
   if @fields.is_empty() { fail Mistake.no_fields }
-  kind = Kind { name: @name, tag: @tag, fields: @fields, ending, size: @size + ending.bytes.size }
+  section = Section.from_name(@name) else :body
+  kind = Kind {
+    name: @name,
+    section,
+    tag: @tag,
+    fields: @fields,
+    ending,
+    size: @size + ending.bytes.size,
+  }
+
   if earlier.any(other => other.name == kind.name) { fail Mistake.repeated_kind }
   if earlier.any(other => other.clashes_with(kind)) { fail Mistake.ambiguous_tag }
-  if earlier.any(other => other.size != kind.size) { fail Mistake.different_length }
+  if earlier.any(other => Int(other.section) > Int(section)) { fail Mistake.out_of_order }
+  if earlier.any(other => other.section == section and other.size != kind.size) {
+    fail Mistake.different_length
+  }
+
   kind
 }
 
@@ -189,6 +205,10 @@ fn Draft.add_line(edit self, line_number: Int, words: [Str]) fails Mistake {
   }
 }
 
+fn size_in(kinds: [Kind], section: Section) -> Int {
+  kinds.first_where(kind => kind.section == section)?.size else 0
+}
+
 pub fn parse(text: Str) -> Layout fails Invalid {
   var draft = Draft {}, line_number = 1
   for index, line in text.lines() {
@@ -207,6 +227,8 @@ pub fn parse(text: Str) -> Layout fails Invalid {
     kinds.push(finished)
   }
 
-  size = kinds.first()?.size else fail Invalid { line_number, mistake: :no_fields }
-  Layout { kinds, size }
+  if kinds.is_empty() { fail Invalid { line_number, mistake: :no_fields } }
+  body = Width.of(size_in(kinds, :body)) else fail Invalid { line_number, mistake: :no_body }
+  sizes = Sizes { header: size_in(kinds, :header), body, trailer: size_in(kinds, :trailer) }
+  Layout { kinds, sizes }
 }

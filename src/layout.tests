@@ -6,8 +6,8 @@ test "fields follow one another, and the ending counts in the size" {
     Field { name: "name", start: 0, width: 5, data_type: :text },
     Field { name: "due", start: 5, width: 7, data_type: :amount(format) },
   ]
-  expect layout.kinds[0].ending == :crlf and layout.size == 14
-  expect parse("name text 5").size == 5
+  expect layout.kinds[0].ending == :crlf and layout.sizes == Sizes { body: 14 }
+  expect parse("name text 5").sizes == Sizes { body: 5 }
 }
 
 test "a mistake is reported with its line" {
@@ -50,7 +50,7 @@ test "a damaged layout is refused or read, with no panic" (position: u8, byte: u
   text[position % text.size] = byte
   layout = parse(text.utf8_lossy()) catch _ { return }
   for kind in layout.kinds {
-    expect layout.size
+    expect layout.sizes.of(kind.section)
       == kind.tag.size + kind.fields.sum(field => field.width) + kind.ending.bytes.size
   }
 }
@@ -103,4 +103,18 @@ test "a mistake in the kinds is reported with its line" {
       :ambiguous_tag,
     )
   }
+}
+
+test "a header and a trailer have their own lengths, and any tag or none" {
+  expect parse("[header]\na text 7\n[bill B]\na text 1\n[trailer B]\na text 4\nending=crlf").sizes
+    == Sizes { header: 9, body: 4, trailer: 7 }
+  expect parse("[header H]\na text 7\n[body]\na text 1").sizes == Sizes { header: 8, body: 1 }
+  expect parse("[bill]\na text 7\n[trailer]\na text 1").sizes == Sizes { body: 7, trailer: 1 }
+}
+
+test "they come first and last, around a body" {
+  expect_mistake("[bill] / a text 1 / [header] / a text 1", 3, :out_of_order)
+  expect_mistake("[trailer] / a text 1 / [bill] / a text 1", 3, :out_of_order)
+  expect_mistake("[header A] / a text 1 / [header B] / a text 1", 3, :repeated_kind)
+  expect_mistake("[header] / a text 1 / [trailer] / a text 1", 4, :no_body)
 }

@@ -7,18 +7,20 @@ import file_details
 import io
 import ./disk
 import ./fingerprint
+import ./geometry { Section }
 import ./journal { Journal, State }
 import ./moves { Place }
 import ./record { Conversion }
 import ./refusal { BadRecord, Refusal }
 import ./scan
 
-fn widened(old_record: [u8], index: Size, conversion: Conversion) -> List<u8> fails BadRecord {
-  claim succeeds == conversion.fits(old_record)
-  claim if succeeds { conversion.is_converted(old_record, result) }
+fn widened(old_record: [u8], section: Section, index: Size, conversion: Conversion) -> List<u8>
+    fails BadRecord {
+  claim succeeds == conversion.fits(section, old_record)
+  claim if succeeds { conversion.is_converted(section, old_record, result) }
 
-  var new_record = List.filled(conversion.to.size, u8(0))
-  conversion.convert(old_record, edit new_record) catch misfit {
+  var new_record = List.filled(conversion.to.sizes.of(section), u8(0))
+  conversion.convert(section, old_record, edit new_record) catch misfit {
     fail BadRecord { number: index + 1, misfit }
   }
 
@@ -28,14 +30,15 @@ fn widened(old_record: [u8], index: Size, conversion: Conversion) -> List<u8> fa
 fn read_unbegun(file: io.File, file_size: Size, index: Size, conversion: Conversion) -> List<u8> {
   claim every contents: List<u8> {
     if succeeds and io.holds(file.name, contents) {
-      conversion.is_converted(record.nth(contents, conversion.from.size, index), result)
+      conversion.from.sizes.divide(file_size) is some(from)
+        and conversion.is_converted(from.section(index), from.record(contents, index), result)
     }
   }
 
-  count = scan.count_records(file_size, conversion)
-  if index >= count { fail Refusal.no_such_record(count) }
-  size = conversion.from.size
-  widened(disk.read_range(file, index * size, size), index, conversion)
+  from = scan.measure(file_size, conversion)
+  if index >= from.count { fail Refusal.no_such_record(from.count) }
+  old_record = disk.read_range(file, from.start(index), from.size_of(index))
+  widened(old_record, from.section(index), index, conversion)
 }
 
 fn place_of(state: State, index: Size) -> Place? {
@@ -57,12 +60,13 @@ fn read_begun(file: io.File, log: Journal, index: Size, conversion: Conversion) 
       } else if index >= first_journaled {
         any Journal.read_batch(_) returned batch {
           conversion.is_converted(
+            from.section(index),
             record.nth(batch, from.size_of(index), index - first_journaled),
             result,
           )
         }
       } else {
-        conversion.is_converted(from.record(contents, index), result)
+        conversion.is_converted(from.section(index), from.record(contents, index), result)
       }
     }
   }
@@ -70,10 +74,10 @@ fn read_begun(file: io.File, log: Journal, index: Size, conversion: Conversion) 
   fingerprint.verify(log.state, file, conversion)
   shape = log.state.plan.shape
   place = place_of(log.state, index) else fail Refusal.no_such_record(shape.count())
-  old_size = shape.from.size_of(index)
+  (section, old_size) = (shape.from.section(index), shape.from.size_of(index))
   match place {
-    :unmoved(at) => widened(disk.read_range(file, at, old_size), index, conversion)
-    :in_journal(at) => widened(log.read_batch()[at..at + old_size], index, conversion)
+    :unmoved(at) => widened(disk.read_range(file, at, old_size), section, index, conversion)
+    :in_journal(at) => widened(log.read_batch()[at..at + old_size], section, index, conversion)
     :moved(at) => disk.read_range(file, at, shape.to.size_of(index))
   }
 }

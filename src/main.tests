@@ -1257,3 +1257,98 @@ test "when root resumes, nobody else gets a moment to write, and the mark is the
     }
   })
 }
+
+const old_kinds = """
+  [header HDR]
+  period  text   6
+  [bill B]
+  account text   5
+  due     amount 6 places=2 sign=floating
+  [reading R]
+  meter   text   4
+  kwh     amount 7
+  [trailer TRL]
+  bills   amount 3
+  owed    amount 8 places=2 sign=floating
+  ending=lf
+  """
+
+const new_kinds = """
+  [header HDR]
+  period  text   8
+  [bill B]
+  account text   5
+  due     amount 10 places=3 point=dot sign=trailing
+  [reading R]
+  meter   text   6
+  kwh     amount 9
+  [trailer TRL]
+  bills   amount 5
+  owed    amount 12 places=3 point=dot sign=trailing
+  ending=lf
+  """
+
+const old_mixed = "HDR202701\nBAnn  012550\nRM0010004200\nBBo   -00999\nTRL00200011551\n"
+
+const new_mixed =
+  "HDR202701  \nBAnn  00125.500+\nRM001  000004200\nBBo   00009.990-\n" + "TRL000020000115.510+\n"
+
+fn with_kinds(bills: Str, scene: fn()) {
+  with_bills(bills, () => {
+    write_file("old", old_kinds)
+    write_file("new", new_kinds)
+    scene()
+  })
+}
+
+fn expect_lookups(records: [Text]) {
+  for index, stdout in records { expect look_up(index + 1) == CommandResult { stdout } }
+  expect look_up(records.size + 1).stderr.contains("the file has only {records.size} record")
+}
+
+fn lines_of(text: Str) -> List<Text> { text.lines().map(line => "{line}\n") }
+
+test "a header, mixed records and a trailer are each converted by their own fields" with scenarios {
+  with_kinds(old_mixed, () => {
+    expect_lookups(lines_of(new_mixed))
+    expect run_command("convert bills old new --batch-bytes {each(1, 34, 1000)}")
+      == CommandResult { stdout: "5 records converted\n" }
+    expect read_file("bills") == new_mixed
+    expect_lookups(lines_of(new_mixed))
+    expect run_command("status bills").stdout == "finished: 5 of 5 records converted\n"
+  })
+}
+
+test "a tag that's unknown, or out of its place, makes a misfit" with scenarios {
+  (right, wrong, number) = each(
+    ("RM", "XM", 3),
+    ("HDR", "BDR", 1),
+    ("BAn", "HDR", 2),
+    ("BBo", "TRL", 4),
+    ("TRL", "HDR", 5),
+  )
+  bills = old_mixed.replace(right, wrong)
+  misfit = "record {number}: it doesn't start with a tag that the old layout allows there"
+  with_kinds(bills, () => {
+    for command in ["check bills old new", convert_bills] {
+      expect run_command(command) == refused("1 record can't be converted\n  {misfit}")
+    }
+
+    expect look_up(number) == refused(misfit)
+    expect_untouched(bills)
+  })
+}
+
+test "a file has to be a header, whole body records and a trailer" with scenarios {
+  bills = old_mixed[..each(0, 10, 12, 24, 49, 63)]
+  with_kinds(bills, () => {
+    for command in ["check bills old new", "lookup bills old new 1", convert_bills] {
+      expect run_command(command) == refused(
+        "the file's {bills.size} bytes aren't a 10-byte header, "
+          + "then a whole number of 13-byte records, then a 15-byte trailer"
+      )
+    }
+
+    expect_untouched(bills)
+  })
+}

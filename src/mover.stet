@@ -3,6 +3,7 @@ import io
 import ./amount { Width }
 import ./disk
 import ./fingerprint
+import ./geometry { Section }
 import ./journal { Journal, Samples, State }
 import ./moves { Batch, Progress }
 import ./record { Conversion }
@@ -10,11 +11,6 @@ import ./refusal { BadRecord, Refusal }
 
 // These are kept from one batch to the next, to save allocating them.
 data Buffers { old_records: List<u8> = [], new_records: List<u8> = [] }
-
-fn set_size(edit buffer: List<u8>, size: Size) {
-  buffer.grow_to(size, 0)
-  buffer.truncate(size)
-}
 
 fn commit(
   file: io.File,
@@ -72,24 +68,30 @@ fn read_old_records(file: io.File, log: Journal, batch: Batch, edit old_records:
     old_records = log.read_batch()
   } else {
     from = log.state.plan.shape.from
-    set_size(edit old_records, batch.count() * from.size_of(batch.first))
+    disk.set_size(edit old_records, batch.count() * from.size_of(batch.first))
     disk.read_into(file, from.start(batch.first), edit old_records)
   }
 }
 
 // Every record passed the check, so one only fails here if another program has changed it since.
-fn convert_batch(conversion: Conversion, batch: Batch, edit buffers: Buffers) fails BadRecord {
+fn convert_batch(conversion: Conversion, section: Section, batch: Batch, edit buffers: Buffers)
+    fails BadRecord {
   claim if succeeds {
-    buffers.new_records.size == batch.count() * conversion.to.size
-      and conversion.are_converted(buffers.old_records, buffers.new_records, batch.count())
+    buffers.new_records.size == batch.count() * conversion.to.sizes.of(section)
+      and conversion.are_converted(section, buffers.old_records, buffers.new_records, batch.count())
   }
 
   claim buffers.old_records == old buffers.old_records
-  claim succeeds == conversion.all_fit(buffers.old_records, batch.count())
+  claim succeeds == conversion.all_fit(section, buffers.old_records, batch.count())
 
-  set_size(edit buffers.new_records, batch.count() * conversion.to.size)
+  disk.set_size(edit buffers.new_records, batch.count() * conversion.to.sizes.of(section))
   for index in 0..batch.count() {
-    conversion.convert_at(index, buffers.old_records, edit buffers.new_records) catch misfit {
+    conversion.convert_at(
+      section,
+      index,
+      buffers.old_records,
+      edit buffers.new_records,
+    ) catch misfit {
       fail BadRecord { number: batch.first + index + 1, misfit }
     }
   }
@@ -140,11 +142,17 @@ fn move_batch(
   }
 
   claim before overwrite(to, _, at, new_records) {
+    geometry = old log.state.plan.shape.to
     to.name == file.name
-      and at == (old log.state.plan.shape).to.start(batch.first)
-      and new_records.size == batch.count() * conversion.to.size
+      and at == geometry.start(batch.first)
+      and new_records.size == batch.count() * geometry.size_of(batch.first)
       and any read_old_records(_, _, _, old_records) returned _ {
-        conversion.are_converted(old_records, new_records, batch.count())
+        conversion.are_converted(
+          geometry.section(batch.first),
+          old_records,
+          new_records,
+          batch.count(),
+        )
       }
   }
 
@@ -161,7 +169,7 @@ fn move_batch(
   shape = log.state.plan.shape
   is_journaled = log.state.progress.journaled > 0
   read_old_records(file, log, batch, edit buffers.old_records)
-  convert_batch(conversion, batch, edit buffers)
+  convert_batch(conversion, shape.from.section(batch.first), batch, edit buffers)
 
   samples = Samples { ..fingerprint.usual_samples, changed_byte: log.state.samples.changed_byte }
   if shape.overlaps(batch) and not is_journaled {
@@ -175,7 +183,7 @@ fn move_batch(
   overwrite(file, log, start, buffers.new_records)
 
   changed_byte = samples.changed_byte
-    else fingerprint.find_changed_byte(start, buffers.old_records, buffers.new_records)
+    else fingerprint.find_changed_byte(shape, start, buffers.old_records, buffers.new_records)
   commit(file, edit log, Progress { pending: batch.first }, Samples { ..samples, changed_byte })
 }
 
@@ -205,7 +213,7 @@ pub fn finish(file: io.File, edit log: Journal, conversion: Conversion, batch_si
   // left a state that can be read but isn't durable yet.
   confirm(file, edit log, log.state.samples)
 
-  capacity = (batch_size / conversion.to.size).clamp(1, log.state.plan.capacity)
+  capacity = (batch_size / conversion.to.sizes.body).clamp(1, log.state.plan.capacity)
   var buffers = Buffers {}
   while log.state.plan.shape.next_batch(log.state.progress, capacity) is some(batch) {
     invariant capacity <= log.state.plan.capacity

@@ -46,7 +46,7 @@ pub fn Shape.old_file_size(self) -> Size { @from.file_size() }
 pub fn Shape.new_file_size(self) -> Size { @to.file_size() }
 
 pub fn Shape.is_for(self, conversion: Conversion) -> Bool {
-  @from.sizes == conversion.from.sizes() and @to.sizes == conversion.to.sizes()
+  @from.sizes == conversion.from.sizes and @to.sizes == conversion.to.sizes
 }
 
 // Returns true if the records from `first` up to `end` exist, and are all in one section.

@@ -13,12 +13,12 @@ import ./refusal { Refusal }
 import ./scan
 
 fn make_plan(count: Size, conversion: Conversion, batch_size: Width) -> Plan fails Refusal {
-  sizes = conversion.to.sizes()
+  sizes = conversion.to.sizes
   if sizes.file_size(count) > geometry.max_file_size {
     fail Refusal.no_space("the file would be too large")
   }
 
-  shape = Shape(count, conversion.from.sizes(), sizes)
+  shape = Shape(count, conversion.from.sizes, sizes)
   Plan {
     layouts_checksum: fingerprint.layouts_checksum(conversion),
     shape,

@@ -1,10 +1,11 @@
 // Rewrites whole records from the old layout to the new one, in memory.
 import ./amount
+import ./geometry { Section }
 import ./layout { Field, Kind, Layout }
 
 // Two layouts that a file can be converted between.
 pub type Conversion { pub readonly from: Layout, pub readonly to: Layout }
-  claim @from.size <= @to.size and @from.kinds.size == @to.kinds.size
+  claim @from.sizes.can_grow_to(@to.sizes) and @from.kinds.size == @to.kinds.size
   claim every index, kind in @from.kinds {
     @to.kinds.get(index) is some(other) and are_alike(kind, other)
   }
@@ -128,22 +129,24 @@ spec fn is_converted_as(from: Kind, source: [u8], to: Kind, target: [u8]) -> Boo
 
 // True if an old record is of a known kind and ends as it should, and each of that kind's fields
 // fits the new layout.
-pub spec fn Conversion.fits(self, source: [u8]) -> Bool {
+pub spec fn Conversion.fits(self, section: Section, source: [u8]) -> Bool {
   opaque
   any index, from in @from.kinds {
-    @from.has_kind(source, index) and fits_as(from, source, @to.kinds[index])
+    @from.has_kind(section, source, index) and fits_as(from, source, @to.kinds[index])
   }
 }
 
 // True if `target` is a whole new record of the same kind as `source`, and each of its fields has
 // what that field of `source` had.
-pub spec fn Conversion.is_converted(self, source: [u8], target: [u8]) -> Bool {
+pub spec fn Conversion.is_converted(self, section: Section, source: [u8], target: [u8]) -> Bool {
   opaque
-  source.size == @from.size and target.size == @to.size and any index, from in @from.kinds {
-    @from.has_kind(source, index)
-      and @to.has_kind(target, index)
-      and is_converted_as(from, source, @to.kinds[index], target)
-  }
+  source.size == @from.sizes.of(section)
+    and target.size == @to.sizes.of(section)
+    and any index, from in @from.kinds {
+      @from.has_kind(section, source, index)
+        and @to.has_kind(section, target, index)
+        and is_converted_as(from, source, @to.kinds[index], target)
+    }
 }
 
 // Text is padded with spaces on the right. Returns false if anything but those would be cut off.
@@ -201,45 +204,64 @@ fn convert_as(from: Kind, source: [u8], to: Kind, edit target: [u8]) fails Misfi
 }
 
 // Fills `target` with the new form of the old record in `source`.
-pub fn Conversion.convert(self, source: [u8], edit target: [u8]) fails Misfit {
-  require source.size == @from.size, target.size == @to.size
+pub fn Conversion.convert(self, section: Section, source: [u8], edit target: [u8]) fails Misfit {
+  require source.size == @from.sizes.of(section), target.size == @to.sizes.of(section)
   claim never panics
-  claim succeeds == @fits(source)
-  claim if succeeds { @is_converted(source, target) }
+  claim succeeds == @fits(section, source)
+  claim if succeeds { @is_converted(section, source, target) }
 
-  index = @from.find_kind(source) else fail Misfit.bad_tag
+  index = @from.find_kind(section, source) else fail Misfit.bad_tag
   convert_as(@from.kinds[index], source, @to.kinds[index], edit target)
 }
 
 // The record with this index, in a run of records of one size.
-pub spec fn nth(run: [u8], size: amount.Width, index: Int) -> [u8] {
+pub spec fn nth(run: [u8], size: Size, index: Int) -> [u8] {
   if index < 0 or (index + 1) * size > run.size { return [] }
   run[index * size..(index + 1) * size]
 }
 
 // True if each of the first `count` old records fits.
-pub spec fn Conversion.all_fit(self, sources: [u8], count: Int) -> Bool {
-  every index in 0..count { @fits(nth(sources, @from.size, index)) }
+pub spec fn Conversion.all_fit(self, section: Section, sources: [u8], count: Int) -> Bool {
+  every index in 0..count { @fits(section, nth(sources, @from.sizes.of(section), index)) }
 }
 
 // True if each of the first `count` new records is the old one with the same index, converted.
-pub spec fn Conversion.are_converted(self, sources: [u8], targets: [u8], count: Int) -> Bool {
+pub spec fn Conversion.are_converted(
+  self,
+  section: Section,
+  sources: [u8],
+  targets: [u8],
+  count: Int,
+) -> Bool {
   every index in 0..count {
-    @is_converted(nth(sources, @from.size, index), nth(targets, @to.size, index))
+    @is_converted(
+      section,
+      nth(sources, @from.sizes.of(section), index),
+      nth(targets, @to.sizes.of(section), index),
+    )
   }
 }
 
 // Converts the record with this index in a run of old records, to its place in a run of new ones.
-pub fn Conversion.convert_at(self, index: Size, sources: [u8], edit targets: [u8]) fails Misfit {
-  claim succeeds == @fits(nth(sources, @from.size, index))
+pub fn Conversion.convert_at(self, section: Section, index: Size, sources: [u8], edit targets: [u8])
+    fails Misfit {
+  claim succeeds == @fits(section, nth(sources, @from.sizes.of(section), index))
   claim if succeeds {
-    @is_converted(nth(sources, @from.size, index), nth(targets, @to.size, index))
+    @is_converted(
+      section,
+      nth(sources, @from.sizes.of(section), index),
+      nth(targets, @to.sizes.of(section), index),
+    )
   }
 
   claim every earlier in 0..index {
-    nth(targets, @to.size, earlier) == nth(old targets, @to.size, earlier)
+    nth(targets, @to.sizes.of(section), earlier) == nth(old targets, @to.sizes.of(section), earlier)
   }
 
-  source = sources[index * @from.size..(index + 1) * @from.size]
-  @convert(source, edit targets[index * @to.size..(index + 1) * @to.size])
+  source = sources[index * @from.sizes.of(section)..(index + 1) * @from.sizes.of(section)]
+  @convert(
+    section,
+    source,
+    edit targets[index * @to.sizes.of(section)..(index + 1) * @to.sizes.of(section)],
+  )
 }

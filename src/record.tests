@@ -2,8 +2,8 @@ fn between(from: Str, to: Str) -> Conversion { Conversion(layout.parse(from), la
 
 fn converted(from: Str, to: Str, source: Str) -> Text {
   conversion = between(from, to)
-  var target = List.filled(conversion.to.size, u8('?'))
-  conversion.convert(source, edit target)
+  var target = List.filled(conversion.to.sizes.body, u8('?'))
+  conversion.convert(:body, source, edit target)
   target.utf8_lossy()
 }
 
@@ -22,7 +22,7 @@ test "a text may shrink by its trailing spaces, and by nothing else" {
 
 test "a text carries any bytes" (source: [u8; 4]) {
   var target = [u8(0); 6]
-  between("raw text 4", "raw text 6").convert(source, edit target)
+  between("raw text 4", "raw text 6").convert(:body, source, edit target)
   expect target[..4] == source[..] and target[4..] == "  ".bytes
 }
 
@@ -59,4 +59,13 @@ test "layouts have to have the same kinds and tags, in the same order" {
   expect between("due amount 3", "[bill]\ndue amount 3") fails Mismatch(:different_kinds)
   expect between(two_kinds, two_kinds.replace("due text", "words text")) fails e
     and "{e}" == "both layouts need the same note fields, in the same order"
+}
+
+test "no kind may get shorter, even if the others grow" {
+  layout = "[header]\na text H\n[bill]\na text B\n[trailer]\na text T"
+  (letter, kind) = each(("H", "header"), ("B", "bill"), ("T", "trailer"))
+  from = layout.replace("H", "2").replace("B", "2").replace("T", "2")
+  to = layout.replace(letter, "1").replace("H", "9").replace("B", "9").replace("T", "9")
+  expect between(from, to) fails e
+    and "{e}" == "the new layout's {kind} records are shorter than the old one's"
 }

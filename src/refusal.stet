@@ -1,4 +1,5 @@
 // The reasons why a command won't go ahead.
+import ./geometry { Sizes }
 import ./record
 
 // Records are numbered from 1.
@@ -9,7 +10,7 @@ pub BadRecord is Shown {
 }
 
 pub type Refusal =
-  | partial_record(file_size: Int, record_size: Int)
+  | partial_record(file_size: Int, sizes: Sizes)
   | misfits(count: Int, first: List<BadRecord>)
   | no_such_record(count: Int)
   | no_space(reason: Text)
@@ -26,8 +27,7 @@ pub type Refusal =
 pub Refusal is Shown {
   fn text(self) -> Text {
     match self {
-      :partial_record(file_size, record_size) =>
-        "the file's {file_size} bytes aren't a whole number of {record_size}-byte records"
+      :partial_record(file_size, sizes) => "the file's {file_size} bytes aren't {describe(sizes)}"
       :misfits(count, _) => "{count.with_noun("record", "records")} can't be converted"
       :no_such_record(count) => "the file has only {count.with_noun("record", "records")}"
       :no_space(reason) => "the space can't be reserved: {reason}"
@@ -45,6 +45,14 @@ pub Refusal is Shown {
         "the file's conversion is unfinished, and its journal {name} is missing"
     }
   }
+}
+
+fn describe(sizes: Sizes) -> Text {
+  var parts = List<Text>()
+  if sizes.header > 0 { parts.push("a {sizes.header}-byte header") }
+  parts.push("a whole number of {sizes.body}-byte records")
+  if sizes.trailer > 0 { parts.push("a {sizes.trailer}-byte trailer") }
+  parts.join(", then ")
 }
 
 // Returns the lines to print after the reason.

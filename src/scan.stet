@@ -2,6 +2,7 @@
 import io
 import ./amount { Width }
 import ./disk
+import ./geometry { Geometry }
 import ./record { Conversion }
 import ./refusal { BadRecord, Refusal }
 
@@ -9,54 +10,61 @@ import ./refusal { BadRecord, Refusal }
 const max_listed = 20
 const usual_chunk_bytes = 1 << 20
 
-pub fn count_records(file_size: Size, conversion: Conversion) -> Size fails Refusal {
-  record_size = conversion.from.size
-  if file_size % record_size != 0 { fail Refusal.partial_record(file_size, record_size) }
-  file_size / record_size
+pub fn measure(file_size: Size, conversion: Conversion) -> Geometry fails Refusal {
+  sizes = conversion.from.sizes
+  sizes.divide(file_size) else fail Refusal.partial_record(file_size, sizes)
+}
+
+// True if each of the file's first `count` records fits.
+spec fn all_fit(conversion: Conversion, geometry: Geometry, contents: [u8], count: Int) -> Bool {
+  every index in 0..min(count, geometry.count) {
+    conversion.fits(geometry.section(index), geometry.record(contents, index))
+  }
 }
 
 // Converts each record and throws the result away, so the check can't differ from the real thing.
-fn check_records(file: io.File, count: Size, conversion: Conversion, chunk_bytes: Width) {
+fn check_records(file: io.File, geometry: Geometry, conversion: Conversion, chunk_bytes: Width) {
   claim if succeeds { Conversion.convert never failed }
   claim every contents: List<u8> {
     if io.holds(file.name, contents) and not fails io.Error(_) {
-      succeeds == conversion.all_fit(contents, count)
+      succeeds == all_fit(conversion, geometry, contents, geometry.count)
     }
   }
 
-  size = conversion.from.size
-  chunk_count = chunk_bytes.ceil_div(size)
-  var chunk = List.filled(min(chunk_count, count) * size, u8(0))
-  var scratch = List.filled(conversion.to.size, u8(0))
-  var misfit_count = 0, listed = List<BadRecord>()
-  for first in 0..count by chunk_count {
+  var chunk = List<u8>(), scratch = List<u8>()
+  var first: Size = 0, misfit_count = 0, listed = List<BadRecord>()
+  while first < geometry.count {
     invariant misfit_count >= 0 and (misfit_count > 0 or Conversion.convert never failed)
     invariant every contents: List<u8> {
       if io.holds(file.name, contents) {
-        (misfit_count == 0) == conversion.all_fit(contents, min(first, count))
+        (misfit_count == 0) == all_fit(conversion, geometry, contents, first)
       }
     }
 
-    in_chunk = min(chunk_count, count - first)
-    disk.read_into(file, first * size, edit chunk[..in_chunk * size])
+    (section, size) = (geometry.section(first), geometry.size_of(first))
+    in_chunk = min(chunk_bytes.ceil_div(size), geometry.end_of_section(first) - first)
+    disk.set_size(edit chunk, in_chunk * size)
+    disk.set_size(edit scratch, conversion.to.sizes.of(section))
+    disk.read_into(file, geometry.start(first), edit chunk)
     for index in 0..in_chunk {
       invariant every contents: List<u8> {
         if io.holds(file.name, contents) {
-          (misfit_count == 0) == conversion.all_fit(contents, first + index)
+          (misfit_count == 0) == all_fit(conversion, geometry, contents, first + index)
         }
       }
 
+      source = chunk[index * size..(index + 1) * size]
       prove every contents: List<u8> {
-        if io.holds(file.name, contents) {
-          record.nth(contents, size, first + index) == chunk[index * size..(index + 1) * size]
-        }
+        if io.holds(file.name, contents) { geometry.record(contents, first + index) == source }
       }
 
-      conversion.convert(chunk[index * size..(index + 1) * size], edit scratch) catch misfit {
+      conversion.convert(section, source, edit scratch) catch misfit {
         misfit_count += 1
         if listed.size < max_listed { listed.push(BadRecord { number: first + index + 1, misfit }) }
       }
     }
+
+    first += in_chunk
   }
 
   if misfit_count > 0 { fail Refusal.misfits(misfit_count, listed) }
@@ -67,19 +75,20 @@ pub fn check(file: io.File, conversion: Conversion) -> Size {
   claim never uses files except [files.read]
   claim if succeeds { Conversion.convert never failed }
 
-  // It passes just if the file is a whole number of records, and every one of them fits.
+  // It passes just if the file is made of whole records, and every one of them fits.
   claim every contents: List<u8> {
-    count = contents.size / conversion.from.size
     if io.holds(file.name, contents) and not fails io.Error(_) {
-      succeeds
-          == (contents.size == count * conversion.from.size and conversion.all_fit(contents, count))
-        and (fails or result == count)
+      match conversion.from.sizes.divide(contents.size) {
+        some(geometry) => succeeds == all_fit(conversion, geometry, contents, geometry.count)
+          and (fails or result == geometry.count)
+        none => fails
+      }
     }
   }
 
   file.fail_if_changed(() => {
-    count = count_records(file.size(), conversion)
-    check_records(file, count, conversion, usual_chunk_bytes)
-    count
+    geometry = measure(file.size(), conversion)
+    check_records(file, geometry, conversion, usual_chunk_bytes)
+    geometry.count
   })
 }

@@ -7,7 +7,8 @@ with Fs, Disk, FileInfo, FileControl = FakeDisk.new()
 fn refused_numbers(records: [Text], chunk_bytes: Width) -> List<Int> {
   Fs.write_file("bills", records.join(""))
   conversion = Conversion(layout.parse("due amount 2"), layout.parse("due amount 3"))
-  check_records(io.open("bills"), records.size, conversion, chunk_bytes) catch Refusal(refusal) {
+  geometry = measure(2 * records.size, conversion)
+  check_records(io.open("bills"), geometry, conversion, chunk_bytes) catch Refusal(refusal) {
     :misfits(count, listed) = refusal else fail refusal
     expect count == listed.size
     return listed.map(bad => bad.number)
