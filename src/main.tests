@@ -1352,3 +1352,103 @@ test "a file has to be a header, whole body records and a trailer" with scenario
     expect_untouched(bills)
   })
 }
+
+// The old and new length of the header, a body record and the trailer. Each is in turn the only one
+// that grows, and the header and the trailer are both shorter and longer than a batch.
+const odd_lengths = [
+  [(2, 3), (4, 13), (1, 2)],
+  [(5000, 5001), (13, 13), (2, 2)],
+  [(2, 2), (13, 13), (5000, 5001)],
+  [(40, 40), (1, 13), (60, 60)],
+  [(1, 200), (9, 13), (0, 0)],
+  [(0, 0), (9, 13), (40, 200)],
+]
+
+// The records are plain text with no tag, so that any bytes would pass for one. The scene is given
+// the new records.
+fn with_lengths(lengths: [(Int, Int)], body_count: Int, scene: fn([Text])) {
+  var from = "", to = "", bills = "", new_records = List<Text>()
+  for index, name in ["header", "bill", "trailer"] {
+    (old_size, new_size) = lengths[index]
+    if old_size == 0 { continue }
+    from.add("[{name}]\nwords text {old_size}\n")
+    to.add("[{name}]\nwords text {new_size}\n")
+    for _ in 0..if name == "bill" { body_count } else { 1 } {
+      words = "{new_records.size}abcdef".repeat(old_size)
+      bills.add(words[..old_size])
+      new_records.push(words[..old_size].pad_end(new_size))
+    }
+  }
+
+  with_bills(bills, () => {
+    write_file("old", from)
+    write_file("new", to)
+    scene(new_records)
+  })
+}
+
+test "a header and a trailer of any length convert around a body of any length" with scenarios {
+  with_lengths(each(odd_lengths), each(0, 1, 2, 7), new_records => {
+    expect run_command(convert_bills).stdout == "{records(new_records.size)} converted\n"
+    expect read_file("bills") == new_records.join("")
+  })
+}
+
+test "after any fault, a header and a trailer can be looked up, and the job finished"
+    with scenarios {
+  set_time_limit(120s)
+  with_lengths(each(odd_lengths), 3, new_records => {
+    _ = simulate(() => run_command(convert_bills))
+    expect_lookups(new_records)
+    expect run_command("status bills").exit_code == 0
+    expect_to_finish(new_records.join(""))
+  })
+}
+
+test "a lookup of a header or a trailer is right when a conversion overtakes it" with scenarios {
+  set_time_limit(120s)
+  with_lengths(odd_lengths[each(0, 3)], 1, _ => {
+    scenarios.check_concurrent("lookup bills old new {each(1, 3)}", convert_bills)
+  })
+}
+
+test "the journal has room from the start for a header or a trailer that's longer than a batch"
+    with scenarios {
+  with_lengths(odd_lengths[each(1, 2)], 3, new_records => {
+    main_host().edit_disk(fake => { fake.free_bytes = 13_192 })
+    expect run_command(convert_bills)
+      == refused("the space can't be reserved: 13193 bytes are needed, and 13192 are free")
+
+    main_host().edit_disk(fake => { fake.free_bytes = 13_193 })
+    expect_to_finish(new_records.join(""))
+  })
+}
+
+test "a restored backup is noticed when the only kind that grows has no records" with scenarios {
+  backup = "{"n".repeat(5000)}012"
+  with_bills(backup, () => {
+    write_file("old", "[header]\nnote text 5000\ndue amount 3\n[bill]\nname text 1")
+    write_file("new", "[header]\nnote text 5000\ndue amount 3 places=1\n[bill]\nname text 2")
+    expect_to_finish(backup.replace("012", "120"))
+    write_file("bills", backup)
+    expect_refusal_to_resume(changed_since)
+  })
+}
+
+test "a tag that's spoiled after the check stops the conversion until it's mended" with scenarios {
+  (right, wrong, number) = each(("HDR", "hdr", 1), ("RM", "rm", 3), ("TRL", "trl", 5))
+  with_kinds(old_mixed, () => {
+    once_reserved = find_kill(old_mixed, convert_bills, () => bills_contain("\0"))
+    start_afresh(old_mixed)
+    (stopped, _) = sim.pause_at_file_operation(
+      once_reserved,
+      1m,
+      () => run_command(convert_bills),
+      _ => write_file("bills", (read_file("bills") else "").replace(right, wrong)),
+    )
+    expect stopped.exit_code == 1 and stopped.stderr.starts_with("widen: record {number}: ")
+
+    write_file("bills", (read_file("bills") else "").replace(wrong, right))
+    expect_to_finish(new_mixed)
+  })
+}
