@@ -52,7 +52,7 @@ fn Format.digit_count(self) -> Int { @style.digit_count(@width) }
 fn Format.point_column(self) -> Int { @width - @style.sign.columns_after - @style.places - 1 }
 
 // Returns the column of a digit. Ranks count from 0 at the rightmost digit.
-fn Format.column(self, rank: Size) -> Int {
+pub fn Format.column(self, rank: Size) -> Int {
   is_before_point = @style.has_point() and rank >= @style.places
   @width - @style.sign.columns_after - 1 - rank - Int(is_before_point)
 }
@@ -83,7 +83,7 @@ spec fn is_amount(style: Style, field: [u8]) -> Bool {
 }
 
 // What a field holds, apart from its digits. `length` leaves out leading zeros.
-data Reading { is_negative: Bool, length: Size }
+pub data Reading { is_negative: Bool, length: Size }
 
 // The rank of the digit that belongs in a column, or none for the point or a sign of its own.
 spec fn Format.rank(self, column: Int) -> Int? {
@@ -108,7 +108,7 @@ spec fn Format.is_read_as(self, field: [u8], reading: Reading) -> Bool {
 }
 
 // Either padding is accepted, whichever the format writes, since the value is the same.
-fn Format.read(self, field: [u8]) -> Reading? {
+pub fn Format.read(self, field: [u8]) -> Reading? {
   require field.size == @width
   claim if result is some(reading) { @is_read_as(field, reading) }
   claim (result is not none) == is_amount(@style, field)

@@ -1,0 +1,72 @@
+// Adds up amounts exactly. Each decimal column is added up by itself, and nothing is carried until
+// the total is read, so an amount of any length takes time in proportion to its digits.
+import ./amount { Format, Places }
+
+// The first column is for the last decimal place. None can overflow, since each byte of a file adds
+// at most 9 to it.
+pub type Total { pub readonly places: Places, columns: List<Int> }
+
+pub fn Total.new(places: Places) -> Total { Total { places, columns: [] } }
+
+// A field that holds no amount adds nothing.
+pub fn Total.add(edit self, format: Format, field: [u8]) {
+  require field.size == format.width, format.style.places <= @places
+
+  reading = format.read(field) else return
+  shift = @places - format.style.places
+  @columns.grow_to(shift + reading.length, 0)
+  for rank in 0..reading.length {
+    digit = Int(field[format.column(rank)] - '0')
+    @columns[shift + rank] += if reading.is_negative { -digit } else { digit }
+  }
+}
+
+pub fn Total.add_one(edit self) {
+  @columns.grow_to(@places + 1, 0)
+  @columns[@places] += 1
+}
+
+// A total has zeros above its highest column.
+fn column_at(columns: [Int], index: Int) -> Int { columns.get(index) else 0 }
+
+pub fn Total.equals(self, other: Total) -> Bool {
+  require @places == other.places
+
+  var carry = 0
+  for index in 0..max(@columns.size, other.columns.size) {
+    difference = carry + column_at(@columns, index) - column_at(other.columns, index)
+    if difference % 10 != 0 { return false }
+    carry = difference / 10
+  }
+
+  carry == 0
+}
+
+// Returns the digits of the total times `sign`, lowest first, or none if that's below zero.
+fn Total.digits(self, sign: Int) -> List<u8>? {
+  var digits = List<u8>(), carry = 0
+  while digits.size < @columns.size or carry > 0 {
+    sum = carry + sign * column_at(@columns, digits.size)
+    digits.push('0' + u8(sum.floor_mod(10)))
+    carry = sum.floor_div(10)
+  }
+
+  if carry < 0 { none } else { digits }
+}
+
+// Shows this many decimal places, and any more that it takes to be exact.
+pub fn Total.to_text(self, places: Places) -> Text {
+  (minus, lowest_first) = match @digits(1) {
+    some(digits) => ("", digits)
+    none => ("-", @digits(-1) else panic("the total is below zero"))
+  }
+
+  number = lowest_first.reversed().utf8_lossy().pad_start(@places + 1, '0')
+  point = number.size - @places
+  start = min(number.skip(0, "0"), point - 1)
+  var end = number.size
+  while end > point + places and number[end - 1] == '0' { end -= 1 }
+
+  whole = "{minus}{number[start..point]}"
+  if end == point { whole } else { "{whole}.{number[point..end]}" }
+}
