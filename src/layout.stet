@@ -1,6 +1,7 @@
 // Reads a layout file, which lists each kind of record and its fields. README.md has the syntax.
 import system
 import ./amount { Format, Padding, Places, Point, Sign, Style, Width }
+import ./control { Control }
 import ./geometry { Section, Sizes }
 
 pub type DataType = text | amount(Format)
@@ -26,27 +27,36 @@ pub type Kind {
   claim tile(@fields, @tag.size, @size - @ending.bytes.size)
 
 // A layout that names no kinds has one, whose name is empty.
-pub type Layout { pub readonly kinds: List<Kind>, pub readonly sizes: Sizes }
+pub type Layout {
+  pub readonly kinds: List<Kind>,
+  pub readonly sizes: Sizes,
+  pub readonly controls: List<Control>,
+}
   claim every kind in @kinds { kind.size == @sizes.of(kind.section) }
   claim are_distinct(@kinds)
 
-pub table Mistake  | message: Str {
-  not_a_field      | "expected NAME text WIDTH, NAME amount WIDTH [OPTION...] or ending=ENDING"
-  bad_width        | "a width is a whole number, from 1 up to 1 GiB for the whole record"
-  bad_option       | "the options are places=N, point=implied|dot|comma, pad=zeros|spaces and sign=unsigned|leading|trailing|floating"
-  repeated_option  | "an option is given twice"
-  repeated_name    | "two fields have this name"
-  too_narrow       | "the width has no room for the sign, the point and the digits"
-  bad_ending       | "the ending is lf, crlf or nothing"
-  after_ending     | "the ending has to come last"
-  no_fields        | "there are no fields"
-  bad_heading      | "expected [NAME] or [NAME TAG], with a tag of printable ASCII"
-  before_kind      | "a field comes before this first kind"
-  repeated_kind    | "two kinds have this name"
-  ambiguous_tag    | "several body kinds each need a tag, and none of those may begin another"
-  different_length | "all body kinds need the same length"
-  out_of_order     | "the header has to be the first kind, and the trailer the last"
-  no_body          | "there has to be a kind besides the header and the trailer"
+pub table Mistake   | message: Str {
+  not_a_field       | "expected NAME text WIDTH, NAME amount WIDTH [OPTION...] or ending=ENDING"
+  bad_width         | "a width is a whole number, from 1 up to 1 GiB for the whole record"
+  bad_option        | "the options are places=N, point=implied|dot|comma, pad=zeros|spaces and sign=unsigned|leading|trailing|floating"
+  repeated_option   | "an option is given twice"
+  repeated_name     | "two fields have this name"
+  too_narrow        | "the width has no room for the sign, the point and the digits"
+  bad_ending        | "the ending is lf, crlf or nothing"
+  after_ending      | "the ending has to come last"
+  no_fields         | "there are no fields"
+  bad_heading       | "expected [NAME] or [NAME TAG], with a tag of printable ASCII"
+  before_kind       | "a field comes before this first kind"
+  repeated_kind     | "two kinds have this name"
+  ambiguous_tag     | "several body kinds each need a tag, and none of those may begin another"
+  different_length  | "all body kinds need the same length"
+  out_of_order      | "the header has to be the first kind, and the trailer the last"
+  no_body           | "there has to be a kind besides the header and the trailer"
+  misplaced_control | "only an amount in the header or the trailer can be a control"
+  second_control    | "a control has just one counts= or sums= option"
+  bad_count         | "counts= has to list kinds that the layout has"
+  bad_sum           | "sums= has to list amounts of body kinds, each as a KIND.FIELD that names just one"
+  repeated_term     | "the control names something twice"
 }
 
 pub data Invalid { line_number: Int, mistake: Mistake }
@@ -96,6 +106,11 @@ pub fn Layout.find_kind(self, section: Section, record: [u8]) -> Int? {
   claim every index: Int { (result == index) == @has_kind(section, record, index) }
 
   @kinds.find_where(kind => kind.section == section and record.starts_with(kind.tag))
+}
+
+// Returns a line for each control. Journals hold a checksum of this text.
+pub fn Layout.describe_controls(self) -> Text {
+  @controls.map(control => "{control.name} {control.option}\n").join("")
 }
 
 fn parse_places(text: Str) -> Places? { Places.of(try text.parse_digits(10)) }
@@ -183,8 +198,43 @@ fn parse_heading(line_number: Int, line: Str) -> KindDraft? {
   KindDraft(line_number, try words.first(), tag)
 }
 
+// A control may name kinds that haven't been read yet. `kind` and `field` are its own indexes.
+data ControlDraft { line_number: Int, kind: Int, field: Int, option: Text }
+
+fn ControlDraft.finish(self, kinds: [Kind]) -> Control fails Invalid {
+  Control(kinds[@kind], kinds[@kind].fields[@field], @option, kinds) catch mistake {
+    fail Invalid { line_number: @line_number, mistake }
+  }
+}
+
 // A layout as far as it has been read.
-type Draft { kinds: List<KindDraft> = [], ending: Ending? = none }
+type Draft {
+  kinds: List<KindDraft> = [],
+  controls: List<ControlDraft> = [],
+  ending: Ending? = none,
+}
+
+fn Draft.add_field(edit self, line_number: Int, words: [Str]) fails Mistake {
+  if @kinds.is_empty() { @kinds.push(KindDraft(line_number, "", "")) }
+  kind = @kinds.size - 1
+  var others = List<Str>()
+  for index, word in words {
+    if index < 3 or not control.is_option(word) {
+      others.push(word)
+    } else if @controls.last()?.line_number == line_number {
+      fail Mistake.second_control
+    } else {
+      @controls.push(ControlDraft {
+        line_number,
+        kind,
+        field: @kinds[kind].fields.size,
+        option: word,
+      })
+    }
+  }
+
+  @kinds[kind].add_field(others)
+}
 
 fn Draft.add_line(edit self, line_number: Int, words: [Str]) fails Mistake {
   if @ending is not none { fail Mistake.after_ending }
@@ -200,8 +250,7 @@ fn Draft.add_line(edit self, line_number: Int, words: [Str]) fails Mistake {
     if @kinds is [first] and first.name.is_empty() { fail Mistake.before_kind }
     @kinds.push(kind)
   } else {
-    if @kinds.is_empty() { @kinds.push(KindDraft(line_number, "", "")) }
-    @kinds[@kinds.size - 1].add_field(words)
+    @add_field(line_number, words)
   }
 }
 
@@ -230,5 +279,5 @@ pub fn parse(text: Str) -> Layout fails Invalid {
   if kinds.is_empty() { fail Invalid { line_number, mistake: :no_fields } }
   body = Width.of(size_in(kinds, :body)) else fail Invalid { line_number, mistake: :no_body }
   sizes = Sizes { header: size_in(kinds, :header), body, trailer: size_in(kinds, :trailer) }
-  Layout { kinds, sizes }
+  Layout { kinds, sizes, controls: draft.controls.map(pending => pending.finish(kinds)) }
 }

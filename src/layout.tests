@@ -64,8 +64,8 @@ test "a kind's fields follow its tag, and the ending applies to every kind" {
   expect parse("[bill text]\ndue amount 3").kinds[0].tag == "text"
 }
 
-test "a field's name may still have brackets" {
-  name = each("[a]", "[a", "[")
+test "a field's name may still look like a heading or a control" {
+  name = each("[a]", "[a", "[", "sums=a")
   expect parse("{name} text 1").kinds[0].fields[0].name == name
 }
 
@@ -117,4 +117,52 @@ test "they come first and last, around a body" {
   expect_mistake("[trailer] / a text 1 / [bill] / a text 1", 3, :out_of_order)
   expect_mistake("[header A] / a text 1 / [header B] / a text 1", 3, :repeated_kind)
   expect_mistake("[header] / a text 1 / [trailer] / a text 1", 4, :no_body)
+}
+
+const bills_and_fees = "[bill B] / name text 1 / due amount 2 / [fee F] / due amount 3"
+
+test "a control names kinds or their amounts, even those that come after it" {
+  text = "[header] / all amount 1 counts=fee,header / net amount 4 sums=fee.due,bill.due places=1"
+  [all, net] =
+    parse("{text} / {bills_and_fees}".replace(" / ", "\n")).controls else panic("there are two")
+  expect all.name == "header.all"
+    and all.terms == [
+      control.Term { section: :body, tag: "F", adds: :one },
+      control.Term { section: :header, tag: "", adds: :one },
+    ]
+  expect net.slot.start == 1 and net.slot.format.style.places == 1
+  expect net.terms.map(term => term.tag) == ["F", "B"]
+  expect net.terms[1].adds is :amount(slot) and slot.start == 2 and slot.format.width == 2
+}
+
+test "a control that names something missing, unsuitable or twice is a mistake" {
+  cases: List<(Text, Mistake)> = [
+    ("counts=", :bad_count),
+    ("counts=bill,", :bad_count),
+    ("counts=header", :bad_count),
+    ("counts=bill.due", :bad_count),
+    ("counts=bill,fee,bill", :repeated_term),
+    ("sums=", :bad_sum),
+    ("sums=bill", :bad_sum),
+    ("sums=bill.kwh", :bad_sum),
+    ("sums=reading.due", :bad_sum),
+    ("sums=bill.name", :bad_sum),
+    ("sums=trailer.all", :bad_sum),
+    ("sums=fee.due,fee.due", :repeated_term),
+    ("counts=bill counts=fee", :second_control),
+    ("counts=bill sums=bill.due", :second_control),
+  ]
+  for (option, mistake) in cases {
+    expect_mistake("{bills_and_fees} / [trailer] / all amount 1 {option} / ending=lf", 7, mistake)
+  }
+
+  expect_mistake("{bills_and_fees} / [trailer] / all text 1 counts=bill", 7, :misplaced_control)
+  expect_mistake("[bill] / all amount 1 counts=bill", 2, :misplaced_control)
+  expect_mistake("all amount 1 counts=", 1, :misplaced_control)
+}
+
+test "a summed name may have dots, if it's just one field's" {
+  (first, last) = ("[a.b A] / c amount 1", "[trailer] / all amount 1 sums=a.b.c")
+  expect parse("{first} / {last}".replace(" / ", "\n")).controls[0].terms[0].tag == "A"
+  expect_mistake("{first} / [a B] / b.c amount 1 / {last}", 6, :bad_sum)
 }

@@ -24,6 +24,7 @@ pub type Mismatch =
   | different_kinds
   | different_fields(kind: Text)
   | different_type(name: Text)
+  | different_controls
   | shorter(kind: Text)
 
 pub Mismatch is Shown {
@@ -33,6 +34,7 @@ pub Mismatch is Shown {
       :different_fields(kind) =>
         "both layouts need the same {of_kind(kind, "fields")}, in the same order"
       :different_type(name) => "{name} is text in one layout and an amount in the other"
+      :different_controls => "both layouts need the same controls"
       :shorter(kind) => "the new layout's {of_kind(kind, "records")} are shorter than the old one's"
     }
   }
@@ -82,6 +84,7 @@ fn match_kinds(from: Kind, to: Kind) fails Mismatch {
 pub fn Conversion.new(take from: Layout, take to: Layout) -> Conversion fails Mismatch {
   if from.kinds.size != to.kinds.size { fail Mismatch.different_kinds }
   for index, kind in from.kinds { match_kinds(kind, to.kinds[index]) }
+  if from.describe_controls() != to.describe_controls() { fail Mismatch.different_controls }
   Conversion { from, to }
 }
 

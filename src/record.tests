@@ -69,3 +69,13 @@ test "no kind may get shorter, even if the others grow" {
   expect between(from, to) fails e
     and "{e}" == "the new layout's {kind} records are shorter than the old one's"
 }
+
+test "layouts have to have the same controls" {
+  layout = "{two_kinds}\n[trailer]\na amount 1 counts=bill,note\nb amount 1"
+  moved = layout.replace(" counts=bill,note", "") + each("", " counts=bill,note")
+  changed =
+    layout.replace("counts=bill,note", each("counts=bill", "counts=note,bill", "sums=bill.due"))
+  for other in [moved, changed] {
+    expect between(layout, other) fails Mismatch(:different_controls)
+  }
+}

@@ -1,0 +1,58 @@
+// A control is an amount in the header or the trailer that counts or sums other records.
+import ./amount { Format }
+import ./geometry { Section }
+import ./layout { Field, Kind, Mistake }
+
+// Where an amount is in its record.
+pub data Slot { start: Size, format: Format }
+
+// What each record of one kind adds to a control.
+pub data Term { section: Section, tag: Text, adds: Addend }
+pub type Addend = one | amount(Slot)
+
+pub data Control {
+  name: Text,    // such as trailer.owed
+  option: Text,  // such as sums=bill.due
+  section: Section,
+  slot: Slot,
+  terms: List<Term>,
+}
+
+pub fn is_option(word: Str) -> Bool { word.starts_with("counts=") or word.starts_with("sums=") }
+
+fn slot_of(field: Field) -> Slot? {
+  if field.data_type is :amount(format) { Slot { start: field.start, format } } else { none }
+}
+
+fn counted(name: Str, kinds: [Kind]) -> Term fails Mistake {
+  kind = kinds.first_where(kind => kind.name == name) else fail Mistake.bad_count
+  Term { section: kind.section, tag: kind.tag, adds: :one }
+}
+
+// A kind's or a field's name may have a dot of its own, so the whole name is matched.
+fn summed(name: Str, kinds: [Kind]) -> Term fails Mistake {
+  var found = List<Term>()
+  for kind in kinds {
+    if kind.section is not :body { continue }
+    field_name = name.strip_prefix("{kind.name}.") else continue
+    field = kind.fields.first_where(field => field.name == field_name) else continue
+    slot = slot_of(field) else fail Mistake.bad_sum
+    found.push(Term { section: :body, tag: kind.tag, adds: :amount(slot) })
+  }
+
+  [term] = found else fail Mistake.bad_sum
+  term
+}
+
+// Makes a control of a field that has this option, in a layout that has these kinds.
+pub fn Control.new(kind: Kind, field: Field, option: Str, kinds: [Kind]) -> Control fails Mistake {
+  if kind.section is :body { fail Mistake.misplaced_control }
+  slot = slot_of(field) else fail Mistake.misplaced_control
+  (verb, some(list)) = option.cut('=') else fail Mistake.bad_option
+  names = list.split(',').list()
+  if names.any(name => names.count(other => other == name) > 1) { fail Mistake.repeated_term }
+
+  terms =
+    names.map(name => if verb == "counts" { counted(name, kinds) } else { summed(name, kinds) })
+  Control { name: "{kind.name}.{field.name}", option, section: kind.section, slot, terms }
+}
