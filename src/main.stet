@@ -59,9 +59,10 @@ fn records(count: Int) -> Text { count.with_noun("record", "records") }
 
 fn check(path: Path, conversion: Conversion) {
   if journal.open_to_read(path) is not none { fail Refusal.already_begun }
-  count = scan.check(file_details.open_regular_file(path), conversion)
+  scan.Report { count, comparisons } = scan.check(file_details.open_regular_file(path), conversion)
   growth = conversion.to.sizes.file_size(count) - conversion.from.sizes.file_size(count)
   print_line("{records(count)} can be converted, and the file will grow by {growth} bytes")
+  for comparison in comparisons { print_line("{comparison}") }
 }
 
 fn status(path: Path) -> Text {

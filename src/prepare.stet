@@ -91,12 +91,12 @@ pub fn begin(path: Path, edit file: io.File, conversion: Conversion, batch_size:
 
   // The journal is for just the records that were checked, and says that none has moved.
   claim before journal.create(_, state) {
-    any scan.check(_, checked_for) returned count {
+    any scan.check(_, checked_for) returned report {
       checked_for == conversion
-        and state.plan.shape.count() == count
+        and state.plan.shape.count() == report.count
         and state.plan.shape.is_for(conversion)
         and state.stage is :reserving
-        and state.progress == Progress { pending: count }
+        and state.progress == Progress { pending: report.count }
     }
   }
 
@@ -131,7 +131,7 @@ pub fn begin(path: Path, edit file: io.File, conversion: Conversion, batch_size:
   journal.remove_draft(path)
 
   checked = file.stat()
-  plan = make_plan(scan.check(file, conversion), conversion, batch_size)
+  plan = make_plan(scan.check(file, conversion).count, conversion, batch_size)
   refuse_if_short_of_space(file, plan)
 
   progress = Progress { pending: plan.shape.count() }

@@ -1,4 +1,5 @@
 // The reasons why a command won't go ahead.
+import ./control { Comparison }
 import ./geometry { Sizes }
 import ./record
 
@@ -12,6 +13,7 @@ pub BadRecord is Shown {
 pub type Refusal =
   | partial_record(file_size: Int, sizes: Sizes)
   | misfits(count: Int, first: List<BadRecord>)
+  | disagreements(List<Comparison>)
   | no_such_record(count: Int)
   | no_space(reason: Text)
   | in_use
@@ -29,6 +31,8 @@ pub Refusal is Shown {
     match self {
       :partial_record(file_size, sizes) => "the file's {file_size} bytes aren't {describe(sizes)}"
       :misfits(count, _) => "{count.with_noun("record", "records")} can't be converted"
+      :disagreements(wrong) =>
+        "{wrong.size.with_noun("control disagrees", "controls disagree")} with the records"
       :no_such_record(count) => "the file has only {count.with_noun("record", "records")}"
       :no_space(reason) => "the space can't be reserved: {reason}"
       :in_use => "the file is in use by another conversion or another program"
@@ -63,6 +67,7 @@ pub fn Refusal.details(self) -> List<Text> {
       if count > first.size { lines.push("and {count - first.size} more") }
       lines
     }
+    :disagreements(wrong) => wrong.map(comparison => "{comparison}")
     else => []
   }
 }

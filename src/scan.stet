@@ -1,14 +1,19 @@
-// Reads a file that's still all in the old layout, to find whether every record can be converted.
+// Reads a file that's still all in the old layout, to find whether every record can be converted,
+// and every control agrees with them.
 import io
 import ./amount { Width }
+import ./control { Comparison, Control }
 import ./disk
 import ./geometry { Geometry }
 import ./record { Conversion }
 import ./refusal { BadRecord, Refusal }
+import ./total { Total }
 
 // A wrong layout makes every record a misfit, so only the first few are listed.
 const max_listed = 20
 const usual_chunk_bytes = 1 << 20
+
+pub data Report { count: Size, comparisons: List<Comparison> }
 
 pub fn measure(file_size: Size, conversion: Conversion) -> Geometry fails Refusal {
   sizes = conversion.from.sizes
@@ -23,7 +28,13 @@ spec fn all_fit(conversion: Conversion, geometry: Geometry, contents: [u8], coun
 }
 
 // Converts each record and throws the result away, so the check can't differ from the real thing.
-fn check_records(file: io.File, geometry: Geometry, conversion: Conversion, chunk_bytes: Width) {
+// Returns what the records come to for each control.
+fn check_records(
+  file: io.File,
+  geometry: Geometry,
+  conversion: Conversion,
+  chunk_bytes: Width,
+) -> List<Total> {
   claim if succeeds { Conversion.convert never failed }
   claim every contents: List<u8> {
     if io.holds(file.name, contents) and not fails io.Error(_) {
@@ -31,6 +42,8 @@ fn check_records(file: io.File, geometry: Geometry, conversion: Conversion, chun
     }
   }
 
+  controls = conversion.from.controls
+  var totals = controls.map(control => Total(control.places()))
   var chunk = List<u8>(), scratch = List<u8>()
   var first: Size = 0, misfit_count = 0, listed = List<BadRecord>()
   while first < geometry.count {
@@ -62,16 +75,37 @@ fn check_records(file: io.File, geometry: Geometry, conversion: Conversion, chun
         misfit_count += 1
         if listed.size < max_listed { listed.push(BadRecord { number: first + index + 1, misfit }) }
       }
+
+      for at, control in controls { control.tally(section, source, edit totals[at]) }
     }
 
     first += in_chunk
   }
 
   if misfit_count > 0 { fail Refusal.misfits(misfit_count, listed) }
+  totals
 }
 
-// Returns the number of records, if all of them fit the new layout.
-pub fn check(file: io.File, conversion: Conversion) -> Size {
+fn compare_controls(
+  file: io.File,
+  geometry: Geometry,
+  controls: [Control],
+  totals: [Total],
+) -> List<Comparison> {
+  var comparisons = List<Comparison>()
+  for at, control in controls {
+    start = geometry.start(control.index_in(geometry)) + control.slot.start
+    field = disk.read_range(file, start, control.slot.format.width)
+    comparisons.push(control.compare(field, totals[at]))
+  }
+
+  wrong = comparisons.filter(comparison => not comparison.agrees)
+  if not wrong.is_empty() { fail Refusal.disagreements(wrong) }
+  comparisons
+}
+
+// Fails unless all of the records fit the new layout, and all of the controls agree.
+pub fn check(file: io.File, conversion: Conversion) -> Report {
   claim never uses files except [files.read]
   claim if succeeds { Conversion.convert never failed }
 
@@ -80,7 +114,7 @@ pub fn check(file: io.File, conversion: Conversion) -> Size {
     if io.holds(file.name, contents) and not fails io.Error(_) {
       match conversion.from.sizes.divide(contents.size) {
         some(geometry) => succeeds == all_fit(conversion, geometry, contents, geometry.count)
-          and (fails or result == geometry.count)
+          and (fails or result.count == geometry.count)
         none => fails
       }
     }
@@ -88,7 +122,8 @@ pub fn check(file: io.File, conversion: Conversion) -> Size {
 
   file.fail_if_changed(() => {
     geometry = measure(file.size(), conversion)
-    check_records(file, geometry, conversion, usual_chunk_bytes)
-    geometry.count
+    totals = check_records(file, geometry, conversion, usual_chunk_bytes)
+    comparisons = compare_controls(file, geometry, conversion.from.controls, totals)
+    Report { count: geometry.count, comparisons }
   })
 }

@@ -8,7 +8,7 @@ fn refused_numbers(records: [Text], chunk_bytes: Width) -> List<Int> {
   Fs.write_file("bills", records.join(""))
   conversion = Conversion(layout.parse("due amount 2"), layout.parse("due amount 3"))
   geometry = measure(2 * records.size, conversion)
-  check_records(io.open("bills"), geometry, conversion, chunk_bytes) catch Refusal(refusal) {
+  _ = check_records(io.open("bills"), geometry, conversion, chunk_bytes) catch Refusal(refusal) {
     :misfits(count, listed) = refusal else fail refusal
     expect count == listed.size
     return listed.map(bad => bad.number)
@@ -29,4 +29,21 @@ test "a misfit is found wherever it is in a chunk, and is counted once" {
       }
     }
   }
+}
+
+test "each record is added once, wherever it is in a chunk" {
+  both = layout.parse("""
+    [header]
+    all amount 3 counts=header,bill,trailer
+    [bill]
+    due amount 2
+    [trailer]
+    owed amount 5 sums=bill.due
+    """)
+  conversion = Conversion(both, both)
+  count = each(0..=9)
+  bills = "000" + List.filled_by(count, index => (index + 1).zero_pad(2)).join("") + "00000"
+  Fs.write_file("bills", bills)
+  totals = check_records(io.open("bills"), measure(bills.size, conversion), conversion, each(1..=9))
+  expect totals.map(total => total.to_text(0)) == ["{count + 2}", "{count * (count + 1) / 2}"]
 }
