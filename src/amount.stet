@@ -108,7 +108,7 @@ spec fn Format.is_read_as(self, field: [u8], reading: Reading) -> Bool {
 }
 
 // Either padding is accepted, whichever the format writes, since the value is the same.
-pub fn Format.read(self, field: [u8]) -> Reading? {
+pub inline fn Format.read(self, field: [u8]) -> Reading? {
   require field.size == @width
   claim if result is some(reading) { @is_read_as(field, reading) }
   claim (result is not none) == is_amount(@style, field)

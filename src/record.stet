@@ -1,7 +1,7 @@
 // Rewrites whole records from the old layout to the new one, in memory.
 import ./amount
 import ./geometry { Section }
-import ./layout { Field, Kind, Layout }
+import ./layout { Ending, Field, Kind, Layout }
 
 // Two layouts that a file can be converted between.
 pub type Conversion { pub readonly from: Layout, pub readonly to: Layout }
@@ -174,6 +174,17 @@ fn convert_field(from: Field, source: [u8], to: Field, edit target: [u8]) fails 
   }
 }
 
+// Comparing with a literal needs no call.
+fn has_ending(record: [u8], ending: Ending) -> Bool {
+  claim result == record.ends_with(ending.bytes)
+
+  match ending {
+    :nothing => true
+    :lf => record.ends_with("\n")
+    :crlf => record.ends_with("\r\n")
+  }
+}
+
 fn convert_as(from: Kind, source: [u8], to: Kind, edit target: [u8]) fails Misfit {
   require source.size == from.size, target.size == to.size
   proved require are_alike(from, to)
@@ -183,10 +194,12 @@ fn convert_as(from: Kind, source: [u8], to: Kind, edit target: [u8]) fails Misfi
     target.starts_with(to.tag) and is_converted_as(from, source, to, target)
   }
 
-  if not source.ends_with(from.ending.bytes) { fail Misfit.bad_ending }
+  if not has_ending(source, from.ending) { fail Misfit.bad_ending }
+
+  // Copying no bytes would be much of the work for a short record.
   ending = to.ending.bytes
-  target[..to.tag.size].copy_from(to.tag.bytes)
-  target[target.size - ending.size..].copy_from(ending.bytes)
+  if not to.tag.is_empty() { target[..to.tag.size].copy_from(to.tag.bytes) }
+  if not ending.is_empty() { target[target.size - ending.size..].copy_from(ending.bytes) }
 
   for index, was in from.fields {
     invariant target.starts_with(to.tag) and target.ends_with(ending)
@@ -207,7 +220,8 @@ fn convert_as(from: Kind, source: [u8], to: Kind, edit target: [u8]) fails Misfi
 }
 
 // Fills `target` with the new form of the old record in `source`.
-pub fn Conversion.convert(self, section: Section, source: [u8], edit target: [u8]) fails Misfit {
+pub inline fn Conversion.convert(self, section: Section, source: [u8], edit target: [u8])
+    fails Misfit {
   require source.size == @from.sizes.of(section), target.size == @to.sizes.of(section)
   claim never panics
   claim succeeds == @fits(section, source)
@@ -246,8 +260,13 @@ pub spec fn Conversion.are_converted(
 }
 
 // Converts the record with this index in a run of old records, to its place in a run of new ones.
-pub fn Conversion.convert_at(self, section: Section, index: Size, sources: [u8], edit targets: [u8])
-    fails Misfit {
+pub inline fn Conversion.convert_at(
+  self,
+  section: Section,
+  index: Size,
+  sources: [u8],
+  edit targets: [u8],
+) fails Misfit {
   claim succeeds == @fits(section, nth(sources, @from.sizes.of(section), index))
   claim if succeeds {
     @is_converted(
@@ -261,10 +280,7 @@ pub fn Conversion.convert_at(self, section: Section, index: Size, sources: [u8],
     nth(targets, @to.sizes.of(section), earlier) == nth(old targets, @to.sizes.of(section), earlier)
   }
 
-  source = sources[index * @from.sizes.of(section)..(index + 1) * @from.sizes.of(section)]
-  @convert(
-    section,
-    source,
-    edit targets[index * @to.sizes.of(section)..(index + 1) * @to.sizes.of(section)],
-  )
+  (old_size, new_size) = (@from.sizes.of(section), @to.sizes.of(section))
+  source = sources[index * old_size..(index + 1) * old_size]
+  @convert(section, source, edit targets[index * new_size..(index + 1) * new_size])
 }

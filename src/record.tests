@@ -79,3 +79,9 @@ test "layouts have to have the same controls" {
     expect between(layout, other) fails Mismatch(:different_controls)
   }
 }
+
+test "a record has to have the whole of its ending" {
+  layout = "a text 1\nending=crlf"
+  expect converted(layout, layout, "a\r\n") == "a\r\n"
+  expect converted(layout, layout, each("a \n", "a\r ", "a\n\r")) fails :bad_ending
+}
