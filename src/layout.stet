@@ -33,6 +33,9 @@ pub type Layout {
   pub readonly controls: List<Control>,
 }
   claim every kind in @kinds { kind.size == @sizes.of(kind.section) }
+  claim every section: Section {
+    @sizes.of(section) == 0 or any kind in @kinds { kind.section == section }
+  }
   claim are_distinct(@kinds)
 
 pub table Mistake   | message: Str {
@@ -269,6 +272,11 @@ pub fn parse(text: Str) -> Layout fails Invalid {
 
   var kinds = List<Kind>()
   for kind in draft.kinds {
+    invariant are_distinct(kinds)
+    invariant every first in kinds {
+      every second in kinds { first.section != second.section or first.size == second.size }
+    }
+
     finished = kind.finish(draft.ending else :nothing, kinds) catch mistake {
       fail Invalid { line_number: kind.line_number, mistake }
     }

@@ -127,6 +127,11 @@ fn move_batch(
   ) == batch
   proved require log.state.plan.shape.is_for(conversion)
   claim never uses files except [read_old_records, Journal.write_batch, commit, overwrite]
+  claim if succeeds {
+    log.state.plan == old log.state.plan and log.state.stage is :moving
+  }
+
+  claim before Journal.commit(_, state) { state.stage is :moving }
 
   // The journal gets the batch's old records, and the file gets each one, converted, at the new
   // place for its number.
@@ -179,7 +184,7 @@ fn move_batch(
   }
 
   start = shape.to.start(batch.first)
-  proof moves.target_is_spare(shape, log.state.progress, batch)
+  proof moves.target_is_spare(shape, log.state.progress, batch, buffers.new_records.size)
   overwrite(file, log, start, buffers.new_records)
 
   changed_byte = samples.changed_byte
@@ -217,6 +222,7 @@ pub fn finish(file: io.File, edit log: Journal, conversion: Conversion, batch_si
   var buffers = Buffers {}
   while log.state.plan.shape.next_batch(log.state.progress, capacity) is some(batch) {
     invariant capacity <= log.state.plan.capacity
+    invariant log.state.plan == old log.state.plan and log.state.stage is :moving
 
     move_batch(file, edit log, conversion, batch, edit buffers) catch BadRecord(bad) {
       confirm(file, edit log, fingerprint.samples_for_mending(log.state, file, conversion))

@@ -64,7 +64,7 @@ pub fn Shape.locate(self, progress: Progress, index: Size) -> Place {
   first_journaled = progress.first_journaled()
   if index < first_journaled { return :unmoved(@from.start(index)) }
   if index < progress.pending {
-    return :in_journal((index - first_journaled) * @from.size_of(index))
+    return :in_journal(@from.start(index) - @from.start(first_journaled))
   }
 
   :moved(@to.start(index))
@@ -72,6 +72,7 @@ pub fn Shape.locate(self, progress: Progress, index: Size) -> Place {
 
 // True if the bytes of the file from `start` up to `end` hold no part of any record's trusted copy.
 pub spec fn Shape.is_spare(self, progress: Progress, start: Int, end: Int) -> Bool {
+  opaque
   every index in 0..@count() {
     match @locate(progress, index) {
       :unmoved(at) => at + @from.size_of(index) <= start or end <= at
@@ -107,9 +108,35 @@ pub fn Shape.overlaps(self, batch: Batch) -> Bool {
   @to.start(batch.first) < @from.start(batch.end)
 }
 
+proof fn never_moves_backward(shape: Shape, index: Size) {
+  claim shape.from.start(index) <= shape.to.start(index)
+}
+
 // A batch's new place is spare if the batch is in the journal, or doesn't overlap itself.
-pub proof fn target_is_spare(shape: Shape, progress: Progress, batch: Batch) {
-  require batch.end == progress.pending, progress.pending <= shape.count()
+pub proof fn target_is_spare(shape: Shape, progress: Progress, batch: Batch, size: Int) {
+  require batch.end == progress.pending, shape.has_run(batch.first, batch.end)
+  require size == batch.count() * shape.to.sizes.of(shape.from.section(batch.first))
   require progress.journaled == batch.count() or not shape.overlaps(batch)
-  claim shape.is_spare(progress, shape.to.start(batch.first), shape.to.start(batch.end))
+  claim shape.is_spare(progress, shape.to.start(batch.first), shape.to.start(batch.first) + size)
+
+  geometry.section_is_even(shape.to, batch.first, batch.count())
+  prove shape.to.start(batch.first) + size == shape.to.start(batch.end)
+  never_moves_backward(shape, batch.first)
+  prove every index in 0..batch.first {
+    shape.from.start(index) + shape.from.size_of(index) <= shape.from.start(batch.first)
+  } by {
+    geometry.records_are_in_order(shape.from, index, batch.first)
+  }
+
+  prove every index in 0..batch.end {
+    shape.from.start(index) + shape.from.size_of(index) <= shape.from.start(batch.end)
+  } by {
+    geometry.records_are_in_order(shape.from, index, batch.end)
+  }
+
+  prove every index in batch.end..shape.count() {
+    shape.to.start(batch.end) <= shape.to.start(index)
+  } by {
+    geometry.records_are_in_order(shape.to, batch.end, index)
+  }
 }

@@ -12,6 +12,7 @@ pub type Conversion { pub readonly from: Layout, pub readonly to: Layout }
 
 spec fn are_alike(from: Kind, to: Kind) -> Bool {
   from.name == to.name
+    and from.section == to.section
     and from.tag == to.tag
     and from.fields.size == to.fields.size
     and every index, field in from.fields {
@@ -67,7 +68,10 @@ fn quoted(field: Str, contents: [u8]) -> Text { "{field} \"{contents.utf8_lossy(
 fn match_kinds(from: Kind, to: Kind) fails Mismatch {
   claim if succeeds { are_alike(from, to) and from.size <= to.size }
 
-  if from.name != to.name or from.tag != to.tag { fail Mismatch.different_kinds }
+  if from.name != to.name or from.section != to.section or from.tag != to.tag {
+    fail Mismatch.different_kinds
+  }
+
   if from.fields.map(field => field.name) != to.fields.map(field => field.name) {
     fail Mismatch.different_fields(from.name)
   }
@@ -229,6 +233,7 @@ pub inline fn Conversion.convert(self, section: Section, source: [u8], edit targ
 
   index = @from.find_kind(section, source) else fail Misfit.bad_tag
   convert_as(@from.kinds[index], source, @to.kinds[index], edit target)
+  prove @from.has_kind(section, source, index) and @to.has_kind(section, target, index)
 }
 
 // The record with this index, in a run of records of one size.

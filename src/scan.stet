@@ -113,7 +113,8 @@ pub fn check(file: io.File, conversion: Conversion) -> Report {
   claim every contents: List<u8> {
     if io.holds(file.name, contents) and not fails io.Error(_) {
       match conversion.from.sizes.divide(contents.size) {
-        some(geometry) => succeeds == all_fit(conversion, geometry, contents, geometry.count)
+        some(geometry) => (succeeds or fails Refusal(:disagreements(_)))
+            == all_fit(conversion, geometry, contents, geometry.count)
           and (fails or result.count == geometry.count)
         none => fails
       }
