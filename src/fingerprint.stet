@@ -35,7 +35,8 @@ fn describe_kind(kind: Kind) -> Text {
 // Comments, spacing and the order of options make no difference. Journals hold a checksum of this
 // text, so a change to it would strand every unfinished conversion.
 fn describe(layout: Layout) -> Text {
-  layout.kinds.map(kind => describe_kind(kind)).join("") + layout.describe_controls()
+  layout.kinds.map(kind => describe_kind(kind)).join("")
+    + layout.controls.map(control => "{control.name} {control.option}\n").join("")
 }
 
 pub fn layouts_checksum(conversion: Conversion) -> u64 {

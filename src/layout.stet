@@ -104,16 +104,15 @@ pub spec fn Layout.has_kind(self, section: Section, record: [u8], index: Int) ->
   }
 }
 
+pub fn Kind.matches(self, section: Section, record: [u8]) -> Bool {
+  @section == section and record.starts_with(@tag)
+}
+
 // Returns the index of the record's kind.
 pub fn Layout.find_kind(self, section: Section, record: [u8]) -> Int? {
   claim every index: Int { (result == index) == @has_kind(section, record, index) }
 
-  @kinds.find_where(kind => kind.section == section and record.starts_with(kind.tag))
-}
-
-// Returns a line for each control. Journals hold a checksum of this text.
-pub fn Layout.describe_controls(self) -> Text {
-  @controls.map(control => "{control.name} {control.option}\n").join("")
+  @kinds.find_where(kind => kind.matches(section, record))
 }
 
 fn parse_places(text: Str) -> Places? { Places.of(try text.parse_digits(10)) }
@@ -205,7 +204,7 @@ fn parse_heading(line_number: Int, line: Str) -> KindDraft? {
 data ControlDraft { line_number: Int, kind: Int, field: Int, option: Text }
 
 fn ControlDraft.finish(self, kinds: [Kind]) -> Control fails Invalid {
-  Control(kinds[@kind], kinds[@kind].fields[@field], @option, kinds) catch mistake {
+  Control(kinds, @kind, @field, @option) catch mistake {
     fail Invalid { line_number: @line_number, mistake }
   }
 }

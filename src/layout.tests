@@ -1,3 +1,5 @@
+import ./control { Term }
+
 test "fields follow one another, and the ending counts in the size" {
   layout =
     parse("# bills\nname text 5\n\ndue amount 7 sign=trailing places=2  # owed\nending=crlf\n")
@@ -125,14 +127,9 @@ test "a control names kinds or their amounts, even those that come after it" {
   text = "[header] / all amount 1 counts=fee,header / net amount 4 sums=fee.due,bill.due places=1"
   [all, net] =
     parse("{text} / {bills_and_fees}".replace(" / ", "\n")).controls else panic("there are two")
-  expect all.name == "header.all"
-    and all.terms == [
-      control.Term { section: :body, tag: "F", adds: :one },
-      control.Term { section: :header, tag: "", adds: :one },
-    ]
-  expect net.slot.start == 1 and net.slot.format.style.places == 1
-  expect net.terms.map(term => term.tag) == ["F", "B"]
-  expect net.terms[1].adds is :amount(slot) and slot.start == 2 and slot.format.width == 2
+  expect all.name == "header.all" and all.terms == [Term { kind: 2 }, Term { kind: 0 }]
+  expect net.own == Term { kind: 0, field: 1 }
+  expect net.terms == [Term { kind: 2, field: 0 }, Term { kind: 1, field: 1 }]
 }
 
 test "a control that names something missing, unsuitable or twice is a mistake" {
@@ -163,6 +160,7 @@ test "a control that names something missing, unsuitable or twice is a mistake" 
 
 test "a summed name may have dots, if it's just one field's" {
   (first, last) = ("[a.b A] / c amount 1", "[trailer] / all amount 1 sums=a.b.c")
-  expect parse("{first} / {last}".replace(" / ", "\n")).controls[0].terms[0].tag == "A"
+  expect parse("{first} / {last}".replace(" / ", "\n")).controls[0].terms
+    == [Term { kind: 0, field: 0 }]
   expect_mistake("{first} / [a B] / b.c amount 1 / {last}", 6, :bad_sum)
 }

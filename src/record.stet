@@ -88,7 +88,7 @@ fn match_kinds(from: Kind, to: Kind) fails Mismatch {
 pub fn Conversion.new(take from: Layout, take to: Layout) -> Conversion fails Mismatch {
   if from.kinds.size != to.kinds.size { fail Mismatch.different_kinds }
   for index, kind in from.kinds { match_kinds(kind, to.kinds[index]) }
-  if from.describe_controls() != to.describe_controls() { fail Mismatch.different_controls }
+  if from.controls != to.controls { fail Mismatch.different_controls }
   Conversion { from, to }
 }
 

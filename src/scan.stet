@@ -2,9 +2,10 @@
 // and every control agrees with them.
 import io
 import ./amount { Width }
-import ./control { Comparison, Control }
+import ./control { Comparison }
 import ./disk
 import ./geometry { Geometry }
+import ./layout { Layout }
 import ./record { Conversion }
 import ./refusal { BadRecord, Refusal }
 import ./total { Total }
@@ -42,8 +43,8 @@ fn check_records(
     }
   }
 
-  controls = conversion.from.controls
-  var totals = controls.map(control => Total(control.places()))
+  layout = conversion.from
+  var totals = layout.controls.map(control => control.new_total(layout))
   var chunk = List<u8>(), scratch = List<u8>()
   var first: Size = 0, misfit_count = 0, listed = List<BadRecord>()
   while first < geometry.count {
@@ -76,7 +77,7 @@ fn check_records(
         if listed.size < max_listed { listed.push(BadRecord { number: first + index + 1, misfit }) }
       }
 
-      for at, control in controls { control.tally(section, source, edit totals[at]) }
+      for at, control in layout.controls { control.tally(edit totals[at], layout, section, source) }
     }
 
     first += in_chunk
@@ -89,14 +90,14 @@ fn check_records(
 fn compare_controls(
   file: io.File,
   geometry: Geometry,
-  controls: [Control],
+  layout: Layout,
   totals: [Total],
 ) -> List<Comparison> {
   var comparisons = List<Comparison>()
-  for at, control in controls {
-    start = geometry.start(control.index_in(geometry)) + control.slot.start
-    field = disk.read_range(file, start, control.slot.format.width)
-    comparisons.push(control.compare(field, totals[at]))
+  for at, control in layout.controls {
+    index = control.index_in(geometry)
+    holder = disk.read_range(file, geometry.start(index), geometry.size_of(index))
+    comparisons.push(control.compare(totals[at], layout, geometry.section(index), holder))
   }
 
   wrong = comparisons.filter(comparison => not comparison.agrees)
@@ -124,7 +125,7 @@ pub fn check(file: io.File, conversion: Conversion) -> Report {
   file.fail_if_changed(() => {
     geometry = measure(file.size(), conversion)
     totals = check_records(file, geometry, conversion, usual_chunk_bytes)
-    comparisons = compare_controls(file, geometry, conversion.from.controls, totals)
+    comparisons = compare_controls(file, geometry, conversion.from, totals)
     Report { count: geometry.count, comparisons }
   })
 }

@@ -8,17 +8,19 @@ pub type Total { pub readonly places: Places, columns: List<Int> }
 
 pub fn Total.new(places: Places) -> Total { Total { places, columns: [] } }
 
-// A field that holds no amount adds nothing.
-pub fn Total.add(edit self, format: Format, field: [u8]) {
+// Returns false, and adds nothing, if the field holds no amount.
+pub fn Total.add(edit self, format: Format, field: [u8]) -> Bool {
   require field.size == format.width, format.style.places <= @places
 
-  reading = format.read(field) else return
+  reading = format.read(field) else return false
   shift = @places - format.style.places
   @columns.grow_to(shift + reading.length, 0)
   for rank in 0..reading.length {
     digit = Int(field[format.column(rank)] - '0')
     @columns[shift + rank] += if reading.is_negative { -digit } else { digit }
   }
+
+  true
 }
 
 pub fn Total.add_one(edit self) {

@@ -10,7 +10,7 @@ fn total_of(places: Places, amounts: [Text]) -> Total {
       none => Style { sign: :floating }
     }
 
-    total.add(Format { width: field.size, style }, field)
+    _ = total.add(Format { width: field.size, style }, field)
   }
 
   total
