@@ -4,6 +4,9 @@ part proofs/amount
 
 pub const max_width = 1 << 30
 
+// No layout has a smaller decimal place, so claims count values in units of 10 to this power.
+pub const least_power = -max_width
+
 pub type Width = Int where 1 <= it <= max_width
 pub type Places = Int where 0 <= it <= max_width
 
@@ -186,6 +189,32 @@ spec fn digit_at(style: Style, field: [u8], power: Int) -> Int {
   if 0 <= column < field.size and field[column] is '0'..='9' { field[column] - '0' } else { 0 }
 }
 
+pub spec fn signed_digit(style: Style, field: [u8], power: Int) -> Int {
+  opaque
+  if field.has('-') { -digit_at(style, field, power) } else { digit_at(style, field, power) }
+}
+
+// The number that an amount's digits make, from this power of 10 upward.
+pub spec fn value_from(style: Style, field: [u8], power: Int) -> Int {
+  decreases field.size - power
+
+  if power >= field.size { return 0 }
+  signed_digit(style, field, power) + 10 * value_from(style, field, power + 1)
+}
+
+// The same for the number 1.
+pub spec fn one_from(power: Int) -> Int {
+  decreases 1 - power
+
+  if power > 0 { 0 } else { Int(power == 0) + 10 * one_from(power + 1) }
+}
+
+// An amount's exact value, or none if the field is blank or malformed.
+pub spec fn value(style: Style, field: [u8]) -> Int? {
+  opaque
+  if is_amount(style, field) { value_from(style, field, least_power) } else { none }
+}
+
 // True if a field of this format has a column for each digit of the amount that isn't a zero, and
 // for its sign. It also needs one for each place after a written point, and for at least one digit.
 spec fn has_room(to: Format, from: Style, source: [u8]) -> Bool {
@@ -287,4 +316,11 @@ pub fn convert(from: Format, source: [u8], to: Format, edit target: [u8]) fails 
   to.write_marks(edit target, written, reading.is_negative)
   proof written_is_amount(to, target, written, reading.is_negative)
   proof written_is_styled(to, target, written, reading.is_negative)
+}
+
+pub proof fn keeps_value(from: Format, source: [u8], to: Format, target: [u8]) {
+  require fits(from, source, to), is_converted(from.style, source, to.style, target)
+  claim value(to.style, target) == value(from.style, source)
+
+  same_digits(from.style, source, to.style, target, least_power)
 }

@@ -1,5 +1,6 @@
 // File operations that the records and the journal both need.
 import io
+import ./geometry { Geometry }
 import ./refusal { Refusal }
 
 const zeros_per_write = 1 << 20
@@ -16,6 +17,12 @@ pub fn read_into(file: io.File, at: Int, edit buffer: [u8]) fails io.Error {
 
 pub fn read_range(file: io.File, at: Int, size: Int) -> List<u8> fails io.Error {
   file.read_exact(at, size) else fail file.error(:changed)
+}
+
+pub fn read_record(file: io.File, geometry: Geometry, index: Size) -> List<u8> fails io.Error {
+  require index < geometry.count
+
+  read_range(file, geometry.start(index), geometry.size_of(index))
 }
 
 // Space that's only reserved reads as zeros. Anything else there was added by another program, and

@@ -87,7 +87,7 @@ fn has_misfit(
 ) -> Bool fails io.Error {
   if start == end { return false }
   for index in geometry.index_at(start)..=geometry.index_at(end - 1) {
-    old_record = disk.read_range(file, geometry.start(index), geometry.size_of(index))
+    old_record = disk.read_record(file, geometry, index)
     section = geometry.section(index)
     var scratch = List.filled(conversion.to.sizes.of(section), u8(0))
     conversion.convert(section, old_record, edit scratch) catch _ { return true }

@@ -37,7 +37,7 @@ fn read_unbegun(file: io.File, file_size: Size, index: Size, conversion: Convers
 
   from = scan.measure(file_size, conversion)
   if index >= from.count { fail Refusal.no_such_record(from.count) }
-  old_record = disk.read_range(file, from.start(index), from.size_of(index))
+  old_record = disk.read_record(file, from, index)
   widened(old_record, from.section(index), index, conversion)
 }
 

@@ -6,6 +6,7 @@ import ./layout { Ending, Field, Kind, Layout }
 // Two layouts that a file can be converted between.
 pub type Conversion { pub readonly from: Layout, pub readonly to: Layout }
   claim @from.sizes.can_grow_to(@to.sizes) and @from.kinds.size == @to.kinds.size
+  claim @from.controls == @to.controls
   claim every index, kind in @from.kinds {
     @to.kinds.get(index) is some(other) and are_alike(kind, other)
   }
@@ -288,4 +289,47 @@ pub inline fn Conversion.convert_at(
   (old_size, new_size) = (@from.sizes.of(section), @to.sizes.of(section))
   source = sources[index * old_size..(index + 1) * old_size]
   @convert(section, source, edit targets[index * new_size..(index + 1) * new_size])
+}
+
+// The value of a field, which is none unless it holds an amount.
+pub spec fn amount_in(kind: Kind, record: [u8], index: Size) -> Int? {
+  field = try kind.fields.get(index)
+  :amount(format) = field.data_type else return none
+  amount.value(format.style, contents_of(field, record))
+}
+
+pub proof fn keeps_kind(
+  conversion: Conversion,
+  section: Section,
+  source: [u8],
+  target: [u8],
+  kind: Size,
+) {
+  require conversion.is_converted(section, source, target)
+  claim conversion.to.has_kind(section, target, kind)
+    == conversion.from.has_kind(section, source, kind)
+}
+
+pub proof fn keeps_amount(
+  conversion: Conversion,
+  section: Section,
+  source: [u8],
+  target: [u8],
+  kind: Size,
+  field: Size,
+) {
+  require conversion.fits(section, source), conversion.is_converted(section, source, target)
+  require conversion.from.has_kind(section, source, kind)
+  claim amount_in(conversion.to.kinds[kind], target, field)
+    == amount_in(conversion.from.kinds[kind], source, field)
+
+  (from, to) = (conversion.from.kinds[kind], conversion.to.kinds[kind])
+  prove are_alike(from, to)
+    and fits_as(from, source, to)
+    and is_converted_as(from, source, to, target)
+  was = from.fields.get(field) else return
+  now = to.fields[field]
+  if was.data_type is :amount(old_format) and now.data_type is :amount(new_format) {
+    amount.keeps_value(old_format, contents_of(was, source), new_format, contents_of(now, target))
+  }
 }

@@ -4,7 +4,7 @@ import io
 import ./amount { Width }
 import ./control { Comparison }
 import ./disk
-import ./geometry { Geometry }
+import ./geometry { Geometry, Section }
 import ./layout { Layout }
 import ./record { Conversion }
 import ./refusal { BadRecord, Refusal }
@@ -28,6 +28,34 @@ spec fn all_fit(conversion: Conversion, geometry: Geometry, contents: [u8], coun
   }
 }
 
+// True if the totals are what the file's first `count` records come to, for each control.
+spec fn are_totals(
+  totals: [Total],
+  layout: Layout,
+  geometry: Geometry,
+  contents: [u8],
+  count: Int,
+) -> Bool {
+  0 <= count <= geometry.count
+    and totals.size == layout.controls.size
+    and every at, control in layout.controls {
+      totals[at].value() == control.comes_to(layout, geometry, contents, count)
+    }
+}
+
+spec fn all_agree(layout: Layout, geometry: Geometry, contents: [u8]) -> Bool {
+  every control in layout.controls { control.agrees(layout, geometry, contents) }
+}
+
+inline fn tally(edit totals: [Total], layout: Layout, section: Section, source: [u8]) {
+  proved require totals.size == layout.controls.size
+  claim every at, control in layout.controls {
+    totals[at].value() == (old totals)[at].value() + control.share(layout, section, source)
+  }
+
+  for at, control in layout.controls { control.tally(edit totals[at], layout, section, source) }
+}
+
 // Converts each record and throws the result away, so the check can't differ from the real thing.
 // Returns what the records come to for each control.
 fn check_records(
@@ -40,6 +68,7 @@ fn check_records(
   claim every contents: List<u8> {
     if io.holds(file.name, contents) and not fails io.Error(_) {
       succeeds == all_fit(conversion, geometry, contents, geometry.count)
+        and (fails or are_totals(result, conversion.from, geometry, contents, geometry.count))
     }
   }
 
@@ -52,6 +81,7 @@ fn check_records(
     invariant every contents: List<u8> {
       if io.holds(file.name, contents) {
         (misfit_count == 0) == all_fit(conversion, geometry, contents, first)
+          and are_totals(totals, layout, geometry, contents, first)
       }
     }
 
@@ -64,6 +94,7 @@ fn check_records(
       invariant every contents: List<u8> {
         if io.holds(file.name, contents) {
           (misfit_count == 0) == all_fit(conversion, geometry, contents, first + index)
+            and are_totals(totals, layout, geometry, contents, first + index)
         }
       }
 
@@ -77,7 +108,7 @@ fn check_records(
         if listed.size < max_listed { listed.push(BadRecord { number: first + index + 1, misfit }) }
       }
 
-      for at, control in layout.controls { control.tally(edit totals[at], layout, section, source) }
+      tally(edit totals, layout, section, source)
     }
 
     first += in_chunk
@@ -93,16 +124,33 @@ fn compare_controls(
   layout: Layout,
   totals: [Total],
 ) -> List<Comparison> {
+  claim every contents: List<u8> {
+    if io.holds(file.name, contents)
+        and not fails io.Error(_)
+        and are_totals(totals, layout, geometry, contents, geometry.count) {
+      succeeds == all_agree(layout, geometry, contents)
+    }
+  }
+
   var comparisons = List<Comparison>()
   for at, control in layout.controls {
+    invariant comparisons.size == at
+    invariant every contents: List<u8> {
+      if io.holds(file.name, contents)
+          and are_totals(totals, layout, geometry, contents, geometry.count) {
+        every done, comparison in comparisons {
+          comparison.agrees == layout.controls[done].agrees(layout, geometry, contents)
+        }
+      }
+    }
+
     index = control.index_in(geometry)
-    holder = disk.read_range(file, geometry.start(index), geometry.size_of(index))
+    holder = disk.read_record(file, geometry, index)
     comparisons.push(control.compare(totals[at], layout, geometry.section(index), holder))
   }
 
-  wrong = comparisons.filter(comparison => not comparison.agrees)
-  if not wrong.is_empty() { fail Refusal.disagreements(wrong) }
-  comparisons
+  if comparisons.all(comparison => comparison.agrees) { return comparisons }
+  fail Refusal.disagreements(comparisons.filter(comparison => not comparison.agrees))
 }
 
 // Fails unless all of the records fit the new layout, and all of the controls agree.
@@ -110,12 +158,13 @@ pub fn check(file: io.File, conversion: Conversion) -> Report {
   claim never uses files except [files.read]
   claim if succeeds { Conversion.convert never failed }
 
-  // It passes just if the file is made of whole records, and every one of them fits.
+  // It passes just if the file is made of whole records that all fit, and every control agrees.
   claim every contents: List<u8> {
     if io.holds(file.name, contents) and not fails io.Error(_) {
       match conversion.from.sizes.divide(contents.size) {
-        some(geometry) => (succeeds or fails Refusal(:disagreements(_)))
-            == all_fit(conversion, geometry, contents, geometry.count)
+        some(geometry) => succeeds
+            == (all_fit(conversion, geometry, contents, geometry.count)
+              and all_agree(conversion.from, geometry, contents))
           and (fails or result.count == geometry.count)
         none => fails
       }

@@ -1,31 +1,89 @@
 // Adds up amounts exactly. Each decimal column is added up by itself, and nothing is carried until
 // the total is read, so an amount of any length takes time in proportion to its digits.
+part proofs/total
+
 import ./amount { Format, Places }
 
 // The first column is for the last decimal place. None can overflow, since each byte of a file adds
 // at most 9 to it.
 pub type Total { pub readonly places: Places, columns: List<Int> }
 
-pub fn Total.new(places: Places) -> Total { Total { places, columns: [] } }
+spec fn column(columns: [Int], index: Int) -> Int {
+  if 0 <= index < columns.size { columns[index] } else { 0 }
+}
+
+spec fn value_from(columns: [Int], index: Int) -> Int {
+  decreases columns.size - index
+
+  if index >= columns.size {
+    0
+  } else {
+    column(columns, index) + 10 * value_from(columns, index + 1)
+  }
+}
+
+// In the same units as `amount.value`.
+pub spec fn Total.value(self) -> Int {
+  opaque
+  value_from(@columns, amount.least_power + @places)
+}
+
+pub fn Total.new(places: Places) -> Total {
+  claim result.value() == 0
+
+  proof no_columns(amount.least_power + places)
+  Total { places, columns: [] }
+}
 
 // Returns false, and adds nothing, if the field holds no amount.
 pub fn Total.add(edit self, format: Format, field: [u8]) -> Bool {
   require field.size == format.width, format.style.places <= @places
+  claim result == (amount.value(format.style, field) is not none)
+  claim @value() == (old self).value() + (amount.value(format.style, field) else 0)
 
   reading = format.read(field) else return false
   shift = @places - format.style.places
+  prove every at: Int {
+    shift <= at < shift + reading.length
+      or amount.signed_digit(format.style, field, at - @places) == 0
+  } by {
+    amount.digits_as_read(format, field, reading, at - @places)
+  }
+
   @columns.grow_to(shift + reading.length, 0)
   for rank in 0..reading.length {
+    invariant every at: Int {
+      added = if at < shift + rank {
+        amount.signed_digit(format.style, field, at - @places)
+      } else {
+        0
+      }
+
+      column(@columns, at) == column(old @columns, at) + added
+    }
+
+    proof amount.digits_as_read(format, field, reading, rank - format.style.places)
     digit = Int(field[format.column(rank)] - '0')
     @columns[shift + rank] += if reading.is_negative { -digit } else { digit }
   }
 
+  proof adds_amount(
+    old @columns,
+    @columns,
+    @places,
+    format.style,
+    field,
+    amount.least_power + @places,
+  )
   true
 }
 
 pub fn Total.add_one(edit self) {
+  claim @value() == (old self).value() + amount.one_from(amount.least_power)
+
   @columns.grow_to(@places + 1, 0)
   @columns[@places] += 1
+  proof adds_one(old @columns, @columns, @places, amount.least_power + @places)
 }
 
 // A total has zeros above its highest column.
@@ -33,9 +91,14 @@ fn column_at(columns: [Int], index: Int) -> Int { columns.get(index) else 0 }
 
 pub fn Total.equals(self, other: Total) -> Bool {
   require @places == other.places
+  claim result == (@value() == other.value())
 
+  proof scaling_keeps_equality(@columns, other.columns, amount.least_power + @places)
   var carry = 0
   for index in 0..max(@columns.size, other.columns.size) {
+    invariant (value_from(@columns, 0) == value_from(other.columns, 0))
+      == (carry + value_from(@columns, index) == value_from(other.columns, index))
+
     difference = carry + column_at(@columns, index) - column_at(other.columns, index)
     if difference % 10 != 0 { return false }
     carry = difference / 10

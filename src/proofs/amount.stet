@@ -1,4 +1,4 @@
-// Lemmas that show that what `convert` writes is in the new format.
+// Lemmas that show that what `convert` writes is in the new format, and what an amount is worth.
 part of amount
 
 // The byte that belongs in a column that has none of the `written` digits.
@@ -47,4 +47,28 @@ proof fn written_is_styled(format: Format, field: [u8], written: Size, is_negati
   }
 
   claim is_styled(format.style, field)
+}
+
+proof fn same_digits(from: Style, source: [u8], to: Style, target: [u8], power: Int) {
+  require every at: Int {
+    signed_digit(to, target, at) == signed_digit(from, source, at)
+  }
+
+  claim value_from(to, target, power) == value_from(from, source, power)
+  decreases max(source.size, target.size) - power
+
+  if power < max(source.size, target.size) { same_digits(from, source, to, target, power + 1) }
+}
+
+pub proof fn digits_as_read(format: Format, field: [u8], reading: Reading, power: Int) {
+  rank = power + format.style.places
+
+  require format.is_read_as(field, reading)
+
+  claim if 0 <= rank < reading.length {
+    digit = field[format.column(rank)] - '0'
+    signed_digit(format.style, field, power) == if reading.is_negative { -digit } else { digit }
+  } else {
+    signed_digit(format.style, field, power) == 0
+  }
 }
