@@ -155,7 +155,6 @@ fn Term.add_to(self, edit total: Total, layout: Layout, section: Section, record
   claim total.value() == (old total).value() + (@value(layout, section, record) else 0)
 
   kind = layout.kinds[@kind]
-  prove kind.matches(section, record) == layout.has_kind(section, record, @kind)
   if not kind.matches(section, record) { return false }
   index = @field else {
     total.add_one()
@@ -184,12 +183,7 @@ pub fn Control.index_in(self, geometry: Geometry) -> Int {
 pub fn Control.tally(self, edit total: Total, layout: Layout, section: Section, record: [u8]) {
   claim total.value() == (old total).value() + @share(layout, section, record)
 
-  for at, term in @terms {
-    invariant total.value()
-      == (old total).value() + @terms[..at].sum(done => done.value(layout, section, record) else 0)
-
-    _ = term.add_to(edit total, layout, section, record)
-  }
+  for term in @terms { _ = term.add_to(edit total, layout, section, record) }
 }
 
 // `record` holds the control, and `total` is what the records come to.

@@ -99,15 +99,8 @@ pub proof fn records_adjoin(geometry: Geometry, index: Size) {
   claim geometry.start(index + 1) == geometry.start(index) + geometry.size_of(index)
 }
 
-pub proof fn records_are_in_order(geometry: Geometry, index: Size, later: Size) {
-  require index <= later <= geometry.count
-  claim geometry.start(index) <= geometry.start(later)
-  claim if index < later {
-    geometry.start(index) + geometry.size_of(index) <= geometry.start(later)
-  }
-}
-
-// A section's records follow one another at even steps.
+// A section's records follow one another at even steps, so a batch that starts at the right place
+// has each record at its own.
 pub proof fn section_is_even(geometry: Geometry, first: Size, count: Size) {
   require first < geometry.count, first + count <= geometry.end_of_section(first)
   claim geometry.start(first + count) == geometry.start(first) + count * geometry.size_of(first)

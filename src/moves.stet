@@ -119,24 +119,5 @@ pub proof fn target_is_spare(shape: Shape, progress: Progress, batch: Batch, siz
   require progress.journaled == batch.count() or not shape.overlaps(batch)
   claim shape.is_spare(progress, shape.to.start(batch.first), shape.to.start(batch.first) + size)
 
-  geometry.section_is_even(shape.to, batch.first, batch.count())
-  prove shape.to.start(batch.first) + size == shape.to.start(batch.end)
   never_moves_backward(shape, batch.first)
-  prove every index in 0..batch.first {
-    shape.from.start(index) + shape.from.size_of(index) <= shape.from.start(batch.first)
-  } by {
-    geometry.records_are_in_order(shape.from, index, batch.first)
-  }
-
-  prove every index in 0..batch.end {
-    shape.from.start(index) + shape.from.size_of(index) <= shape.from.start(batch.end)
-  } by {
-    geometry.records_are_in_order(shape.from, index, batch.end)
-  }
-
-  prove every index in batch.end..shape.count() {
-    shape.to.start(batch.end) <= shape.to.start(index)
-  } by {
-    geometry.records_are_in_order(shape.to, batch.end, index)
-  }
 }

@@ -298,6 +298,7 @@ pub spec fn amount_in(kind: Kind, record: [u8], index: Size) -> Int? {
   amount.value(format.style, contents_of(field, record))
 }
 
+// A converted record is never taken for another kind.
 pub proof fn keeps_kind(
   conversion: Conversion,
   section: Section,
@@ -324,9 +325,6 @@ pub proof fn keeps_amount(
     == amount_in(conversion.from.kinds[kind], source, field)
 
   (from, to) = (conversion.from.kinds[kind], conversion.to.kinds[kind])
-  prove are_alike(from, to)
-    and fits_as(from, source, to)
-    and is_converted_as(from, source, to, target)
   was = from.fields.get(field) else return
   now = to.fields[field]
   if was.data_type is :amount(old_format) and now.data_type is :amount(new_format) {

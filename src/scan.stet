@@ -78,12 +78,6 @@ fn check_records(
   var first: Size = 0, misfit_count = 0, listed = List<BadRecord>()
   while first < geometry.count {
     invariant misfit_count >= 0 and (misfit_count > 0 or Conversion.convert never failed)
-    invariant every contents: List<u8> {
-      if io.holds(file.name, contents) {
-        (misfit_count == 0) == all_fit(conversion, geometry, contents, first)
-          and are_totals(totals, layout, geometry, contents, first)
-      }
-    }
 
     (section, size) = (geometry.section(first), geometry.size_of(first))
     in_chunk = min(chunk_bytes.ceil_div(size), geometry.end_of_section(first) - first)

@@ -46,23 +46,16 @@ pub fn Total.add(edit self, format: Format, field: [u8]) -> Bool {
   prove every at: Int {
     shift <= at < shift + reading.length
       or amount.signed_digit(format.style, field, at - @places) == 0
-  } by {
-    amount.digits_as_read(format, field, reading, at - @places)
   }
 
   @columns.grow_to(shift + reading.length, 0)
   for rank in 0..reading.length {
+    // Each column so far has gained the amount's digit for that decimal place.
     invariant every at: Int {
-      added = if at < shift + rank {
-        amount.signed_digit(format.style, field, at - @places)
-      } else {
-        0
-      }
-
-      column(@columns, at) == column(old @columns, at) + added
+      digit = amount.signed_digit(format.style, field, at - @places)
+      column(@columns, at) == column(old @columns, at) + if at < shift + rank { digit } else { 0 }
     }
 
-    proof amount.digits_as_read(format, field, reading, rank - format.style.places)
     digit = Int(field[format.column(rank)] - '0')
     @columns[shift + rank] += if reading.is_negative { -digit } else { digit }
   }

@@ -59,16 +59,3 @@ proof fn same_digits(from: Style, source: [u8], to: Style, target: [u8], power: 
 
   if power < max(source.size, target.size) { same_digits(from, source, to, target, power + 1) }
 }
-
-pub proof fn digits_as_read(format: Format, field: [u8], reading: Reading, power: Int) {
-  rank = power + format.style.places
-
-  require format.is_read_as(field, reading)
-
-  claim if 0 <= rank < reading.length {
-    digit = field[format.column(rank)] - '0'
-    signed_digit(format.style, field, power) == if reading.is_negative { -digit } else { digit }
-  } else {
-    signed_digit(format.style, field, power) == 0
-  }
-}

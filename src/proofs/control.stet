@@ -11,7 +11,6 @@ proof fn keeps_term(
   require conversion.fits(section, source), conversion.is_converted(section, source, target)
   claim term.value(conversion.to, section, target) == term.value(conversion.from, section, source)
 
-  record.keeps_kind(conversion, section, source, target, term.kind)
   if term.field is some(field) and conversion.from.has_kind(section, source, term.kind) {
     record.keeps_amount(conversion, section, source, target, term.kind, field)
   }
@@ -33,13 +32,9 @@ proof fn keeps_total(
   keeps_total(control, conversion, shape, before, after, count - 1)
   section = shape.from.section(count - 1)
   (source, target) = (shape.from.record(before, count - 1), shape.to.record(after, count - 1))
-  prove shape.to.section(count - 1) == section
   prove every term in control.terms {
     term.value(conversion.to, section, target) == term.value(conversion.from, section, source)
   } by {
     keeps_term(term, conversion, section, source, target)
   }
-
-  prove control.share(conversion.to, section, target)
-    == control.share(conversion.from, section, source)
 }
