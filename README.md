@@ -43,12 +43,12 @@ permissions back.
   stops a second conversion, so don't use the old layout again.
 - It needs free space for the growth and for one batch, which is 16 MiB unless you pass
   `--batch-bytes N` to `convert`. A 1 GB file took 4 seconds and 31 MB of memory. If a run is short
-  of memory, resume it with a smaller batch.
+  of memory, resume it with a smaller batch. A batch has at least one record, however long.
 
 | Exit code | Meaning |
 |-|-|
 | 0 | Done |
-| 1 | Refused, as when a record won't fit, there's no space or the journal doesn't match |
+| 1 | Refused, as when a record won't fit, a control disagrees, there's no space or the journal doesn't match |
 | 2 | A mistake in the command line or a layout |
 | 3 | A file operation failed, or the file is missing or isn't a regular one. Mend the cause, and run the command again |
 
@@ -90,6 +90,7 @@ names in the same order, and the new record can't be shorter than the old.
 |-|-|
 | `NAME text WIDTH` | Any bytes, padded with spaces on the right |
 | `NAME amount WIDTH OPTIONS` | A decimal number of any length. The width includes its sign and point |
+| `[NAME]` or `[NAME TAG]` | Begins a kind of record, if the file has several |
 | `ending=lf` or `ending=crlf` | Comes last, if records have line endings |
 
 | Option | Values, with the default first |
@@ -100,22 +101,102 @@ names in the same order, and the new record can't be shorter than the old.
 | `pad` | `zeros`, `spaces` |
 
 Today, amounts have only these forms, in ASCII digits. Packed decimal, overpunched signs and EBCDIC
-aren't read as amounts, though a `text` field of unchanged width carries any bytes across. A file
-can't have a header or a trailer: every record has the one layout.
+aren't read as amounts, though a `text` field of unchanged width carries any bytes across.
+
+## Headers, trailers and kinds of record
+
+```sh
+cat > old.layout <<'END'
+[header HDR]
+period   text    6
+[bill B]
+account  text    5
+due      amount  6   places=2 sign=floating
+[reading R]
+meter    text    4
+kwh      amount  7
+[trailer TRL]
+bills    amount  3   counts=bill
+owed     amount  8   places=2 sign=floating sums=bill.due
+ending=lf
+END
+cat > new.layout <<'END'
+[header HDR]
+period   text    8
+[bill B]
+account  text    5
+due      amount  10  places=3 point=dot sign=trailing
+[reading R]
+meter    text    6
+kwh      amount  9
+[trailer TRL]
+bills    amount  5   counts=bill
+owed     amount  12  places=3 point=dot sign=trailing sums=bill.due
+ending=lf
+END
+printf 'HDR202701\nBAnn  012550\nRM0010004200\nBBo   -00999\nTRL00200011551\n' > january.dat
+
+widen check january.dat old.layout new.layout
+# 5 records can be converted, and the file will grow by 20 bytes
+# trailer.bills agrees: 2
+# trailer.owed agrees: 115.51
+widen convert january.dat old.layout new.layout   # 5 records converted
+widen lookup january.dat old.layout new.layout 5  # TRL000020000115.510+
+```
+
+- A kind's records start with its tag, and its fields follow. A tag is printable ASCII, with no space
+  or `#`. A record with a wrong or unknown tag doesn't fit. The ending applies to every kind.
+- `header` and `trailer` are optional, come first and last in the layout, and describe the first and
+  last record. They have their own lengths, and are numbered and counted like any record.
+- The other kinds, at least one, make up the body, in any order and number. They all have one length.
+  If there are several, each needs a tag, and none of those may begin another. Otherwise tags are
+  optional.
+- Both layouts need the same kinds, tags, field names and controls, in the same order. No kind may
+  get shorter.
+
+An amount in the header or the trailer is a *control* if it has one of these options:
+
+| Option | The amount is |
+|-|-|
+| `counts=bill,reading` | The number of records of those kinds, which may include `header` and `trailer` |
+| `sums=bill.due,fee.due` | The exact sum of those amounts over the body. A blank one adds nothing |
+
+If a control is blank or disagrees with the records, `check` and a beginning `convert` exit with 1,
+change nothing, and give what it says and what the records come to. A control is widened like any
+amount, and never corrected. `lookup` doesn't compare controls. Comparing one takes about 20 bytes of
+memory for each digit of its total.
+
+**To reconcile the converted file,** check it with the new layout twice. `check` refuses a file that
+has a journal, so set that aside meanwhile, but only once `status` has said finished.
+
+```sh
+widen status january.dat                          # finished: 5 of 5 records converted
+mv january.dat.widen january.journal
+widen check january.dat new.layout new.layout
+# 5 records can be converted, and the file will grow by 0 bytes
+# trailer.bills agrees: 2
+# trailer.owed agrees: 115.510
+mv january.journal january.dat.widen
+```
 
 ## How sure it is
 
 **Proved,** for every input. What's said of a file's contents supposes that it stays the same while
-it's read.
+it's read. A header and a trailer count as records.
 - **Amounts.** A converted amount keeps every digit at its place value, and its sign. Its point,
   sign and padding stand where the new layout says, and a blank one stays blank. An amount is
   refused just if it's malformed, or the new field has no room for its digits or its sign.
-- **Records.** Fields have no gap or overlap. Each new field holds what the old one of that name
-  held, a text gains or loses only trailing spaces, and the record has the new ending. A record is
-  refused just if a field doesn't fit or its ending is wrong. That a layout file is read as it's
-  written is only tested.
-- **The check.** Unless a file operation fails, it passes just if the file is a whole number of
-  records and every one of them fits. Which misfits it lists, and why, is only tested.
+- **Records.** Fields have no gap or overlap. A record keeps its kind, and is converted by that
+  kind's fields. Each new field holds what the old one of that name held, a text gains or loses only
+  trailing spaces, and the record has the new ending. A record is refused just if a field doesn't
+  fit, or its tag or its ending is wrong. That a layout file is read as it's written, and that a
+  control takes in the kinds and fields that it names, are only tested.
+- **The check.** Unless a file operation fails, it passes just if the file is whole body records
+  between any header and trailer, every record fits, and every control has exactly the value that
+  the records come to. Which misfits and controls it lists, and the numbers that it prints for
+  controls, are only tested.
+- **Controls.** Once each record of a file has been converted, a control agrees just if it did
+  before.
 - **The start.** The journal isn't made and the file isn't grown until the check has passed. A run
   only moves records if it has allocated the whole new size, and written and synced the new part, or
   the journal says that an earlier run did. Those writes touch no old record. If one fails, an undo
@@ -152,13 +233,14 @@ after a failed sync; lookups, a second conversion and another program's appends 
 conversion; appends while a reservation is undone; records that are spoiled after the check, and
 mended; resuming with another file, other layouts, a restored backup or a journal from any other
 point of the conversion; the mark, the permissions and `status` after each of those faults, and
-`status` at each point of a conversion; and real kills of the built program, on 100 MB in
-test/kills.py and on 5 GB in slow/huge.sh. Users who aren't root, and file systems that keep no mark
-or no permissions, are simulated.
+`status` at each point of a conversion; those faults with headers and trailers that are shorter and
+longer than a batch; random kinds and controls against a model; and real kills of the built program,
+on 100 MB in test/kills.py and test/kinds.py, and on 5 GB in slow/huge.sh. Users who aren't root, and
+file systems that keep no mark or no permissions, are simulated.
 
 **Checked as it runs:** the journal's checksums, and that it matches the layouts, the file's size
 and three samples of 4 KiB: each end of the unmoved records, and the start of the moved ones. If the
-records keep their size, a byte that converting has changed is sampled too. A change elsewhere in the
+file keeps its size, a byte that converting has changed is sampled too. A change elsewhere in the
 file that keeps its size isn't noticed once the reservation has begun, unless it makes an unmoved
 record a misfit. Nor is an outdated journal whose samples happen to match, as blank records may.
 

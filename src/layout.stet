@@ -48,7 +48,7 @@ pub table Mistake   | message: Str {
   bad_ending        | "the ending is lf, crlf or nothing"
   after_ending      | "the ending has to come last"
   no_fields         | "there are no fields"
-  bad_heading       | "expected [NAME] or [NAME TAG], with a tag of printable ASCII"
+  bad_heading       | "expected [NAME] or [NAME TAG], with a tag of printable ASCII that has no space or #"
   before_kind       | "a field comes before this first kind"
   repeated_kind     | "two kinds have this name"
   ambiguous_tag     | "several body kinds each need a tag, and none of those may begin another"
