@@ -1,10 +1,12 @@
 # Notes
 
 ## Open questions
-- May a tag hold a space or `#`? Both are printable ASCII, but in a layout a space ends a word and
-  `#` begins a comment. For now it may not.
-- Is `counts=bill,fee` the same control as `counts=fee,bill`? For now it isn't, since both layouts
-  need the same controls "in the same order".
+- A run can be killed just after `--remove-journal` has removed the journal, and rules 4 and 5 still
+  hold then. So the file is first given a *receipt*, in an extended attribute. If it can't have one,
+  and any of it would pass for an old record, the journal stays and the run exits with 3. Should
+  there be a way to remove it anyway, other than by hand?
+- Is a converted file that has only been touched next month's file? For now it is, since nothing
+  tells it from one that was written over with the same bytes.
 
 ## Rules that must always hold
 1. No old record is overwritten until its contents are safe elsewhere.
@@ -21,6 +23,9 @@
 8. No conversion starts unless every control agrees with the records, and in the converted file each
    still does.
 9. Every record keeps its number and its kind, and is converted by that kind's fields.
+10. A journal is never removed while it's needed to finish the conversion, or if it doesn't match the
+    file and the layouts.
+11. The converted file has the same bytes and permissions with `--remove-journal` as without it.
 
 A header and a trailer are records, so all of these hold for them, whatever their lengths.
 
@@ -33,6 +38,7 @@ A header and a trailer are records, so all of these hold for them, whatever thei
 - Widths count bytes, and a record can have at most 1 GiB, since it has to fit in memory.
 - A kind's length includes its tag and its ending.
 - The header and the trailer are known by their places, so their tags may be the same as any other.
+- A control's names keep their order in both layouts, so `counts=bill,fee` isn't `counts=fee,bill`.
 - A control that names a `KIND.FIELD` that could be two fields, because of dots in their names, is a
   mistake in the layout.
 - The first 20 misfits are listed, and the rest are counted. Every control that disagrees is listed.
@@ -53,17 +59,22 @@ A header and a trailer are records, so all of these hold for them, whatever thei
 - A mismatch between the file and its journal has no override.
 - A record that's changed so that it no longer fits stops the conversion until it's mended.
 - Anything at the journal's name that can't be read, such as a dangling link, stops every command.
-- `FILE.widen-draft` is the program's own name, and a new conversion removes a file that has it.
+- `FILE.widen-draft` is the program's own name, and a new conversion or `--remove-journal` removes
+  a file that has it.
 - A resume may use a smaller batch than the conversion began with, but not a larger one, and a batch
   that's already in the journal moves whole. If no record could have moved yet, a resume starts over,
   with a new check, during which the file is as it was and has no protection.
 - A file that was read-only before its conversion, or has been made so since it finished, isn't made
-  writable: `convert` exits with 3, unless it's run by root.
+  writable: `convert` exits with 3, even just to remove the journal, unless it's run by root.
 - If the permissions were taken away, only a user who may change them can end the conversion, unless
   they've been put back by hand. For anyone else `convert` exits with 3.
 - `check` refuses a file that has a journal.
 - If a converted file's size or first 4 KiB change, `convert`, `lookup` and `status` refuse it while
   the journal is there, as they do a marked file beside a finished journal. If the file kept
-  its size, one other byte is watched too. With the journal removed, pass the new layout twice to
-  look a record up.
+  its size, one other byte is watched too.
+- If the file is changed, renamed or replaced as its conversion ends, `--remove-journal` keeps the
+  journal and exits with 1.
+- A receipt holds for the same two layouts, until the file's size, time of modification or first
+  4 KiB change. While it holds, `convert` moves nothing, makes no journal and prints its usual line,
+  and `lookup` takes the records as converted. `check` and `status` ignore it.
 - `lookup` prints the record's bytes as they are, and adds no line ending.
