@@ -10,7 +10,7 @@ import ./protection
 import ./record { Conversion }
 import ./refusal { Refusal }
 
-const sample_size = 4096
+pub const sample_size = 4096
 
 // The end of the unmoved records is the first part of them that later batches overwrite, so it
 // shows whether a journal is out of date.

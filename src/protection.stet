@@ -17,23 +17,28 @@ pub type Mode = Int where 0 <= it <= 0o7777
 pub type Protection = off | mark_only | read_only(original_mode: Mode)
 
 // Returns false if the file system or this user's rights rule the change out.
-fn try_change(change: fn() fails io.Error) -> Bool fails io.Error {
+pub fn try_change(change: fn() fails io.Error) -> Bool fails io.Error {
   change() catch io.Error { reason: :unsupported | :denied, .. } { return false }
   true
 }
 
-pub fn is_marked(file: io.File) -> Bool fails io.Error {
-  match FileInfo.get_attribute(file.handle, mark_name) {
-    :ok(value) => not value.is_empty()
-    :failed(:missing | :unsupported) => false
+// Returns no bytes if the file has no such attribute.
+pub fn read_attribute(file: io.File, name: Str) -> List<u8> fails io.Error {
+  match FileInfo.get_attribute(file.handle, name) {
+    :ok(value) => value
+    :failed(:missing | :unsupported) => []
     :failed(reason) => fail file.error(reason)
   }
 }
 
-fn write_mark(file: io.File, value: Str) fails io.Error {
-  if FileControl.set_attribute(file.handle, mark_name, value) is :failed(reason) {
+pub fn write_attribute(file: io.File, name: Str, value: Str) fails io.Error {
+  if FileControl.set_attribute(file.handle, name, value) is :failed(reason) {
     fail file.error(reason)
   }
+}
+
+pub fn is_marked(file: io.File) -> Bool fails io.Error {
+  not read_attribute(file, mark_name).is_empty()
 }
 
 fn mode_of(file: io.File) -> Mode fails io.Error { file_details.metadata_of(file).mode }
@@ -53,9 +58,9 @@ fn forbid_writing(file: io.File) fails io.Error {
 }
 
 fn set_mark(file: io.File, value: Str) fails io.Error {
-  write_mark(file, value) catch io.Error { reason: :denied, .. } {
+  write_attribute(file, mark_name, value) catch io.Error { reason: :denied, .. } {
     let_owner_write(file)
-    write_mark(file, value)
+    write_attribute(file, mark_name, value)
   }
 }
 

@@ -1,0 +1,53 @@
+import file_details
+import system { FakeDisk, FileTime }
+import ./layout
+
+with Fs, Disk, FileInfo, FileControl = FakeDisk.new()
+
+fn widening(from: Int, to: Int) -> Conversion {
+  Conversion(layout.parse("due amount {from}"), layout.parse("due amount {to}"))
+}
+
+fn converted_file() -> io.File {
+  file = io.open_to_write("bills")
+  file.write_at(0, "01".repeat(3000))
+  file
+}
+
+test "a receipt outlasts a power cut, and holds for just its own layouts" {
+  file = converted_file()
+  expect find(file, widening(1, 2)) is none
+  expect leave(file, file.stat(), widening(1, 2)) and not protection.is_marked(file)
+
+  Disk.restart(each(0..10))
+  expect find(io.open("bills"), widening(1, 2))?.count == 3000
+  expect find(io.open("bills"), widening(2, 2)) is none
+  expect find(io.open("bills"), widening(1, 3)) is none
+}
+
+test "a change to just the time, the size or the first 4 KiB ends a receipt" {
+  file = converted_file()
+  converted = file.stat()
+  expect leave(file, converted, widening(1, 2))
+
+  later = FileTime.from_seconds(converted.modified.seconds + 1)
+  file_details.set_metadata(file, modified: later)
+  expect find(file, widening(1, 2)) is none
+  file_details.set_metadata(file, modified: converted.modified)
+  expect find(file, widening(1, 2)) is not none
+
+  file.write_at(each(0, 4094, 6000), "99")
+  file_details.set_metadata(file, modified: converted.modified)
+  expect find(file, widening(1, 2)) is none
+}
+
+test "a file that can't have a receipt is told from a fault" {
+  file = converted_file()
+  FileControl.set_attribute.answer_next(each(:failed(:unsupported), :failed(:denied), :done))
+  expect not leave(file, file.stat(), widening(1, 2))
+
+  FileControl.set_attribute.answer_next(:failed(:other))
+  expect leave(file, file.stat(), widening(1, 2)) fails io.Error { .. }
+  FileInfo.get_attribute.answer_next(:failed(:other))
+  expect find(file, widening(1, 2)) fails io.Error { .. }
+}
