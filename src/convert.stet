@@ -6,6 +6,7 @@ import ./journal { Journal, State }
 import ./mover
 import ./prepare
 import ./protection
+import ./receipt
 import ./record { Conversion }
 import ./refusal { Refusal }
 
@@ -106,6 +107,7 @@ fn open_alone(path: Path, conversion: Conversion) -> io.File {
 // Returns the number of records.
 pub fn run(path: Path, conversion: Conversion, batch_size: Width) -> Size {
   claim never uses files except [
+    files.read,
     open_alone,
     resume,
     prepare.begin,
@@ -123,9 +125,14 @@ pub fn run(path: Path, conversion: Conversion, batch_size: Width) -> Size {
   }
 
   // Once a record may have moved, the conversion is never begun again or undone.
-  claim before prepare.begin(_, _, _, _) { resume returned none and mover.finish never called }
+  claim before prepare.begin(_, _, _, _) {
+    resume returned none and receipt.find(_, conversion) returned none and mover.finish never called
+  }
+
   claim before prepare.undo(_, _, _) { mover.finish never called }
-  claim if succeeds { mover.finish returned _ }
+  claim if succeeds {
+    mover.finish returned _ or receipt.find(_, conversion) returned some(_)
+  }
 
   // Records only move once the file has been protected, and it isn't released until all have.
   claim before mover.finish(_, log, _, _) {
@@ -135,8 +142,11 @@ pub fn run(path: Path, conversion: Conversion, batch_size: Width) -> Size {
   claim before protection.release { mover.finish never called or mover.finish returned _ }
 
   var file = open_alone(path, conversion)
-  var log =
-    resume(path, edit file, conversion) else prepare.begin(path, edit file, conversion, batch_size)
+  var log = resume(path, edit file, conversion) else {
+    if receipt.find(file, conversion) is some(converted) { return converted.count }
+    prepare.begin(path, edit file, conversion, batch_size)
+  }
+
   mover.finish(file, edit log, conversion, batch_size)
   if not log.state.has_ended() {
     protection.release(file, log.state.protection)

@@ -7,9 +7,10 @@ import file_details
 import io
 import ./disk
 import ./fingerprint
-import ./geometry { Section }
+import ./geometry { Geometry, Section }
 import ./journal { Journal, State }
 import ./moves { Place }
+import ./receipt
 import ./record { Conversion }
 import ./refusal { BadRecord, Refusal }
 import ./scan
@@ -39,6 +40,15 @@ fn read_unbegun(file: io.File, file_size: Size, index: Size, conversion: Convers
   if index >= from.count { fail Refusal.no_such_record(from.count) }
   old_record = disk.read_record(file, from, index)
   widened(old_record, from.section(index), index, conversion)
+}
+
+fn read_converted(file: io.File, to: Geometry, index: Size) -> List<u8> {
+  claim every contents: List<u8> {
+    if succeeds and io.holds(file.name, contents) { result == to.record(contents, index) }
+  }
+
+  if index >= to.count { fail Refusal.no_such_record(to.count) }
+  disk.read_record(file, to, index)
 }
 
 fn place_of(state: State, index: Size) -> Place? {
@@ -84,10 +94,10 @@ fn read_begun(file: io.File, log: Journal, index: Size, conversion: Conversion) 
 
 // What a lookup goes by. A reservation and its journal can come and go between two looks, so with
 // no journal, the file's size isn't enough to show that nothing has happened.
-type View = unbegun(io.Stat) | begun(file_size: Int, state: State)
+type View = no_journal(io.Stat) | begun(file_size: Int, state: State)
 
 fn view_of(stat: io.Stat, found: State?) -> View {
-  if found is some(state) { :begun(stat.size, state) } else { :unbegun(stat) }
+  if found is some(state) { :begun(stat.size, state) } else { :no_journal(stat) }
 }
 
 fn current_view(path: Path, file: io.File) -> View {
@@ -110,7 +120,10 @@ fn attempt(path: Path, file: io.File, index: Size, conversion: Conversion) -> Li
   before = view_of(stat, found?.state)
   new_record = match found {
     some(log) => read_begun(file, log, index, conversion)
-    none => read_unbegun(file, stat.size, index, conversion)
+    none => match receipt.find(file, conversion) {
+      some(to) => read_converted(file, to, index)
+      none => read_unbegun(file, stat.size, index, conversion)
+    }
   } catch e {
     if current_view(path, file) == before { fail e }
     return none
@@ -127,7 +140,12 @@ pub fn run(path: Path, index: Size, conversion: Conversion) -> List<u8> {
   claim if succeeds {
     read_begun(_, _, index, conversion) returned result
       or read_unbegun(_, _, index, conversion) returned result
+      or read_converted(_, _, index) returned result
   }
+
+  // With no journal, the records are taken for new ones just if the file has a receipt.
+  claim before read_unbegun(_, _, _, _) { last receipt.find(_, conversion) returned none }
+  claim before read_converted(_, to, _) { last receipt.find(_, conversion) returned some(to) }
 
   file = file_details.open_regular_file(path)
   loop {

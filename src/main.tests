@@ -7,6 +7,7 @@ import server/scenarios {
   CommandResult, kill, main_host, power_loss, read_file, run_command, write_file,
 }
 import ./protection
+import ./receipt
 
 const old_layout = "name text 3\ndue amount 5 places=2 sign=floating\nending=lf\n"
 const new_layout = "name text 4\ndue amount 8 places=3 point=dot sign=trailing\nending=lf\n"
@@ -1577,5 +1578,36 @@ test "after any fault, mixed records keep their numbers and kinds, and their con
     _ = simulate(() => run_command("convert bills old new --batch-bytes 34"))
     expect_lookups(lines_of(new_mixed))
     expect_to_finish(new_mixed)
+  })
+}
+
+// Any bytes pass for these records, so a converted file would pass the check again.
+fn with_letters(scene: fn()) {
+  with_bills("abcd", () => {
+    write_file("old", "letter text 1")
+    write_file("new", "letter text 2")
+    scene()
+  })
+}
+
+const letters_converted = CommandResult { stdout: "4 records converted\n" }
+
+fn expect_letters_once() {
+  expect read_file("bills") == "a b c d " and current_mode() == bills_mode
+  expect_lookups(["a ", "b ", "c ", "d "])
+}
+
+test "a file with a receipt isn't converted again, and is looked up as it is" with scenarios {
+  with_letters(() => {
+    expect run_command(convert_bills) == letters_converted
+    main_host().run_function(() => {
+      file = io.open_to_write("bills")
+      expect receipt.leave(file, file.stat(), read_conversion("old", "new"))
+      journal.remove("bills")
+    })
+
+    expect run_command(convert_bills) == letters_converted
+    expect_letters_once()
+    expect read_file("bills.widen") is none
   })
 }
