@@ -9,6 +9,14 @@ import ./protection
 import ./receipt
 import ./record { Conversion }
 import ./refusal { Refusal }
+import ./scan
+
+// The conversion has finished, but its journal may still be there.
+pub data FailedRemoval { name: Text, reason: Text }
+
+fn failed_removal(path: Path, reason: Str) -> FailedRemoval {
+  FailedRemoval { name: journal.path_beside(path).display(), reason }
+}
 
 // True if this journal was found beside the file, and has been matched to it and to the layouts.
 // Only what it says of the protection may have changed since.
@@ -104,8 +112,22 @@ fn open_alone(path: Path, conversion: Conversion) -> io.File {
   file
 }
 
+// The run may be killed as soon as the journal has gone, so by then something else has to keep the
+// converted records from being taken for old ones.
+fn retire_journal(path: Path, file: io.File, log: Journal, conversion: Conversion) {
+  converted = file.stat()
+  fingerprint.verify(log.state, file, conversion)
+  if not receipt.leave(file, converted, conversion) and scan.any_fits(file, conversion) {
+    fail failed_removal(path, "the file can't keep a receipt, and could be taken for an old one")
+  }
+
+  // If another file has taken the name, the journal beside it may be another conversion's.
+  if io.stat(path) != converted { fail Refusal.changed_since_finished }
+  journal.remove(path)
+}
+
 // Returns the number of records.
-pub fn run(path: Path, conversion: Conversion, batch_size: Width) -> Size {
+pub fn run(path: Path, conversion: Conversion, batch_size: Width, removes_journal: Bool) -> Size {
   claim never uses files except [
     files.read,
     open_alone,
@@ -114,6 +136,8 @@ pub fn run(path: Path, conversion: Conversion, batch_size: Width) -> Size {
     mover.finish,
     protection.release,
     Journal.commit_protection,
+    retire_journal,
+    io.sync_parent,
   ]
   claim before resume(_, _, _) { io.File.lock returned _ }
 
@@ -143,7 +167,15 @@ pub fn run(path: Path, conversion: Conversion, batch_size: Width) -> Size {
 
   var file = open_alone(path, conversion)
   var log = resume(path, edit file, conversion) else {
-    if receipt.find(file, conversion) is some(converted) { return converted.count }
+    if receipt.find(file, conversion) is some(converted) {
+      // The run that removed the journal may have stopped before that was durable.
+      if removes_journal {
+        io.sync_parent(path) catch e { fail failed_removal(path, e.unquoted()) }
+      }
+
+      return converted.count
+    }
+
     prepare.begin(path, edit file, conversion, batch_size)
   }
 
@@ -151,6 +183,12 @@ pub fn run(path: Path, conversion: Conversion, batch_size: Width) -> Size {
   if not log.state.has_ended() {
     protection.release(file, log.state.protection)
     log.commit_protection(:off)
+  }
+
+  if removes_journal {
+    retire_journal(path, file, log, conversion) catch io.Error(e) {
+      fail failed_removal(path, e.unquoted())
+    }
   }
 
   log.state.plan.shape.count()

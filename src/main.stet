@@ -6,7 +6,7 @@ import file_details
 import io
 import system
 import ./amount { Width }
-import ./convert
+import ./convert { FailedRemoval }
 import ./journal
 import ./layout { Layout }
 import ./lookup
@@ -32,6 +32,7 @@ type RecordNumber = Size where it >= 1
 
 data ConvertOptions {
   batch_bytes: Width = 16_777_216,  // how much to move at a time, and so the most to journal
+  remove_journal: Bool,             // remove FILE.widen once the conversion has finished
 }
 
 Command is cli.Cli
@@ -78,13 +79,13 @@ fn status(path: Path) -> Text {
 }
 
 fn run(command: Command) {
-  claim before convert.run(_, _, _) { command is :convert(_, _, _, _) }
+  claim before convert.run(_, _, _, _) { command is :convert(_, _, _, _) }
 
   match command {
     :check(file, from, to) => check(file.path(), read_conversion(from.path(), to.path()))
     :convert(file, from, to, options) => {
       conversion = read_conversion(from.path(), to.path())
-      count = convert.run(file.path(), conversion, options.batch_bytes)
+      count = convert.run(file.path(), conversion, options.batch_bytes, options.remove_journal)
       print_line("{records(count)} converted")
     }
     :lookup(file, from, to, number) => {
@@ -113,6 +114,7 @@ fn main() -> u8 {
       BadLayout(e) => report(usage_code, e.message)
       Refusal(refusal) => report_refusal(refusal)
       BadRecord(bad) => report(refused_code, "{bad}")
+      FailedRemoval(e) => report(io_error_code, "removing the journal {e.name} failed: {e.reason}")
       io.Error(e) => report(io_error_code, e.unquoted())
     }
   }

@@ -1611,3 +1611,154 @@ test "a file with a receipt isn't converted again, and is looked up as it is" wi
     expect read_file("bills.widen") is none
   })
 }
+
+const convert_and_remove = convert_bills + " --remove-journal"
+
+fn has_journal() -> Bool { scenarios.read_file_bytes("bills.widen") is not none }
+
+fn expect_no_journal() {
+  expect main_host().run_function(() => io.list_names(".")).all(name => not name.contains("widen"))
+}
+
+test "a monthly job clears up after itself, and the next month's starts afresh" with scenarios {
+  with_kinds(old_mixed, () => {
+    write_file("wider", new_kinds.replace("text   5", "text 8").replace("amount 9", "amount 12"))
+    expect run_command("convert bills old new --remove-journal")
+      == CommandResult { stdout: "5 records converted\n" }
+    expect_untouched(new_mixed)
+    expect run_command("status bills") == CommandResult { stdout: "not begun\n" }
+    expect run_command("lookup bills new new 3") == CommandResult { stdout: "RM001  000004200\n" }
+    expect run_command("check bills new new")
+      == passed(5, 0, "trailer.bills agrees: 2\ntrailer.owed agrees: 115.510")
+
+    expect run_command("convert bills new wider --remove-journal --batch-bytes 1")
+      == CommandResult { stdout: "5 records converted\n" }
+    expect bills_contain("BBo      00009.990-\n")
+
+    write_file("bills", "HDR202702\nBCy   000500\nTRL00100000500\n")
+    expect run_command("convert bills old new") == CommandResult { stdout: "3 records converted\n" }
+    expect run_command("convert bills old wider --remove-journal")
+      == refused("the file's journal was made for other layouts")
+    expect run_command("status bills").stdout == "finished: 3 of 3 records converted\n"
+    expect run_command("convert bills old new --remove-journal")
+      == CommandResult { stdout: "3 records converted\n" }
+    expect run_command("check bills new new")
+      == passed(3, 0, "trailer.bills agrees: 1\ntrailer.owed agrees: 5.000")
+  })
+}
+
+test "only convert takes --remove-journal" with scenarios {
+  with_bills(old_bills, () => {
+    expect_to_finish(new_bills)
+    for command in ["check bills old new", "lookup bills old new 1", "status bills"] {
+      expect run_command("{command} --remove-journal").exit_code == 2
+    }
+
+    expect has_journal()
+  })
+}
+
+test "any number of records ends the same without its journal, with no space to spare"
+    with scenarios {
+  count = each(0, 1, 8)
+  with_bills(old_bills[..count * 9], () => {
+    main_host().edit_disk(fake => { fake.free_bytes = 8242 })
+    expect run_command(convert_and_remove)
+      == CommandResult { stdout: "{records(count)} converted\n" }
+    power_loss()
+    expect_untouched(new_bills[..count * 13])
+    expect_no_journal()
+  })
+}
+
+test "a resume may add --remove-journal or leave it out" with scenarios {
+  removes = each(false, true)
+  (first, second) = if removes {
+    (convert_bills, convert_and_remove)
+  } else {
+    (convert_and_remove, convert_bills)
+  }
+
+  with_bills(old_bills, () => {
+    text = each("\0", "Fay 999.990+", "Ann 001.250+")
+    kill_when(old_bills, command: first, () => bills_contain(text))
+    expect run_command(second) == CommandResult { stdout: "8 records converted\n" }
+    expect read_file("bills") == new_bills and current_mode() == bills_mode
+    expect has_journal() == not removes
+  })
+}
+
+test "a finished conversion's journal is removed, and no record moves" with scenarios {
+  with_bills(old_bills, () => {
+    expect_to_finish(new_bills)
+    write_file("bills.widen-draft", "left over")
+    writes = scenarios.count_writes_containing("Ann")
+    expect run_command(convert_and_remove) == CommandResult { stdout: "8 records converted\n" }
+    expect scenarios.count_writes_containing("Ann") == writes
+    expect_no_journal()
+  })
+}
+
+test "next month's file is converted, whether it's moved in or written over" with scenarios {
+  next_month = each("efgh", "efghijkl", "a b c d ")
+  with_letters(() => {
+    expect run_command(convert_and_remove) == letters_converted
+    scenarios.wait(1s)
+    name = each("bills", "incoming")
+    write_file(name, next_month)
+    if name != "bills" { rename(name, "bills") }
+
+    expect look_up(2) == CommandResult { stdout: "{next_month[1..2]} " }
+    expect run_command(convert_and_remove).stdout == "{next_month.size} records converted\n"
+    expect read_file("bills") == next_month.char_list().map(letter => "{letter} ").join("")
+    expect_no_journal()
+  })
+}
+
+test "a refused run keeps the journal, whether or not it had finished" with scenarios {
+  is_finished = each(false, true)
+  with_bills(old_bills, () => {
+    kill_when(old_bills, () => bills_contain("Fay 999.990+"))
+    if is_finished { expect_to_finish(new_bills) }
+    log = scenarios.read_file_bytes("bills.widen")
+    expect run_command("convert bills new new --remove-journal")
+      == refused("the file's journal was made for other layouts")
+
+    replace_with_copy(bills_mode)
+    write_file("bills", old_bills)
+    expect run_command(convert_and_remove)
+      == refused(if is_finished { changed_since } else { other_file })
+    expect scenarios.read_file_bytes("bills.widen") == log and read_file("bills") == old_bills
+  })
+}
+
+test "a run that stops at a spoiled record keeps the journal" with scenarios {
+  bills = old_bills.repeat(200)
+  with_bills(bills, () => {
+    kill_when(bills, () => bills_contain("Hal 000.700-"))
+    set_first_digits([800], 'x')
+    expect run_command(convert_and_remove).stderr.starts_with("widen: record 801: ")
+    expect run_command("status bills").stdout.starts_with("unfinished")
+  })
+}
+
+fn set_folder_mode(mode: Int) {
+  main_host().run_function(() => file_details.chmod(".", mode))
+}
+
+test "a journal that can't be removed is named, and the next run removes it" with scenarios {
+  with_letters(() => {
+    kill_when("abcd", () => bills_contain("d "))
+    set_folder_mode(0o555)
+    expect run_command(convert_and_remove) == CommandResult {
+      exit_code: 3,
+      stderr: "widen: removing the journal bills.widen failed: bills.widen: access is denied\n",
+    }
+
+    expect run_command("status bills").stdout == "finished: 4 of 4 records converted\n"
+    set_folder_mode(0o755)
+    expect run_command(convert_and_remove) == letters_converted
+    expect_letters_once()
+    expect_no_journal()
+  })
+}

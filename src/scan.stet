@@ -172,3 +172,13 @@ pub fn check(file: io.File, conversion: Conversion) -> Report {
     Report { count: geometry.count, comparisons }
   })
 }
+
+// Returns true if the file is whole old records by its size, and any of them fits.
+pub fn any_fits(file: io.File, conversion: Conversion) -> Bool fails io.Error {
+  geometry = conversion.from.sizes.divide(file.size()) else return false
+  _ = check(file, conversion) catch Refusal(refusal) {
+    return if refusal is :misfits(count, _) { count < geometry.count } else { true }
+  }
+
+  geometry.count > 0
+}
