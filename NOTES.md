@@ -73,7 +73,7 @@ A header and a trailer are records, so all of these hold for them, whatever thei
   the journal is there, as they do a marked file beside a finished journal. If the file kept
   its size, one other byte is watched too.
 - If the file is changed, renamed or replaced as its conversion ends, `--remove-journal` keeps the
-  journal and exits with 1.
+  journal and fails.
 - A receipt holds for the same two layouts, until the file's size, time of modification or first
   4 KiB change. While it holds, `convert` moves nothing, makes no journal and prints its usual line,
   and `lookup` takes the records as converted. `check` and `status` ignore it.

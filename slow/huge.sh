@@ -4,5 +4,5 @@
 # PROGRAM.
 set -e
 python3 "$(dirname "$0")/../test/kills.py" 10000
-rm bills bills.widen
+rm bills
 python3 "$(dirname "$0")/../test/kinds.py" 10000

@@ -1762,3 +1762,98 @@ test "a journal that can't be removed is named, and the next run removes it" wit
     expect_no_journal()
   })
 }
+
+test "after any fault, a job that removes its journal finishes, and converts nothing twice"
+    with scenarios {
+  set_time_limit(120s)
+  with_letters(() => {
+    if each(false, true) { expect run_command(convert_bills) == letters_converted }
+    outcome = simulate(() => run_command(convert_and_remove))
+    if outcome.exit_code == 0 { expect_no_journal() }
+    if not has_journal() and read_file("bills") != "abcd" { expect_letters_once() }
+    expect_lookups(["a ", "b ", "c ", "d "])
+
+    expect run_command(convert_and_remove) == letters_converted
+    power_loss()
+    expect_letters_once()
+    expect_no_journal()
+    expect_no_mark()
+  })
+}
+
+// The file keeps its size, and a second conversion would multiply each amount by ten.
+test "after any fault in the removal, a run without the option leaves the amounts alone"
+    with scenarios {
+  set_time_limit(120s)
+  with_bills("0012", () => {
+    write_file("old", "due amount 4 places=2")
+    write_file("new", "due amount 4 places=3")
+    _ = simulate(() => run_command(convert_and_remove))
+    expect_to_finish("0120")
+    expect_lookups(["0120"])
+  })
+}
+
+test "a run whose line is lost after the removal can be repeated" with scenarios {
+  with_letters(() => {
+    process = scenarios.start_command(convert_and_remove, has_piped_output: true)
+    process.close_output()
+    expect process.wait_for_exit(1m) == 3 and not has_journal()
+    expect run_command(convert_and_remove) == letters_converted
+    expect_letters_once()
+  })
+}
+
+test "a lookup or a second conversion is right while the journal is removed" with scenarios {
+  set_time_limit(120s)
+  (first, second): (Text, Text) = each(
+    ("lookup bills old new 2", convert_and_remove),
+    (convert_and_remove, "lookup bills old new 2"),
+    (convert_and_remove, convert_and_remove),
+  )
+  with_letters(() => {
+    if each(false, true) { kill_when("abcd", () => bills_contain("d ")) }
+    scenarios.check_concurrent(first, second, busy: ["in use"])
+  })
+}
+
+test "status finds no mismatch when the journal is removed under it" with scenarios {
+  operation = each(1..=20)
+  with_each_start(() => {
+    (outcome, overtaken) = sim.pause_at_file_operation(
+      operation,
+      1m,
+      () => run_command("status bills"),
+      _ => {
+        _ = scenarios.start_command(convert_and_remove).wait_for_exit(1s)
+      },
+    )
+    if operation == 20 { expect overtaken is none }  // So no operation was left out.
+    expect_true_status(outcome)
+  })
+}
+
+// Linux has no call that looks at one file and removes another in one step, so this ends just short
+// of the removal's own three operations: on the draft, the folder and the journal.
+test "a journal stays if the file is added to, or another takes its name, before the removal"
+    with scenarios {
+  set_time_limit(120s)
+  is_renamed = each(false, true)
+  with_letters(() => {
+    first = find_kill("abcd", convert_and_remove, () => bills_contain("a b c d "))
+    removed = find_kill("abcd", convert_and_remove, () => bills_contain("a ") and not has_journal())
+    for operation in first..removed - 3 {
+      start_afresh("abcd")
+      (outcome, _) = sim.pause_at_file_operation(
+        operation,
+        1m,
+        () => run_command(convert_and_remove),
+        _ => {
+          if is_renamed { rename("bills", "moved") }
+          write_file("bills", if is_renamed { "a b c d " } else { "a b c d e " })
+        },
+      )
+      expect outcome.exit_code == 1 and has_journal()
+    }
+  })
+}

@@ -176,4 +176,16 @@ assert kills > 0
 expect_file(NEW_BLOCK)
 assert current_mode() == MODE and not is_marked()
 assert os.path.getsize("bills.widen") == 8192
+
+# The first run can't print its line, so it fails just after the removal, as if it had been killed.
+with open("/dev/full", "w") as full:
+    removal = subprocess.run([PROGRAM, "convert", *FILES, "--remove-journal"], stdout=full)
+assert removal.returncode == 3 and sorted(os.listdir(".")) == sorted(FILES)
+if keeps_marks():
+    assert run("convert", *FILES, "--remove-journal").stdout == f"{COUNT:,} records converted\n"
+    last = numbered(NEW_RECORDS[-1].encode(), BLOCKS - 1).decode()
+    assert run("lookup", *FILES, str(COUNT)).stdout == last
+
+expect_file(NEW_BLOCK)
+assert current_mode() == MODE and run("status", "bills").stdout == "not begun\n"
 print(f"{COUNT} records survived {kills} kills")

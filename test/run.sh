@@ -55,6 +55,17 @@ expect_text err 'in use'
 expect_exit 0 "$PROGRAM" convert bills old new
 printf 'Ann 001.250+\nBo  009.990-\n' | cmp - bills
 
+# Next month's file is written over the converted one, or moved to its name.
+for put in cp mv; do
+  expect_exit 0 "$PROGRAM" convert bills old new --remove-journal
+  test "$(echo bills*)" = bills
+  expect_exit 0 "$PROGRAM" check bills new new
+  printf 'Cy 00050\n' > incoming
+  $put incoming bills
+  expect_exit 0 "$PROGRAM" convert bills old new
+  printf 'Cy  000.500+\n' | cmp - bills
+done
+
 # Output may go to a log on the disk that's nearly full.
 printf 'Ann00125\n' > more
 for command in 'status more' 'check more old new' 'lookup more old new 1' 'convert more old new'; do
