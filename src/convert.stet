@@ -115,6 +115,16 @@ fn open_alone(path: Path, conversion: Conversion) -> io.File {
 // The run may be killed as soon as the journal has gone, so by then something else has to keep the
 // converted records from being taken for old ones.
 fn retire_journal(path: Path, file: io.File, log: Journal, conversion: Conversion) {
+  proved require log.state.has_ended()
+  claim never uses files except [files.read, receipt.leave, journal.remove]
+  claim before journal.remove(_) {
+    fingerprint.verify(log.state, _, conversion) returned _
+      and (receipt.leave(_, _, conversion) returned true
+        or scan.any_fits(_, conversion) returned false)
+  }
+
+  claim if succeeds { journal.remove(path) returned _ }
+
   converted = file.stat()
   fingerprint.verify(log.state, file, conversion)
   if not receipt.leave(file, converted, conversion) and scan.any_fits(file, conversion) {
@@ -164,6 +174,13 @@ pub fn run(path: Path, conversion: Conversion, batch_size: Width, removes_journa
   }
 
   claim before protection.release { mover.finish never called or mover.finish returned _ }
+
+  // Once a record may have moved, the journal only goes if that was asked for, and all have moved.
+  claim before journal.remove(_) {
+    mover.finish never called or (removes_journal and mover.finish returned _)
+  }
+
+  claim if succeeds and removes_journal { mover.finish never called or retire_journal returned _ }
 
   var file = open_alone(path, conversion)
   var log = resume(path, edit file, conversion) else {

@@ -203,6 +203,8 @@ pub fn Journal.commit(edit self, state: State) fails io.Error {
 }
 
 pub fn Journal.commit_protection(edit self, to: Protection) fails io.Error {
+  claim @state == if succeeds { State { ..old @state, protection: to } } else { old @state }
+
   @commit(State { ..@state, protection: to })
 }
 

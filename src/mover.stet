@@ -206,7 +206,10 @@ fn confirm(file: io.File, edit log: Journal, samples: Samples) {
 pub fn finish(file: io.File, edit log: Journal, conversion: Conversion, batch_size: Width) {
   require log.state.plan.shape.is_for(conversion)
   proved require log.state.plan.shape.is_for(conversion)
-  claim if succeeds { log.state.progress.pending == 0 }
+  claim if succeeds {
+    log.state.stage is :moving and log.state.progress.pending == 0
+  }
+
   claim never uses files except [files.read, confirm, move_batch, Journal.shrink]
 
   // No record moves until both copies of the state say `moving`, and they never say otherwise
