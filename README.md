@@ -36,11 +36,13 @@ permissions back.
 - **Stop whatever writes to the file** until the conversion has finished.
 - **Keep `FILE.widen`, the journal, with the file.** Until the end it may hold the only copy of some
   records, and a backup of it is only good with the file as it was then. Afterward it shrinks to
-  8 KiB, and stops the file from being converted twice.
-- **Start billing once `status` has said finished.** Billing changes the file, so `status`, `lookup`
-  and `convert` may then refuse it as "changed or replaced since". The journal may be removed if
-  `status` has said finished, and you know that no backup has replaced the file since. Nothing then
-  stops a second conversion, so don't use the old layout again.
+  8 KiB, and stops the file from being converted twice. `convert --remove-journal` removes it safely,
+  as in [the monthly job](#a-monthly-job).
+- **Start billing once `convert` has exited with 0, or `status` has said finished.** Billing changes
+  the file, so while the journal is there, `status`, `lookup` and `convert` may then refuse it as
+  "changed or replaced since". The journal may be removed by hand if `status` has said finished, and
+  you know that no backup has replaced the file since. Nothing then stops a second conversion, so
+  don't use the old layout again.
 - It needs free space for the growth and for one batch, which is 16 MiB unless you pass
   `--batch-bytes N` to `convert`. A 1 GB file took 4 seconds and 31 MB of memory. If a run is short
   of memory, resume it with a smaller batch. A batch has at least one record, however long.
@@ -50,7 +52,7 @@ permissions back.
 | 0 | Done |
 | 1 | Refused, as when a record won't fit, a control disagrees, there's no space or the journal doesn't match |
 | 2 | A mistake in the command line or a layout |
-| 3 | A file operation failed, or the file is missing or isn't a regular one. Mend the cause, and run the command again |
+| 3 | A file operation failed, such as removing the journal, or the file is missing or isn't a regular one. Mend the cause, and run the command again |
 
 ## A half-converted file
 
@@ -166,18 +168,43 @@ change nothing, and give what it says and what the records come to. A control is
 amount, and never corrected. `lookup` doesn't compare controls. Comparing one takes about 20 bytes of
 memory for each digit of its total.
 
-**To reconcile the converted file,** check it with the new layout twice. `check` refuses a file that
-has a journal, so set that aside meanwhile, but only once `status` has said finished.
+## A monthly job
+
+With `--remove-journal`, `convert` removes the journal once every record is converted and the file
+has its permissions back. Checking the file with the new layout twice then reconciles it. With the
+layouts above:
 
 ```sh
-widen status january.dat                          # finished: 5 of 5 records converted
-mv january.dat.widen january.journal
-widen check january.dat new.layout new.layout
-# 5 records can be converted, and the file will grow by 0 bytes
-# trailer.bills agrees: 2
-# trailer.owed agrees: 115.510
-mv january.journal january.dat.widen
+printf 'HDR202702\nBCy   000500\nTRL00100000500\n' > bills.dat
+
+widen check bills.dat old.layout new.layout
+# 3 records can be converted, and the file will grow by 12 bytes
+# trailer.bills agrees: 1
+# trailer.owed agrees: 5.00
+widen convert bills.dat old.layout new.layout --remove-journal   # 3 records converted
+widen check bills.dat new.layout new.layout
+# 3 records can be converted, and the file will grow by 0 bytes
+# trailer.bills agrees: 1
+# trailer.owed agrees: 5.000
+widen lookup bills.dat new.layout new.layout 2                   # BCy   00005.000+
+widen status bills.dat                                           # not begun
 ```
+
+- **Afterward `status` prints `not begun`,** since it goes by the journal. So go by `convert`'s exit
+  code. The file can be converted to a still wider layout, and next month's can be moved to its name
+  or written over it.
+- **If the job is interrupted, go on from `convert`,** since `check` refuses a file that has a
+  journal. A resume may add the option or leave it out. Given a finished conversion's journal and its
+  layouts, the option just removes the journal. A run that's refused, or stops with records left,
+  treats the journal as it would without the option.
+- **Repeating `convert` is safe until the file is changed.** Before the journal goes, the file gets a
+  *receipt*, the extended attribute `user.widen.receipt`. Given the same two layouts, `convert` then
+  just prints its line, and `lookup` reads the records as they are. Once the file has been written
+  to, touched, or copied without its attributes and times, it's taken for next month's. So don't use
+  the old layout on it after that.
+- **If the file can't keep a receipt,** the journal is only removed if none of the file would pass
+  for an old record, so that `convert` and `lookup` refuse it under the old layout. Otherwise the
+  journal stays, and `convert` exits with 3.
 
 ## How sure it is
 
@@ -204,7 +231,8 @@ it's read. A header and a trailer count as records.
 - **Batches.** Each record is read from where the journal says that it is, and is written,
   converted, at the new place for its number. No batch is written over the place where the journal
   says that any record is. The journal only says that a batch is in it, or has moved, once those
-  bytes have been written and synced. A conversion that succeeds leaves no record pending.
+  bytes have been written and synced. A conversion that succeeds leaves no record pending, unless it
+  found a receipt and had nothing to do.
 - **Undoing.** A reservation is only cut off while the journal says that no record has moved, and
   at the end of the old records. Both copies of the journal's state stop saying so before the first
   record moves. Finding what another program has added there is only tested.
@@ -213,12 +241,18 @@ it's read. A header and a trailer count as records.
   those checksums cover, and that a state reads back from the journal as it was saved, are only
   tested.
 - **Lookups.** The record that's read for a number is the one with that number, from where the
-  journal says that it is, and is converted if it hasn't moved. That a lookup tries again when a
-  running conversion gets in its way is only tested.
+  journal says that it is, and is converted if it hasn't moved. With no journal, it's converted just
+  if no receipt is found. That a lookup tries again when a running conversion gets in its way is only
+  tested.
 - **Protection.** The file isn't grown and no record moves until the step that marks it and makes it
   read-only has run and been synced. Once records have begun to move, that isn't taken back until all
   have. What that step sets, that the permissions come back, and that a marked file is refused
   without its journal, are only tested.
+- **Removing the journal.** Once records may have moved, it's only removed with `--remove-journal`,
+  when it says that all have and that the protection is over, and it has just been matched to the
+  file and the layouts. By then a receipt has been synced, or a search has found nothing that passes
+  for an old record. No conversion begins if a receipt is found. That search, when a receipt holds,
+  and that the file's bytes and permissions stay the same, are only tested.
 - **Status.** The progress that's found for it has been matched to the file's size and a checksum of
   its contents. What it prints, and that a running conversion never looks like a mismatch, are only
   tested.
@@ -234,9 +268,10 @@ conversion; appends while a reservation is undone; records that are spoiled afte
 mended; resuming with another file, other layouts, a restored backup or a journal from any other
 point of the conversion; the mark, the permissions and `status` after each of those faults, and
 `status` at each point of a conversion; those faults with headers and trailers that are shorter and
-longer than a batch; random kinds and controls against a model; and real kills of the built program,
-on 100 MB in test/kills.py and test/kinds.py, and on 5 GB in slow/huge.sh. Users who aren't root, and
-file systems that keep no mark or no permissions, are simulated.
+longer than a batch; those faults, lookups, a second conversion and a file that's renamed or added to
+as the journal is removed; random kinds and controls against a model; and real kills of the built
+program, on 100 MB in test/kills.py and test/kinds.py, and on 5 GB in slow/huge.sh. Users who aren't
+root, and file systems that keep no mark, no receipt or no permissions, are simulated.
 
 **Checked as it runs:** the journal's checksums, and that it matches the layouts, the file's size
 and three samples of 4 KiB: each end of the unmoved records, and the start of the moved ones. If the
