@@ -208,8 +208,8 @@ widen status bills.dat                                           # not begun
 
 ## How sure it is
 
-**Proved,** for every input. What's said of a file's contents supposes that it stays the same while
-it's read. A header and a trailer count as records.
+**Proved,** for every input, within the limits that follow this list. A header and a trailer count
+as records.
 - **Amounts.** A converted amount keeps every digit at its place value, and its sign. Its point,
   sign and padding stand where the new layout says, and a blank one stays blank. An amount is
   refused just if it's malformed, or the new field has no room for its digits or its sign.
@@ -236,30 +236,36 @@ it's read. A header and a trailer count as records.
 - **Undoing.** A reservation is only cut off while the journal says that no record has moved, and
   at the end of the old records. Both copies of the journal's state stop saying so before the first
   record moves. Finding what another program has added there is only tested.
-- **Resuming.** A resume cuts and writes nothing until it has the lock, and has matched the journal
-  to the layouts' checksum, the record sizes, the file's size and a checksum of its contents. What
-  those checksums cover, and that a state reads back from the journal as it was saved, are only
-  tested.
-- **Lookups.** The record that's read for a number is the one with that number, from where the
-  journal says that it is, and is converted if it hasn't moved. With no journal, it's converted just
-  if no receipt is found. That a lookup tries again when a running conversion gets in its way is only
-  tested.
+- **Resuming.** A resume cuts and writes nothing until it has locked the file, and has matched the
+  journal to the file and the layouts.
+- **Lookups.** A lookup that goes by the journal reads the record with that number, from where the
+  journal says that it is, and converts it if it hasn't moved. Any other lookup converts the record
+  just if it finds no receipt. That a lookup goes by the journal whenever there is one, and tries
+  again when a running conversion gets in its way, are only tested.
 - **Protection.** The file isn't grown and no record moves until the step that marks it and makes it
-  read-only has run and been synced. Once records have begun to move, that isn't taken back until all
-  have. What that step sets, that the permissions come back, and that a marked file is refused
-  without its journal, are only tested.
-- **Removing the journal.** Once records may have moved, it's only removed with `--remove-journal`,
-  when it says that all have and that the protection is over, and it has just been matched to the
-  file and the layouts. By then a receipt has been synced, or a search has found nothing that passes
-  for an old record. No conversion begins if a receipt is found. That search, when a receipt holds,
-  and that the file's bytes and permissions stay the same, are only tested.
-- **Status.** The progress that's found for it has been matched to the file's size and a checksum of
-  its contents. What it prints, and that a running conversion never looks like a mismatch, are only
-  tested.
+  read-only has run and been synced. What that step sets, that the protection lasts until the last
+  record has moved, that the permissions come back, and that a marked file is refused without its
+  journal, are only tested.
+- **Removing the journal.** Once records may have moved, a run only removes its journal if that says
+  that the conversion has ended, and has just been matched to the file and the layouts. That this
+  takes `--remove-journal`, and leaves the file's bytes and permissions the same, is only tested.
+- **Receipts.** That removal waits until one step has reported a receipt, or another has reported
+  that nothing passes for an old record. No conversion begins if a receipt is found. That those
+  reports are true, and when a receipt holds, are only tested.
+- **Status.** It only gives progress from a journal that it has matched to the file. What it prints,
+  and that a running conversion never looks like a mismatch, are only tested.
 - No command but `convert` changes any file.
 
-The proofs are about one run at a time. That runs with kills between them add up to the right file
-is only tested, as is the command line.
+The limits of these proofs:
+- **They're about one run at a time.** That the lock keeps out a second run, and that runs with kills
+  between them add up to the right file, are only tested.
+- **They suppose that nothing else changes or replaces the file.** If it's replaced while `convert`
+  is checking it, that run can delete the journal of a second run, which then can't be finished.
+  [REVIEWS.md](REVIEWS.md) has this bug.
+- **Matching doesn't read the whole file.** It compares sizes, and checksums of the layouts and of a
+  few samples of the file. What those checksums cover is only tested.
+- **Some steps are only tested:** reading the command line, finding the journal, and reading back
+  what it saved. So is that a resume, a lookup or `status` doesn't refuse a good file.
 
 **Tested:** resuming and lookups after a simulated kill, power cut or disk error at each file
 operation; resuming with no space to spare, or with a smaller batch; a batch that's written again
