@@ -1,12 +1,7 @@
 # Notes
 
 ## Open questions
-- A run can be killed just after `--remove-journal` has removed the journal, and rules 4 and 5 still
-  hold then. So the file is first given a *receipt*, in an extended attribute. If it can't have one,
-  and any of it would pass for an old record, the journal stays and the run exits with 3. Should
-  there be a way to remove it anyway, other than by hand?
-- Is a converted file that has only been touched next month's file? For now it is, since nothing
-  tells it from one that was written over with the same bytes.
+None.
 
 ## Rules that must always hold
 1. No old record is overwritten until its contents are safe elsewhere.
@@ -74,6 +69,9 @@ A header and a trailer are records, so all of these hold for them, whatever thei
   its size, one other byte is watched too.
 - If the file is changed, renamed or replaced as its conversion ends, `--remove-journal` keeps the
   journal and fails.
+- If a file can't have a receipt, and any of it would pass for an old record, `--remove-journal`
+  keeps the journal, and that has no override.
+- A converted file that has only been touched counts as next month's.
 - A receipt holds for the same two layouts, until the file's size, time of modification or first
   4 KiB change. While it holds, `convert` moves nothing, makes no journal and prints its usual line,
   and `lookup` takes the records as converted. `check` and `status` ignore it.
