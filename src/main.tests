@@ -60,6 +60,21 @@ test "check counts the records and changes nothing" with scenarios {
   })
 }
 
+test "check writes a number of bytes as it does a number of records" with scenarios {
+  (size, growth, partial): (Int, Str, Str) = each(
+    (1, "1 byte", "1 byte isn't"),
+    (999, "999 bytes", "999 bytes aren't"),
+    (1000, "1,000 bytes", "1,000 bytes aren't"),
+  )
+  with_letters(() => {
+    write_file("bills", "a".repeat(size))
+    expect run_command("check bills old new").stdout.ends_with("will grow by {growth}\n")
+    write_file("odd", "letter text 7")
+    expect run_command("check bills odd odd")
+      == refused("the file's {partial} a whole number of 7-byte records")
+  })
+}
+
 test "check lists the records that don't fit" with scenarios {
   with_bills("Ann0x125\nBo 00001\nCy 00001 ", () => {
     expect run_command("check bills old new") == refused("""
