@@ -58,11 +58,15 @@ fn print_line(line: Str) fails io.Error { io.write_stdout("{line}\n") }
 
 fn records(count: Int) -> Text { count.with_noun("record", "records") }
 
+fn bytes(count: i128) -> Text {
+  if count == 1 { "1 byte" } else { "{count} bytes".with_commas() }
+}
+
 fn check(path: Path, conversion: Conversion) {
   if journal.open_to_read(path) is not none { fail Refusal.already_begun }
   scan.Report { count, comparisons } = scan.check(file_details.open_regular_file(path), conversion)
   growth = conversion.to.sizes.file_size(count) - conversion.from.sizes.file_size(count)
-  print_line("{records(count)} can be converted, and the file will grow by {growth} bytes")
+  print_line("{records(count)} can be converted, and the file will grow by {bytes(growth)}")
   for comparison in comparisons { print_line("{comparison}") }
 }
 

@@ -29,7 +29,10 @@ pub type Refusal =
 pub Refusal is Shown {
   fn text(self) -> Text {
     match self {
-      :partial_record(file_size, sizes) => "the file's {file_size} bytes aren't {describe(sizes)}"
+      :partial_record(file_size, sizes) => {
+        verb = if file_size == 1 { "isn't" } else { "aren't" }
+        "the file's {file_size.with_noun("byte", "bytes")} {verb} {describe(sizes)}"
+      }
       :misfits(count, _) => "{count.with_noun("record", "records")} can't be converted"
       :disagreements(wrong) =>
         "{wrong.size.with_noun("control disagrees", "controls disagree")} with the records"

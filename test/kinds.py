@@ -98,7 +98,7 @@ class Billing:
         growth = sum(map(len, self.pieces(1))) - os.path.getsize("bills")
         outcome = run("check", "bills", ["old", "new"][side], "new")
         assert outcome.stdout.splitlines() == [
-            f"{self.count:,} records can be converted, and the file will grow by {growth} bytes",
+            f"{self.count:,} records can be converted, and the file will grow by {growth:,} bytes",
             f"header.due agrees: {shown(self.sum, self.header.places[side])}",
             f"trailer.due agrees: {shown(self.number, self.trailer.places[side])}",
         ], outcome
