@@ -52,6 +52,16 @@ exec 7>&-
 expect_exit 1 flock bills "$PROGRAM" convert bills old new
 expect_text err 'in use'
 
+# A reader holds a POSIX lock, or an OFD lock, on the second record.
+for kind in F_SETLK F_OFD_SETLK; do
+  expect_exit 1 python3 -c '
+import fcntl, struct, subprocess, sys
+file = open("bills")
+fcntl.fcntl(file, getattr(fcntl, sys.argv[1]), struct.pack("hhqqi4x", fcntl.F_RDLCK, 0, 9, 9, 0))
+sys.exit(subprocess.call(sys.argv[2:]))' $kind "$PROGRAM" convert bills old new
+  expect_text err 'in use'
+done
+
 expect_exit 0 "$PROGRAM" convert bills old new
 printf 'Ann 001.250+\nBo  009.990-\n' | cmp - bills
 
