@@ -1872,3 +1872,59 @@ test "a journal stays if the file is added to, or another takes its name, before
     }
   })
 }
+
+// Returns each file's name and bytes, and when anything about it last changed.
+fn whole_folder() -> List<(Text, List<u8>, system.FileTime)> {
+  main_host().run_function(() => io.list_names(".").filter(name => name != "data").map(name => {
+    file = io.open("./{name}")
+    (name, file.read_all(), file_details.metadata_of(file).changed)
+  }))
+}
+
+fn expect_harmless_refusal(command: Str, words: Str) {
+  before = whole_folder()
+  outcome = run_command(command)
+  expect outcome.exit_code == 1 and outcome.stdout == "" and outcome.stderr.contains(words)
+  expect whole_folder() == before
+}
+
+// Returns none if the lock is refused.
+fn lock_to_read(at: Size, count: Width) -> io.File? {
+  main_host().run_function(() => {
+    file = io.open("bills")
+    if Disk.lock(file.handle, at, count, :shared) is :done { some(file) } else { none }
+  })
+}
+
+test "wherever a run stopped, nothing changes under a lock on any part of the file" with scenarios {
+  set_time_limit(120s)
+  (at, count) = each((0, 1), (3, 1), (4, 1), (1 << 40, 1), (0, 1 << 30))
+  with_letters(() => {
+    var operation = 1
+    while kill_at(operation, convert_bills) {
+      reader = lock_to_read(at, count) else panic("nothing is running")
+      expect_harmless_refusal(convert_bills, "in use")
+      _ = take reader
+      expect_to_finish("a b c d ")
+      start_afresh("abcd")
+      operation += 1
+    }
+  })
+}
+
+test "whenever a reader gets a lock, its records stay as they were" with scenarios {
+  set_time_limit(120s)
+  with_letters(
+    () => for operation in 1..1000 {
+      start_afresh("abcd")
+      (_, paused) = sim.pause_at_file_operation(
+        operation,
+        1m,
+        () => run_command(convert_bills),
+        _ => (lock_to_read(2, 1), read_file("bills")),
+      )
+      (reader, seen) = paused else break
+      if reader is not none { expect read_file("bills") == seen }
+    }
+  )
+}
