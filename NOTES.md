@@ -43,8 +43,8 @@ A header and a trailer are records, so all of these hold for them, whatever thei
 - A file system that can't allocate space in advance counts as having no space.
 - A symbolic link, or a file with several hard links, is refused unless its journal is beside it,
   since a conversion may have begun under another name.
-- `convert` refuses a file that another program has locked or, where Linux can tell, has open for
-  writing.
+- `convert` refuses a file that another program has locked, by `flock` or on any part by `fcntl`, or,
+  where Linux can tell, has open for writing. It holds both kinds of lock while it runs.
 - What another program appends during a conversion is kept, and the conversion stops until it has
   been moved elsewhere. Two kinds can be lost, before any record has moved: nothing but NUL bytes,
   which look like reserved space, and an append at the instant that a reservation is cut off.

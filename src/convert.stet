@@ -2,6 +2,7 @@
 import io
 import ./amount { Width }
 import ./fingerprint
+import ./geometry
 import ./journal { Journal, State }
 import ./mover
 import ./prepare
@@ -64,6 +65,16 @@ fn lock(file: io.File, shared: Bool = false) {
   file.lock(wait: 0s, shared: shared) catch io.Error { reason: :busy, .. } { fail Refusal.in_use }
 }
 
+// Linux keeps `fcntl` locks apart from the kind above. This one is held too, and not just tested,
+// so that no reader gets one later.
+fn lock_every_byte(file: io.File) {
+  match Disk.lock(file.handle, 0, geometry.max_file_size, :exclusive) {
+    :done | :failed(:unsupported) => {}
+    :failed(:busy) => fail Refusal.in_use
+    :failed(reason) => fail file.error(reason)
+  }
+}
+
 // Opens a file that this user may not write, if it's a stopped conversion that made it so.
 fn open_protected(path: Path, conversion: Conversion) -> io.File {
   claim never uses files except [
@@ -84,6 +95,9 @@ fn open_protected(path: Path, conversion: Conversion) -> io.File {
 
   // NFS only gives a reader a shared lock, which still shows that no conversion is running.
   lock(file) catch io.Error(_) { lock(file, shared: true) }
+
+  // A reader can't lock every byte, and a locked file's permissions mustn't be touched.
+  if Disk.is_locked(file.handle, 0, geometry.max_file_size) is :locked { fail Refusal.in_use }
   if journal.open_to_read(path) is some(log) and log.state.protection is :read_only(_) {
     fingerprint.verify(log.state, file, conversion)
     return protection.reopen_to_write(path, file)
@@ -92,8 +106,8 @@ fn open_protected(path: Path, conversion: Conversion) -> io.File {
   io.open_to_write(path, create: false)
 }
 
-// The lock keeps out other conversions. The billing program may know nothing of locks, so the
-// kernel is also asked whether anyone has the file open for writing.
+// The locks keep out other conversions, and readers that take one. The billing program may know
+// nothing of locks, so the kernel is also asked whether anyone has the file open for writing.
 fn open_alone(path: Path, conversion: Conversion) -> io.File {
   claim never uses files except [
     files.read,
@@ -101,6 +115,7 @@ fn open_alone(path: Path, conversion: Conversion) -> io.File {
     io.open_to_write,
     open_protected,
     io.File.lock,
+    Disk.lock,
   ]
 
   if io.is_open_for_writing(path) == true { fail Refusal.in_use }
@@ -109,6 +124,7 @@ fn open_alone(path: Path, conversion: Conversion) -> io.File {
   }
 
   lock(file)
+  lock_every_byte(file)
   file
 }
 
@@ -149,7 +165,10 @@ pub fn run(path: Path, conversion: Conversion, batch_size: Width, removes_journa
     retire_journal,
     io.sync_parent,
   ]
-  claim before resume(_, _, _) { io.File.lock returned _ }
+  claim before resume(_, _, _) {
+    io.File.lock returned _
+      and (Disk.lock returned :done or Disk.lock returned :failed(:unsupported))
+  }
 
   // No record moves unless this run has done the check and the reservation, or an earlier one has
   // and left a journal that matches.
