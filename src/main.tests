@@ -1928,3 +1928,41 @@ test "whenever a reader gets a lock, its records stay as they were" with scenari
     }
   )
 }
+
+// The width of the id, and the amount's decimal places, in each of these layouts.
+table Named | id_width: Int | places: Int {
+  two       | 3             | 2
+  three     | 3             | 3
+  four      | 3             | 4
+  wide      | 4             | 3
+}
+
+// Most of these conversions keep the file's size, and a second one would multiply each amount.
+fn with_places(bills: Str, scene: fn()) {
+  with_bills(bills, () => {
+    for named in Named.all {
+      text = "id text {named.id_width}\ndue amount 6 places={named.places}\nending=lf\n"
+      write_file(named.name, text)
+    }
+
+    scene()
+  })
+}
+
+test "an untouched converted file is refused under an earlier layout" with scenarios {
+  converted = CommandResult { stdout: "2 records converted\n" }
+  with_places("Ann000012\nBo 000099\n", () => {
+    expect run_command("convert bills two three --remove-journal") == converted
+    expect_harmless_refusal("convert bills two wide", "already converted")
+    expect_harmless_refusal("check bills two three", "already converted")
+    expect run_command("convert bills three four --remove-journal") == converted
+    expect_harmless_refusal("lookup bills two wide 1", "already converted")
+    expect run_command("convert bills four four --remove-journal") == converted
+    expect_harmless_refusal("convert bills two three --remove-journal", "already converted")
+    expect run_command("lookup bills four four 2") == CommandResult { stdout: "Bo 009900\n" }
+
+    write_file("bills", "Cy 000500\n")
+    expect run_command("check bills two wide").stdout
+      == "1 record can be converted, and the file will grow by 1 byte\n"
+  })
+}
