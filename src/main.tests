@@ -1966,3 +1966,57 @@ test "an untouched converted file is refused under an earlier layout" with scena
       == "1 record can be converted, and the file will grow by 1 byte\n"
   })
 }
+
+fn Named.twelve_cents(self) -> Text {
+  "{"Ann".pad_end(@id_width)}{(12 * 10.pow(@places - 2)).zero_pad(6)}\n"
+}
+
+type Verb = check | lookup | convert
+data Step { verb: Verb, from: Named, to: Named }
+type Steps = List<Step> where it.size <= 20
+
+fn Step.command(self, name: Str) -> Text {
+  "{@verb.name} {name} {@from.name} {@to.name}" + match @verb {
+    :check => ""
+    :lookup => " 1"
+    :convert => " --remove-journal"
+  }
+}
+
+test "whatever commands follow a conversion, an amount keeps its value" (steps: Steps)
+    with scenarios {
+  with_places(Named.two.twelve_cents(), () => {
+    var last = Step { verb: :convert, from: :two, to: :three }
+    expect run_command(last.command("bills")).exit_code == 0
+    for step in steps {
+      if step.to.id_width < step.from.id_width { continue }  // A record can't get shorter.
+      is_repeat = step.verb is not :check and (step.from, step.to) == (last.from, last.to)
+      if step.from == last.to or is_repeat {
+        outcome = run_command(step.command("bills"))
+        expect outcome.exit_code == 0
+        if step.verb is :lookup { expect outcome.stdout == step.to.twelve_cents() }
+        if step.verb is :convert { last = step }
+      } else {
+        expect_harmless_refusal(step.command("bills"), "already converted")
+      }
+
+      expect read_file("bills") == last.to.twelve_cents()
+    }
+  })
+}
+
+// Reserving space and cutting it off again changes the file's time, though not its records.
+test "a converted file is still known for one after a further conversion is undone" with scenarios {
+  set_time_limit(120s)
+  with_places(Named.two.twelve_cents().repeat(1000), () => {
+    expect run_command("convert bills two three --remove-journal").exit_code == 0
+    main_host().edit_disk(fake => { fake.max_file_size = 10_500 })
+    further = "convert bills three wide --batch-bytes 11"
+    _ = simulate(() => run_command(further))
+    expect run_command(further).stderr.contains("the space can't be reserved")
+    power_loss()
+    expect_harmless_refusal("convert bills two four --batch-bytes 1000", "already converted")
+    expect run_command("convert bills two three --batch-bytes 1000").exit_code == 0
+    expect read_file("bills") == Named.three.twelve_cents().repeat(1000)
+  })
+}
