@@ -72,7 +72,8 @@ A header and a trailer are records, so all of these hold for them, whatever thei
 - If a file can't have a receipt, and any of it would pass for an old record, `--remove-journal`
   keeps the journal, and that has no override.
 - A converted file that has only been touched counts as next month's.
-- A receipt holds for the same two layouts, until the file's size, time of modification or first
-  4 KiB change. While it holds, `convert` moves nothing, makes no journal and prints its usual line,
-  and `lookup` takes the records as converted. `check` and `status` ignore it.
+- A receipt holds until the file's size, time of modification or first 4 KiB change. Given its two
+  layouts, `convert` moves nothing, makes no journal and prints its usual line. `status` ignores it.
+- If a further conversion is undone, the file gets its receipt back.
+- To a receipt, as to a journal, a layout with a field renamed is another layout.
 - `lookup` prints the record's bytes as they are, and adds no line ending.

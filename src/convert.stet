@@ -7,7 +7,7 @@ import ./journal { Journal, State }
 import ./mover
 import ./prepare
 import ./protection
-import ./receipt
+import ./receipt { Receipt }
 import ./record { Conversion }
 import ./refusal { Refusal }
 import ./scan
@@ -135,7 +135,7 @@ fn retire_journal(path: Path, file: io.File, log: Journal, conversion: Conversio
   claim never uses files except [files.read, receipt.leave, journal.remove]
   claim before journal.remove(_) {
     fingerprint.verify(log.state, _, conversion) returned _
-      and (receipt.leave(_, _, conversion) returned true
+      and (receipt.leave(_, _, Receipt(conversion)) returned true
         or scan.any_fits(_, conversion) returned false)
   }
 
@@ -143,7 +143,7 @@ fn retire_journal(path: Path, file: io.File, log: Journal, conversion: Conversio
 
   converted = file.stat()
   fingerprint.verify(log.state, file, conversion)
-  if not receipt.leave(file, converted, conversion) and scan.any_fits(file, conversion) {
+  if not receipt.leave(file, converted, Receipt(conversion)) and scan.any_fits(file, conversion) {
     fail failed_removal(path, "the file can't keep a receipt, and could be taken for an old one")
   }
 

@@ -32,12 +32,14 @@ fn describe_kind(kind: Kind) -> Text {
   text + "{kind.ending.name}\n"
 }
 
-// Comments, spacing and the order of options make no difference. Journals hold a checksum of this
-// text, so a change to it would strand every unfinished conversion.
+// Comments, spacing and the order of options make no difference. Journals and receipts hold
+// checksums of this text, so a change to it would strand every unfinished conversion.
 fn describe(layout: Layout) -> Text {
   layout.kinds.map(kind => describe_kind(kind)).join("")
     + layout.controls.map(control => "{control.name} {control.option}\n").join("")
 }
+
+pub fn layout_checksum(layout: Layout) -> u64 { xxh.xxh64(describe(layout)) }
 
 pub fn layouts_checksum(conversion: Conversion) -> u64 {
   xxh.xxh64(describe(conversion.from) + describe(conversion.to))

@@ -17,6 +17,7 @@ import ./amount { Width }
 import ./disk
 import ./moves { Progress, Shape }
 import ./protection { Protection }
+import ./receipt { Receipt }
 import ./refusal { Refusal }
 
 const copy_size = 4096
@@ -45,6 +46,7 @@ pub data State {
   sample_checksum: u64,  // of a part of the records' file, to tell whether it has been replaced
   samples: Samples = Samples {},
   protection: Protection = :off,
+  earlier_receipt: Receipt? = none,  // what the file had when this conversion began
 }
   where plan.shape.has_run(progress.first_journaled(), progress.pending),
     progress.journaled <= plan.capacity

@@ -10,6 +10,7 @@ import ./convert { FailedRemoval }
 import ./journal
 import ./layout { Layout }
 import ./lookup
+import ./receipt
 import ./record { Conversion }
 import ./refusal { BadRecord, Refusal }
 import ./scan
@@ -63,8 +64,12 @@ fn bytes(count: i128) -> Text {
 }
 
 fn check(path: Path, conversion: Conversion) {
+  claim before scan.check(_, _) { receipt.allows_old_layout(conversion) }
+
   if journal.open_to_read(path) is not none { fail Refusal.already_begun }
-  scan.Report { count, comparisons } = scan.check(file_details.open_regular_file(path), conversion)
+  file = file_details.open_regular_file(path)
+  receipt.refuse_other_layout(receipt.current(file), conversion)
+  scan.Report { count, comparisons } = scan.check(file, conversion)
   growth = conversion.to.sizes.file_size(count) - conversion.from.sizes.file_size(count)
   print_line("{records(count)} can be converted, and the file will grow by {bytes(growth)}")
   for comparison in comparisons { print_line("{comparison}") }

@@ -1617,7 +1617,7 @@ test "a file with a receipt isn't converted again, and is looked up as it is" wi
     expect run_command(convert_bills) == letters_converted
     main_host().run_function(() => {
       file = io.open_to_write("bills")
-      expect receipt.leave(file, file.stat(), read_conversion("old", "new"))
+      expect receipt.leave(file, file.stat(), receipt.Receipt(read_conversion("old", "new")))
       journal.remove("bills")
     })
 
@@ -2018,5 +2018,26 @@ test "a converted file is still known for one after a further conversion is undo
     expect_harmless_refusal("convert bills two four --batch-bytes 1000", "already converted")
     expect run_command("convert bills two three --batch-bytes 1000").exit_code == 0
     expect read_file("bills") == Named.three.twelve_cents().repeat(1000)
+  })
+}
+
+fn expect_known_under_another_name() {
+  rename("bills", "moved")
+  stderr = run_command("check moved two three").stderr
+  expect stderr.contains("already converted") or stderr.contains("moved.widen is missing")
+  rename("moved", "bills")
+}
+
+test "so it is under another name, wherever a further conversion or its resume stops"
+    with scenarios {
+  set_time_limit(120s)
+  further = "convert bills three wide"
+  with_places(Named.two.twelve_cents(), () => {
+    expect run_command("convert bills two three --remove-journal").exit_code == 0
+    var operation = 1
+    while not has_journal() and kill_at(operation, further) { operation += 1 }
+
+    _ = simulate(() => run_command(further))
+    if read_file("bills") != Named.wide.twelve_cents() { expect_known_under_another_name() }
   })
 }

@@ -8,6 +8,7 @@ import ./geometry
 import ./journal { Journal, Plan, State }
 import ./moves { Progress, Shape }
 import ./protection
+import ./receipt
 import ./record { Conversion }
 import ./refusal { Refusal }
 import ./scan
@@ -34,6 +35,11 @@ fn refuse_if_short_of_space(file: io.File, plan: Plan) fails Refusal {
   }
 }
 
+// True if the reserved space has been cut off, or a receipt shows that the file never changed.
+spec fn has_no_reservation() -> Bool {
+  Disk.truncate_and_reopen returned :ok(_) or receipt.current returned some(_)
+}
+
 // Cuts off the reserved space and releases the file. Only then does it remove the journal, which
 // knows how the file was.
 pub fn undo(path: Path, edit file: io.File, log: Journal) {
@@ -43,6 +49,7 @@ pub fn undo(path: Path, edit file: io.File, log: Journal) {
   claim never uses files except [
     files.read,
     Disk.truncate_and_reopen,
+    receipt.leave_protected,
     protection.release,
     journal.remove,
   ]
@@ -50,19 +57,24 @@ pub fn undo(path: Path, edit file: io.File, log: Journal) {
     size == log.state.plan.shape.from.file_size() and disk.refuse_if_added_to(_, size) returned _
   }
 
-  claim before protection.release { Disk.truncate_and_reopen returned :ok(_) }
-  claim before journal.remove(_) {
-    Disk.truncate_and_reopen returned :ok(_) and protection.release returned _
-  }
+  claim before protection.release { has_no_reservation() }
+  claim before journal.remove(_) { has_no_reservation() and protection.release returned _ }
 
   claim if succeeds { journal.remove returned _ }
 
-  // The search takes a while, and doesn't see what's added once it has begun.
+  // Even a cut of nothing changes the file's time, and so ends its receipt.
   old_size = log.state.plan.shape.old_file_size()
-  file.fail_if_changed(() => disk.refuse_if_added_to(file, old_size))
-  match Disk.truncate_and_reopen(file.handle, old_size) {
-    :ok(handle) => file = io.File.of(handle, path.display())
-    :failed(reason) => fail file.error(reason)
+  if receipt.current(file) is none {
+    // The search takes a while, and doesn't see what's added once it has begun.
+    file.fail_if_changed(() => disk.refuse_if_added_to(file, old_size))
+    match Disk.truncate_and_reopen(file.handle, old_size) {
+      :ok(handle) => file = io.File.of(handle, path.display())
+      :failed(reason) => fail file.error(reason)
+    }
+  }
+
+  if log.state.earlier_receipt is some(earlier) {
+    _ = receipt.leave_protected(file, old_size, earlier, log.state.protection)
   }
 
   protection.release(file, log.state.protection)
@@ -145,6 +157,7 @@ pub fn begin(path: Path, edit file: io.File, conversion: Conversion, batch_size:
     sample_checksum,
     samples,
     protection: protection.choose(file),
+    earlier_receipt: receipt.current(file),
   }
 
   log = journal.create(path, state) catch io.Error(e) {

@@ -47,8 +47,8 @@ fn set_mode(file: io.File, mode: Mode) fails io.Error {
   file_details.set_metadata(file, mode: mode)
 }
 
-// Unless the owner is root, it needs this to open the file for writing or to change its mark.
-fn let_owner_write(file: io.File) fails io.Error {
+// Unless the owner is root, it needs this to open the file for writing or to set an attribute.
+pub fn let_owner_write(file: io.File) fails io.Error {
   mode = mode_of(file)
   if (mode & owner_may_write) == 0 { _ = try_change(() => set_mode(file, mode | owner_may_write)) }
 }

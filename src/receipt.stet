@@ -9,40 +9,92 @@ import xxh
 import ./disk
 import ./fingerprint
 import ./geometry { Geometry }
-import ./protection
+import ./protection { Protection }
 import ./record { Conversion }
+import ./refusal { Refusal }
 
 const attribute_name = "user.widen.receipt"
 
+// The checksums of the last conversion's two layouts, and of just its new one. A receipt that an
+// earlier version left lacks the second.
+pub data Receipt { layouts: u64, new_layout: u64? }
+
+pub fn Receipt.new(conversion: Conversion) -> Receipt {
+  Receipt {
+    layouts: fingerprint.layouts_checksum(conversion),
+    new_layout: fingerprint.layout_checksum(conversion.to),
+  }
+}
+
 // The sample shows a change that comes too soon to alter the time, or that puts the time back.
-fn describe(file: io.File, stat: io.Stat, conversion: Conversion) -> Text fails io.Error {
+fn describe(file: io.File, stat: io.Stat, receipt: Receipt) -> Text fails io.Error {
   sample = disk.read_range(file, 0, min(stat.size, fingerprint.sample_size))
-  "{fingerprint.layouts_checksum(conversion)} {stat.size} {stat.modified} {xxh.xxh64(sample)}"
+  text = "{receipt.layouts} {stat.size} {stat.modified} {xxh.xxh64(sample)}"
+  if receipt.new_layout is some(checksum) { "{text} {checksum}" } else { text }
 }
 
 // Durably says that the file was converted when it had this `stat`. Returns false if the file
 // system or this user's rights rule that out.
-pub fn leave(file: io.File, stat: io.Stat, conversion: Conversion) -> Bool fails io.Error {
+pub fn leave(file: io.File, stat: io.Stat, receipt: Receipt) -> Bool fails io.Error {
   claim never uses files except [files.read, FileControl.set_attribute, io.File.sync]
   claim if succeeds and result {
     io.File.sync returned _
       and after FileControl.set_attribute returned _ { io.File.sync returned _ }
   }
 
-  text = describe(file, stat, conversion)
+  text = describe(file, stat, receipt)
   _ = protection.try_change(() => protection.write_attribute(file, attribute_name, text))
   file.sync()
   protection.read_attribute(file, attribute_name) == text.bytes
 }
 
-// Returns where the new records are, if the file is still as this conversion left it.
-pub fn find(file: io.File, conversion: Conversion) -> Geometry? fails io.Error {
+// Leaves a receipt on a file that's about to be released, so that it never lacks both that and its
+// mark. It gets none if another program has changed its size.
+pub fn leave_protected(file: io.File, own_size: Size, receipt: Receipt, given: Protection) -> Bool
+    fails io.Error {
+  claim never uses files except [files.read, protection.let_owner_write, leave]
+
+  if given is :read_only(_) { protection.let_owner_write(file) }
+  stat = file.stat()
+  stat.size == own_size and leave(file, stat, receipt)
+}
+
+// Returns the file's receipt, unless the file has changed since it got it.
+pub fn current(file: io.File) -> Receipt? fails io.Error {
+  kept = protection.read_attribute(file, attribute_name)
+  receipt = Receipt {
+    layouts: try kept.words().first()?.to_u64(),
+    new_layout: kept.words().get(4)?.to_u64(),
+  }
+
+  if kept == describe(file, file.stat(), receipt).bytes { receipt } else { none }
+}
+
+// True if the latest look found no receipt that names a layout other than the old one.
+pub spec fn allows_old_layout(conversion: Conversion) -> Bool {
+  last current(_) returned found
+    and (found?.new_layout is none
+      or found?.new_layout == fingerprint.layout_checksum(conversion.from))
+}
+
+pub fn refuse_other_layout(found: Receipt?, conversion: Conversion) fails Refusal {
+  if found?.new_layout is some(known) and known != fingerprint.layout_checksum(conversion.from) {
+    fail Refusal.already_converted
+  }
+}
+
+// Returns where the new records are, if the file is still as this conversion left it, and none if
+// it may be taken for old records.
+pub fn find(file: io.File, conversion: Conversion) -> Geometry? {
   claim never uses files except [files.read]
   claim if succeeds and result is some(found) { found.sizes == conversion.to.sizes }
+  claim if succeeds and result is none { allows_old_layout(conversion) }
 
-  kept = protection.read_attribute(file, attribute_name)
-  if kept.is_empty() { return none }
-  stat = file.stat()
-  if kept != describe(file, stat, conversion).bytes { return none }
-  conversion.to.sizes.divide(stat.size)
+  found = current(file)
+  if found?.layouts == fingerprint.layouts_checksum(conversion) {
+    return conversion.to.sizes.divide(file.size()) else fail file.error(:changed)
+  }
+
+  refuse_other_layout(found, conversion)
+  none
 }

@@ -14,21 +14,30 @@ fn converted_file() -> io.File {
   file
 }
 
-test "a receipt outlasts a power cut, and holds for just its own layouts" {
+test "a receipt outlasts a power cut, and says which layout the file is in" {
   file = converted_file()
   expect find(file, widening(1, 2)) is none
-  expect leave(file, file.stat(), widening(1, 2)) and not protection.is_marked(file)
+  expect leave(file, file.stat(), Receipt(widening(1, 2))) and not protection.is_marked(file)
 
   Disk.restart(each(0..10))
   expect find(io.open("bills"), widening(1, 2))?.count == 3000
   expect find(io.open("bills"), widening(2, 2)) is none
-  expect find(io.open("bills"), widening(1, 3)) is none
+  expect find(io.open("bills"), widening(1, 3)) fails Refusal(:already_converted)
+}
+
+test "an earlier version's receipt holds for just its own layouts" {
+  file = converted_file()
+  (layouts, sample) = (fingerprint.layouts_checksum(widening(1, 2)), xxh.xxh64("01".repeat(2048)))
+  text = "{layouts} 6000 {file.stat().modified} {sample}"
+  protection.write_attribute(file, "user.widen.receipt", text)
+  expect find(file, widening(1, 2))?.count == 3000
+  expect find(file, widening(2, 3)) is none and find(file, widening(1, 3)) is none
 }
 
 test "a change to just the time, the size or the first 4 KiB ends a receipt" {
   file = converted_file()
   converted = file.stat()
-  expect leave(file, converted, widening(1, 2))
+  expect leave(file, converted, Receipt(widening(1, 2)))
 
   later = FileTime.from_seconds(converted.modified.seconds + 1)
   file_details.set_metadata(file, modified: later)
@@ -44,10 +53,10 @@ test "a change to just the time, the size or the first 4 KiB ends a receipt" {
 test "a file that can't have a receipt is told from a fault" {
   file = converted_file()
   FileControl.set_attribute.answer_next(each(:failed(:unsupported), :failed(:denied), :done))
-  expect not leave(file, file.stat(), widening(1, 2))
+  expect not leave(file, file.stat(), Receipt(widening(1, 2)))
 
   FileControl.set_attribute.answer_next(:failed(:other))
-  expect leave(file, file.stat(), widening(1, 2)) fails io.Error { .. }
+  expect leave(file, file.stat(), Receipt(widening(1, 2))) fails io.Error { .. }
   FileInfo.get_attribute.answer_next(:failed(:other))
   expect find(file, widening(1, 2)) fails io.Error { .. }
 }

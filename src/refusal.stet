@@ -19,6 +19,7 @@ pub type Refusal =
   | in_use
   | other_names
   | already_begun
+  | already_converted
   | other_layouts
   | other_file
   | added_to(own_size: Int)
@@ -42,6 +43,7 @@ pub Refusal is Shown {
       :other_names =>
         "the file is a symbolic link or has other hard links, which could hide its journal"
       :already_begun => "the file's conversion has already begun"
+      :already_converted => "the file was already converted, and isn't in this old layout"
       :other_layouts => "the file's journal was made for other layouts"
       :other_file => "the file doesn't match its journal, so one of them was changed or replaced"
       :added_to(own_size) =>
