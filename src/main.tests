@@ -2041,3 +2041,12 @@ test "so it is under another name, wherever a further conversion or its resume s
     if read_file("bills") != Named.wide.twelve_cents() { expect_known_under_another_name() }
   })
 }
+
+test "a finished file that's renamed isn't converted again" with scenarios {
+  with_places("Ann001250\n", () => {
+    expect run_command("convert bills two three").exit_code == 0
+    rename("bills", "done")
+    expect run_command("convert done two three") == CommandResult { stdout: "1 record converted\n" }
+    expect read_file("done") == "Ann012500\n"
+  })
+}
