@@ -1972,35 +1972,53 @@ fn Named.twelve_cents(self) -> Text {
 }
 
 type Verb = check | lookup | convert
-data Step { verb: Verb, from: Named, to: Named }
+
+// How a finished file comes to have no journal beside it.
+type Parting = by_option | by_hand | by_renaming
+
+data Step { verb: Verb, from: Named, to: Named, parting: Parting }
 type Steps = List<Step> where it.size <= 20
 
 fn Step.command(self, name: Str) -> Text {
   "{@verb.name} {name} {@from.name} {@to.name}" + match @verb {
     :check => ""
     :lookup => " 1"
-    :convert => " --remove-journal"
+    :convert => if @parting is :by_option { " --remove-journal" } else { "" }
   }
 }
 
-test "whatever commands follow a conversion, an amount keeps its value" (steps: Steps)
-    with scenarios {
+// Returns the file's name from now on.
+fn Parting.apply(self, name: Str) -> Text {
+  if self is :by_hand { scenarios.remove_file("{name}.widen") }
+  if self is not :by_renaming { return name }
+  rename(name, "{name}2")
+  "{name}2"
+}
+
+test "whatever commands follow a conversion, an amount keeps its value" (
+  parting: Parting,
+  steps: Steps,
+) with scenarios {
   with_places(Named.two.twelve_cents(), () => {
-    var last = Step { verb: :convert, from: :two, to: :three }
+    var last = Step { verb: :convert, from: :two, to: :three, parting }
     expect run_command(last.command("bills")).exit_code == 0
+    var name = parting.apply("bills")
     for step in steps {
       if step.to.id_width < step.from.id_width { continue }  // A record can't get shorter.
       is_repeat = step.verb is not :check and (step.from, step.to) == (last.from, last.to)
       if step.from == last.to or is_repeat {
-        outcome = run_command(step.command("bills"))
+        outcome = run_command(step.command(name))
         expect outcome.exit_code == 0
         if step.verb is :lookup { expect outcome.stdout == step.to.twelve_cents() }
-        if step.verb is :convert { last = step }
+        if step.verb is :convert {
+          last = step
+          name = step.parting.apply(name)
+        }
       } else {
-        expect_harmless_refusal(step.command("bills"), "already converted")
+        expect_harmless_refusal(step.command(name), "already converted")
       }
 
-      expect read_file("bills") == last.to.twelve_cents()
+      expect read_file(name) == last.to.twelve_cents()
     }
   })
 }
@@ -2048,5 +2066,22 @@ test "a finished file that's renamed isn't converted again" with scenarios {
     rename("bills", "done")
     expect run_command("convert done two three") == CommandResult { stdout: "1 record converted\n" }
     expect read_file("done") == "Ann012500\n"
+  })
+}
+
+test "after any fault, a converted file isn't taken for old records under another name"
+    with scenarios {
+  set_time_limit(120s)
+  (bills, command) = (Named.two.twelve_cents(), "convert bills two three")
+  with_places(bills, () => {
+    if each(false, true) {
+      kill_when(bills, command: command, () => read_file("bills") != bills)
+    }
+
+    _ = simulate(() => run_command(command))
+    if read_file("bills") != bills { expect_known_under_another_name() }
+    expect run_command(command).exit_code == 0
+    power_loss()
+    expect_known_under_another_name()
   })
 }
