@@ -21,6 +21,8 @@ None.
 10. A journal is never removed while it's needed to finish the conversion, or if it doesn't match the
     file and the layouts.
 11. The converted file has the same bytes and permissions with `--remove-journal` as without it.
+12. Where receipts are kept, an unchanged converted file is never taken for old records, whatever
+    its name and wherever the run was killed.
 
 A header and a trailer are records, so all of these hold for them, whatever their lengths.
 
@@ -74,6 +76,7 @@ A header and a trailer are records, so all of these hold for them, whatever thei
 - A converted file that has only been touched counts as next month's.
 - A receipt holds until the file's size, time of modification or first 4 KiB change. Given its two
   layouts, `convert` moves nothing, makes no journal and prints its usual line. `status` ignores it.
+- A file with no room for a receipt counts as one that can't have one, and `convert` warns of it.
 - If a further conversion is undone, the file gets its receipt back.
 - To a receipt, as to a journal, a layout with a field renamed is another layout.
 - `lookup` prints the record's bytes as they are, and adds no line ending.

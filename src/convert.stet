@@ -128,6 +128,27 @@ fn open_alone(path: Path, conversion: Conversion) -> io.File {
   file
 }
 
+// The file may be renamed at any moment, so it gets its receipt before it loses its mark.
+fn end(file: io.File, edit log: Journal, conversion: Conversion) {
+  proved require log.state.is_finished()
+  claim never uses files except [
+    files.read,
+    receipt.leave_protected,
+    protection.release,
+    Journal.commit_protection,
+  ]
+  claim before protection.release {
+    receipt.leave_protected(_, _, Receipt(conversion), _) returned _
+  }
+
+  claim if succeeds { log.state == State { ..old log.state, protection: :off } }
+
+  size = log.state.plan.shape.new_file_size()
+  receipt.leave_protected(file, size, Receipt(conversion), log.state.protection)
+  protection.release(file, log.state.protection)
+  log.commit_protection(:off)
+}
+
 // The run may be killed as soon as the journal has gone, so by then something else has to keep the
 // converted records from being taken for old ones.
 fn retire_journal(path: Path, file: io.File, log: Journal, conversion: Conversion) {
@@ -160,8 +181,7 @@ pub fn run(path: Path, conversion: Conversion, batch_size: Width, removes_journa
     resume,
     prepare.begin,
     mover.finish,
-    protection.release,
-    Journal.commit_protection,
+    end,
     retire_journal,
     io.sync_parent,
   ]
@@ -216,11 +236,7 @@ pub fn run(path: Path, conversion: Conversion, batch_size: Width, removes_journa
   }
 
   mover.finish(file, edit log, conversion, batch_size)
-  if not log.state.has_ended() {
-    protection.release(file, log.state.protection)
-    log.commit_protection(:off)
-  }
-
+  if not log.state.has_ended() { end(file, edit log, conversion) }
   if removes_journal {
     retire_journal(path, file, log, conversion) catch io.Error(e) {
       fail failed_removal(path, e.unquoted())

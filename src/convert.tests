@@ -14,6 +14,7 @@ test "with no receipt, the journal stays just if the file would pass for any old
   conversion = Conversion(layout.parse(from), layout.parse(to))
   Fs.write_file("bills", bills)
   count = run("bills", conversion, 100, removes_journal: false)
+  protection.write_attribute(io.open_to_write("bills"), "user.widen.receipt", "")
 
   FileControl.set_attribute.answer_next(:failed(:unsupported))
   if stays {
@@ -26,4 +27,14 @@ test "with no receipt, the journal stays just if the file would pass for any old
   }
 
   expect Fs.files.has("bills.widen") == stays
+}
+
+test "a conversion that keeps its journal succeeds with no receipt" {
+  conversion = Conversion(layout.parse("due amount 2"), layout.parse("due amount 3"))
+  Fs.write_file("bills", "1234")
+  FileControl.set_attribute.answer_next(:done)  // This one is the mark.
+  FileControl.set_attribute.answer_next(:failed(each(:unsupported, :denied, :full, :too_large)))
+  expect run("bills", conversion, 100, removes_journal: false) == 2
+  expect io.read_text("bills") == "012034" and receipt.current(io.open("bills")) is none
+  expect journal.open_to_read("bills")?.state.has_ended() == true
 }

@@ -74,7 +74,7 @@ pub fn undo(path: Path, edit file: io.File, log: Journal) {
   }
 
   if log.state.earlier_receipt is some(earlier) {
-    _ = receipt.leave_protected(file, old_size, earlier, log.state.protection)
+    receipt.leave_protected(file, old_size, earlier, log.state.protection)
   }
 
   protection.release(file, log.state.protection)

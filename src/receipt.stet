@@ -33,8 +33,8 @@ fn describe(file: io.File, stat: io.Stat, receipt: Receipt) -> Text fails io.Err
   if receipt.new_layout is some(checksum) { "{text} {checksum}" } else { text }
 }
 
-// Durably says that the file was converted when it had this `stat`. Returns false if the file
-// system or this user's rights rule that out.
+// Durably says that the file was converted when it had this `stat`. Returns false if there's no
+// room for that, or the file system or this user's rights rule it out.
 pub fn leave(file: io.File, stat: io.Stat, receipt: Receipt) -> Bool fails io.Error {
   claim never uses files except [files.read, FileControl.set_attribute, io.File.sync]
   claim if succeeds and result {
@@ -43,20 +43,30 @@ pub fn leave(file: io.File, stat: io.Stat, receipt: Receipt) -> Bool fails io.Er
   }
 
   text = describe(file, stat, receipt)
-  _ = protection.try_change(() => protection.write_attribute(file, attribute_name, text))
+  _ = protection.try_change(
+    () => protection.write_attribute(file, attribute_name, text)
+  ) catch io.Error { reason: :full | :too_large, .. } {
+    false
+  }
+
   file.sync()
   protection.read_attribute(file, attribute_name) == text.bytes
 }
 
 // Leaves a receipt on a file that's about to be released, so that it never lacks both that and its
 // mark. It gets none if another program has changed its size.
-pub fn leave_protected(file: io.File, own_size: Size, receipt: Receipt, given: Protection) -> Bool
+pub fn leave_protected(file: io.File, own_size: Size, receipt: Receipt, given: Protection)
     fails io.Error {
   claim never uses files except [files.read, protection.let_owner_write, leave]
 
   if given is :read_only(_) { protection.let_owner_write(file) }
   stat = file.stat()
-  stat.size == own_size and leave(file, stat, receipt)
+  if stat.size == own_size and leave(file, stat, receipt) { return }
+
+  // If the file keeps no attribute at all, that was said when it was protected.
+  if protection.is_marked(file) {
+    Log.line("widen: the file can't keep a receipt, so it could be taken for an old one")
+  }
 }
 
 // Returns the file's receipt, unless the file has changed since it got it.

@@ -1,5 +1,5 @@
 import file_details
-import system { FakeDisk, FileTime }
+import system { FakeDisk, FakeLog, FileTime }
 import ./layout
 
 with Fs, Disk, FileInfo, FileControl = FakeDisk.new()
@@ -52,11 +52,22 @@ test "a change to just the time, the size or the first 4 KiB ends a receipt" {
 
 test "a file that can't have a receipt is told from a fault" {
   file = converted_file()
-  FileControl.set_attribute.answer_next(each(:failed(:unsupported), :failed(:denied), :done))
+  FileControl.set_attribute.answer_next(
+    each(:failed(each(:unsupported, :denied, :full, :too_large)), :done)
+  )
   expect not leave(file, file.stat(), Receipt(widening(1, 2)))
 
   FileControl.set_attribute.answer_next(:failed(:other))
   expect leave(file, file.stat(), Receipt(widening(1, 2))) fails io.Error { .. }
   FileInfo.get_attribute.answer_next(:failed(:other))
   expect find(file, widening(1, 2)) fails io.Error { .. }
+}
+
+test "a file that keeps a mark but no receipt is reported" with Log = FakeLog.new() {
+  file = converted_file()
+  given = protection.choose(file)
+  protection.protect(file, given)
+  FileControl.set_attribute.answer_next(:failed(:full))
+  leave_protected(file, 6000, Receipt(widening(1, 2)), given)
+  expect Log.lines == ["widen: the file can't keep a receipt, so it could be taken for an old one"]
 }
