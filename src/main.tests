@@ -2085,3 +2085,29 @@ test "after any fault, a converted file isn't taken for old records under anothe
     expect_known_under_another_name()
   })
 }
+
+// Moves another file to the name `bills`.
+fn move_in(contents: [u8]) {
+  write_file("incoming", contents)
+  rename("incoming", "bills")
+}
+
+test "a run whose file is replaced during its check leaves the next run's journal alone"
+    with scenarios {
+  (bills, command) = ("Ann001250\n", "convert bills two three")
+  with_places(bills, () => {
+    drafted = find_kill(bills, command, () => read_file("bills.widen-draft") is not none)
+    scenarios.remove_file("bills.widen-draft")
+    (first, second) = sim.pause_at_file_operation(
+      drafted - 15,
+      1m,
+      () => run_command(command),
+      _ => {
+        move_in("Bo 000999\n")
+        run_command(command)
+      },
+    )
+    expect first.exit_code == 1 and second?.exit_code == 0 and read_file("bills") == "Bo 009990\n"
+    expect run_command("status bills").stdout == "finished: 1 of 1 record converted\n"
+  })
+}
