@@ -1169,7 +1169,7 @@ fn expect_true_status(outcome: CommandResult) {
   expect outcome.exit_code == 0
   if outcome.stdout.starts_with("finished") {
     expect read_file("bills") == new_bills and current_mode() == bills_mode
-    expect not main_host().run_function(() => protection.is_marked(io.open("bills")))
+    expect not is_marked()
   }
 }
 
@@ -2110,4 +2110,48 @@ test "a run whose file is replaced during its check leaves the next run's journa
     expect first.exit_code == 1 and second?.exit_code == 0 and read_file("bills") == "Bo 009990\n"
     expect run_command("status bills").stdout == "finished: 1 of 1 record converted\n"
   })
+}
+
+fn is_marked() -> Bool {
+  main_host().run_function(() => protection.is_marked(io.open("bills")))
+}
+
+// The second run has a head start, and is then killed or goes on beside the first. If its file has
+// the same records, no sample tells whose a journal is.
+test "wherever a file is replaced, its run and the next one never touch each other's journal"
+    with scenarios {
+  set_time_limit(120s)
+  (corrected, converted) = each(("efgh", "e f g h "), ("abcd", "a b c d "))
+  (head_start, is_killed) = (1ms * each(20, 45, 55, 65, 80, 100, 1000), each(false, true))
+  with_letters(
+    () => for operation in 1..1000 {
+      start_afresh("abcd")
+      (first, paused) = sim.pause_at_file_operation(
+        operation,
+        1m,
+        () => run_command(convert_and_remove),
+        _ => {
+          first_journal = if is_marked() { scenarios.read_file_bytes("bills.widen") } else { none }
+          was_checking = read_file("bills") == "abcd" and not has_journal()
+          move_in(corrected)
+          second = scenarios.start_command(convert_bills)
+          if second.wait_for_exit(head_start) is none and is_killed { second.signal(:kill) }
+          if first_journal is not none {
+            expect scenarios.read_file_bytes("bills.widen") == first_journal
+          }
+
+          (second, was_checking)
+        },
+      )
+      (second, was_checking) = paused else break
+      if second.wait_for_exit(1m) == 0 {
+        expect run_command("status bills").stdout.starts_with("finished")
+      }
+
+      if was_checking { expect first.exit_code != 0 }
+      if was_checking or is_marked() or read_file("bills") != corrected {
+        expect run_command(convert_bills) == letters_converted and read_file("bills") == converted
+      }
+    }
+  )
 }

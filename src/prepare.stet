@@ -127,6 +127,9 @@ pub fn begin(path: Path, edit file: io.File, conversion: Conversion, batch_size:
     protection.protect returned _ and protection.release never called
   }
 
+  // The only journal that it removes is one that it has made.
+  claim before journal.remove(_) { journal.create returned _ }
+
   // A conversion never goes ahead with its journal removed.
   claim if succeeds { journal.remove never called }
 
