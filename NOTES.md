@@ -23,6 +23,8 @@ None.
 11. The converted file has the same bytes and permissions with `--remove-journal` as without it.
 12. Where receipts are kept, an unchanged converted file is never taken for old records, whatever
     its name and wherever the run was killed.
+13. No run writes one file's records into another, or removes or changes another conversion's
+    journal.
 
 A header and a trailer are records, so all of these hold for them, whatever their lengths.
 
@@ -57,7 +59,9 @@ A header and a trailer are records, so all of these hold for them, whatever thei
 - A record that's changed so that it no longer fits stops the conversion until it's mended.
 - Anything at the journal's name that can't be read, such as a dangling link, stops every command.
 - `FILE.widen-draft` is the program's own name, and a new conversion or `--remove-journal` removes
-  a file that has it.
+  a file that has it, unless another run is writing that.
+- A run whose file is renamed or replaced before the space is reserved exits with 1, and leaves the
+  file as it was. While a run has a journal, another file at that name can't be converted.
 - A resume may use a smaller batch than the conversion began with, but not a larger one, and a batch
   that's already in the journal moves whole. If no record could have moved yet, a resume starts over,
   with a new check, during which the file is as it was and has no protection.

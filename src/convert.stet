@@ -1,6 +1,7 @@
 // The convert command.
 import io
 import ./amount { Width }
+import ./disk
 import ./fingerprint
 import ./geometry
 import ./journal { Journal, State }
@@ -41,6 +42,7 @@ fn resume(path: Path, edit file: io.File, conversion: Conversion) -> Journal? {
   }
 
   var log = try journal.open_to_write(path)
+  if not disk.has_name(file, path) { fail Refusal.lost_name }
   fingerprint.verify(log.state, file, conversion)
   if log.state.stage is :reserving {
     prepare.undo(path, edit file, log)
@@ -153,7 +155,7 @@ fn end(file: io.File, edit log: Journal, conversion: Conversion) {
 // converted records from being taken for old ones.
 fn retire_journal(path: Path, file: io.File, log: Journal, conversion: Conversion) {
   proved require log.state.has_ended()
-  claim never uses files except [files.read, receipt.leave, journal.remove]
+  claim never uses files except [files.read, receipt.leave, journal.remove_draft, journal.remove]
   claim before journal.remove(_) {
     fingerprint.verify(log.state, _, conversion) returned _
       and (receipt.leave(_, _, Receipt(conversion)) returned true
@@ -168,9 +170,9 @@ fn retire_journal(path: Path, file: io.File, log: Journal, conversion: Conversio
     fail failed_removal(path, "the file can't keep a receipt, and could be taken for an old one")
   }
 
-  // If another file has taken the name, the journal beside it may be another conversion's.
+  journal.remove_draft(path)
   if io.stat(path) != converted { fail Refusal.changed_since_finished }
-  journal.remove(path)
+  journal.remove(path, log)
 }
 
 // Returns the number of records.

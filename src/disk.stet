@@ -10,6 +10,11 @@ pub fn set_size(edit buffer: List<u8>, size: Size) {
   buffer.truncate(size)
 }
 
+pub fn has_name(file: io.File, path: Path) -> Bool fails io.Error {
+  own = file.stat()
+  io.stat(path) is some(named) and named.is_same_file(own)
+}
+
 // Fills `buffer` from a part of the file that's known to exist.
 pub fn read_into(file: io.File, at: Int, edit buffer: [u8]) fails io.Error {
   if file.read_at(at, edit buffer) != buffer.size { fail file.error(:changed) }

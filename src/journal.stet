@@ -8,6 +8,9 @@
 //
 // Both copies are durable before anything relies on a new state. So whichever one survives a torn
 // write or later damage, it's safe to go on from there.
+//
+// If the records' file is replaced, two runs can each have locked a file of that name. So a run
+// also locks a journal, or its draft, before it changes, renames or removes it.
 import bytes { Bytes }
 import file_details
 import io
@@ -116,7 +119,7 @@ fn marked_since(records: Path) -> FileTime? fails io.Error {
   if protection.is_marked(file) { file_details.metadata_of(file).changed } else { none }
 }
 
-fn open_with(records: Path, open: fn(Path) -> io.File fails io.Error) -> Journal? {
+fn open_with(records: Path, open: fn(Path) -> io.File fails io.Error | Refusal) -> Journal? {
   path = path_beside(records)
   var previous: FileTime? = none
   loop {
@@ -144,36 +147,84 @@ pub fn open_to_read(records: Path) -> Journal? {
   open_with(records, path => file_details.open_regular_file(path))
 }
 
-// The caller has to hold the records' lock, as it does for `create` and `remove`.
+// Locks a journal or a draft. Returns false if another run has it, or has just taken its name away.
+fn take_over(file: io.File, path: Path) -> Bool fails io.Error {
+  claim if succeeds and result {
+    any io.File.lock(locked, _, shared) returned _ { locked.name == file.name and not shared }
+  }
+
+  file.lock(wait: 0s) catch io.Error { reason: :busy, .. } { return false }
+  disk.has_name(file, path)
+}
+
+// The caller has to hold the records' lock, as it does for `create`.
 pub fn open_to_write(records: Path) -> Journal? {
-  open_with(records, path => io.open_to_write(path, create: false))
+  open_with(records, path => {
+    file = io.open_to_write(path, create: false)
+    if not take_over(file, path) { fail Refusal.journal_in_use }
+    file
+  })
 }
 
 // The journal only gets its name once it's whole. It has the same permissions as the records. Any
-// earlier draft has to be removed first.
+// earlier draft has to be removed first. If this fails, it removes what it has made.
 pub fn create(records: Path, state: State) -> Journal {
   claim if succeeds { result.state == state }
+  claim before io.remove(removed) { disk.has_name(_, removed) returned true }
   claim before io.rename_new(_, _) {
-    disk.reserve(_, 0, state.plan.journal_size()) returned _
+    take_over returned true
+      and disk.reserve(_, 0, state.plan.journal_size()) returned _
       and after io.File.write_at(_, _, _) returned _ { io.File.sync returned _ }
   }
 
-  draft = draft_beside(records)
-  file = io.create_new(draft, replacing: records)
-  disk.reserve(file, 0, state.plan.journal_size())
-  for at in [0, copy_size] { file.write_at(at, encode(state)) }
-  file.sync()
-  io.rename_new(draft, path_beside(records))
-  Journal { file: io.open_to_write(path_beside(records), create: false), state, trusted_copy: 0 }
+  (draft, path) = (draft_beside(records), path_beside(records))
+  file = io.create_new(draft, replacing: records) catch e { fail refusal_to_create(e) }
+  {
+    if not take_over(file, draft) { fail Refusal.in_use }
+    disk.reserve(file, 0, state.plan.journal_size())
+    for at in [0, copy_size] { file.write_at(at, encode(state)) }
+    file.sync()
+    io.rename_new(draft, path)
+  } catch io.Error(e) {
+    for name in [draft, path] {
+      if disk.has_name(file, name) { io.remove(name) }
+    }
+
+    fail refusal_to_create(e)
+  }
+
+  Journal { file: io.File.of(file.into_handle(), path.display()), state, trusted_copy: 0 }
 }
 
+fn refusal_to_create(cause: io.Error) -> Refusal {
+  if cause.reason is :exists { :in_use } else { :no_space(cause.unquoted()) }
+}
+
+// Removes whatever has the draft's name, unless another run is writing it.
 pub fn remove_draft(records: Path) fails io.Error {
-  io.remove(draft_beside(records), durable: false)
+  path = draft_beside(records)
+  found = io.stat_no_follow(path) else return
+  var draft: io.File? = none
+  if found.kind is :file {
+    draft = some(io.open_to_write(path, create: false)) catch e {
+      match e.reason {
+        :missing => return
+        :denied => none
+        else => fail e
+      }
+    }
+  }
+
+  if draft is some(file) and not take_over(file, path) { return }
+  io.remove(path, durable: false)
 }
 
-pub fn remove(records: Path) fails io.Error {
-  remove_draft(records)
-  io.remove(path_beside(records))
+// If the journal was removed by hand, its name may be another run's by now.
+pub fn remove(records: Path, own: Journal) fails io.Error {
+  claim before io.remove(removed) { disk.has_name(_, removed) returned true }
+
+  path = path_beside(records)
+  if disk.has_name(own.file, path) { io.remove(path) }
 }
 
 pub fn Journal.commit(edit self, state: State) fails io.Error {

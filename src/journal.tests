@@ -26,6 +26,7 @@ fn state_at(pending: Size, journaled: Size = 0, batch_checksum: u64 = 0) -> Stat
 }
 
 fn reopened() -> Journal { open_to_write("bills") else panic("the journal was created") }
+fn read_back() -> Journal { open_to_read("bills") else panic("the journal was created") }
 
 fn damage(at: Int) { Fs.files["bills.widen"][at] ^= 1 }
 
@@ -35,7 +36,7 @@ test "a state and its batch outlast a power cut" {
   state = state_at(4, 2, journal.write_batch("ccdd"))
   journal.commit(state)
   Disk.restart(each(0..10))
-  expect reopened().state == state and reopened().read_batch() == "ccdd".bytes
+  expect read_back().state == state and read_back().read_batch() == "ccdd".bytes
 }
 
 test "a commit that's cut short leaves the old state or the new, even with one copy damaged" {
@@ -46,20 +47,21 @@ test "a commit that's cut short leaves the old state or the new, even with one c
   Disk.power_loss_after = each(0..4)
   journal.commit(state_at(2)) catch _ {}
   Disk.restart(each(0..10))
-  expect reopened().state.progress.pending is 4 | 2
+  expect read_back().state.progress.pending is 4 | 2
 }
 
 test "damage to one copy never brings back an older state" {
   var journal = create("bills", state_at(4))
   journal.commit(state_at(2))
   damage(each(0, copy_size) + each(0..encode(state_at(2)).size))
-  expect reopened().state == state_at(2)
+  expect read_back().state == state_at(2)
 }
 
 test "damage to the batch, or to both copies, is reported" {
   var journal = create("bills", state_at(4))
   journal.commit(state_at(4, 2, journal.write_batch("ccdd")))
   damage(batch_start + 3)
+  _ = take journal
   expect reopened().read_batch() fails Refusal(:damaged_journal("bills.widen"))
   damage(30)
   damage(copy_size + 30)
@@ -78,7 +80,7 @@ test "a write that stops halfway doesn't spoil the only good copy" {
   var journal = reopened()
   Fs.failing_changes = [each(0..4)]
   expect journal.commit(state_at(2)) fails io.Error { .. }
-  expect reopened().state.progress.pending is 4 | 2
+  expect read_back().state.progress.pending is 4 | 2
 }
 
 test "a damaged copy is rewritten before the good one is touched" {
@@ -94,5 +96,25 @@ test "a damaged copy is rewritten before the good one is touched" {
 test "a reader that finds neither copy whole looks again, in case they were being written" {
   _ = create("bills", state_at(4))
   Disk.read_at.answer_next(:ok(batch_start))  // This read leaves its buffer unfilled.
-  expect reopened().state == state_at(4)
+  expect read_back().state == state_at(4)
+}
+
+test "a journal or a draft that another run has is left alone" {
+  draft = io.open_to_write("bills.widen-draft")
+  draft.lock()
+  remove_draft("bills")
+  expect create("bills", state_at(4)) fails Refusal(:in_use)
+  expect Fs.files.has("bills.widen-draft")
+  draft.unlock()
+  remove_draft("bills")
+
+  first = create("bills", state_at(4))
+  expect open_to_write("bills") fails Refusal(:journal_in_use)
+  expect create("bills", state_at(2)) fails Refusal(:in_use)
+  expect read_back().state == state_at(4) and not Fs.files.has("bills.widen-draft")
+
+  io.remove("bills.widen")
+  _ = create("bills", state_at(2))
+  remove("bills", first)
+  expect read_back().state == state_at(2)
 }

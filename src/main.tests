@@ -489,7 +489,7 @@ test "a record that's spoiled after the check stops the conversion until it's me
 // The change keeps the file's size, so only its time of modification gives it away.
 test "a record that's spoiled before the journal is made stops the conversion from starting"
     with scenarios {
-  operation = each(1..=50)
+  operation = each(1..=60)
   spoiled = old_bills.replace("Ann00125", "Ann0x125")
   with_bills(old_bills, () => {
     (outcome, was_in_time) = sim.pause_at_file_operation(
@@ -501,7 +501,7 @@ test "a record that's spoiled before the journal is made stops the conversion fr
         read_file("bills.widen") is none
       },
     )
-    if operation == 50 { expect was_in_time == false }  // So no operation was left out.
+    if operation == 60 { expect was_in_time == false }  // So no operation was left out.
     if was_in_time == false { return }
 
     expect outcome.exit_code != 0
@@ -667,7 +667,7 @@ fn change_at(operation: Int, bills: Str, log: [u8]?) {
       write_file("bills", bills)
       match log {
         some(contents) => write_file("bills.widen", contents)
-        none => main_host().run_function(() => journal.remove("bills"))
+        none => main_host().run_function(() => io.remove("bills.widen"))
       }
 
       changed.wake_all()
@@ -1618,7 +1618,7 @@ test "a file with a receipt isn't converted again, and is looked up as it is" wi
     main_host().run_function(() => {
       file = io.open_to_write("bills")
       expect receipt.leave(file, file.stat(), receipt.Receipt(read_conversion("old", "new")))
-      journal.remove("bills")
+      io.remove("bills.widen")
     })
 
     expect run_command(convert_bills) == letters_converted
@@ -1849,7 +1849,8 @@ test "status finds no mismatch when the journal is removed under it" with scenar
 }
 
 // Linux has no call that looks at one file and removes another in one step, so this ends just short
-// of the removal's own three operations: on the draft, the folder and the journal.
+// of the removal's own four operations: two that compare the journal with its name, and one each
+// on the folder and the journal.
 test "a journal stays if the file is added to, or another takes its name, before the removal"
     with scenarios {
   set_time_limit(120s)
@@ -1857,7 +1858,7 @@ test "a journal stays if the file is added to, or another takes its name, before
   with_letters(() => {
     first = find_kill("abcd", convert_and_remove, () => bills_contain("a b c d "))
     removed = find_kill("abcd", convert_and_remove, () => bills_contain("a ") and not has_journal())
-    for operation in first..removed - 3 {
+    for operation in first..removed - 4 {
       start_afresh("abcd")
       (outcome, _) = sim.pause_at_file_operation(
         operation,
@@ -2116,6 +2117,14 @@ fn is_marked() -> Bool {
   main_host().run_function(() => protection.is_marked(io.open("bills")))
 }
 
+// What the first of two runs had done when its file was replaced.
+type Reached = nothing | check | journal
+
+fn reached() -> Reached {
+  if has_journal() or read_file("bills") != "abcd" { return :journal }
+  if lock_to_read(0, 1) is none { :check } else { :nothing }
+}
+
 // The second run has a head start, and is then killed or goes on beside the first. If its file has
 // the same records, no sample tells whose a journal is.
 test "wherever a file is replaced, its run and the next one never touch each other's journal"
@@ -2123,35 +2132,29 @@ test "wherever a file is replaced, its run and the next one never touch each oth
   set_time_limit(120s)
   (corrected, converted) = each(("efgh", "e f g h "), ("abcd", "a b c d "))
   (head_start, is_killed) = (1ms * each(20, 45, 55, 65, 80, 100, 1000), each(false, true))
-  with_letters(
-    () => for operation in 1..1000 {
+  with_letters(() => {
+    for operation in 1..1000 {
       start_afresh("abcd")
       (first, paused) = sim.pause_at_file_operation(
         operation,
         1m,
         () => run_command(convert_and_remove),
         _ => {
-          first_journal = if is_marked() { scenarios.read_file_bytes("bills.widen") } else { none }
-          was_checking = read_file("bills") == "abcd" and not has_journal()
+          (stage, was_needed) = (reached(), is_marked())
+          log = scenarios.read_file_bytes("bills.widen")
           move_in(corrected)
           second = scenarios.start_command(convert_bills)
           if second.wait_for_exit(head_start) is none and is_killed { second.signal(:kill) }
-          if first_journal is not none {
-            expect scenarios.read_file_bytes("bills.widen") == first_journal
-          }
-
-          (second, was_checking)
+          if was_needed { expect scenarios.read_file_bytes("bills.widen") == log }
+          (second, stage)
         },
       )
-      (second, was_checking) = paused else break
-      if second.wait_for_exit(1m) == 0 {
-        expect run_command("status bills").stdout.starts_with("finished")
-      }
-
-      if was_checking { expect first.exit_code != 0 }
-      if was_checking or is_marked() or read_file("bills") != corrected {
+      (second, stage) = paused else break
+      if second.wait_for_exit(1m) == 0 and stage is not :nothing { expect has_journal() }
+      if stage is :check { expect first.exit_code == 1 }
+      if stage is not :journal or is_marked() or read_file("bills") != corrected {
         expect run_command(convert_bills) == letters_converted and read_file("bills") == converted
       }
     }
-  )
+  })
 }

@@ -78,7 +78,7 @@ pub fn undo(path: Path, edit file: io.File, log: Journal) {
   }
 
   protection.release(file, log.state.protection)
-  journal.remove(path)
+  journal.remove(path, log)
 }
 
 // Returns a journal in the stage `reserving`, once all of the space is reserved.
@@ -163,9 +163,12 @@ pub fn begin(path: Path, edit file: io.File, conversion: Conversion, batch_size:
     earlier_receipt: receipt.current(file),
   }
 
-  log = journal.create(path, state) catch io.Error(e) {
-    journal.remove(path)
-    fail Refusal.no_space(e.unquoted())
+  // The check takes a while, and the journal's name belongs to whichever file has this one now.
+  if not disk.has_name(file, path) { fail Refusal.lost_name }
+  log = journal.create(path, state)
+  if not disk.has_name(file, path) {
+    journal.remove(path, log)
+    fail Refusal.lost_name
   }
 
   protection.protect(file, log.state.protection) catch e {
@@ -176,7 +179,7 @@ pub fn begin(path: Path, edit file: io.File, conversion: Conversion, batch_size:
   // All that takes a while, and what was written meanwhile hasn't been checked.
   if file.stat() != checked {
     protection.release(file, log.state.protection)
-    journal.remove(path)
+    journal.remove(path, log)
     fail file.error(:changed)
   }
 

@@ -17,6 +17,8 @@ pub type Refusal =
   | no_such_record(count: Int)
   | no_space(reason: Text)
   | in_use
+  | journal_in_use
+  | lost_name
   | other_names
   | already_begun
   | already_converted
@@ -40,6 +42,8 @@ pub Refusal is Shown {
       :no_such_record(count) => "the file has only {count.with_noun("record", "records")}"
       :no_space(reason) => "the space can't be reserved: {reason}"
       :in_use => "the file is in use by another conversion or another program"
+      :journal_in_use => "the file doesn't match its journal, which is in use by another conversion"
+      :lost_name => "the file was renamed or replaced as this run was starting"
       :other_names =>
         "the file is a symbolic link or has other hard links, which could hide its journal"
       :already_begun => "the file's conversion has already begun"
