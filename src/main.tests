@@ -2158,3 +2158,21 @@ test "wherever a file is replaced, its run and the next one never touch each oth
     }
   })
 }
+
+fn expect_mismatch(layouts: Str) {
+  for command in ["status bills", "lookup bills {layouts} 1", "convert bills {layouts}"] {
+    expect_harmless_refusal(command, "doesn't match its journal")
+  }
+}
+
+test "a resume doesn't put the journal's records in a corrected file" with scenarios {
+  (ann, bo) = ("Ann001250\n", "Bo 000999\n")
+  (bills, corrected) =
+    each((ann.repeat(2), bo.repeat(2)), (ann.repeat(3000), ann.repeat(2999) + bo))
+  with_places(bills, () => {
+    command = "convert bills two three --batch-bytes 10000"
+    kill_when(bills, command: command, () => bills_contain("Ann012500"))
+    move_in(corrected)
+    expect_mismatch("two three")
+  })
+}
