@@ -2176,3 +2176,71 @@ test "a resume doesn't put the journal's records in a corrected file" with scena
     expect_mismatch("two three")
   })
 }
+
+// Tries records that grow, records that keep their size, and a header and a trailer. The scene is
+// given each stop that leaves a batch in the journal, and the converted file.
+fn with_each_journaled_stop(scene: fn(Snapshot, Str)) {
+  same_size = old_layout.replace("floating", "floating pad=spaces")
+  (from, to, bills): (Str, Str, Str) = each(
+    (old_layout, new_layout, old_bills),
+    (old_layout, same_size[..], old_bills),
+    (old_kinds, new_kinds, old_mixed),
+  )
+  with_bills(bills, () => {
+    write_file("old", from)
+    write_file("new", to)
+    snapshots = snapshots_of(convert_bills)
+    converted = read_file("bills") else ""
+    for snapshot in snapshots {
+      write_file("bills.widen", snapshot.log)
+      if journal_state().progress.journaled > 0 { scene(snapshot, converted) }
+    }
+  })
+}
+
+test "a file that differs in any byte of a journaled record is refused, and an exact copy resumes"
+    with scenarios {
+  set_time_limit(120s)
+  with_each_journaled_stop((snapshot, converted) => {
+    journal.State { plan, progress, .. } = journal_state()
+    for at in plan.shape.from.start(progress.first_journaled())..plan.shape.to.start(
+      progress.pending
+    ) {
+      move_in("{snapshot.bills[..at]}8{snapshot.bills[at + 1..]}")
+      expect_mismatch("old new")
+    }
+
+    move_in(snapshot.bills)
+    expect run_command("status bills").exit_code == 0
+    expect_lookups(lines_of(converted))
+    expect_to_finish(converted)
+  })
+}
+
+test "after any fault, an exact copy of a file of many blocks resumes" with scenarios {
+  set_time_limit(120s)
+  command = "convert bills old new --batch-bytes 6000"
+  with_bills(old_bills.repeat(200), () => {
+    _ = simulate(() => run_command(command))
+    move_in(scenarios.read_file_bytes("bills") else [])
+    expect run_command("status bills").exit_code == 0 and look_up(1) == new_bill(1)
+    expect run_command(command).exit_code == 0 and read_file("bills") == new_bills.repeat(200)
+  })
+}
+
+// Converting changes none of the bytes that the journal samples.
+test "an unfinished journal doesn't make another, converted file pass for old records"
+    with scenarios {
+  set_time_limit(120s)
+  zeros = "Ann000000\n".repeat(1000)
+  command = "convert bills two three --batch-bytes 5000"
+  with_places("{zeros}Bo 000012\n{zeros}", () => {
+    logs = Set.of(snapshots_of(command).map(snapshot => snapshot.log))
+    start_afresh("{zeros}Cy 000034\n{zeros}")
+    expect run_command(command).exit_code == 0
+    for log in logs {
+      write_file("bills.widen", log)
+      if not journal_state().is_finished() { expect_mismatch("two three") }
+    }
+  })
+}
