@@ -7,6 +7,7 @@ import ./journal { Samples, State }
 import ./layout { Kind, Layout }
 import ./moves { Progress, Shape }
 import ./protection
+import ./receipt
 import ./record { Conversion }
 import ./refusal { Refusal }
 
@@ -130,6 +131,14 @@ pub fn verify(state: State, file: io.File, conversion: Conversion) {
   verify_file(state, file)
 }
 
+// Returns true if the file's receipt is from a conversion that this one knows nothing of. A journal
+// from an earlier version doesn't say which receipt its file had, so that version's are let be.
+fn has_other_receipt(state: State, file: io.File) -> Bool fails io.Error {
+  if protection.is_marked(file) { return false }
+  found = receipt.current(file)
+  found?.new_layout is not none and found != state.earlier_receipt
+}
+
 // Fails unless the state describes this file.
 pub fn verify_file(state: State, file: io.File) {
   claim never uses files except [files.read]
@@ -154,6 +163,7 @@ pub fn verify_file(state: State, file: io.File) {
 
   // This journal's own file has lost its mark, so a marked one is another conversion's.
   if state.has_ended() and protection.is_marked(file) { fail Refusal.changed_since_finished }
+  if not state.is_finished() and has_other_receipt(state, file) { fail Refusal.other_file }
 
   shape = state.plan.shape
   least_size = if state.stage is :reserving { shape.old_file_size() } else { shape.new_file_size() }
