@@ -3,7 +3,7 @@ import io
 import xxh
 import ./disk
 import ./geometry { Geometry }
-import ./journal { Samples, State }
+import ./journal { Plan, Samples, State }
 import ./layout { Kind, Layout }
 import ./moves { Progress, Shape }
 import ./protection
@@ -44,6 +44,10 @@ pub fn layout_checksum(layout: Layout) -> u64 { xxh.xxh64(describe(layout)) }
 
 pub fn layouts_checksum(conversion: Conversion) -> u64 {
   xxh.xxh64(describe(conversion.from) + describe(conversion.to))
+}
+
+pub fn has_layouts(plan: Plan, conversion: Conversion) -> Bool {
+  plan.layouts_checksum == layouts_checksum(conversion) and plan.shape.is_for(conversion)
 }
 
 fn unmoved_size(shape: Shape, progress: Progress) -> Int {
@@ -123,11 +127,7 @@ pub fn verify(state: State, file: io.File, conversion: Conversion) {
     any verify_file(matched, to) returned _ { matched == state and to.name == file.name }
   }
 
-  plan = state.plan
-  if plan.layouts_checksum != layouts_checksum(conversion) or not plan.shape.is_for(conversion) {
-    fail Refusal.other_layouts
-  }
-
+  if not has_layouts(state.plan, conversion) { fail Refusal.other_layouts }
   verify_file(state, file)
 }
 

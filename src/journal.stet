@@ -5,6 +5,7 @@
 //     0     the state
 //     4096  a second copy of the state
 //     8192  the batch
+//     then  the two layouts
 //
 // Both copies are durable before anything relies on a new state. So whichever one survives a torn
 // write or later damage, it's safe to go on from there.
@@ -18,9 +19,12 @@ import system { FileTime }
 import xxh
 import ./amount { Width }
 import ./disk
+import ./fingerprint
+import ./layout { Layout }
 import ./moves { Progress, Shape }
 import ./protection { Protection }
 import ./receipt { Receipt }
+import ./record { Conversion }
 import ./refusal { Refusal }
 
 const copy_size = 4096
@@ -28,7 +32,13 @@ const batch_start = 2 * copy_size
 const magic = "widen journal 1\n"
 
 // What's fixed when a conversion begins. `capacity` is the most records that a batch can have.
-pub data Plan { layouts_checksum: u64, shape: Shape, capacity: Width }
+pub data Plan {
+  layouts_checksum: u64,
+  shape: Shape,
+  capacity: Width,
+  old_layout_size: Size = 0,  // of its text in the journal
+  new_layout_size: Size = 0,
+}
 
 // No record moves until the stage is `moving`, which lasts once the last one has moved.
 pub type Stage = reserving | moving
@@ -65,7 +75,9 @@ pub fn State.is_finished(self) -> Bool { @stage is :moving and @progress.pending
 // True once the file has been released too, so that no further run is needed.
 pub fn State.has_ended(self) -> Bool { @is_finished() and @protection is :off }
 
-pub fn Plan.journal_size(self) -> Size {
+pub fn Plan.journal_size(self) -> Size { @layouts_start() + @old_layout_size + @new_layout_size }
+
+fn Plan.layouts_start(self) -> Size {
   sizes = @shape.from.sizes
   batch_start + max(@capacity * sizes.body, max(sizes.header, sizes.trailer))
 }
@@ -168,7 +180,7 @@ pub fn open_to_write(records: Path) -> Journal? {
 
 // The journal only gets its name once it's whole. It has the same permissions as the records. Any
 // earlier draft has to be removed first. If this fails, it removes what it has made.
-pub fn create(records: Path, state: State) -> Journal {
+pub fn create(records: Path, state: State, layouts: Str) -> Journal {
   claim if succeeds { result.state == state }
   claim before io.remove(removed) { disk.has_name(_, removed) returned true }
   claim before io.rename_new(_, _) {
@@ -183,6 +195,7 @@ pub fn create(records: Path, state: State) -> Journal {
     if not take_over(file, draft) { fail Refusal.in_use }
     disk.reserve(file, 0, state.plan.journal_size())
     for at in [0, copy_size] { file.write_at(at, encode(state)) }
+    file.write_at(state.plan.layouts_start(), layouts)
     file.sync()
     io.rename_new(draft, path)
   } catch io.Error(e) {
@@ -296,6 +309,20 @@ pub fn Journal.read_batch(self) -> List<u8> {
   }
 
   fail Refusal.damaged_journal(@file.name)
+}
+
+fn Journal.read_layout(self, at: Int, size: Size) -> Layout? fails io.Error {
+  text = try @file.read_exact(at, size)
+  layout.parse(try text.utf8()) catch _ { return none }
+}
+
+// Returns none if the journal has no layouts, or they've been damaged.
+pub fn Journal.read_conversion(self) -> Conversion? fails io.Error {
+  plan = @state.plan
+  from = try @read_layout(plan.layouts_start(), plan.old_layout_size)
+  to = try @read_layout(plan.layouts_start() + plan.old_layout_size, plan.new_layout_size)
+  conversion = Conversion(from, to) catch _ { return none }
+  if fingerprint.has_layouts(plan, conversion) { conversion } else { none }
 }
 
 // Gives back the batch's space. The state stays, so that the file can't be converted a second time.

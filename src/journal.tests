@@ -9,15 +9,25 @@ fn disk_with_records() -> FakeDisk {
 
 with Fs, Disk, FileInfo, FileControl = disk_with_records()
 
-const plan = Plan {
-  layouts_checksum: 7,
-  shape: Shape(4, Sizes { body: 2 }, Sizes { body: 3 }),
-  capacity: 2,
+const layouts = "id text 2" + "id  text 3"
+
+fn widening() -> Conversion {
+  Conversion(layout.parse("id text 2"), layout.parse("id text 3"))
+}
+
+fn plan() -> Plan {
+  Plan {
+    layouts_checksum: fingerprint.layouts_checksum(widening()),
+    shape: Shape(4, Sizes { body: 2 }, Sizes { body: 3 }),
+    capacity: 2,
+    old_layout_size: 9,
+    new_layout_size: 10,
+  }
 }
 
 fn state_at(pending: Size, journaled: Size = 0, batch_checksum: u64 = 0) -> State {
   State {
-    plan,
+    plan: plan(),
     stage: :moving,
     progress: Progress { pending, journaled },
     batch_checksum,
@@ -32,7 +42,7 @@ fn damage(at: Int) { Fs.files["bills.widen"][at] ^= 1 }
 
 test "a state and its batch outlast a power cut" {
   expect open_to_read("bills") is none
-  var journal = create("bills", state_at(4))
+  var journal = create("bills", state_at(4), layouts)
   state = state_at(4, 2, journal.write_batch("ccdd"))
   journal.commit(state)
   Disk.restart(each(0..10))
@@ -40,7 +50,7 @@ test "a state and its batch outlast a power cut" {
 }
 
 test "a commit that's cut short leaves the old state or the new, even with one copy damaged" {
-  _ = create("bills", state_at(4))
+  _ = create("bills", state_at(4), layouts)
   if each(none, some(20), some(copy_size + 20)) is some(at) { damage(at) }
   var journal = reopened()
   Disk.garbles_torn_writes = true
@@ -51,14 +61,14 @@ test "a commit that's cut short leaves the old state or the new, even with one c
 }
 
 test "damage to one copy never brings back an older state" {
-  var journal = create("bills", state_at(4))
+  var journal = create("bills", state_at(4), layouts)
   journal.commit(state_at(2))
   damage(each(0, copy_size) + each(0..encode(state_at(2)).size))
   expect read_back().state == state_at(2)
 }
 
 test "damage to the batch, or to both copies, is reported" {
-  var journal = create("bills", state_at(4))
+  var journal = create("bills", state_at(4), layouts)
   journal.commit(state_at(4, 2, journal.write_batch("ccdd")))
   damage(batch_start + 3)
   _ = take journal
@@ -70,12 +80,12 @@ test "damage to the batch, or to both copies, is reported" {
 
 test "the journal is as private as the records" {
   file_details.chmod("bills", 0o600)
-  _ = create("bills", state_at(4))
+  _ = create("bills", state_at(4), layouts)
   expect file_details.metadata("bills.widen", follow: false)?.mode == 0o600
 }
 
 test "a write that stops halfway doesn't spoil the only good copy" {
-  _ = create("bills", state_at(4))
+  _ = create("bills", state_at(4), layouts)
   damage(each(0, copy_size) + encode(state_at(4)).size - 1)
   var journal = reopened()
   Fs.failing_changes = [each(0..4)]
@@ -84,7 +94,7 @@ test "a write that stops halfway doesn't spoil the only good copy" {
 }
 
 test "a damaged copy is rewritten before the good one is touched" {
-  _ = create("bills", state_at(4))
+  _ = create("bills", state_at(4), layouts)
   damaged = each(0, copy_size)
   damage(damaged)
   var journal = reopened()
@@ -94,7 +104,7 @@ test "a damaged copy is rewritten before the good one is touched" {
 }
 
 test "a reader that finds neither copy whole looks again, in case they were being written" {
-  _ = create("bills", state_at(4))
+  _ = create("bills", state_at(4), layouts)
   Disk.read_at.answer_next(:ok(batch_start))  // This read leaves its buffer unfilled.
   expect read_back().state == state_at(4)
 }
@@ -103,18 +113,25 @@ test "a journal or a draft that another run has is left alone" {
   draft = io.open_to_write("bills.widen-draft")
   draft.lock()
   remove_draft("bills")
-  expect create("bills", state_at(4)) fails Refusal(:in_use)
+  expect create("bills", state_at(4), layouts) fails Refusal(:in_use)
   expect Fs.files.has("bills.widen-draft")
   draft.unlock()
   remove_draft("bills")
 
-  first = create("bills", state_at(4))
+  first = create("bills", state_at(4), layouts)
   expect open_to_write("bills") fails Refusal(:journal_in_use)
-  expect create("bills", state_at(2)) fails Refusal(:in_use)
+  expect create("bills", state_at(2), layouts) fails Refusal(:in_use)
   expect read_back().state == state_at(4) and not Fs.files.has("bills.widen-draft")
 
   io.remove("bills.widen")
-  _ = create("bills", state_at(2))
+  _ = create("bills", state_at(2), layouts)
   remove("bills", first)
   expect read_back().state == state_at(2)
+}
+
+test "the layouts can be read back beside a full batch, unless they're damaged" {
+  _ = create("bills", state_at(4), layouts).write_batch("ccdd")
+  expect read_back().read_conversion()?.to.source == "id  text 3"
+  damage(batch_start + 4 + each(0..layouts.size))
+  expect read_back().read_conversion() is none
 }

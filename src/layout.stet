@@ -26,11 +26,12 @@ pub type Kind {
 }
   claim tile(@fields, @tag.size, @size - @ending.bytes.size)
 
-// A layout that names no kinds has one, whose name is empty.
+// A layout that names no kinds has one, whose name is empty. `source` is the text that was parsed.
 pub type Layout {
   pub readonly kinds: List<Kind>,
   pub readonly sizes: Sizes,
   pub readonly controls: List<Control>,
+  pub readonly source: Text,
 }
   claim every kind in @kinds { kind.size == @sizes.of(kind.section) }
   claim every section: Section {
@@ -286,5 +287,10 @@ pub fn parse(text: Str) -> Layout fails Invalid {
   if kinds.is_empty() { fail Invalid { line_number, mistake: :no_fields } }
   body = Width.of(size_in(kinds, :body)) else fail Invalid { line_number, mistake: :no_body }
   sizes = Sizes { header: size_in(kinds, :header), body, trailer: size_in(kinds, :trailer) }
-  Layout { kinds, sizes, controls: draft.controls.map(pending => pending.finish(kinds)) }
+  Layout {
+    kinds,
+    sizes,
+    controls: draft.controls.map(pending => pending.finish(kinds)),
+    source: text,
+  }
 }

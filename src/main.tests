@@ -148,14 +148,17 @@ test "one record that won't fit stops the conversion from starting" with scenari
   })
 }
 
+// The records grow by 32 bytes. The journal has its state, a batch of 18 bytes and the layouts.
+const needed_bytes = 32 + 8192 + 18 + old_layout.size + new_layout.size
+
 test "the conversion needs room for the growth and the journal, and no more" with scenarios {
   with_bills(old_bills, () => {
-    main_host().edit_disk(fake => { fake.free_bytes = 8241 })
+    main_host().edit_disk(fake => { fake.free_bytes = needed_bytes - 1 })
     expect run_command(convert_bills)
-      == refused("the space can't be reserved: 8242 bytes are needed, and 8241 are free")
+      == refused("the space can't be reserved: 8368 bytes are needed, and 8367 are free")
     expect_untouched(old_bills)
 
-    main_host().edit_disk(fake => { fake.free_bytes = 8242 })
+    main_host().edit_disk(fake => { fake.free_bytes = needed_bytes })
     expect run_command(convert_bills).exit_code == 0
     expect read_file("bills") == new_bills
   })
@@ -624,7 +627,7 @@ test "a record that's added while a reservation is being undone isn't cut off" w
 
 test "a half-made journal doesn't take the room that the next run needs" with scenarios {
   with_bills(old_bills, () => {
-    main_host().edit_disk(fake => { fake.free_bytes = 8242 })
+    main_host().edit_disk(fake => { fake.free_bytes = needed_bytes })
     kill_when(old_bills, () => not (read_file("bills.widen-draft") else "").is_empty())
     expect run_command(convert_bills) == CommandResult { stdout: "8 records converted\n" }
   })
@@ -633,7 +636,7 @@ test "a half-made journal doesn't take the room that the next run needs" with sc
 test "room that's enough for one run is enough after any fault" with scenarios {
   set_time_limit(120s)
   with_bills(old_bills, () => {
-    main_host().edit_disk(fake => { fake.free_bytes = 8242 })
+    main_host().edit_disk(fake => { fake.free_bytes = needed_bytes })
     _ = simulate(() => run_command(convert_bills))
     expect_to_finish(new_bills)
   })
@@ -1431,11 +1434,13 @@ test "a lookup of a header or a trailer is right when a conversion overtakes it"
 test "the journal has room from the start for a header or a trailer that's longer than a batch"
     with scenarios {
   with_lengths(odd_lengths[each(1, 2)], 3, new_records => {
-    main_host().edit_disk(fake => { fake.free_bytes = 13_192 })
-    expect run_command(convert_bills)
-      == refused("the space can't be reserved: 13193 bytes are needed, and 13192 are free")
+    needed = 13_193 + ["old", "new"].sum(name => read_file(name)?.size else 0)
+    main_host().edit_disk(fake => { fake.free_bytes = needed - 1 })
+    expect run_command(convert_bills) == refused(
+      "the space can't be reserved: {needed} bytes are needed, and {needed - 1} are free"
+    )
 
-    main_host().edit_disk(fake => { fake.free_bytes = 13_193 })
+    main_host().edit_disk(fake => { fake.free_bytes = needed })
     expect_to_finish(new_records.join(""))
   })
 }
@@ -1677,7 +1682,7 @@ test "any number of records ends the same without its journal, with no space to 
     with scenarios {
   count = each(0, 1, 8)
   with_bills(old_bills[..count * 9], () => {
-    main_host().edit_disk(fake => { fake.free_bytes = 8242 })
+    main_host().edit_disk(fake => { fake.free_bytes = needed_bytes })
     expect run_command(convert_and_remove)
       == CommandResult { stdout: "{records(count)} converted\n" }
     power_loss()

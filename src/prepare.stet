@@ -24,6 +24,8 @@ fn make_plan(count: Size, conversion: Conversion, batch_size: Width) -> Plan fai
     layouts_checksum: fingerprint.layouts_checksum(conversion),
     shape,
     capacity: max(min(batch_size / sizes.body, shape.to.body_count()), 1),
+    old_layout_size: conversion.from.source.size,
+    new_layout_size: conversion.to.source.size,
   }
 }
 
@@ -165,7 +167,7 @@ pub fn begin(path: Path, edit file: io.File, conversion: Conversion, batch_size:
 
   // The check takes a while, and the journal's name belongs to whichever file has this one now.
   if not disk.has_name(file, path) { fail Refusal.lost_name }
-  log = journal.create(path, state)
+  log = journal.create(path, state, conversion.from.source + conversion.to.source)
   if not disk.has_name(file, path) {
     journal.remove(path, log)
     fail Refusal.lost_name
