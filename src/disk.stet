@@ -44,6 +44,17 @@ spec fn is_written(file: io.File, offset: Int) -> Bool {
   }
 }
 
+pub fn write_zeros(file: io.File, start: Size, end: Size) fails io.Error {
+  claim never uses files except [io.File.write_at, io.File.sync]
+  claim before io.File.write_at(written, at, bytes) {
+    written.name == file.name and start <= at and at + bytes.size <= end
+  }
+
+  zeros = List.filled(min(zeros_per_write, max(end - start, 0)), u8(0))
+  for at in start..end by zeros_per_write { file.write_at(at, zeros.first_items(end - at)) }
+  file.sync()
+}
+
 // Grows a file from `old_size` to `new_size`, with disk space behind every byte, even in old holes.
 //
 // The new part is written once as well as allocated. If the first write to a block fails to sync,
@@ -72,11 +83,5 @@ pub fn reserve(file: io.File, old_size: Size, new_size: Size) {
   if new_size == 0 { return }
   if Disk.reserve(file.handle, 0, new_size) is :failed(reason) { fail file.error(reason) }
   refuse_if_added_to(file, old_size)
-
-  zeros = List.filled(min(zeros_per_write, new_size), u8(0))
-  for at in old_size..new_size by zeros_per_write {
-    file.write_at(at, zeros.first_items(new_size - at))
-  }
-
-  file.sync()
+  write_zeros(file, old_size, new_size)
 }

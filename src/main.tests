@@ -127,6 +127,13 @@ test "only a batch that would overlap itself is journaled" with scenarios {
   })
 }
 
+test "a journaled batch's new place has only its old records and zeros" with scenarios {
+  with_bills(old_bills, () => {
+    kill_when(old_bills, () => has_journal() and journal_state().progress.journaled > 0)
+    expect read_file("bills") == "{old_bills[..54]}{"\0".repeat(24)}{new_bills[78..]}"
+  })
+}
+
 fn expect_untouched(bills: Str) {
   expect read_file("bills") == bills
   expect read_file("bills.widen") is none and read_file("bills.widen-draft") is none
@@ -441,7 +448,7 @@ test "a lookup of plain text is right when a conversion overtakes it" with scena
 }
 
 test "a record that another program adds is never lost, whenever it comes" with scenarios {
-  operation = each(1..=180)
+  operation = each(1..=220)
   with_bills(old_bills, () => {
     (outcome, added) = sim.pause_at_file_operation(
       operation,
@@ -451,7 +458,7 @@ test "a record that another program adds is never lost, whenever it comes" with 
         write_file("bills", "{read_file("bills") else ""}Ivy00001\n")
       },
     )
-    if operation == 180 { expect added is none }  // So no operation was left out.
+    if operation == 220 { expect added is none }  // So no operation was left out.
     if added is none { return }
 
     if outcome.exit_code == 0 {
@@ -721,10 +728,10 @@ fn count_shared_writes() -> Int {
 
 test "wherever a run stopped, only a journaled batch is larger than the resume asks for"
     with scenarios {
-  operation = each(1..=180)
+  operation = each(1..=220)
   with_bills(old_bills, () => {
     was_killed = kill_at(operation, convert_bills)
-    if operation == 180 { expect not was_killed }  // So no operation was left out.
+    if operation == 220 { expect not was_killed }  // So no operation was left out.
     journaled =
       main_host().run_function(() => journal.open_to_read("bills")?.state.progress.journaled) else 0
     earlier = count_shared_writes()
@@ -1224,7 +1231,7 @@ test "another conversion's journal doesn't vouch for a file that's still marked"
 
 test "status answers at once, wherever a conversion is held up" with scenarios {
   set_time_limit(120s)
-  operation = each(1..=220)
+  operation = each(1..=260)
   with_each_start(() => {
     (outcome, waited) = sim.pause_at_file_operation(
       operation,
@@ -1236,7 +1243,7 @@ test "status answers at once, wherever a conversion is held up" with scenarios {
         Clock.monotonic() - start
       },
     )
-    if operation == 220 { expect waited is none }  // So no operation was left out.
+    if operation == 260 { expect waited is none }  // So no operation was left out.
     expect outcome.exit_code == 0 and (waited else 0s) < 1s
   })
 }

@@ -97,7 +97,7 @@ fn convert_batch(conversion: Conversion, section: Section, batch: Batch, edit bu
   }
 }
 
-// The only write to the records' file once the space is reserved.
+// The only write of records to their file.
 fn overwrite(file: io.File, log: Journal, at: Size, new_records: [u8]) {
   proved require log.state.plan.shape.is_spare(log.state.progress, at, at + new_records.size)
   claim never uses files except [io.File.write_at, io.File.sync]
@@ -114,6 +114,21 @@ fn overwrite(file: io.File, log: Journal, at: Size, new_records: [u8]) {
   file.sync()
 }
 
+// Past its old records, a batch's new place has what's left of those that have moved. Zeros replace
+// that, so that the journal tells all that the place can hold while it's half written.
+fn clear_leftovers(file: io.File, log: Journal) {
+  claim never uses files except [disk.write_zeros]
+  claim before disk.write_zeros(cleared, start, end) {
+    cleared.name == file.name and log.state.plan.shape.is_spare(log.state.progress, start, end)
+  }
+
+  (shape, progress) = (log.state.plan.shape, log.state.progress)
+  start = shape.from.start(progress.pending)
+  end = min(shape.to.start(progress.pending), shape.old_file_size())
+  proof moves.gap_is_spare(shape, progress, end)
+  if start < end { disk.write_zeros(file, start, end) }
+}
+
 fn move_batch(
   file: io.File,
   edit log: Journal,
@@ -126,7 +141,13 @@ fn move_batch(
     min(batch.count(), log.state.plan.capacity),
   ) == batch
   proved require log.state.plan.shape.is_for(conversion)
-  claim never uses files except [read_old_records, Journal.write_batch, commit, overwrite]
+  claim never uses files except [
+    read_old_records,
+    clear_leftovers,
+    Journal.write_batch,
+    commit,
+    overwrite,
+  ]
   claim if succeeds {
     log.state.plan == old log.state.plan and log.state.stage is :moving
   }
@@ -139,6 +160,13 @@ fn move_batch(
     from.name == file.name
       and journal.state == old log.state
       and read == batch
+      and overwrite never called
+  }
+
+  claim before clear_leftovers(cleared, journal) {
+    cleared.name == file.name
+      and journal.state == old log.state
+      and commit never called
       and overwrite never called
   }
 
@@ -178,6 +206,7 @@ fn move_batch(
 
   samples = Samples { ..fingerprint.usual_samples, changed_byte: log.state.samples.changed_byte }
   if shape.overlaps(batch) and not is_journaled {
+    clear_leftovers(file, log)
     checksum = log.write_batch(buffers.old_records)
     progress = Progress { pending: batch.end, journaled: batch.count() }
     commit(file, edit log, progress, samples, checksum)
