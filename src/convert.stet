@@ -6,6 +6,7 @@ import ./fingerprint
 import ./geometry
 import ./journal { Journal, State }
 import ./mover
+import ./overlap
 import ./prepare
 import ./protection
 import ./receipt { Receipt }
@@ -26,6 +27,7 @@ spec fn is_matched(log: Journal, conversion: Conversion) -> Bool {
   any journal.open_to_write(_) returned some(found) {
     log.state == State { ..found.state, protection: log.state.protection }
       and fingerprint.verify(found.state, _, conversion) returned _
+      and any overlap.verify(matched, _, _) returned _ { matched.state == found.state }
   }
 }
 
@@ -44,6 +46,7 @@ fn resume(path: Path, edit file: io.File, conversion: Conversion) -> Journal? {
   var log = try journal.open_to_write(path)
   if not disk.has_name(file, path) { fail Refusal.lost_name }
   fingerprint.verify(log.state, file, conversion)
+  overlap.verify(log, file, conversion)
   if log.state.stage is :reserving {
     prepare.undo(path, edit file, log)
     return none
@@ -102,6 +105,7 @@ fn open_protected(path: Path, conversion: Conversion) -> io.File {
   if Disk.is_locked(file.handle, 0, geometry.max_file_size) is :locked { fail Refusal.in_use }
   if journal.open_to_read(path) is some(log) and log.state.protection is :read_only(_) {
     fingerprint.verify(log.state, file, conversion)
+    if not overlap.can_trust(log.state, file) { overlap.verify(log, file, conversion) }
     return protection.reopen_to_write(path, file)
   }
 

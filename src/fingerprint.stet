@@ -1,9 +1,10 @@
 // Checksums that tie a journal to its layouts and its file.
 import io
+import unix { FileInfo }
 import xxh
 import ./disk
-import ./geometry { Geometry }
-import ./journal { Plan, Samples, State }
+import ./geometry { Geometry, Section }
+import ./journal { FileId, Plan, Samples, State }
 import ./layout { Kind, Layout }
 import ./moves { Progress, Shape }
 import ./protection
@@ -50,6 +51,23 @@ pub fn has_layouts(plan: Plan, conversion: Conversion) -> Bool {
   plan.layouts_checksum == layouts_checksum(conversion) and plan.shape.is_for(conversion)
 }
 
+pub fn identify(file: io.File) -> FileId fails io.Error {
+  created = match FileInfo.id_of(file.handle) {
+    :ok(identity) => identity.created
+    :unsupported | :failed(:unsupported | :denied) => none
+    :failed(reason) => fail file.error(reason)
+  }
+
+  FileId { inode: file.stat().inode, created }
+}
+
+// Returns true if this is the very file that the conversion was working on. Without a time of
+// creation, the mark has to show that its inode hasn't been reused.
+pub fn is_own_file(state: State, file: io.File) -> Bool fails io.Error {
+  if state.file_id is some(own) and own != identify(file) { return false }
+  state.file_id?.created is not none or protection.is_marked(file)
+}
+
 fn unmoved_size(shape: Shape, progress: Progress) -> Int {
   shape.from.start(progress.first_journaled())
 }
@@ -84,6 +102,12 @@ pub fn find_changed_byte(shape: Shape, start: Size, old_records: [u8], new_recor
   none
 }
 
+pub fn fits(conversion: Conversion, section: Section, old_record: [u8]) -> Bool {
+  var scratch = List.filled(conversion.to.sizes.of(section), u8(0))
+  conversion.convert(section, old_record, edit scratch) catch _ { return false }
+  true
+}
+
 // Returns true if any of these bytes belongs to an old record that doesn't fit.
 fn has_misfit(
   file: io.File,
@@ -94,10 +118,9 @@ fn has_misfit(
 ) -> Bool fails io.Error {
   if start == end { return false }
   for index in geometry.index_at(start)..=geometry.index_at(end - 1) {
-    old_record = disk.read_record(file, geometry, index)
-    section = geometry.section(index)
-    var scratch = List.filled(conversion.to.sizes.of(section), u8(0))
-    conversion.convert(section, old_record, edit scratch) catch _ { return true }
+    if not fits(conversion, geometry.section(index), disk.read_record(file, geometry, index)) {
+      return true
+    }
   }
 
   false

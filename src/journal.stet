@@ -51,6 +51,9 @@ pub data Samples {
   changed_byte: Size? = none,  // the offset of one that converting has changed
 }
 
+// What tells a file from a copy. Inode numbers are reused, and device numbers can change at a boot.
+pub data FileId { inode: Int, created: Int? }
+
 pub data State {
   plan: Plan,
   stage: Stage,
@@ -60,6 +63,7 @@ pub data State {
   samples: Samples = Samples {},
   protection: Protection = :off,
   earlier_receipt: Receipt? = none,  // what the file had when this conversion began
+  file_id: FileId? = none,           // of the file that records were last being moved in
 }
   where plan.shape.has_run(progress.first_journaled(), progress.pending),
     progress.journaled <= plan.capacity
@@ -75,6 +79,9 @@ pub fn State.is_finished(self) -> Bool { @stage is :moving and @progress.pending
 // True once the file has been released too, so that no further run is needed.
 pub fn State.has_ended(self) -> Bool { @is_finished() and @protection is :off }
 
+// Earlier versions kept no layouts, and cleared no batch's new place.
+pub fn Plan.is_from_earlier_version(self) -> Bool { @old_layout_size == 0 }
+
 pub fn Plan.journal_size(self) -> Size { @layouts_start() + @old_layout_size + @new_layout_size }
 
 fn Plan.layouts_start(self) -> Size {
@@ -82,7 +89,7 @@ fn Plan.layouts_start(self) -> Size {
   batch_start + max(@capacity * sizes.body, max(sizes.header, sizes.trailer))
 }
 
-fn State.batch_size(self) -> Int {
+pub fn State.batch_size(self) -> Int {
   @progress.journaled * @plan.shape.from.size_of(@progress.first_journaled())
 }
 

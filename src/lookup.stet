@@ -10,6 +10,7 @@ import ./fingerprint
 import ./geometry { Geometry, Section }
 import ./journal { Journal, State }
 import ./moves { Place }
+import ./overlap
 import ./receipt
 import ./record { Conversion }
 import ./refusal { BadRecord, Refusal }
@@ -82,6 +83,7 @@ fn read_begun(file: io.File, log: Journal, index: Size, conversion: Conversion) 
   }
 
   fingerprint.verify(log.state, file, conversion)
+  if not overlap.can_trust(log.state, file) { overlap.verify(log, file, conversion) }
   shape = log.state.plan.shape
   place = place_of(log.state, index) else fail Refusal.no_such_record(shape.count())
   (section, old_size) = (shape.from.section(index), shape.from.size_of(index))
@@ -153,6 +155,13 @@ pub fn run(path: Path, index: Size, conversion: Conversion) -> List<u8> {
   }
 }
 
+fn match_without_layouts(log: Journal, file: io.File) {
+  fingerprint.verify_file(log.state, file)
+  if not overlap.can_trust(log.state, file) and log.read_conversion() is some(conversion) {
+    overlap.verify(log, file, conversion)
+  }
+}
+
 // Returns a state that has been matched to the file, or none if no conversion has begun.
 pub fn matched_state(path: Path) -> State? {
   claim never uses files except [files.read]
@@ -166,12 +175,12 @@ pub fn matched_state(path: Path) -> State? {
   file = file_details.open_regular_file(path)
   loop {
     stat = file.stat()
-    state = try journal.open_to_read(path)?.state
-    fingerprint.verify_file(state, file) catch e {
-      if current_view(path, file) == view_of(stat, state) { fail e }
+    log = try journal.open_to_read(path)
+    match_without_layouts(log, file) catch e {
+      if current_view(path, file) == view_of(stat, log.state) { fail e }
       continue
     }
 
-    return state
+    return log.state
   }
 }

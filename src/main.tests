@@ -842,7 +842,11 @@ test "a journal is resumed just if the file still has what that journal relies o
         write_file("bills.widen", log)
         state = journal_state()
         (pending, journaled) = (state.progress.pending, state.progress.journaled)
-        is_safe = bills.starts_with(old_amounts[..(pending - journaled) * 8])
+        first = pending - journaled
+        unwritten = old_amounts[..pending * 8] + "\0".repeat(pending * 2)
+        written = unwritten[..first * 10] + new_amounts[first * 10..pending * 10]
+        is_safe = bills.starts_with(old_amounts[..first * 8])
+          and (journaled == 0 or bills.starts_with(unwritten) or bills.starts_with(written))
           and match state.stage {
             :reserving => bills[old_amounts.size..].bytes.all(byte => byte == 0)
             :moving =>
@@ -1251,7 +1255,7 @@ test "status answers at once, wherever a conversion is held up" with scenarios {
 test "status finds no mismatch and misses no journal when a conversion overtakes it"
     with scenarios {
   set_time_limit(120s)
-  operation = each(1..=20)
+  operation = each(1..=30)
   progress = each(10, 30, 45, 60, 80, 100, 120, 1000)
   with_each_start(() => {
     (outcome, overtaken) = sim.pause_at_file_operation(
@@ -1262,7 +1266,7 @@ test "status finds no mismatch and misses no journal when a conversion overtakes
         _ = scenarios.start_command(convert_bills).wait_for_exit(1ms * progress)
       },
     )
-    if operation == 20 { expect overtaken is none }  // So no operation was left out.
+    if operation == 30 { expect overtaken is none }  // So no operation was left out.
     expect_true_status(outcome)
   })
 }
@@ -1845,7 +1849,7 @@ test "a lookup or a second conversion is right while the journal is removed" wit
 }
 
 test "status finds no mismatch when the journal is removed under it" with scenarios {
-  operation = each(1..=20)
+  operation = each(1..=30)
   with_each_start(() => {
     (outcome, overtaken) = sim.pause_at_file_operation(
       operation,
@@ -1855,7 +1859,7 @@ test "status finds no mismatch when the journal is removed under it" with scenar
         _ = scenarios.start_command(convert_and_remove).wait_for_exit(1s)
       },
     )
-    if operation == 20 { expect overtaken is none }  // So no operation was left out.
+    if operation == 30 { expect overtaken is none }  // So no operation was left out.
     expect_true_status(outcome)
   })
 }

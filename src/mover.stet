@@ -34,7 +34,7 @@ fn commit(
     last io.File.size returned state.plan.shape.new_file_size()
   }
 
-  plan = log.state.plan
+  (plan, file_id) = (log.state.plan, fingerprint.identify(file))
   (size, own_size) = (file.size(), plan.shape.new_file_size())
   if size > own_size { fail Refusal.added_to(own_size) }
   if size < own_size { fail Refusal.other_file }
@@ -46,6 +46,7 @@ fn commit(
     batch_checksum,
     sample_checksum,
     samples,
+    file_id,
   })
 }
 
