@@ -2260,3 +2260,22 @@ test "an unfinished journal doesn't make another, converted file pass for old re
     }
   })
 }
+
+test "an earlier version's journal isn't resumed on a corrected file" with scenarios {
+  with_first_version(() => {
+    move_in((read_file("bills") else "").replace("Fay99", "Fay88"))
+    for command in [convert_bills, "lookup bills old new 6"] {
+      expect_harmless_refusal(command, "doesn't match its journal")
+    }
+  })
+}
+
+test "repeating a conversion that an earlier version finished leaves a receipt" with scenarios {
+  with_first_version(() => {
+    expect_to_finish(new_bills)
+    replace_with_copy(bills_mode)
+    expect_to_finish(new_bills)
+    rename("bills", "done")
+    expect_harmless_refusal("check done old new", "already converted")
+  })
+}
