@@ -242,9 +242,7 @@ pub fn run(path: Path, conversion: Conversion, batch_size: Width, removes_journa
   }
 
   mover.finish(file, edit log, conversion, batch_size)
-  if not log.state.has_ended() or log.state.plan.is_from_earlier_version() {
-    end(file, edit log, conversion)
-  }
+  if not log.state.has_ended() or receipt.current(file) is none { end(file, edit log, conversion) }
 
   if removes_journal {
     retire_journal(path, file, log, conversion) catch io.Error(e) {

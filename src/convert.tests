@@ -16,7 +16,8 @@ test "with no receipt, the journal stays just if the file would pass for any old
   count = run("bills", conversion, 100, removes_journal: false)
   protection.write_attribute(io.open_to_write("bills"), "user.widen.receipt", "")
 
-  FileControl.set_attribute.answer_next(:failed(:unsupported))
+  // A run tries for a receipt as it ends, and again before the removal.
+  for _ in 0..2 { FileControl.set_attribute.answer_next(:failed(:unsupported)) }
   if stays {
     expect run("bills", conversion, 100, removes_journal: true) fails FailedRemoval {
       name: "bills.widen",

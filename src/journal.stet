@@ -79,7 +79,7 @@ pub fn State.is_finished(self) -> Bool { @stage is :moving and @progress.pending
 // True once the file has been released too, so that no further run is needed.
 pub fn State.has_ended(self) -> Bool { @is_finished() and @protection is :off }
 
-// Earlier versions kept no layouts, cleared no batch's new place, and ended without a receipt.
+// Earlier versions kept no layouts, and cleared no batch's new place.
 pub fn Plan.is_from_earlier_version(self) -> Bool { @old_layout_size == 0 }
 
 pub fn Plan.journal_size(self) -> Size { @layouts_start() + @old_layout_size + @new_layout_size }

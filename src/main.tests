@@ -2270,8 +2270,9 @@ test "an earlier version's journal isn't resumed on a corrected file" with scena
   })
 }
 
-test "repeating a conversion that an earlier version finished leaves a receipt" with scenarios {
+test "repeating a finished conversion leaves a receipt on a file that has none" with scenarios {
   with_first_version(() => {
+    if each(false, true) { start_afresh(old_bills) }
     expect_to_finish(new_bills)
     replace_with_copy(bills_mode)
     expect_to_finish(new_bills)

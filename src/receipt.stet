@@ -1,5 +1,5 @@
-// What a converted file keeps once its journal is removed. A run can be killed just after the
-// removal, and without a receipt the next run, or a lookup, would take the records for old ones.
+// What says which layout a converted file is in, once it's renamed or its journal is removed.
+// Without a receipt, every command would then take the records for old ones.
 //
 // It's an extended attribute, which stays when another file is written over this one. So it
 // describes the converted file, and only holds until that's changed.
