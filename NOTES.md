@@ -60,8 +60,8 @@ A header and a trailer are records, so all of these hold for them, whatever thei
 - Anything at the journal's name that can't be read, such as a dangling link, stops every command.
 - `FILE.widen-draft` is the program's own name, and a new conversion or `--remove-journal` removes
   a file that has it, unless another run is writing that.
-- A run whose file is renamed or replaced before the space is reserved exits with 1, and leaves the
-  file as it was. While a run has a journal, another file at that name can't be converted.
+- While a run has a journal or its draft, another file at that name can't be converted.
+- An earlier version refuses this one's journals.
 - A resume may use a smaller batch than the conversion began with, but not a larger one, and a batch
   that's already in the journal moves whole. If no record could have moved yet, a resume starts over,
   with a new check, during which the file is as it was and has no protection.

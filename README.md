@@ -41,16 +41,18 @@ permissions back.
 - **Start billing once `convert` has exited with 0, or `status` has said finished.** Billing changes
   the file, so while the journal is there, `status`, `lookup` and `convert` may then refuse it as
   "changed or replaced since". The journal may be removed by hand if `status` has said finished, and
-  you know that no backup has replaced the file since. Nothing then stops a second conversion, so
-  don't use the old layout again.
-- It needs free space for the growth and for one batch, which is 16 MiB unless you pass
+  you know that no backup has replaced the file since. Its [receipt](#a-converted-file) then stops a
+  second conversion, but only until the file is changed.
+- `convert` refuses a file that another program has locked, by `flock` or `fcntl`, and holds both
+  kinds of lock while it runs. A reader that takes no lock isn't noticed.
+- It needs free space for the growth, the layouts and one batch, which is 16 MiB unless you pass
   `--batch-bytes N` to `convert`. A 1 GB file took 4 seconds and 31 MB of memory. If a run is short
   of memory, resume it with a smaller batch. A batch has at least one record, however long.
 
 | Exit code | Meaning |
 |-|-|
 | 0 | Done |
-| 1 | Refused, as when a record won't fit, a control disagrees, there's no space or the journal doesn't match |
+| 1 | Refused, as when a record won't fit, a control disagrees, there's no space, the file is already converted or the journal doesn't match |
 | 2 | A mistake in the command line or a layout |
 | 3 | A file operation failed, such as removing the journal, or the file is missing or isn't a regular one. Mend the cause, and run the command again |
 
@@ -82,6 +84,55 @@ The protection has limits:
 **To start afresh from a backup** of the old records, remove both `FILE` and `FILE.widen`, and then
 restore the backup as a new file, with the permissions that you want. Copying it over the file isn't
 enough, since that keeps the mark.
+
+## A converted file
+
+Before it loses its mark, a converted file gets a *receipt*, the extended attribute
+`user.widen.receipt`. Until the file is written to or touched, that says which layout it's in,
+whatever its name. With no journal beside it:
+
+| Given | `convert` | `lookup` | `check` |
+|-|-|-|-|
+| The last conversion's two layouts | Just prints its line | Reads the record as it is | As below |
+| The file's layout as the old one | Converts it further | Works as usual | Works as usual |
+| Any other old layout | Refuses it as "already converted" | Refuses it | Refuses it |
+
+- Once the file has been written to, touched, or copied without its attributes and times, it's taken
+  for next month's. So don't use the old layout on it after that.
+- If the file can't keep a receipt, `convert` warns and succeeds, and only the journal stops a second
+  conversion.
+- A receipt from an earlier version only holds for its own two layouts, and `check` ignores it. A
+  finished file with no receipt gets one if `convert` is repeated while its journal is there.
+
+## If another file takes the name
+
+A run whose file is renamed or replaced before its journal is made exits with 1, and leaves any other
+run's journal alone. If that happens later, the journal stays. `convert`, `lookup` and `status` then
+refuse a file that differs from the half-converted one in its size, in the journal's
+[samples](#how-sure-it-is), or anywhere that the journal's batch would be written. An exact copy
+resumes. To convert the new file, first move the journal beside the old one, or remove it if that has
+gone.
+
+- A file that differs only elsewhere passes for a copy. It takes over a stopped run's journal, and
+  its own records are converted from that point.
+- So does a file that's just what a half-finished write of the batch would have left.
+- A power cut may leave garbage where a batch was being written. The file itself still resumes, but
+  a copy of it is refused.
+- For that reason, records that are *written over* the batch in place, as by root's `cp`, are only
+  noticed if they're well formed, and the layout has a tag, an amount or an ending there to show it.
+  Some byte also has to be neither its old one nor its new one. In a batch of over 256 KiB, only
+  `convert` looks for them.
+- With an earlier version's journal, `status` doesn't compare the batch, and the other commands may
+  only compare where its old records were.
+
+## Other limits
+
+- A plain copy without its journal passes for unconverted.
+- Next month's file can pass for converted beside last month's journal. `convert` then gives it a
+  receipt too, so remove the journal and touch the file.
+- Without `--remove-journal`, exit 0 may concern a file that has lost the name.
+- A writer that opens the file during the check can spoil records.
+- A file with several hard links is refused once its journal is removed.
 
 ## Layouts
 
@@ -197,11 +248,8 @@ widen status bills.dat                                           # not begun
   journal. A resume may add the option or leave it out. Given a finished conversion's journal and its
   layouts, the option just removes the journal. A run that's refused, or stops with records left,
   treats the journal as it would without the option.
-- **Repeating `convert` is safe until the file is changed.** Before the journal goes, the file gets a
-  *receipt*, the extended attribute `user.widen.receipt`. Given the same two layouts, `convert` then
-  just prints its line, and `lookup` reads the records as they are. Once the file has been written
-  to, touched, or copied without its attributes and times, it's taken for next month's. So don't use
-  the old layout on it after that.
+- **Repeating `convert` is safe until the file is changed,** because of its
+  [receipt](#a-converted-file).
 - **If the file can't keep a receipt,** the journal is only removed if none of the file would pass
   for an old record, so that `convert` and `lookup` refuse it under the old layout. Otherwise the
   journal stays, and `convert` exits with 3.
@@ -237,7 +285,8 @@ as records.
   at the end of the old records. Both copies of the journal's state stop saying so before the first
   record moves. Finding what another program has added there is only tested.
 - **Resuming.** A resume cuts and writes nothing until it has locked the file, and has matched the
-  journal to the file and the layouts.
+  journal to the file and the layouts. That comparing the journal's batch refuses another file, and
+  accepts a copy, is only tested.
 - **Lookups.** A lookup that goes by the journal reads the record with that number, from where the
   journal says that it is, and converts it if it hasn't moved. Any other lookup converts the record
   just if it finds no receipt. That a lookup goes by the journal whenever there is one, and tries
@@ -248,20 +297,22 @@ as records.
   journal, are only tested.
 - **Removing the journal.** Once records may have moved, a run only removes its journal if that says
   that the conversion has ended, and has just been matched to the file and the layouts. That this
-  takes `--remove-journal`, and leaves the file's bytes and permissions the same, is only tested.
+  takes `--remove-journal`, and leaves the file's bytes and permissions the same, is only tested. A run
+  that's beginning a conversion only removes a journal that it has made.
 - **Receipts.** That removal waits until one step has reported a receipt, or another has reported
-  that nothing passes for an old record. No conversion begins if a receipt is found. That those
-  reports are true, and when a receipt holds, are only tested.
+  that nothing passes for an old record. No conversion begins, `check` reads no record, and a lookup
+  with no journal converts none, if a receipt is found that names another layout than the old one.
+  That those reports are true, that a finished file gets a receipt, and when that holds, are only
+  tested.
 - **Status.** It only gives progress from a journal that it has matched to the file. What it prints,
   and that a running conversion never looks like a mismatch, are only tested.
 - No command but `convert` changes any file.
 
 The limits of these proofs:
-- **They're about one run at a time.** That the lock keeps out a second run, and that runs with kills
-  between them add up to the right file, are only tested.
-- **They suppose that nothing else changes or replaces the file.** If it's replaced while `convert`
-  is checking it, that run can delete the journal of a second run, which then can't be finished.
-  [REVIEWS.md](REVIEWS.md) has this bug.
+- **They're about one run at a time.** That the locks keep out a second run or a reader, and that
+  runs with kills between them add up to the right file, are only tested.
+- **They suppose that nothing else changes or replaces the file.** That two runs on different files
+  of one name leave each other's journals alone is only tested.
 - **Matching doesn't read the whole file.** It compares sizes, and checksums of the layouts and of a
   few samples of the file. What those checksums cover is only tested.
 - **Some steps are only tested:** reading the command line, finding the journal, and reading back
@@ -274,17 +325,22 @@ conversion; appends while a reservation is undone; records that are spoiled afte
 mended; resuming with another file, other layouts, a restored backup or a journal from any other
 point of the conversion; the mark, the permissions and `status` after each of those faults, and
 `status` at each point of a conversion; those faults with headers and trailers that are shorter and
-longer than a batch; those faults, lookups, a second conversion and a file that's renamed or added to
-as the journal is removed; random kinds and controls against a model; and real kills of the built
-program, on 100 MB in test/kills.py and test/kinds.py, and on 5 GB in slow/huge.sh. Users who aren't
-root, and file systems that keep no mark, no receipt or no permissions, are simulated.
+longer than a batch; those faults, lookups, a second conversion and a file that's renamed or added
+to as the journal is removed; a reader's lock, and a replaced file with a second run, at each point
+of a conversion; a file that differs in each byte of a journaled batch; a rename after each fault;
+random commands on a converted file, and random kinds and controls, against models; and real kills
+of the built program, on 100 MB in test/kills.py and test/kinds.py, and on 5 GB in slow/huge.sh.
+Users who aren't root, and file systems that keep no mark, no receipt or no permissions, are
+simulated.
 
-**Checked as it runs:** the journal's checksums, and that it matches the layouts, the file's size
-and three samples of 4 KiB: each end of the unmoved records, and the start of the moved ones. If the
-file keeps its size, a byte that converting has changed is sampled too. A change elsewhere in the
-file that keeps its size isn't noticed once the reservation has begun, unless it makes an unmoved
-record a misfit. Nor is an outdated journal whose samples happen to match, as blank records may.
+**Checked as it runs:** the journal's checksums, and that it matches the layouts, the file's size,
+the place of any batch that it holds, and three samples of 4 KiB: each end of the unmoved records, and
+the start of the moved ones. If the file keeps its size, a byte that converting has changed is sampled
+too. A change elsewhere in the file that keeps its size isn't noticed once the reservation has begun,
+unless it makes an unmoved record a misfit. Nor is an outdated journal whose samples happen to match,
+as blank records may.
 
 **Assumed:** the disk keeps what it has synced, and a power cut doesn't damage the bytes beside a
-write. A copy-on-write file system, such as Btrfs, can still run out of space after the reservation.
-The conversion then stops, and can be resumed.
+write, or leave garbage that passes for tags, amounts and endings. A copy-on-write file system, such
+as Btrfs, can still run out of space after the reservation. The conversion then stops, and can be
+resumed.
