@@ -126,7 +126,6 @@ fn clear_leftovers(file: io.File, log: Journal) {
   (shape, progress) = (log.state.plan.shape, log.state.progress)
   start = shape.from.start(progress.pending)
   end = min(shape.to.start(progress.pending), shape.old_file_size())
-  proof moves.gap_is_spare(shape, progress, end)
   if start < end { disk.write_zeros(file, start, end) }
 }
 

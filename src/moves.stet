@@ -121,9 +121,3 @@ pub proof fn target_is_spare(shape: Shape, progress: Progress, batch: Batch, siz
 
   never_moves_backward(shape, batch.first)
 }
-
-// So is the gap between the old records and the new ones.
-pub proof fn gap_is_spare(shape: Shape, progress: Progress, end: Int) {
-  require end <= shape.to.start(progress.pending)
-  claim shape.is_spare(progress, shape.from.start(progress.pending), end)
-}

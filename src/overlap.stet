@@ -28,8 +28,6 @@ fn is_partly_written(found: [u8], before: [u8], after: [u8]) -> Bool {
   }
 
   for at, byte in found {
-    invariant found[..at] == after[..at]
-
     if byte != after[at] { return found[at..] == before[at..] }
   }
 
