@@ -289,8 +289,8 @@ as records.
   accepts a copy, is only tested.
 - **Lookups.** A lookup that goes by the journal reads the record with that number, from where the
   journal says that it is, and converts it if it hasn't moved. Any other lookup converts the record
-  just if it finds no receipt. That a lookup goes by the journal whenever there is one, and tries
-  again when a running conversion gets in its way, are only tested.
+  just if it finds no receipt for its two layouts. That a lookup goes by the journal whenever there
+  is one, and tries again when a running conversion gets in its way, are only tested.
 - **Protection.** The file isn't grown and no record moves until the step that marks it and makes it
   read-only has run and been synced. What that step sets, that the protection lasts until the last
   record has moved, that the permissions come back, and that a marked file is refused without its
@@ -298,7 +298,7 @@ as records.
 - **Removing the journal.** Once records may have moved, a run only removes its journal if that says
   that the conversion has ended, and has just been matched to the file and the layouts. That this
   takes `--remove-journal`, and leaves the file's bytes and permissions the same, is only tested. A run
-  that's beginning a conversion only removes a journal that it has made.
+  that's beginning a conversion only takes that step once it has made a journal of its own.
 - **Receipts.** That removal waits until one step has reported a receipt, or another has reported
   that nothing passes for an old record. No conversion begins, `check` reads no record, and a lookup
   with no journal converts none, if a receipt is found that names another layout than the old one.
