@@ -96,9 +96,10 @@ class Billing:
             assert file.read() == ""
 
         growth = sum(map(len, self.pieces(1))) - os.path.getsize("bills")
+        unit = "byte" if growth == 1 else "bytes"
         outcome = run("check", "bills", ["old", "new"][side], "new")
         assert outcome.stdout.splitlines() == [
-            f"{self.count:,} records can be converted, and the file will grow by {growth:,} bytes",
+            f"{self.count:,} records can be converted, and the file will grow by {growth:,} {unit}",
             f"header.due agrees: {shown(self.sum, self.header.places[side])}",
             f"trailer.due agrees: {shown(self.number, self.trailer.places[side])}",
         ], outcome
