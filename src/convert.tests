@@ -14,7 +14,7 @@ test "with no receipt, the journal stays just if the file would pass for any old
   conversion = Conversion(layout.parse(from), layout.parse(to))
   Fs.write_file("bills", bills)
   count = run("bills", conversion, 100, removes_journal: false)
-  protection.write_attribute(io.open_to_write("bills"), "user.widen.receipt", "")
+  disk.write_attribute(io.open_to_write("bills"), "user.widen.receipt", "")
 
   // A run tries for a receipt as it ends, and again before the removal.
   for _ in 0..2 { FileControl.set_attribute.answer_next(:failed(:unsupported)) }

@@ -1,5 +1,6 @@
-// File operations that the records and the journal both need.
+// General operations on an open file: exact reads, extended attributes and reserving space.
 import io
+import unix { FileControl, FileInfo }
 import ./geometry { Geometry }
 import ./refusal { Refusal }
 
@@ -28,6 +29,21 @@ pub fn read_record(file: io.File, geometry: Geometry, index: Size) -> List<u8> f
   require index < geometry.count
 
   read_range(file, geometry.start(index), geometry.size_of(index))
+}
+
+// Returns no bytes if the file has no such attribute.
+pub fn read_attribute(file: io.File, name: Str) -> List<u8> fails io.Error {
+  match FileInfo.get_attribute(file.handle, name) {
+    :ok(value) => value
+    :failed(:missing | :unsupported) => []
+    :failed(reason) => fail file.error(reason)
+  }
+}
+
+pub fn write_attribute(file: io.File, name: Str, value: Str) fails io.Error {
+  if FileControl.set_attribute(file.handle, name, value) is :failed(reason) {
+    fail file.error(reason)
+  }
 }
 
 // Space that's only reserved reads as zeros. Anything else there was added by another program, and

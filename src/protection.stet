@@ -4,7 +4,8 @@
 // The mark is an extended attribute. Stet has no call that removes one, so an empty one is no mark.
 import file_details
 import io
-import unix { FileControl, FileInfo }
+import unix { FileControl }
+import ./disk
 
 const mark_name = "user.widen"
 const mark_value = "unfinished"
@@ -17,28 +18,13 @@ pub type Mode = Int where 0 <= it <= 0o7777
 pub type Protection = off | mark_only | read_only(original_mode: Mode)
 
 // Returns false if the file system or this user's rights rule the change out.
-pub fn try_change(change: fn() fails io.Error) -> Bool fails io.Error {
+fn try_change(change: fn() fails io.Error) -> Bool fails io.Error {
   change() catch io.Error { reason: :unsupported | :denied, .. } { return false }
   true
 }
 
-// Returns no bytes if the file has no such attribute.
-pub fn read_attribute(file: io.File, name: Str) -> List<u8> fails io.Error {
-  match FileInfo.get_attribute(file.handle, name) {
-    :ok(value) => value
-    :failed(:missing | :unsupported) => []
-    :failed(reason) => fail file.error(reason)
-  }
-}
-
-pub fn write_attribute(file: io.File, name: Str, value: Str) fails io.Error {
-  if FileControl.set_attribute(file.handle, name, value) is :failed(reason) {
-    fail file.error(reason)
-  }
-}
-
 pub fn is_marked(file: io.File) -> Bool fails io.Error {
-  not read_attribute(file, mark_name).is_empty()
+  not disk.read_attribute(file, mark_name).is_empty()
 }
 
 fn mode_of(file: io.File) -> Mode fails io.Error { file_details.metadata_of(file).mode }
@@ -58,9 +44,9 @@ fn forbid_writing(file: io.File) fails io.Error {
 }
 
 fn set_mark(file: io.File, value: Str) fails io.Error {
-  write_attribute(file, mark_name, value) catch io.Error { reason: :denied, .. } {
+  disk.write_attribute(file, mark_name, value) catch io.Error { reason: :denied, .. } {
     let_owner_write(file)
-    write_attribute(file, mark_name, value)
+    disk.write_attribute(file, mark_name, value)
   }
 }
 

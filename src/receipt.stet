@@ -43,14 +43,12 @@ pub fn leave(file: io.File, stat: io.Stat, receipt: Receipt) -> Bool fails io.Er
   }
 
   text = describe(file, stat, receipt)
-  _ = protection.try_change(
-    () => protection.write_attribute(file, attribute_name, text)
-  ) catch io.Error { reason: :full | :too_large, .. } {
-    false
+  disk.write_attribute(file, attribute_name, text) catch e {
+    if e.reason is not :unsupported | :denied | :full | :too_large { fail e }
   }
 
   file.sync()
-  protection.read_attribute(file, attribute_name) == text.bytes
+  disk.read_attribute(file, attribute_name) == text.bytes
 }
 
 // Leaves a receipt on a file that's about to be released, so that it never lacks both that and its
@@ -71,7 +69,7 @@ pub fn leave_protected(file: io.File, own_size: Size, receipt: Receipt, given: P
 
 // Returns the file's receipt, unless the file has changed since it got it.
 pub fn current(file: io.File) -> Receipt? fails io.Error {
-  kept = protection.read_attribute(file, attribute_name)
+  kept = disk.read_attribute(file, attribute_name)
   receipt = Receipt {
     layouts: try kept.words().first()?.to_u64(),
     new_layout: kept.words().get(4)?.to_u64(),

@@ -29,7 +29,7 @@ test "an earlier version's receipt holds for just its own layouts" {
   file = converted_file()
   (layouts, sample) = (fingerprint.layouts_checksum(widening(1, 2)), xxh.xxh64("01".repeat(2048)))
   text = "{layouts} 6000 {file.stat().modified} {sample}"
-  protection.write_attribute(file, "user.widen.receipt", text)
+  disk.write_attribute(file, "user.widen.receipt", text)
   expect find(file, widening(1, 2))?.count == 3000
   expect find(file, widening(2, 3)) is none and find(file, widening(1, 3)) is none
 }
