@@ -20,12 +20,14 @@ import xxh
 import ./amount { Width }
 import ./disk
 import ./fingerprint
+import ./identity { FileId }
 import ./layout { Layout }
 import ./moves { Progress, Shape }
 import ./protection { Protection }
 import ./receipt { Receipt }
 import ./record { Conversion }
 import ./refusal { Refusal }
+import ./sample { Samples }
 
 const copy_size = 4096
 const batch_start = 2 * copy_size
@@ -42,17 +44,6 @@ pub data Plan {
 
 // No record moves until the stage is `moving`, which lasts once the last one has moved.
 pub type Stage = reserving | moving
-
-// The parts of the records' file that are sampled, besides the start of the moved records. The
-// defaults are for a journal that doesn't say.
-pub data Samples {
-  has_unmoved_start: Bool = true,
-  has_unmoved_end: Bool = false,
-  changed_byte: Size? = none,  // the offset of one that converting has changed
-}
-
-// What tells a file from a copy. Inode numbers are reused, and device numbers can change at a boot.
-pub data FileId { inode: Int, created: Int? }
 
 pub data State {
   plan: Plan,

@@ -2,12 +2,13 @@
 import io
 import ./amount { Width }
 import ./disk
-import ./fingerprint
 import ./geometry { Section }
-import ./journal { Journal, Samples, State }
+import ./identity
+import ./journal { Journal, State }
 import ./moves { Batch, Progress }
 import ./record { Conversion }
 import ./refusal { BadRecord, Refusal }
+import ./sample { Samples }
 
 // These are kept from one batch to the next, to save allocating them.
 data Buffers { old_records: List<u8> = [], new_records: List<u8> = [] }
@@ -34,11 +35,11 @@ fn commit(
     last io.File.size returned state.plan.shape.new_file_size()
   }
 
-  (plan, file_id) = (log.state.plan, fingerprint.identify(file))
+  (plan, file_id) = (log.state.plan, identity.of(file))
   (size, own_size) = (file.size(), plan.shape.new_file_size())
   if size > own_size { fail Refusal.added_to(own_size) }
   if size < own_size { fail Refusal.other_file }
-  sample_checksum = fingerprint.file_checksum(file, plan.shape, progress, samples)
+  sample_checksum = sample.checksum(file, plan.shape, progress, samples)
   log.commit(State {
     ..log.state,
     stage: :moving,
@@ -204,7 +205,7 @@ fn move_batch(
   read_old_records(file, log, batch, edit buffers.old_records)
   convert_batch(conversion, shape.from.section(batch.first), batch, edit buffers)
 
-  samples = Samples { ..fingerprint.usual_samples, changed_byte: log.state.samples.changed_byte }
+  samples = Samples { ..sample.usual, changed_byte: log.state.samples.changed_byte }
   if shape.overlaps(batch) and not is_journaled {
     clear_leftovers(file, log)
     checksum = log.write_batch(buffers.old_records)
@@ -217,7 +218,7 @@ fn move_batch(
   overwrite(file, log, start, buffers.new_records)
 
   changed_byte = samples.changed_byte
-    else fingerprint.find_changed_byte(shape, start, buffers.old_records, buffers.new_records)
+    else sample.find_changed_byte(shape, start, buffers.old_records, buffers.new_records)
   commit(file, edit log, Progress { pending: batch.first }, Samples { ..samples, changed_byte })
 }
 
@@ -257,7 +258,8 @@ pub fn finish(file: io.File, edit log: Journal, conversion: Conversion, batch_si
     invariant log.state.plan == old log.state.plan and log.state.stage is :moving
 
     move_batch(file, edit log, conversion, batch, edit buffers) catch BadRecord(bad) {
-      confirm(file, edit log, fingerprint.samples_for_mending(log.state, file, conversion))
+      State { plan, progress, samples, .. } = log.state
+      confirm(file, edit log, sample.for_mending(file, plan.shape, progress, samples, conversion))
       fail bad
     }
   }

@@ -5,8 +5,8 @@
 // bytes, and then the rest of its old ones.
 import io
 import ./disk
-import ./fingerprint
 import ./geometry { Geometry }
+import ./identity
 import ./journal { Journal, State }
 import ./layout { Layout }
 import ./record { Conversion }
@@ -106,9 +106,9 @@ fn holds_records(file: io.File, piece: Piece, geometry: Geometry, layout: Layout
   for index in geometry.index_at(piece.start)..=geometry.index_at(end - 1) {
     (section, start) = (geometry.section(index), geometry.start(index))
     var found = disk.read_record(file, geometry, index)
-    if not fingerprint.fits(unchanged, section, found) { return false }
+    if not unchanged.can_convert(section, found) { return false }
     for at in max(piece.start - start, 0)..min(end - start, found.size) { found[at] = 0 }
-    if not fingerprint.fits(unchanged, section, found) { would_show = true }
+    if not unchanged.can_convert(section, found) { would_show = true }
   }
 
   would_show
@@ -121,14 +121,14 @@ pub fn verify(log: Journal, file: io.File, conversion: Conversion) {
 
   // Only the file that the batch was being written to may have a stray piece.
   claim if succeeds {
-    find_stray never returned some(_) or fingerprint.is_own_file returned true
+    find_stray never returned some(_) or identity.is_own_file returned true
   }
 
   if log.state.progress.journaled == 0 { return }
 
   // A damaged batch is never written, and doesn't stop a lookup of any other record.
   old_records = log.read_batch() catch Refusal(:damaged_journal(_)) { return }
-  is_own = fingerprint.is_own_file(log.state, file)
+  is_own = identity.is_own_file(log.state.file_id, file)
   stray = find_stray_in_batch(file, log.state, old_records, conversion, is_own) else return
 
   // A power cut may leave garbage where a file was being written, but it doesn't make up records.
@@ -144,5 +144,5 @@ pub fn verify(log: Journal, file: io.File, conversion: Conversion) {
 // have to keep up with a running conversion, so they trust its own file if the batch is large.
 pub fn can_trust(state: State, file: io.File) -> Bool fails io.Error {
   state.progress.journaled == 0
-    or (state.batch_size() > max_quick_batch and fingerprint.is_own_file(state, file))
+    or (state.batch_size() > max_quick_batch and identity.is_own_file(state.file_id, file))
 }

@@ -1,5 +1,5 @@
 import system { FakeDisk }
-import ./journal
+import ./identity
 import ./layout
 import ./moves { Progress }
 import ./prepare
@@ -25,7 +25,7 @@ fn stopped(bills: Str, conversion: Conversion) -> Journal {
     stage: :moving,
     progress: Progress { pending: count, journaled: count },
     batch_checksum: log.write_batch(bills),
-    file_id: fingerprint.identify(file),
+    file_id: identity.of(file),
   })
 
   log

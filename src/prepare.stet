@@ -11,6 +11,7 @@ import ./protection
 import ./receipt
 import ./record { Conversion }
 import ./refusal { Refusal }
+import ./sample
 import ./scan
 
 fn make_plan(count: Size, conversion: Conversion, batch_size: Width) -> Plan fails Refusal {
@@ -152,8 +153,8 @@ pub fn begin(path: Path, edit file: io.File, conversion: Conversion, batch_size:
   refuse_if_short_of_space(file, plan)
 
   progress = Progress { pending: plan.shape.count() }
-  samples = fingerprint.usual_samples
-  sample_checksum = fingerprint.file_checksum(file, plan.shape, progress, samples)
+  samples = sample.usual
+  sample_checksum = sample.checksum(file, plan.shape, progress, samples)
   state = State {
     plan,
     stage: :reserving,

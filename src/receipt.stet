@@ -12,6 +12,7 @@ import ./geometry { Geometry }
 import ./protection { Protection }
 import ./record { Conversion }
 import ./refusal { Refusal }
+import ./sample
 
 const attribute_name = "user.widen.receipt"
 
@@ -28,8 +29,8 @@ pub fn Receipt.new(conversion: Conversion) -> Receipt {
 
 // The sample shows a change that comes too soon to alter the time, or that puts the time back.
 fn describe(file: io.File, stat: io.Stat, receipt: Receipt) -> Text fails io.Error {
-  sample = disk.read_range(file, 0, min(stat.size, fingerprint.sample_size))
-  text = "{receipt.layouts} {stat.size} {stat.modified} {xxh.xxh64(sample)}"
+  start = disk.read_range(file, 0, min(stat.size, sample.max_size))
+  text = "{receipt.layouts} {stat.size} {stat.modified} {xxh.xxh64(start)}"
   if receipt.new_layout is some(checksum) { "{text} {checksum}" } else { text }
 }
 

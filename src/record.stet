@@ -237,6 +237,12 @@ pub inline fn Conversion.convert(self, section: Section, source: [u8], edit targ
   prove @from.has_kind(section, source, index) and @to.has_kind(section, target, index)
 }
 
+pub fn Conversion.can_convert(self, section: Section, source: [u8]) -> Bool {
+  var scratch = List.filled(@to.sizes.of(section), u8(0))
+  @convert(section, source, edit scratch) catch _ { return false }
+  true
+}
+
 // The record with this index, in a run of records of one size.
 pub spec fn nth(run: [u8], size: Size, index: Int) -> [u8] {
   if index < 0 or (index + 1) * size > run.size { return [] }
