@@ -2,11 +2,10 @@
 import io
 import ./amount { Width }
 import ./disk
-import ./fingerprint
 import ./geometry
 import ./journal { Journal, State }
+import ./matching
 import ./mover
-import ./overlap
 import ./prepare
 import ./protection
 import ./receipt { Receipt }
@@ -26,8 +25,7 @@ fn failed_removal(path: Path, reason: Str) -> FailedRemoval {
 spec fn is_matched(log: Journal, conversion: Conversion) -> Bool {
   any journal.open_to_write(_) returned some(found) {
     log.state == State { ..found.state, protection: log.state.protection }
-      and fingerprint.verify(found.state, _, conversion) returned _
-      and any overlap.verify(matched, _, _) returned _ { matched.state == found.state }
+      and matching.is_fully_matched(found.state, conversion)
   }
 }
 
@@ -45,8 +43,7 @@ fn resume(path: Path, edit file: io.File, conversion: Conversion) -> Journal? {
 
   var log = try journal.open_to_write(path)
   if not disk.has_name(file, path) { fail Refusal.lost_name }
-  fingerprint.verify(log.state, file, conversion)
-  overlap.verify(log, file, conversion)
+  matching.verify_fully(log, file, conversion)
   if log.state.stage is :reserving {
     prepare.undo(path, edit file, log)
     return none
@@ -91,8 +88,7 @@ fn open_protected(path: Path, conversion: Conversion) -> io.File {
   ]
   claim before protection.reopen_to_write(_, _) {
     io.File.lock returned _ and any journal.open_to_read(_) returned some(log) {
-      log.state.protection is :read_only(_)
-        and fingerprint.verify(log.state, _, conversion) returned _
+      log.state.protection is :read_only(_) and matching.is_matched(log.state, conversion)
     }
   }
 
@@ -104,8 +100,7 @@ fn open_protected(path: Path, conversion: Conversion) -> io.File {
   // A reader can't lock every byte, and a locked file's permissions mustn't be touched.
   if Disk.is_locked(file.handle, 0, geometry.max_file_size) is :locked { fail Refusal.in_use }
   if journal.open_to_read(path) is some(log) and log.state.protection is :read_only(_) {
-    fingerprint.verify(log.state, file, conversion)
-    if not overlap.can_trust(log.state, file) { overlap.verify(log, file, conversion) }
+    matching.verify_quickly(log, file, conversion)
     return protection.reopen_to_write(path, file)
   }
 
@@ -161,7 +156,7 @@ fn retire_journal(path: Path, file: io.File, log: Journal, conversion: Conversio
   proved require log.state.has_ended()
   claim never uses files except [files.read, receipt.leave, journal.remove_draft, journal.remove]
   claim before journal.remove(_) {
-    fingerprint.verify(log.state, _, conversion) returned _
+    matching.is_fully_matched(log.state, conversion)
       and (receipt.leave(_, _, Receipt(conversion)) returned true
         or scan.any_fits(_, conversion) returned false)
   }
@@ -169,7 +164,7 @@ fn retire_journal(path: Path, file: io.File, log: Journal, conversion: Conversio
   claim if succeeds { journal.remove(path) returned _ }
 
   converted = file.stat()
-  fingerprint.verify(log.state, file, conversion)
+  matching.verify_fully(log, file, conversion)
   if not receipt.leave(file, converted, Receipt(conversion)) and scan.any_fits(file, conversion) {
     fail failed_removal(path, "the file can't keep a receipt, and could be taken for an old one")
   }

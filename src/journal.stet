@@ -70,6 +70,10 @@ pub fn State.is_finished(self) -> Bool { @stage is :moving and @progress.pending
 // True once the file has been released too, so that no further run is needed.
 pub fn State.has_ended(self) -> Bool { @is_finished() and @protection is :off }
 
+pub fn Plan.is_for(self, conversion: Conversion) -> Bool {
+  @layouts_checksum == fingerprint.layouts_checksum(conversion) and @shape.is_for(conversion)
+}
+
 // Earlier versions kept no layouts, and cleared no batch's new place.
 pub fn Plan.is_from_earlier_version(self) -> Bool { @old_layout_size == 0 }
 
@@ -320,7 +324,7 @@ pub fn Journal.read_conversion(self) -> Conversion? fails io.Error {
   from = try @read_layout(plan.layouts_start(), plan.old_layout_size)
   to = try @read_layout(plan.layouts_start() + plan.old_layout_size, plan.new_layout_size)
   conversion = Conversion(from, to) catch _ { return none }
-  if fingerprint.has_layouts(plan, conversion) { conversion } else { none }
+  if plan.is_for(conversion) { conversion } else { none }
 }
 
 // Gives back the batch's space. The state stays, so that the file can't be converted a second time.

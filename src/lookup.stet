@@ -6,11 +6,10 @@
 import file_details
 import io
 import ./disk
-import ./fingerprint
 import ./geometry { Geometry, Section }
 import ./journal { Journal, State }
+import ./matching
 import ./moves { Place }
-import ./overlap
 import ./receipt
 import ./record { Conversion }
 import ./refusal { BadRecord, Refusal }
@@ -58,7 +57,7 @@ fn place_of(state: State, index: Size) -> Place? {
 }
 
 fn read_begun(file: io.File, log: Journal, index: Size, conversion: Conversion) -> List<u8> {
-  claim if succeeds { fingerprint.verify(log.state, _, conversion) returned _ }
+  claim if succeeds { matching.is_matched(log.state, conversion) }
 
   // The answer is the record with this index, from where the journal says that it is.
   claim every contents: List<u8> {
@@ -82,8 +81,7 @@ fn read_begun(file: io.File, log: Journal, index: Size, conversion: Conversion) 
     }
   }
 
-  fingerprint.verify(log.state, file, conversion)
-  if not overlap.can_trust(log.state, file) { overlap.verify(log, file, conversion) }
+  matching.verify_quickly(log, file, conversion)
   shape = log.state.plan.shape
   place = place_of(log.state, index) else fail Refusal.no_such_record(shape.count())
   (section, old_size) = (shape.from.section(index), shape.from.size_of(index))
@@ -155,19 +153,12 @@ pub fn run(path: Path, index: Size, conversion: Conversion) -> List<u8> {
   }
 }
 
-fn match_without_layouts(log: Journal, file: io.File) {
-  fingerprint.verify_file(log.state, file)
-  if not overlap.can_trust(log.state, file) and log.read_conversion() is some(conversion) {
-    overlap.verify(log, file, conversion)
-  }
-}
-
 // Returns a state that has been matched to the file, or none if no conversion has begun.
 pub fn matched_state(path: Path) -> State? {
   claim never uses files except [files.read]
   claim if succeeds {
     match result {
-      some(state) => fingerprint.verify_file(state, _) returned _
+      some(state) => matching.compare_state(state, _) returned _
       none => journal.open_to_read returned none
     }
   }
@@ -176,7 +167,7 @@ pub fn matched_state(path: Path) -> State? {
   loop {
     stat = file.stat()
     log = try journal.open_to_read(path)
-    match_without_layouts(log, file) catch e {
+    matching.verify_without_layouts(log, file) catch e {
       if current_view(path, file) == view_of(stat, log.state) { fail e }
       continue
     }

@@ -1,4 +1,5 @@
-// Matches the file to the batch that's in the journal, which a resume would write over it.
+// Compares the file with the batch that's in the journal, which a resume would write over it. This
+// is the last part of the match in src/matching.stet.
 //
 // That batch may be half written, so no checksum can cover its place. But a disk keeps or loses
 // whole sectors, and a write that stops has written its start. So each sector has some of its new
@@ -13,9 +14,6 @@ import ./record { Conversion }
 import ./refusal { Refusal }
 
 const sector_size = 512
-
-// Matching a batch of this size takes about a millisecond.
-const max_quick_batch = 1 << 18
 
 // A part of the file that's all in one sector.
 data Piece { start: Int, end: Int }
@@ -116,7 +114,7 @@ fn holds_records(file: io.File, piece: Piece, geometry: Geometry, layout: Layout
 
 // Fails if writing the journal's batch would destroy records that aren't in the journal. The state
 // has to have been matched to the file and the layouts.
-pub fn verify(log: Journal, file: io.File, conversion: Conversion) {
+pub fn compare_batch(log: Journal, file: io.File, conversion: Conversion) {
   claim never uses files except [files.read]
 
   // Only the file that the batch was being written to may have a stray piece.
@@ -138,11 +136,4 @@ pub fn verify(log: Journal, file: io.File, conversion: Conversion) {
       or holds_records(file, stray, shape.to, conversion.to) {
     fail Refusal.other_file
   }
-}
-
-// Returns true if a caller that writes no record can do without `verify`. `lookup` and `status`
-// have to keep up with a running conversion, so they trust its own file if the batch is large.
-pub fn can_trust(state: State, file: io.File) -> Bool fails io.Error {
-  state.progress.journaled == 0
-    or (state.batch_size() > max_quick_batch and identity.is_own_file(state.file_id, file))
 }

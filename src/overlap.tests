@@ -6,16 +6,16 @@ import ./prepare
 
 with Fs, Disk, FileInfo, FileControl = FakeDisk.new()
 
-const old_bills = "Ann001250\n".repeat(200)
+pub const old_bills = "Ann001250\n".repeat(200)
 const new_bills = "Ann012500\n".repeat(200)
 
-fn gaining_a_place(id_width: Int = 3) -> Conversion {
+pub fn gaining_a_place(id_width: Int = 3) -> Conversion {
   text = "id text {id_width}\ndue amount 6 places=2\nending=lf"
   Conversion(layout.parse(text), layout.parse(text.replace("=2", "=3")))
 }
 
 // Returns the journal of a conversion that's about to write its only batch.
-fn stopped(bills: Str, conversion: Conversion) -> Journal {
+pub fn stopped(bills: Str, conversion: Conversion) -> Journal {
   Fs.write_file("bills", bills)
   var file = io.open_to_write("bills")
   var log = prepare.begin("bills", edit file, conversion, bills.size)
@@ -35,7 +35,7 @@ fn stopped(bills: Str, conversion: Conversion) -> Journal {
 fn accepts(log: Journal, name: Str, contents: Str) -> Bool {
   Fs.write_file(name, contents)
   conversion = log.read_conversion() else panic("the journal has its layouts")
-  verify(log, io.open("./{name}"), conversion) catch Refusal(:other_file) { return false }
+  compare_batch(log, io.open("./{name}"), conversion) catch Refusal(:other_file) { return false }
   true
 }
 
@@ -80,13 +80,6 @@ test "a reader that finds a piece in the middle of a write looks again" {
   Fs.write_file("bills", "ab")
   Disk.read_at.answer_next(:ok(2))  // This read leaves its buffer unfilled.
   expect find_stray(io.open("bills"), 0, "ab", "cd", is_own: false) is none
-}
-
-test "a large batch is only taken on trust in the conversion's own file" {
-  bills = old_bills.repeat(140)
-  log = stopped(bills, gaining_a_place())
-  Fs.write_file("copy", bills)
-  expect can_trust(log.state, io.open("bills")) and not can_trust(log.state, io.open("copy"))
 }
 
 test "a damaged batch isn't taken for another file" {
