@@ -200,12 +200,14 @@ pub fn run(path: Path, conversion: Conversion, batch_size: Width, removes_journa
 
   // Once a record may have moved, the conversion is never begun again or undone.
   claim before prepare.begin(_, _, _, _) {
-    resume returned none and receipt.find(_, conversion) returned none and mover.finish never called
+    resume returned none
+      and receipt.find_or_refuse(_, conversion) returned none
+      and mover.finish never called
   }
 
   claim before prepare.undo(_, _, _) { mover.finish never called }
   claim if succeeds {
-    mover.finish returned _ or receipt.find(_, conversion) returned some(_)
+    mover.finish returned _ or receipt.find_or_refuse(_, conversion) returned some(_)
   }
 
   // Records only move once the file has been protected, and it isn't released until all have.
@@ -224,7 +226,7 @@ pub fn run(path: Path, conversion: Conversion, batch_size: Width, removes_journa
 
   var file = open_alone(path, conversion)
   var log = resume(path, edit file, conversion) else {
-    if receipt.find(file, conversion) is some(converted) {
+    if receipt.find_or_refuse(file, conversion) is some(converted) {
       // The run that removed the journal may have stopped before that was durable.
       if removes_journal {
         io.sync_parent(path) catch e { fail failed_removal(path, e.unquoted()) }

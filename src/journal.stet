@@ -53,13 +53,16 @@ pub data State {
   sample_checksum: u64,  // of a part of the records' file, to tell whether it has been replaced
   samples: Samples = Samples {},
   protection: Protection = :off,
-  earlier_receipt: Receipt? = none,  // what the file had when this conversion began
-  file_id: FileId? = none,           // of the file that records were last being moved in
+  original_receipt: Receipt? = none,  // what the file had when this conversion began
+  file_id: FileId? = none,            // of the file that records were last being moved in
 }
   where plan.shape.has_run(progress.first_journaled(), progress.pending),
     progress.journaled <= plan.capacity
 
-State is Bytes { is_saved = true }
+State is Bytes {
+  is_saved = true
+  original_receipt as "earlier_receipt"
+}
 
 // `state` is what was read, or else the last that was made durable. `trusted_copy` is the one that
 // was read, which is rewritten last, since the other may be damaged.

@@ -120,7 +120,7 @@ fn attempt(path: Path, file: io.File, index: Size, conversion: Conversion) -> Li
   before = view_of(stat, found?.state)
   new_record = match found {
     some(log) => read_begun(file, log, index, conversion)
-    none => match receipt.find(file, conversion) {
+    none => match receipt.find_or_refuse(file, conversion) {
       some(to) => read_converted(file, to, index)
       none => read_unbegun(file, stat.size, index, conversion)
     }
@@ -144,8 +144,10 @@ pub fn run(path: Path, index: Size, conversion: Conversion) -> List<u8> {
   }
 
   // With no journal, the records are taken for new ones just if the file has a receipt.
-  claim before read_unbegun(_, _, _, _) { last receipt.find(_, conversion) returned none }
-  claim before read_converted(_, to, _) { last receipt.find(_, conversion) returned some(to) }
+  claim before read_unbegun(_, _, _, _) { last receipt.find_or_refuse(_, conversion) returned none }
+  claim before read_converted(_, to, _) {
+    last receipt.find_or_refuse(_, conversion) returned some(to)
+  }
 
   file = file_details.open_regular_file(path)
   loop {

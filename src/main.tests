@@ -7,7 +7,6 @@ import server/scenarios {
   CommandResult, kill, main_host, power_loss, read_file, run_command, write_file,
 }
 import ./protection
-import ./receipt
 
 const old_layout = "name text 3\ndue amount 5 places=2 sign=floating\nending=lf\n"
 const new_layout = "name text 4\ndue amount 8 places=3 point=dot sign=trailing\nending=lf\n"
@@ -1631,12 +1630,7 @@ fn expect_letters_once() {
 test "a file with a receipt isn't converted again, and is looked up as it is" with scenarios {
   with_letters(() => {
     expect run_command(convert_bills) == letters_converted
-    main_host().run_function(() => {
-      file = io.open_to_write("bills")
-      expect receipt.leave(file, file.stat(), receipt.Receipt(read_conversion("old", "new")))
-      io.remove("bills.widen")
-    })
-
+    scenarios.remove_file("bills.widen")
     expect run_command(convert_bills) == letters_converted
     expect_letters_once()
     expect read_file("bills.widen") is none

@@ -56,8 +56,8 @@ pub fn verify_quickly(log: Journal, file: io.File, conversion: Conversion) {
   if not can_trust_batch(log.state, file) { overlap.compare_batch(log, file, conversion) }
 }
 
-// The quick match for a caller that's given no layouts. It compares the batch by the journal's own,
-// if it has them.
+// The quick match for a caller that's given no layouts. It only compares the batch if the journal
+// has its own.
 pub fn verify_without_layouts(log: Journal, file: io.File) {
   claim never uses files except [files.read]
   claim if succeeds { has_matched_state(log.state, file) }
@@ -84,12 +84,11 @@ fn compare_layouts(plan: Plan, conversion: Conversion) fails Refusal {
   if not plan.is_for(conversion) { fail Refusal.other_layouts }
 }
 
-// Returns true if the file's receipt is from a conversion that this one knows nothing of. A journal
-// from an earlier version doesn't say which receipt its file had, so that version's are let be.
+// Returns true if another conversion has finished with the file.
 fn has_other_receipt(state: State, file: io.File) -> Bool fails io.Error {
-  if protection.is_marked(file) { return false }
-  found = receipt.current(file)
-  found?.new_layout is not none and found != state.earlier_receipt
+  not protection.is_marked(file)
+    and receipt.current(file) is some(found)
+    and found.rules_out_journal(state.original_receipt)
 }
 
 // Fails unless the file's mark, receipt, size and samples all agree with the state.

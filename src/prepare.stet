@@ -76,7 +76,7 @@ pub fn undo(path: Path, edit file: io.File, log: Journal) {
     }
   }
 
-  if log.state.earlier_receipt is some(earlier) {
+  if log.state.original_receipt is some(earlier) {
     receipt.leave_protected(file, old_size, earlier, log.state.protection)
   }
 
@@ -163,7 +163,7 @@ pub fn begin(path: Path, edit file: io.File, conversion: Conversion, batch_size:
     sample_checksum,
     samples,
     protection: protection.choose(file),
-    earlier_receipt: receipt.current(file),
+    original_receipt: receipt.current(file),
   }
 
   // The check takes a while, and the journal's name belongs to whichever file has this one now.

@@ -62,8 +62,7 @@ fn has_misfit(file: io.File, from: Geometry, conversion: Conversion, start: Int,
   false
 }
 
-// Leaves out each sample that has a misfit, since that has to be mended for the conversion to go
-// on.
+// Leaves out each sample that has a misfit, so that mending it doesn't make a mismatch.
 pub fn for_mending(
   file: io.File,
   shape: Shape,
