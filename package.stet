@@ -4,4 +4,4 @@ stet 55 sha384:26ddffcae810c9e652173bd82c143449b901fbec22662ef3d37be99e9c436ea6b
 limits src/main.stet
   // The journal is beside the file that's named, in any folder, which no narrower list can say.
   may edit anything
-  only src/convert, src/prepare, src/mover, src/journal, src/disk, src/protection, src/receipt may use files except files.read
+  only src/convert, src/locking, src/prepare, src/mover, src/journal, src/disk, src/protection, src/receipt may use files except files.read
