@@ -1,4 +1,5 @@
-// The convert command.
+// The convert command. A run locks the file, resumes or begins its conversion, moves the records,
+// and finishes by releasing the file. Then it removes the journal, if that was asked for.
 import io
 import ./amount { Width }
 import ./disk
@@ -22,7 +23,7 @@ fn failed_removal(path: Path, reason: Str) -> FailedRemoval {
 
 // True if this journal was found beside the file, and has been matched to it and to the layouts.
 // Only what it says of the protection may have changed since.
-spec fn is_matched(log: Journal, conversion: Conversion) -> Bool {
+spec fn is_found_and_matched(log: Journal, conversion: Conversion) -> Bool {
   any journal.open_to_write(_) returned some(found) {
     log.state == State { ..found.state, protection: log.state.protection }
       and matching.is_fully_matched(found.state, conversion)
@@ -32,11 +33,14 @@ spec fn is_matched(log: Journal, conversion: Conversion) -> Bool {
 // Returns the journal of an earlier run, if that got as far as moving records.
 fn resume(path: Path, edit file: io.File, conversion: Conversion) -> Journal? {
   claim never uses files except [files.read, journal.open_to_write, prepare.undo, protect_again]
-  claim before protect_again(_, log) { is_matched(log, conversion) and not log.state.is_finished() }
-  claim before prepare.undo(_, _, log) { is_matched(log, conversion) }
+  claim before protect_again(_, log) {
+    is_found_and_matched(log, conversion) and not log.state.has_moved_all()
+  }
+
+  claim before prepare.undo(_, _, log) { is_found_and_matched(log, conversion) }
   claim if succeeds {
     match result {
-      some(log) => is_matched(log, conversion) and log.state.stage is :moving
+      some(log) => is_found_and_matched(log, conversion) and log.state.stage is :moving
       none => journal.open_to_write returned none or prepare.undo returned _
     }
   }
@@ -49,7 +53,7 @@ fn resume(path: Path, edit file: io.File, conversion: Conversion) -> Journal? {
     return none
   }
 
-  if not log.state.is_finished() { protect_again(file, edit log) }
+  if not log.state.has_moved_all() { protect_again(file, edit log) }
   log
 }
 
@@ -63,9 +67,17 @@ fn protect_again(file: io.File, edit log: Journal) {
   protection.protect(file, log.state.protection)
 }
 
+// A finished file is finished again if it has no receipt, as when it's a copy or an earlier version
+// converted it. Otherwise it would pass for old records once it was parted from its journal.
+fn needs_finishing(state: State, file: io.File) -> Bool fails io.Error {
+  claim if succeeds { result or state.is_finished() }
+
+  not state.is_finished() or receipt.current(file) is none
+}
+
 // The file may be renamed at any moment, so it gets its receipt before it loses its mark.
-fn end(file: io.File, edit log: Journal, conversion: Conversion) {
-  proved require log.state.is_finished()
+fn finish(file: io.File, edit log: Journal, conversion: Conversion) {
+  proved require log.state.has_moved_all()
   claim never uses files except [
     files.read,
     receipt.leave_protected,
@@ -87,7 +99,7 @@ fn end(file: io.File, edit log: Journal, conversion: Conversion) {
 // The run may be killed as soon as the journal has gone, so by then something else has to keep the
 // converted records from being taken for old ones.
 fn retire_journal(path: Path, file: io.File, log: Journal, conversion: Conversion) {
-  proved require log.state.has_ended()
+  proved require log.state.is_finished()
   claim never uses files except [files.read, receipt.leave, journal.remove_draft, journal.remove]
   claim before journal.remove(_) {
     matching.is_fully_matched(log.state, conversion)
@@ -99,12 +111,15 @@ fn retire_journal(path: Path, file: io.File, log: Journal, conversion: Conversio
 
   converted = file.stat()
   matching.verify_fully(log, file, conversion)
+
+  // `finish` goes on if it can't leave a receipt, and is skipped if a finished file has any. Only
+  // leaving it again shows that the matched file has a durable one for this conversion.
   if not receipt.leave(file, converted, Receipt(conversion)) and scan.any_fits(file, conversion) {
     fail failed_removal(path, "the file can't keep a receipt, and could be taken for an old one")
   }
 
   journal.remove_draft(path)
-  if io.stat(path) != converted { fail Refusal.changed_since_finished }
+  if io.stat(path) != converted { fail Refusal.changed_since_converted }
   journal.remove(path, log)
 }
 
@@ -115,8 +130,8 @@ pub fn run(path: Path, conversion: Conversion, batch_size: Width, removes_journa
     locking.open_alone,
     resume,
     prepare.begin,
-    mover.finish,
-    end,
+    mover.move_all,
+    finish,
     retire_journal,
     io.sync_parent,
   ]
@@ -127,36 +142,36 @@ pub fn run(path: Path, conversion: Conversion, batch_size: Width, removes_journa
 
   // No record moves unless this run has done the check and the reservation, or an earlier one has
   // and left a journal that matches.
-  claim before mover.finish(_, log, _, _) {
+  claim before mover.move_all(_, log, _, _) {
     (any prepare.begin(_, _, _, _) returned begun { begun.state == log.state })
-      or (log.state.stage is :moving and is_matched(log, conversion))
+      or (log.state.stage is :moving and is_found_and_matched(log, conversion))
   }
 
   // Once a record may have moved, the conversion is never begun again or undone.
   claim before prepare.begin(_, _, _, _) {
     resume returned none
       and receipt.find_or_refuse(_, conversion) returned none
-      and mover.finish never called
+      and mover.move_all never called
   }
 
-  claim before prepare.undo(_, _, _) { mover.finish never called }
+  claim before prepare.undo(_, _, _) { mover.move_all never called }
   claim if succeeds {
-    mover.finish returned _ or receipt.find_or_refuse(_, conversion) returned some(_)
+    mover.move_all returned _ or receipt.find_or_refuse(_, conversion) returned some(_)
   }
 
   // Records only move once the file has been protected, and it isn't released until all have.
-  claim before mover.finish(_, log, _, _) {
-    log.state.is_finished() or protection.protect returned _
+  claim before mover.move_all(_, log, _, _) {
+    log.state.has_moved_all() or protection.protect returned _
   }
 
-  claim before protection.release { mover.finish never called or mover.finish returned _ }
+  claim before protection.release { mover.move_all never called or mover.move_all returned _ }
 
   // Once a record may have moved, the journal only goes if that was asked for, and all have moved.
   claim before journal.remove(_) {
-    mover.finish never called or (removes_journal and mover.finish returned _)
+    mover.move_all never called or (removes_journal and mover.move_all returned _)
   }
 
-  claim if succeeds and removes_journal { mover.finish never called or retire_journal returned _ }
+  claim if succeeds and removes_journal { mover.move_all never called or retire_journal returned _ }
 
   var file = locking.open_alone(path, conversion)
   var log = resume(path, edit file, conversion) else {
@@ -172,8 +187,8 @@ pub fn run(path: Path, conversion: Conversion, batch_size: Width, removes_journa
     prepare.begin(path, edit file, conversion, batch_size)
   }
 
-  mover.finish(file, edit log, conversion, batch_size)
-  if not log.state.has_ended() or receipt.current(file) is none { end(file, edit log, conversion) }
+  mover.move_all(file, edit log, conversion, batch_size)
+  if needs_finishing(log.state, file) { finish(file, edit log, conversion) }
 
   if removes_journal {
     retire_journal(path, file, log, conversion) catch io.Error(e) {

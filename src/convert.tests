@@ -37,5 +37,5 @@ test "a conversion that keeps its journal succeeds with no receipt" {
   FileControl.set_attribute.answer_next(:failed(each(:unsupported, :denied, :full, :too_large)))
   expect run("bills", conversion, 100, removes_journal: false) == 2
   expect io.read_text("bills") == "012034" and receipt.current(io.open("bills")) is none
-  expect journal.open_to_read("bills")?.state.has_ended() == true
+  expect journal.open_to_read("bills")?.state.is_finished() == true
 }

@@ -68,10 +68,10 @@ State is Bytes {
 // was read, which is rewritten last, since the other may be damaged.
 pub type Journal { file: io.File, pub readonly state: State, trusted_copy: Size }
 
-pub fn State.is_finished(self) -> Bool { @stage is :moving and @progress.pending == 0 }
+pub fn State.has_moved_all(self) -> Bool { @stage is :moving and @progress.pending == 0 }
 
-// True once the file has been released too, so that no further run is needed.
-pub fn State.has_ended(self) -> Bool { @is_finished() and @protection is :off }
+// True once the file has been released too, so that no further run is needed and `status` says so.
+pub fn State.is_finished(self) -> Bool { @has_moved_all() and @protection is :off }
 
 pub fn Plan.is_for(self, conversion: Conversion) -> Bool {
   @layouts_checksum == fingerprint.layouts_checksum(conversion) and @shape.is_for(conversion)
@@ -332,8 +332,8 @@ pub fn Journal.read_conversion(self) -> Conversion? fails io.Error {
 
 // Gives back the batch's space. The state stays, so that the file can't be converted a second time.
 pub fn Journal.shrink(self) fails io.Error {
-  require @state.is_finished()
-  proved require @state.is_finished()
+  require @state.has_moved_all()
+  proved require @state.has_moved_all()
   claim before io.File.resize(cut, size) { cut.name == @file.name and size == batch_start }
 
   @file.resize(batch_start)

@@ -83,7 +83,7 @@ fn status(path: Path) -> Text {
 
   count = state.plan.shape.count()
   converted = count - state.progress.pending
-  word = if state.has_ended() { "finished" } else { "unfinished" }
+  word = if state.is_finished() { "finished" } else { "unfinished" }
   "{word}: {converted.with_commas()} of {records(count)} converted"
 }
 

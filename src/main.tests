@@ -2250,7 +2250,7 @@ test "an unfinished journal doesn't make another, converted file pass for old re
     expect run_command(command).exit_code == 0
     for log in logs {
       write_file("bills.widen", log)
-      if not journal_state().is_finished() { expect_mismatch("two three") }
+      if not journal_state().has_moved_all() { expect_mismatch("two three") }
     }
   })
 }

@@ -94,7 +94,7 @@ fn has_other_receipt(state: State, file: io.File) -> Bool fails io.Error {
 // Fails unless the file's mark, receipt, size and samples all agree with the state.
 fn compare_state(state: State, file: io.File) {
   claim never uses files except [files.read]
-  claim if succeeds and state.has_ended() { protection.is_marked returned false }
+  claim if succeeds and state.is_finished() { protection.is_marked returned false }
   claim if succeeds {
     any sample.checksum(sampled, shape, progress, samples) returned checksum {
       sampled.name == file.name
@@ -114,8 +114,8 @@ fn compare_state(state: State, file: io.File) {
   }
 
   // This journal's own file has lost its mark, so a marked one is another conversion's.
-  if state.has_ended() and protection.is_marked(file) { fail Refusal.changed_since_finished }
-  if not state.is_finished() and has_other_receipt(state, file) { fail Refusal.other_file }
+  if state.is_finished() and protection.is_marked(file) { fail Refusal.changed_since_converted }
+  if not state.has_moved_all() and has_other_receipt(state, file) { fail Refusal.other_file }
 
   shape = state.plan.shape
   least_size = if state.stage is :reserving { shape.old_file_size() } else { shape.new_file_size() }
@@ -124,7 +124,7 @@ fn compare_state(state: State, file: io.File) {
     and sample.checksum(file, shape, state.progress, state.samples) == state.sample_checksum
   if matches and size <= shape.new_file_size() { return }
 
-  if state.is_finished() { fail Refusal.changed_since_finished }
+  if state.has_moved_all() { fail Refusal.changed_since_converted }
   if not matches { fail Refusal.other_file }
   fail Refusal.added_to(least_size)
 }

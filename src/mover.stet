@@ -233,7 +233,7 @@ fn confirm(file: io.File, edit log: Journal, samples: Samples) {
 }
 
 // Moves every record that's still pending. A batch can't outgrow the journal's room for it.
-pub fn finish(file: io.File, edit log: Journal, conversion: Conversion, batch_size: Width) {
+pub fn move_all(file: io.File, edit log: Journal, conversion: Conversion, batch_size: Width) {
   require log.state.plan.shape.is_for(conversion)
   proved require log.state.plan.shape.is_for(conversion)
   claim if succeeds {

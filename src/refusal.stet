@@ -25,7 +25,7 @@ pub type Refusal =
   | other_layouts
   | other_file
   | added_to(own_size: Int)
-  | changed_since_finished
+  | changed_since_converted
   | damaged_journal(name: Text)
   | missing_journal(name: Text)
 
@@ -52,7 +52,7 @@ pub Refusal is Shown {
       :other_file => "the file doesn't match its journal, so one of them was changed or replaced"
       :added_to(own_size) =>
         "the file has been added to; move all but its first {own_size} bytes elsewhere to go on"
-      :changed_since_finished => "the file was converted, and has been changed or replaced since"
+      :changed_since_converted => "the file was converted, and has been changed or replaced since"
       :damaged_journal(name) => "the journal {name} is damaged"
       :missing_journal(name) =>
         "the file's conversion is unfinished, and its journal {name} is missing"
