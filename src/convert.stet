@@ -45,6 +45,8 @@ fn resume(path: Path, edit file: io.File, conversion: Conversion) -> Journal? {
     }
   }
 
+  claim if succeeds and result is some(log) { log.state.plan.shape.is_for(conversion) }
+
   var log = try journal.open_to_write(path)
   if not disk.has_name(file, path) { fail Refusal.lost_name }
   matching.verify_fully(log, file, conversion)

@@ -1,5 +1,5 @@
 // All that comes before the first record moves: the check, the journal, the protection and the
-// space. If any of it fails, the file is put back as it was.
+// space. A step that can't go on backs out of as much as has been done by then.
 import io
 import ./amount { Width }
 import ./disk
@@ -84,6 +84,71 @@ pub fn undo(path: Path, edit file: io.File, log: Journal) {
   journal.remove(path, log)
 }
 
+fn first_state(file: io.File, plan: Plan) -> State fails io.Error {
+  claim never uses files except [files.read, protection.choose]
+  claim if succeeds {
+    result.plan == plan
+      and result.stage is :reserving
+      and result.progress == Progress { pending: plan.shape.count() }
+  }
+
+  progress = Progress { pending: plan.shape.count() }
+  State {
+    plan,
+    stage: :reserving,
+    progress,
+    batch_checksum: 0,
+    sample_checksum: sample.checksum(file, plan.shape, progress, sample.usual),
+    samples: sample.usual,
+    protection: protection.choose(file),
+    original_receipt: receipt.current(file),
+  }
+}
+
+// The check takes a while, and the journal's name belongs to whichever file has this one now.
+fn create_journal(path: Path, file: io.File, state: State, conversion: Conversion) -> Journal {
+  if not disk.has_name(file, path) { fail Refusal.lost_name }
+  log = journal.create(path, state, conversion.from.source + conversion.to.source)
+  if not disk.has_name(file, path) {
+    // Nothing has been done to the file yet, so only the journal has to go.
+    journal.remove(path, log)
+    fail Refusal.lost_name
+  }
+
+  log
+}
+
+// Protects the file, and fails if anything was written to it since its check began.
+fn protect_unchanged(path: Path, edit file: io.File, log: Journal, checked: io.Stat) {
+  proved require log.state.stage is :reserving
+
+  protection.protect(file, log.state.protection) catch e { give_up(path, edit file, log, e) }
+  if file.stat() != checked {
+    // No space has been reserved, and the file now holds another program's work. So this can't use
+    // `undo`, which would cut it to the size that was checked, and give it its old receipt.
+    protection.release(file, log.state.protection)
+    journal.remove(path, log)
+    fail file.error(:changed)
+  }
+}
+
+fn reserve_space(path: Path, edit file: io.File, log: Journal) {
+  proved require log.state.stage is :reserving
+
+  shape = log.state.plan.shape
+  disk.reserve(file, shape.old_file_size(), shape.new_file_size()) catch io.Error(e) {
+    give_up(path, edit file, log, e)
+  }
+}
+
+// A change to the file that fails may be partly done, so it's undone just as it is after a kill.
+fn give_up(path: Path, edit file: io.File, log: Journal, cause: io.Error) -> never {
+  proved require log.state.stage is :reserving
+
+  undo(path, edit file, log)
+  fail Refusal.no_space(cause.unquoted())
+}
+
 // Returns a journal in the stage `reserving`, once all of the space is reserved.
 pub fn begin(path: Path, edit file: io.File, conversion: Conversion, batch_size: Width) -> Journal {
   // Nothing is written until the check has passed, and a failure to reserve is never ignored.
@@ -116,6 +181,7 @@ pub fn begin(path: Path, edit file: io.File, conversion: Conversion, batch_size:
   }
 
   claim if succeeds { journal.create(_, result.state) returned _ }
+  claim if succeeds { result.state.plan.shape.is_for(conversion) }
 
   // The journal knows how to undo the protection, which comes before any change to the file.
   claim before protection.protect(_, chosen) {
@@ -152,44 +218,8 @@ pub fn begin(path: Path, edit file: io.File, conversion: Conversion, batch_size:
   plan = make_plan(scan.check(file, conversion).count, conversion, batch_size)
   refuse_if_short_of_space(file, plan)
 
-  progress = Progress { pending: plan.shape.count() }
-  samples = sample.usual
-  sample_checksum = sample.checksum(file, plan.shape, progress, samples)
-  state = State {
-    plan,
-    stage: :reserving,
-    progress,
-    batch_checksum: 0,
-    sample_checksum,
-    samples,
-    protection: protection.choose(file),
-    original_receipt: receipt.current(file),
-  }
-
-  // The check takes a while, and the journal's name belongs to whichever file has this one now.
-  if not disk.has_name(file, path) { fail Refusal.lost_name }
-  log = journal.create(path, state, conversion.from.source + conversion.to.source)
-  if not disk.has_name(file, path) {
-    journal.remove(path, log)
-    fail Refusal.lost_name
-  }
-
-  protection.protect(file, log.state.protection) catch e {
-    undo(path, edit file, log)
-    fail Refusal.no_space(e.unquoted())
-  }
-
-  // All that takes a while, and what was written meanwhile hasn't been checked.
-  if file.stat() != checked {
-    protection.release(file, log.state.protection)
-    journal.remove(path, log)
-    fail file.error(:changed)
-  }
-
-  disk.reserve(file, plan.shape.old_file_size(), plan.shape.new_file_size()) catch io.Error(e) {
-    undo(path, edit file, log)
-    fail Refusal.no_space(e.unquoted())
-  }
-
+  log = create_journal(path, file, first_state(file, plan), conversion)
+  protect_unchanged(path, edit file, log, checked)
+  reserve_space(path, edit file, log)
   log
 }
