@@ -45,6 +45,11 @@ fn with_bills(bills: Str, scene: fn()) {
   })
 }
 
+fn write_layouts(from: Str, to: Str) {
+  write_file("old", from)
+  write_file("new", to)
+}
+
 fn refused(message: Str) -> CommandResult {
   CommandResult { exit_code: 1, stderr: "widen: {message}\n" }
 }
@@ -135,13 +140,13 @@ test "a journaled batch's new place has only its old records and zeros" with sce
 
 fn expect_untouched(bills: Str) {
   expect read_file("bills") == bills
-  expect read_file("bills.widen") is none and read_file("bills.widen-draft") is none
+  expect not has_journal() and read_file("bills.widen-draft") is none
   expect current_mode() == bills_mode
   expect_no_mark()
 }
 
 test "one record that won't fit stops the conversion from starting" with scenarios {
-  var records = old_bills.replace("Fay99999", "Fay09999").lines().map(line => "{line}\n")
+  var records = lines_of(old_bills.replace("Fay99999", "Fay09999"))
   index = each(0..8)
   records[index] = "Big10000\n"
   with_bills(records.join(""), () => {
@@ -243,12 +248,12 @@ fn kill_when(bills: Str, command: Str = convert_bills, is_wanted: concurrent fn(
   _ = find_kill(bills, command, is_wanted)
 }
 
-fn bills_contain(text: Str) -> Bool { (read_file("bills") else "").contains(text) }
+fn current_bills() -> Text { read_file("bills") else "" }
+
+fn bills_contain(text: Str) -> Bool { current_bills().contains(text) }
 
 test "a file is never converted twice, even if it would pass the check again" with scenarios {
-  with_bills("abcd", () => {
-    write_file("old", "letter text 1")
-    write_file("new", "letter text 2")
+  with_letters(() => {
     for _ in 0..2 { expect_to_finish("a b c d ") }
 
     write_file("bills", "a b c d e ")
@@ -260,7 +265,7 @@ test "a resume needs the same layouts, however they're spelled" with scenarios {
   with_bills(old_bills, () => {
     kill_when(old_bills, () => bills_contain("Fay 999.990+"))
     write_file("new", new_layout.replace("places=3", "places=2"))
-    expect run_command(convert_bills) == refused("the file's journal was made for other layouts")
+    expect run_command(convert_bills) == refused(other_layouts)
     write_file("new", "# wider\n" + new_layout.replace("sign=", "  pad=zeros sign="))
     expect run_command("convert bills old new --batch-bytes 1").exit_code == 0
     expect read_file("bills") == new_bills
@@ -292,18 +297,21 @@ test "a conversion that the last version without kinds began can be read and fin
       + "9fde0282ed0c83e6020683a7179f5bc2c901e001"
   with_earlier_version(hex, () => {
     set_mode(0o540)
-    expect_every_lookup()
+    expect_lookups(lines_of(new_bills))
     expect_to_finish(new_bills)
   })
 }
 
 test "a conversion that the first version began can be read and finished" with scenarios {
   with_first_version(() => {
-    expect_every_lookup()
+    expect_lookups(lines_of(new_bills))
     expect_to_finish(new_bills)
   })
 }
 
+const already_converted = "the file was already converted, and isn't in this old layout"
+const in_use = "the file is in use by another conversion or another program"
+const other_layouts = "the file's journal was made for other layouts"
 const changed_since = "the file was converted, and has been changed or replaced since"
 const other_file = "the file doesn't match its journal, so one of them was changed or replaced"
 
@@ -324,10 +332,9 @@ test "a backup that's restored halfway isn't taken for the half-converted file" 
 
 test "records that are added after an interrupted reservation aren't cut off" with scenarios {
   with_bills(old_bills, () => {
-    kill_when(old_bills, () => read_file("bills.widen") is not none)
+    kill_when(old_bills, () => has_journal())
     write_file("bills", old_bills + "Ivy00001\n")
-    expect run_command(convert_bills)
-      == refused("the file has been added to; move all but its first 72 bytes elsewhere to go on")
+    expect run_command(convert_bills) == refused(added_to(72))
     expect read_file("bills") == old_bills + "Ivy00001\n"
   })
 }
@@ -353,19 +360,13 @@ fn new_bill(number: Int) -> CommandResult {
   CommandResult { stdout: new_bills[(number - 1) * 13..number * 13] }
 }
 
-fn expect_every_lookup() {
-  for number in 1..=8 { expect look_up(number) == new_bill(number) }
-  expect look_up(9) == refused("the file has only 8 records")
-}
-
 test "a lookup gives the same record before and after the conversion" with scenarios {
   with_bills(old_bills, () => {
-    expect_every_lookup()
+    expect_lookups(lines_of(new_bills))
     expect look_up(0).exit_code == 2
     expect_to_finish(new_bills)
-    expect_every_lookup()
-    expect run_command("lookup bills new new 1")
-      == refused("the file's journal was made for other layouts")
+    expect_lookups(lines_of(new_bills))
+    expect run_command("lookup bills new new 1") == refused(other_layouts)
   })
 }
 
@@ -380,7 +381,7 @@ test "every record can be looked up after any fault" with scenarios {
   set_time_limit(120s)
   with_bills(old_bills, () => {
     _ = simulate(() => run_command(convert_bills))
-    expect_every_lookup()
+    expect_lookups(lines_of(new_bills))
   })
 }
 
@@ -425,7 +426,7 @@ test "lookups are right while they and a conversion take turns at random" with s
 test "status says how far the conversion has come" with scenarios {
   with_bills(old_bills, () => {
     expect run_command("status bills").stdout == "not begun\n"
-    kill_when(old_bills, () => read_file("bills.widen") is not none)
+    kill_when(old_bills, () => has_journal())
     expect run_command("status bills").stdout.starts_with("unfinished: reserving space")
     kill_when(old_bills, () => bills_contain("Fay 999.990+"))
     expect run_command("status bills").stdout == "unfinished: 2 of 8 records converted\n"
@@ -439,8 +440,7 @@ test "a lookup of plain text is right when a conversion overtakes it" with scena
   set_time_limit(120s)
   number = each(2, 5)
   with_bills("abcdefgh", () => {
-    write_file("old", "letter text 1")
-    write_file("new", "letter text 13")
+    write_layouts("letter text 1", "letter text 13")
     if each(false, true) { kill_when("abcdefgh", () => bills_contain("g   ")) }
     scenarios.check_concurrent("lookup bills old new {number}", convert_bills)
   })
@@ -453,9 +453,7 @@ test "a record that another program adds is never lost, whenever it comes" with 
       operation,
       1m,
       () => run_command(convert_bills),
-      _ => {
-        write_file("bills", "{read_file("bills") else ""}Ivy00001\n")
-      },
+      _ => { write_file("bills", "{current_bills()}Ivy00001\n") },
     )
     if operation == 220 { expect added is none }  // So no operation was left out.
     if added is none { return }
@@ -470,7 +468,7 @@ test "a record that another program adds is never lost, whenever it comes" with 
 
     // Doing as the message says lets the conversion finish.
     if outcome.stderr.cut_text("its first ").1?.words().first()?.to_int() is some(own_size) {
-      write_file("bills", (read_file("bills") else "")[..own_size])
+      write_file("bills", current_bills()[..own_size])
       expect_to_finish(new_bills)
     } else {
       expect_untouched(old_bills + "Ivy00001\n")
@@ -481,16 +479,13 @@ test "a record that another program adds is never lost, whenever it comes" with 
 test "a record that's spoiled after the check stops the conversion until it's mended"
     with scenarios {
   bills = old_bills.repeat(200)
-  at = 800 * 9 + 3
   with_bills(bills, () => {
     kill_when(bills, () => bills_contain("Hal 000.700-"))
-    stopped = read_file("bills") else ""
-    write_file("bills", "{stopped[..at]}x{stopped[at + 1..]}")
+    set_first_digits([800], 'x')
     expect run_command(convert_bills)
       == refused(`record 801: due "x0125" isn't an amount in the old layout`)
 
-    halfway = read_file("bills") else ""
-    write_file("bills", "{halfway[..at]}0{halfway[at + 1..]}")
+    set_first_digits([800], '0')
     expect_to_finish(new_bills.repeat(200))
   })
 }
@@ -507,7 +502,7 @@ test "a record that's spoiled before the journal is made stops the conversion fr
       () => run_command(convert_bills),
       _ => {
         write_file("bills", spoiled)
-        read_file("bills.widen") is none
+        not has_journal()
       },
     )
     if operation == 60 { expect was_in_time == false }  // So no operation was left out.
@@ -518,13 +513,6 @@ test "a record that's spoiled before the journal is made stops the conversion fr
   })
 }
 
-// Runs a conversion that has to be refused without a change to the file or the journal.
-fn expect_refusal_to_resume(message: Str) {
-  before = (read_file("bills"), scenarios.read_file_bytes("bills.widen"), current_mode())
-  expect run_command(convert_bills) == refused(message)
-  expect (read_file("bills"), scenarios.read_file_bytes("bills.widen"), current_mode()) == before
-}
-
 fn added_to(own_size: Int) -> Text {
   "the file has been added to; move all but its first {own_size} bytes elsewhere to go on"
 }
@@ -532,14 +520,14 @@ fn added_to(own_size: Int) -> Text {
 test "an interrupted reservation isn't cut off another file, or for other layouts" with scenarios {
   with_bills(old_bills, () => {
     kill_when(old_bills, () => bills_contain("\0"))
-    reserved = read_file("bills") else ""
+    reserved = current_bills()
 
     write_file("bills", each(reserved.replace("Ann", "Amy"), copy old_bills[..63]))
-    expect_refusal_to_resume(other_file)
+    expect_harmless_refusal(convert_bills, other_file)
 
     write_file("bills", reserved)
     write_file("new", new_layout.replace("places=3", "places=2"))
-    expect_refusal_to_resume("the file's journal was made for other layouts")
+    expect_harmless_refusal(convert_bills, other_layouts)
   })
 }
 
@@ -547,11 +535,11 @@ test "an interrupted reservation isn't cut off another file, or for other layout
 test "records that have moved aren't cut off if an earlier journal is restored" with scenarios {
   bills = old_bills.repeat(200)
   with_bills(bills, () => {
-    kill_when(bills, () => read_file("bills.widen") is not none)
-    reserving = scenarios.read_file_bytes("bills.widen") else []
+    kill_when(bills, () => has_journal())
+    reserving = journal_bytes() else []
     kill_when(bills, () => bills_contain("Hal 000.700-"))
     write_file("bills.widen", reserving)
-    expect_refusal_to_resume(added_to(bills.size))
+    expect_harmless_refusal(convert_bills, added_to(bills.size), may_reopen: true)
   })
 }
 
@@ -559,7 +547,7 @@ test "a resume refuses a file whose size, unmoved records or moved ones have cha
     with scenarios {
   with_bills(old_bills, () => {
     kill_when(old_bills, () => bills_contain("Fay 999.990+"))
-    halfway = read_file("bills") else ""
+    halfway = current_bills()
     (changed, message): (Text, Text) = each(
       (halfway.replace("Ann", "Amy"), other_file),
       (halfway.replace("Gus 000", "Guy 000"), other_file),
@@ -567,7 +555,7 @@ test "a resume refuses a file whose size, unmoved records or moved ones have cha
       (halfway + "\0", added_to(halfway.size)),
     )
     write_file("bills", changed)
-    expect_refusal_to_resume(message)
+    expect_harmless_refusal(convert_bills, message)
 
     write_file("bills", halfway)
     expect_to_finish(new_bills)
@@ -578,9 +566,9 @@ test "a converted file is refused once its first 4 KiB have changed" with scenar
   at = each(0, 4095)
   with_bills(old_bills.repeat(50), () => {
     expect_to_finish(new_bills.repeat(50))
-    converted = read_file("bills") else ""
+    converted = current_bills()
     write_file("bills", "{converted[..at]}x{converted[at + 1..]}")
-    expect_refusal_to_resume(changed_since)
+    expect_harmless_refusal(convert_bills, changed_since)
     expect look_up(1) == refused(changed_since)
   })
 }
@@ -618,7 +606,7 @@ test "a record that's added while a reservation is being undone isn't cut off" w
     old_bills,
     () => for operation in 1..operation_of_cut() {
       kill_when(old_bills, () => bills_contain("\0"))
-      added = "{read_file("bills") else ""}Ivy00001\n"
+      added = "{current_bills()}Ivy00001\n"
       (outcome, _) = sim.pause_at_file_operation(
         operation,
         1m,
@@ -626,7 +614,7 @@ test "a record that's added while a reservation is being undone isn't cut off" w
         _ => write_file("bills", added),
       )
       expect read_file("bills") == added and outcome.exit_code != 0
-      expect_refusal_to_resume(added_to(old_bills.size))
+      expect_harmless_refusal(convert_bills, added_to(old_bills.size))
     },
   )
 }
@@ -650,9 +638,7 @@ test "room that's enough for one run is enough after any fault" with scenarios {
 
 // The journal was moved to another disk to save room, and that disk isn't mounted.
 test "a link to a journal that's out of reach isn't taken for no journal" with scenarios {
-  with_bills("abcd", () => {
-    write_file("old", "letter text 1")
-    write_file("new", "letter text 2")
+  with_letters(() => {
     kill_when("abcd", () => bills_contain("d "))
     scenarios.remove_file("bills.widen")
     main_host().run_function(() => file_details.make_symlink("spare/journal", "bills.widen"))
@@ -686,8 +672,8 @@ fn change_at(operation: Int, bills: Str, log: [u8]?) {
 
 // The lookup is held up twice: while a reservation is undone, and while it's made again.
 fn look_up_across_restart(number: Int, first_delay: Int, second_delay: Int) -> CommandResult {
-  reserved = read_file("bills") else ""
-  log = scenarios.read_file_bytes("bills.widen") else []
+  reserved = current_bills()
+  log = journal_bytes() else []
   process = scenarios.start_command("lookup bills old new {number}")
   change_at(first_delay, old_bills, none)
   change_at(second_delay, reserved, log)
@@ -787,8 +773,7 @@ fn plain_amounts(width: Int) -> Text {
 
 fn with_plain_amounts(scene: fn()) {
   with_bills(plain_amounts(8), () => {
-    write_file("old", "due amount 8")
-    write_file("new", "due amount 10")
+    write_layouts("due amount 8", "due amount 10")
     scene()
   })
 }
@@ -799,13 +784,13 @@ data Snapshot { bills: Text, log: List<u8> }
 
 // Returns each pair of a file and a journal that a kill of the command can leave, in order.
 fn snapshots_of(command: Str) -> List<Snapshot> {
-  original = read_file("bills") else ""
+  original = current_bills()
   var snapshots = List<Snapshot>()
   for operation in 1..1000 {
     start_afresh(original)
     was_killed = kill_at(operation, command)
-    if scenarios.read_file_bytes("bills.widen") is some(log) {
-      snapshots.push_unique(Snapshot { bills: read_file("bills") else "", log })
+    if journal_bytes() is some(log) {
+      snapshots.push_unique(Snapshot { bills: current_bills(), log })
     }
 
     if not was_killed { return snapshots }
@@ -821,7 +806,7 @@ test "an earlier copy of the journal is refused once its unmoved records are ove
     snapshots = snapshots_of(convert_amounts)
     write_file("bills", snapshots[snapshots.size / 2].bills)
     write_file("bills.widen", snapshots[snapshots.size / 4].log)
-    expect_refusal_to_resume(other_file)
+    expect_harmless_refusal(convert_bills, other_file)
     expect look_up(900) == refused(other_file)
   })
 }
@@ -861,8 +846,10 @@ test "a journal is resumed just if the file still has what that journal relies o
 
 // The amount gains a decimal place from a filler, so the file keeps its size.
 fn write_filler_layouts(note_width: Int) {
-  write_file("old", "note text {note_width}\ndue amount 3 places=2\nfiller text 2")
-  write_file("new", "note text {note_width}\ndue amount 4 places=3\nfiller text 1")
+  write_layouts(
+    "note text {note_width}\ndue amount 3 places=2\nfiller text 2",
+    "note text {note_width}\ndue amount 4 places=3\nfiller text 1",
+  )
 }
 
 test "a restored backup is noticed even if converting leaves its first 4 KiB as they were"
@@ -872,7 +859,7 @@ test "a restored backup is noticed even if converting leaves its first 4 KiB as 
     write_filler_layouts(5000)
     expect_to_finish(backup.replace("012 ", "0120"))
     write_file("bills", backup)
-    expect_refusal_to_resume(changed_since)
+    expect_harmless_refusal(convert_bills, changed_since)
   })
 }
 
@@ -927,11 +914,9 @@ const convert_numbered = "convert bills old new --batch-bytes 6000"
 fn with_stopped_amounts(scene: fn()) {
   amounts = numbered_amounts(4)
   with_bills(amounts, () => {
-    write_file("old", "due amount 4")
-    write_file("new", "due amount 6")
+    write_layouts("due amount 4", "due amount 6")
     kill_when(amounts, command: convert_numbered, () => {
-      scenarios.read_file_bytes("bills.widen") is not none
-        and journal_state().progress.pending == 4000
+      has_journal() and journal_state().progress.pending == 4000
     })
 
     scene()
@@ -1061,7 +1046,7 @@ test "a conversion that the first version began is protected before it goes on" 
 }
 
 fn replace_with_copy(mode: Int) {
-  contents = read_file("bills") else ""
+  contents = current_bills()
   scenarios.remove_file("bills")
   write_file("bills", contents)
   set_mode(mode)
@@ -1070,7 +1055,7 @@ fn replace_with_copy(mode: Int) {
 test "a resume protects a copy that has lost its mark, whatever its permissions" with scenarios {
   with_bills(old_bills, () => {
     kill_when(old_bills, () => bills_contain("Hal 000.700-"))
-    stopped = read_file("bills") else ""
+    stopped = current_bills()
     replace_with_copy(each(0o540, 0o740))
     expect kill_at(80, convert_bills) and read_file("bills") != stopped
     expect_protection()
@@ -1202,8 +1187,7 @@ test "status groups both counts" with scenarios {
     expect run_command("status bills").stdout == "unfinished: 5,000 of 9,000 records converted\n"
 
     start_afresh("0123456789".repeat(100))
-    write_file("old", "due amount 1")
-    write_file("new", "due amount 2")
+    write_layouts("due amount 1", "due amount 2")
     expect run_command("convert bills old new").stdout == "1,000 records converted\n"
     expect run_command("status bills").stdout == "finished: 1,000 of 1,000 records converted\n"
   })
@@ -1225,7 +1209,7 @@ test "status refuses a converted file for as long as it's changed" with scenario
 test "another conversion's journal doesn't vouch for a file that's still marked" with scenarios {
   with_bills(old_bills, () => {
     expect_to_finish(new_bills)
-    ended = scenarios.read_file_bytes("bills.widen") else []
+    ended = journal_bytes() else []
     kill_when(old_bills, () => read_file("bills") == new_bills)
     write_file("bills.widen", ended)
     expect run_command("status bills") == refused(changed_since)
@@ -1324,15 +1308,15 @@ const new_mixed =
 
 fn with_kinds(bills: Str, scene: fn()) {
   with_bills(bills, () => {
-    write_file("old", old_kinds)
-    write_file("new", new_kinds)
+    write_layouts(old_kinds, new_kinds)
     scene()
   })
 }
 
 fn expect_lookups(records: [Text]) {
   for index, stdout in records { expect look_up(index + 1) == CommandResult { stdout } }
-  expect look_up(records.size + 1).stderr.contains("the file has only {records.size} record")
+  expect look_up(records.size + 1)
+    == refused("the file has only {records.size.with_noun("record", "records")}")
 }
 
 fn lines_of(text: Str) -> List<Text> { text.lines().map(line => "{line}\n") }
@@ -1410,8 +1394,7 @@ fn with_lengths(lengths: [(Int, Int)], body_count: Int, scene: fn([Text])) {
   }
 
   with_bills(bills, () => {
-    write_file("old", from)
-    write_file("new", to)
+    write_layouts(from, to)
     scene(new_records)
   })
 }
@@ -1458,11 +1441,13 @@ test "the journal has room from the start for a header or a trailer that's longe
 test "a restored backup is noticed when the only kind that grows has no records" with scenarios {
   backup = "{"n".repeat(5000)}012"
   with_bills(backup, () => {
-    write_file("old", "[header]\nnote text 5000\ndue amount 3\n[bill]\nname text 1")
-    write_file("new", "[header]\nnote text 5000\ndue amount 3 places=1\n[bill]\nname text 2")
+    write_layouts(
+      "[header]\nnote text 5000\ndue amount 3\n[bill]\nname text 1",
+      "[header]\nnote text 5000\ndue amount 3 places=1\n[bill]\nname text 2",
+    )
     expect_to_finish(backup.replace("012", "120"))
     write_file("bills", backup)
-    expect_refusal_to_resume(changed_since)
+    expect_harmless_refusal(convert_bills, changed_since)
   })
 }
 
@@ -1475,11 +1460,11 @@ test "a tag that's spoiled after the check stops the conversion until it's mende
       once_reserved,
       1m,
       () => run_command(convert_bills),
-      _ => write_file("bills", (read_file("bills") else "").replace(right, wrong)),
+      _ => write_file("bills", current_bills().replace(right, wrong)),
     )
     expect stopped.exit_code == 1 and stopped.stderr.starts_with("widen: record {number}: ")
 
-    write_file("bills", (read_file("bills") else "").replace(wrong, right))
+    write_file("bills", current_bills().replace(wrong, right))
     expect_to_finish(new_mixed)
   })
 }
@@ -1521,8 +1506,7 @@ test "sums are exact past any machine integer and across places, and skip blanks
     """
   (whole, bill) = ("1{"9".repeat(39)}", "B{"9".repeat(41)}")
   with_bills("050{whole}975+-,0050{bill}{bill}{"B".pad_end(42)}FE{"-5".pad_start(40)}", () => {
-    write_file("old", layout)
-    write_file("new", layout.replace("all amount 2", "all amount 9"))
+    write_layouts(layout, layout.replace("all amount 2", "all amount 9"))
     expect run_command("check bills old new") == passed(5, 7, """
       header.all agrees: 5
       header.net agrees: {whole}.975
@@ -1532,7 +1516,7 @@ test "sums are exact past any machine integer and across places, and skip blanks
 }
 
 fn expect_disagreement(message: Str) {
-  bills = read_file("bills") else ""
+  bills = current_bills()
   for command in ["check bills old new", convert_bills] {
     expect run_command(command) == refused(message)
   }
@@ -1595,9 +1579,8 @@ test "to a resume, changed kinds, tags or controls are other layouts" with scena
   )
   with_kinds(old_mixed, () => {
     kill_when(old_mixed, () => bills_contain("115.510+"))
-    write_file("old", old_kinds.replace(was, now))
-    write_file("new", new_kinds.replace(was, now))
-    expect_refusal_to_resume("the file's journal was made for other layouts")
+    write_layouts(old_kinds.replace(was, now), new_kinds.replace(was, now))
+    expect_harmless_refusal(convert_bills, other_layouts)
   })
 }
 
@@ -1614,8 +1597,7 @@ test "after any fault, mixed records keep their numbers and kinds, and their con
 // Any bytes pass for these records, so a converted file would pass the check again.
 fn with_letters(scene: fn()) {
   with_bills("abcd", () => {
-    write_file("old", "letter text 1")
-    write_file("new", "letter text 2")
+    write_layouts("letter text 1", "letter text 2")
     scene()
   })
 }
@@ -1633,13 +1615,15 @@ test "a file with a receipt isn't converted again, and is looked up as it is" wi
     scenarios.remove_file("bills.widen")
     expect run_command(convert_bills) == letters_converted
     expect_letters_once()
-    expect read_file("bills.widen") is none
+    expect not has_journal()
   })
 }
 
 const convert_and_remove = convert_bills + " --remove-journal"
 
-fn has_journal() -> Bool { scenarios.read_file_bytes("bills.widen") is not none }
+fn journal_bytes() -> List<u8>? { scenarios.read_file_bytes("bills.widen") }
+
+fn has_journal() -> Bool { journal_bytes() is not none }
 
 fn expect_no_journal() {
   expect main_host().run_function(() => io.list_names(".")).all(name => not name.contains("widen"))
@@ -1662,8 +1646,7 @@ test "a monthly job clears up after itself, and the next month's starts afresh" 
 
     write_file("bills", "HDR202702\nBCy   000500\nTRL00100000500\n")
     expect run_command("convert bills old new") == CommandResult { stdout: "3 records converted\n" }
-    expect run_command("convert bills old wider --remove-journal")
-      == refused("the file's journal was made for other layouts")
+    expect run_command("convert bills old wider --remove-journal") == refused(other_layouts)
     expect run_command("status bills").stdout == "finished: 3 of 3 records converted\n"
     expect run_command("convert bills old new --remove-journal")
       == CommandResult { stdout: "3 records converted\n" }
@@ -1745,15 +1728,14 @@ test "a refused run keeps the journal, whether or not it had finished" with scen
   with_bills(old_bills, () => {
     kill_when(old_bills, () => bills_contain("Fay 999.990+"))
     if is_finished { expect_to_finish(new_bills) }
-    log = scenarios.read_file_bytes("bills.widen")
-    expect run_command("convert bills new new --remove-journal")
-      == refused("the file's journal was made for other layouts")
+    log = journal_bytes()
+    expect run_command("convert bills new new --remove-journal") == refused(other_layouts)
 
     replace_with_copy(bills_mode)
     write_file("bills", old_bills)
     expect run_command(convert_and_remove)
       == refused(if is_finished { changed_since } else { other_file })
-    expect scenarios.read_file_bytes("bills.widen") == log and read_file("bills") == old_bills
+    expect journal_bytes() == log and read_file("bills") == old_bills
   })
 }
 
@@ -1811,8 +1793,7 @@ test "after any fault in the removal, a run without the option leaves the amount
     with scenarios {
   set_time_limit(120s)
   with_bills("0012", () => {
-    write_file("old", "due amount 4 places=2")
-    write_file("new", "due amount 4 places=3")
+    write_layouts("due amount 4 places=2", "due amount 4 places=3")
     _ = simulate(() => run_command(convert_and_remove))
     expect_to_finish("0120")
     expect_lookups(["0120"])
@@ -1884,19 +1865,23 @@ test "a journal stays if the file is added to, or another takes its name, before
   })
 }
 
-// Returns each file's name and bytes, and when anything about it last changed.
-fn whole_folder() -> List<(Text, List<u8>, system.FileTime)> {
+data FolderEntry { name: Text, contents: List<u8>, mode: Int, changed: system.FileTime? }
+
+fn whole_folder(has_times: Bool) -> List<FolderEntry> {
   main_host().run_function(() => io.list_names(".").filter(name => name != "data").map(name => {
     file = io.open("./{name}")
-    (name, file.read_all(), file_details.metadata_of(file).changed)
+    details = file_details.metadata_of(file)
+    changed = if has_times { some(details.changed) } else { none }
+    FolderEntry { name, contents: file.read_all(), mode: details.mode, changed }
   }))
 }
 
-fn expect_harmless_refusal(command: Str, words: Str) {
-  before = whole_folder()
-  outcome = run_command(command)
-  expect outcome.exit_code == 1 and outcome.stdout == "" and outcome.stderr.contains(words)
-  expect whole_folder() == before
+// Runs a command that has to be refused without a change to any file. If it gets as far as
+// reopening a protected file, that has other permissions for a moment, so no time is compared.
+fn expect_harmless_refusal(command: Str, message: Str, may_reopen: Bool = false) {
+  before = whole_folder(has_times: not may_reopen)
+  expect run_command(command) == refused(message)
+  expect whole_folder(has_times: not may_reopen) == before
 }
 
 // Returns none if the lock is refused.
@@ -1914,7 +1899,7 @@ test "wherever a run stopped, nothing changes under a lock on any part of the fi
     var operation = 1
     while kill_at(operation, convert_bills) {
       reader = lock_to_read(at, count) else panic("nothing is running")
-      expect_harmless_refusal(convert_bills, "in use")
+      expect_harmless_refusal(convert_bills, in_use)
       _ = take reader
       expect_to_finish("a b c d ")
       start_afresh("abcd")
@@ -1964,12 +1949,12 @@ test "an untouched converted file is refused under an earlier layout" with scena
   converted = CommandResult { stdout: "2 records converted\n" }
   with_places("Ann000012\nBo 000099\n", () => {
     expect run_command("convert bills two three --remove-journal") == converted
-    expect_harmless_refusal("convert bills two wide", "already converted")
-    expect_harmless_refusal("check bills two three", "already converted")
+    expect_harmless_refusal("convert bills two wide", already_converted)
+    expect_harmless_refusal("check bills two three", already_converted)
     expect run_command("convert bills three four --remove-journal") == converted
-    expect_harmless_refusal("lookup bills two wide 1", "already converted")
+    expect_harmless_refusal("lookup bills two wide 1", already_converted)
     expect run_command("convert bills four four --remove-journal") == converted
-    expect_harmless_refusal("convert bills two three --remove-journal", "already converted")
+    expect_harmless_refusal("convert bills two three --remove-journal", already_converted)
     expect run_command("lookup bills four four 2") == CommandResult { stdout: "Bo 009900\n" }
 
     write_file("bills", "Cy 000500\n")
@@ -2026,7 +2011,7 @@ test "whatever commands follow a conversion, an amount keeps its value" (
           name = step.parting.apply(name)
         }
       } else {
-        expect_harmless_refusal(step.command(name), "already converted")
+        expect_harmless_refusal(step.command(name), already_converted)
       }
 
       expect read_file(name) == last.to.twelve_cents()
@@ -2044,7 +2029,7 @@ test "a converted file is still known for one after a further conversion is undo
     _ = simulate(() => run_command(further))
     expect run_command(further).stderr.contains("the space can't be reserved")
     power_loss()
-    expect_harmless_refusal("convert bills two four --batch-bytes 1000", "already converted")
+    expect_harmless_refusal("convert bills two four --batch-bytes 1000", already_converted)
     expect run_command("convert bills two three --batch-bytes 1000").exit_code == 0
     expect read_file("bills") == Named.three.twelve_cents().repeat(1000)
   })
@@ -2151,11 +2136,11 @@ test "wherever a file is replaced, its run and the next one never touch each oth
         () => run_command(convert_and_remove),
         _ => {
           (stage, was_needed) = (reached(), is_marked())
-          log = scenarios.read_file_bytes("bills.widen")
+          log = journal_bytes()
           move_in(corrected)
           second = scenarios.start_command(convert_bills)
           if second.wait_for_exit(head_start) is none and is_killed { second.signal(:kill) }
-          if was_needed { expect scenarios.read_file_bytes("bills.widen") == log }
+          if was_needed { expect journal_bytes() == log }
           (second, stage)
         },
       )
@@ -2171,7 +2156,7 @@ test "wherever a file is replaced, its run and the next one never touch each oth
 
 fn expect_mismatch(layouts: Str) {
   for command in ["status bills", "lookup bills {layouts} 1", "convert bills {layouts}"] {
-    expect_harmless_refusal(command, "doesn't match its journal")
+    expect_harmless_refusal(command, other_file)
   }
 }
 
@@ -2197,10 +2182,9 @@ fn with_each_journaled_stop(scene: fn(Snapshot, Str)) {
     (old_kinds, new_kinds, old_mixed),
   )
   with_bills(bills, () => {
-    write_file("old", from)
-    write_file("new", to)
+    write_layouts(from, to)
     snapshots = snapshots_of(convert_bills)
-    converted = read_file("bills") else ""
+    converted = current_bills()
     for snapshot in snapshots {
       write_file("bills.widen", snapshot.log)
       if journal_state().progress.journaled > 0 { scene(snapshot, converted) }
@@ -2257,9 +2241,9 @@ test "an unfinished journal doesn't make another, converted file pass for old re
 
 test "an earlier version's journal isn't resumed on a corrected file" with scenarios {
   with_first_version(() => {
-    move_in((read_file("bills") else "").replace("Fay99", "Fay88"))
+    move_in(current_bills().replace("Fay99", "Fay88"))
     for command in [convert_bills, "lookup bills old new 6"] {
-      expect_harmless_refusal(command, "doesn't match its journal")
+      expect_harmless_refusal(command, other_file)
     }
   })
 }
@@ -2271,6 +2255,6 @@ test "repeating a finished conversion leaves a receipt on a file that has none" 
     replace_with_copy(bills_mode)
     expect_to_finish(new_bills)
     rename("bills", "done")
-    expect_harmless_refusal("check done old new", "already converted")
+    expect_harmless_refusal("check done old new", already_converted)
   })
 }
