@@ -214,16 +214,24 @@ test "so does a file of many blocks, when the faults go on into the next run" wi
   })
 }
 
-// Runs a command, and kills it just before the file operation with this number. Returns false if it
-// finished first.
-fn kill_at(operation: Int, command: Str) -> Bool {
-  sim.pause_at_file_operation(operation, 1m, () => run_command(command), _ => kill()).1 is not none
+// Runs a command, and holds it up just before the file operation with this number, for `meanwhile`
+// to run. The second result is none if the command ended first.
+fn interrupt_at<T>(
+  operation: Int,
+  command: Str,
+  meanwhile: concurrent fn() -> T,
+) -> (CommandResult, T?) {
+  sim.pause_at_file_operation(operation, 1m, () => run_command(command), _ => meanwhile())
 }
 
-// Starts afresh, and kills the conversion at the first file operation where this holds. Returns
-// that operation's number.
-fn find_kill(bills: Str, command: Str, is_wanted: concurrent fn() -> Bool) -> Int {
-  start_afresh(bills)
+// Returns false if the command ended first.
+fn kill_at(operation: Int, command: Str) -> Bool {
+  interrupt_at(operation, command, () => kill()).1 is not none
+}
+
+// Runs a command, and kills it at the first file operation where this holds. Returns that
+// operation's number.
+fn run_until(command: Str, is_wanted: concurrent fn() -> Bool) -> Int {
   _ = scenarios.start_command(command)
   for operation in 1..1000 {
     looked = tasks.Notify.new()
@@ -244,8 +252,30 @@ fn find_kill(bills: Str, command: Str, is_wanted: concurrent fn() -> Bool) -> In
   panic("the conversion comes to that point")
 }
 
+// Does that to a conversion that starts afresh.
+fn find_kill(bills: Str, command: Str, is_wanted: concurrent fn() -> Bool) -> Int {
+  start_afresh(bills)
+  run_until(command, is_wanted)
+}
+
 fn kill_when(bills: Str, command: Str = convert_bills, is_wanted: concurrent fn() -> Bool) {
   _ = find_kill(bills, command, is_wanted)
+}
+
+// Points in the conversion of `old_bills`, and the text that the file gains at each. The journaled
+// batch is the second, which has overwritten its own old records, so only the journal has those.
+table Point               | new_text: Str {
+  reserved                | "\0"
+  first_batch_written     | "Hal 000.700-"
+  journaled_batch_written | "Fay 999.990+"
+  third_batch_written     | "Dee 000.000-"
+  last_batch_written      | "Ann 001.250+"
+}
+
+fn has_reached(point: Point) -> Bool { bills_contain(point.new_text) }
+
+fn kill_once(point: Point, bills: Str = old_bills, command: Str = convert_bills) {
+  kill_when(bills, command, () => has_reached(point))
 }
 
 fn current_bills() -> Text { read_file("bills") else "" }
@@ -263,7 +293,7 @@ test "a file is never converted twice, even if it would pass the check again" wi
 
 test "a resume needs the same layouts, however they're spelled" with scenarios {
   with_bills(old_bills, () => {
-    kill_when(old_bills, () => bills_contain("Fay 999.990+"))
+    kill_once(:journaled_batch_written)
     write_file("new", new_layout.replace("places=3", "places=2"))
     expect run_command(convert_bills) == refused(other_layouts)
     write_file("new", "# wider\n" + new_layout.replace("sign=", "  pad=zeros sign="))
@@ -341,7 +371,7 @@ test "records that are added after an interrupted reservation aren't cut off" wi
 
 test "once it has begun, a conversion needs no more space" with scenarios {
   with_bills(old_bills, () => {
-    kill_when(old_bills, () => bills_contain("Hal 000.700-"))
+    kill_once(:first_batch_written)
     main_host().edit_disk(fake => { fake.free_bytes = 0 })
     expect_to_finish(new_bills)
   })
@@ -405,7 +435,7 @@ test "a lookup that began in the journal is right when the resume overtakes it" 
   set_time_limit(120s)
   number = each(1, 5, 7)
   with_bills(old_bills, () => {
-    kill_when(old_bills, () => bills_contain("Fay 999.990+"))
+    kill_once(:journaled_batch_written)
     scenarios.check_concurrent("lookup bills old new {number}", convert_bills)
   })
 }
@@ -428,7 +458,7 @@ test "status says how far the conversion has come" with scenarios {
     expect run_command("status bills").stdout == "not begun\n"
     kill_when(old_bills, () => has_journal())
     expect run_command("status bills").stdout.starts_with("unfinished: reserving space")
-    kill_when(old_bills, () => bills_contain("Fay 999.990+"))
+    kill_once(:journaled_batch_written)
     expect run_command("status bills").stdout == "unfinished: 2 of 8 records converted\n"
     expect_to_finish(new_bills)
     expect run_command("status bills").stdout == "finished: 8 of 8 records converted\n"
@@ -449,12 +479,10 @@ test "a lookup of plain text is right when a conversion overtakes it" with scena
 test "a record that another program adds is never lost, whenever it comes" with scenarios {
   operation = each(1..=220)
   with_bills(old_bills, () => {
-    (outcome, added) = sim.pause_at_file_operation(
-      operation,
-      1m,
-      () => run_command(convert_bills),
-      _ => { write_file("bills", "{current_bills()}Ivy00001\n") },
-    )
+    (outcome, added) = interrupt_at(operation, convert_bills, () => {
+      write_file("bills", "{current_bills()}Ivy00001\n")
+    })
+
     if operation == 220 { expect added is none }  // So no operation was left out.
     if added is none { return }
 
@@ -480,7 +508,7 @@ test "a record that's spoiled after the check stops the conversion until it's me
     with scenarios {
   bills = old_bills.repeat(200)
   with_bills(bills, () => {
-    kill_when(bills, () => bills_contain("Hal 000.700-"))
+    kill_once(:first_batch_written, bills)
     set_first_digits([800], 'x')
     expect run_command(convert_bills)
       == refused(`record 801: due "x0125" isn't an amount in the old layout`)
@@ -496,15 +524,11 @@ test "a record that's spoiled before the journal is made stops the conversion fr
   operation = each(1..=60)
   spoiled = old_bills.replace("Ann00125", "Ann0x125")
   with_bills(old_bills, () => {
-    (outcome, was_in_time) = sim.pause_at_file_operation(
-      operation,
-      1m,
-      () => run_command(convert_bills),
-      _ => {
-        write_file("bills", spoiled)
-        not has_journal()
-      },
-    )
+    (outcome, was_in_time) = interrupt_at(operation, convert_bills, () => {
+      write_file("bills", spoiled)
+      not has_journal()
+    })
+
     if operation == 60 { expect was_in_time == false }  // So no operation was left out.
     if was_in_time == false { return }
 
@@ -519,7 +543,7 @@ fn added_to(own_size: Int) -> Text {
 
 test "an interrupted reservation isn't cut off another file, or for other layouts" with scenarios {
   with_bills(old_bills, () => {
-    kill_when(old_bills, () => bills_contain("\0"))
+    kill_once(:reserved)
     reserved = current_bills()
 
     write_file("bills", each(reserved.replace("Ann", "Amy"), copy old_bills[..63]))
@@ -537,7 +561,7 @@ test "records that have moved aren't cut off if an earlier journal is restored" 
   with_bills(bills, () => {
     kill_when(bills, () => has_journal())
     reserving = journal_bytes() else []
-    kill_when(bills, () => bills_contain("Hal 000.700-"))
+    kill_once(:first_batch_written, bills)
     write_file("bills.widen", reserving)
     expect_harmless_refusal(convert_bills, added_to(bills.size), may_reopen: true)
   })
@@ -546,7 +570,7 @@ test "records that have moved aren't cut off if an earlier journal is restored" 
 test "a resume refuses a file whose size, unmoved records or moved ones have changed"
     with scenarios {
   with_bills(old_bills, () => {
-    kill_when(old_bills, () => bills_contain("Fay 999.990+"))
+    kill_once(:journaled_batch_written)
     halfway = current_bills()
     (changed, message): (Text, Text) = each(
       (halfway.replace("Ann", "Amy"), other_file),
@@ -578,7 +602,7 @@ test "a lookup is right while an interrupted reservation is undone and made agai
   set_time_limit(120s)
   lookup_command = "lookup bills old new {each(8, 9)}"
   with_bills(old_bills, () => {
-    kill_when(old_bills, () => bills_contain("\0"))
+    kill_once(:reserved)
     if each(true, false) {
       scenarios.check_concurrent(lookup_command, convert_bills)
     } else {
@@ -590,9 +614,9 @@ test "a lookup is right while an interrupted reservation is undone and made agai
 // Returns the number of the file operation by which a resume cuts off an interrupted reservation.
 fn operation_of_cut() -> Int {
   for operation in 1..100 {
-    kill_when(old_bills, () => bills_contain("\0"))
+    kill_once(:reserved)
     expect kill_at(operation + 1, convert_bills)
-    if not bills_contain("\0") { return operation }
+    if not has_reached(:reserved) { return operation }
   }
 
   panic("a resume cuts off the reservation")
@@ -605,14 +629,9 @@ test "a record that's added while a reservation is being undone isn't cut off" w
   with_bills(
     old_bills,
     () => for operation in 1..operation_of_cut() {
-      kill_when(old_bills, () => bills_contain("\0"))
+      kill_once(:reserved)
       added = "{current_bills()}Ivy00001\n"
-      (outcome, _) = sim.pause_at_file_operation(
-        operation,
-        1m,
-        () => run_command(convert_bills),
-        _ => write_file("bills", added),
-      )
+      (outcome, _) = interrupt_at(operation, convert_bills, () => write_file("bills", added))
       expect read_file("bills") == added and outcome.exit_code != 0
       expect_harmless_refusal(convert_bills, added_to(old_bills.size))
     },
@@ -639,7 +658,7 @@ test "room that's enough for one run is enough after any fault" with scenarios {
 // The journal was moved to another disk to save room, and that disk isn't mounted.
 test "a link to a journal that's out of reach isn't taken for no journal" with scenarios {
   with_letters(() => {
-    kill_when("abcd", () => bills_contain("d "))
+    kill_once_letters_are_written()
     scenarios.remove_file("bills.widen")
     main_host().run_function(() => file_details.make_symlink("spare/journal", "bills.widen"))
 
@@ -687,7 +706,7 @@ test "a lookup is right wherever it's held up while a reservation goes and comes
     with scenarios {
   set_time_limit(120s)
   with_bills(old_bills, () => {
-    kill_when(old_bills, () => bills_contain("\0"))
+    kill_once(:reserved)
     for first in 1..30 {
       for second in 1..15 {
         expect look_up_across_restart(8, first, second) == new_bill(8)
@@ -699,7 +718,7 @@ test "a lookup is right wherever it's held up while a reservation goes and comes
 // The first run's batch may have been too large for the machine's memory.
 test "a resume can be given a smaller batch" with scenarios {
   with_bills(old_bills, () => {
-    kill_when(old_bills, () => bills_contain("Hal 000.700-"))
+    kill_once(:first_batch_written)
     expect run_command("convert bills old new --batch-bytes 13").exit_code == 0
     expect read_file("bills") == new_bills
     expect scenarios.count_writes_containing("Ann 001.250+\nBo") == 0
@@ -738,14 +757,9 @@ fn expect_mending_to_work(indexes: [Int]) {
   command = "convert bills old new --batch-bytes 3900"
   bills = "Ann00125\n".repeat(1200)
   with_bills(bills, () => {
-    once_reserved = find_kill(bills, command, () => bills_contain("\0"))
+    once_reserved = find_kill(bills, command, () => has_reached(:reserved))
     start_afresh(bills)
-    (stopped, _) = sim.pause_at_file_operation(
-      once_reserved,
-      1m,
-      () => run_command(command),
-      _ => set_first_digits(indexes, 'x'),
-    )
+    (stopped, _) = interrupt_at(once_reserved, command, () => set_first_digits(indexes, 'x'))
     expect stopped.exit_code == 1 and stopped.stderr.starts_with("widen: record ")
     if each(false, true) { expect run_command(command) == stopped }
 
@@ -888,12 +902,8 @@ test "check doesn't pass a file that changes while it's read" with scenarios {
     var exit_codes = List<Int>()
     for operation in 1..40 {
       write_file("bills", old_bills)
-      (outcome, _) = sim.pause_at_file_operation(
-        operation,
-        1m,
-        () => run_command("check bills old new"),
-        _ => set_first_digits([0], 'x'),
-      )
+      (outcome, _) =
+        interrupt_at(operation, "check bills old new", () => set_first_digits([0], 'x'))
       exit_codes.push(outcome.exit_code)
     }
 
@@ -957,13 +967,12 @@ test "a half-converted file that's renamed is refused until its journal is renam
   })
 }
 
-// Tries each way for a run to start: afresh, after a reservation, and with records half moved.
+// Each way for a run to start: afresh, or after a kill at one of these points.
+const starts: List<Point?> = [none, :reserved, :journaled_batch_written]
+
 fn with_each_start(scene: fn()) {
   with_bills(old_bills, () => {
-    if each(none, some("\0"), some("Fay 999.990+")) is some(text) {
-      kill_when(old_bills, () => bills_contain(text))
-    }
-
+    if each(starts) is some(point) { kill_once(point) }
     scene()
   })
 }
@@ -1040,7 +1049,7 @@ test "a conversion that the first version began is protected before it goes on" 
   set_time_limit(120s)
   with_first_version(() => {
     _ = simulate(() => run_command(convert_bills))
-    if is_half_converted() and bills_contain("Dee 000.000-") { expect_protection() }
+    if is_half_converted() and has_reached(:third_batch_written) { expect_protection() }
     expect_to_finish(new_bills)
   })
 }
@@ -1054,10 +1063,10 @@ fn replace_with_copy(mode: Int) {
 
 test "a resume protects a copy that has lost its mark, whatever its permissions" with scenarios {
   with_bills(old_bills, () => {
-    kill_when(old_bills, () => bills_contain("Hal 000.700-"))
+    kill_once(:first_batch_written)
     stopped = current_bills()
     replace_with_copy(each(0o540, 0o740))
-    expect kill_at(80, convert_bills) and read_file("bills") != stopped
+    _ = run_until(convert_bills, () => read_file("bills") != stopped)
     expect_protection()
     expect_to_finish(new_bills)
   })
@@ -1113,7 +1122,7 @@ test "only root can convert a file that was read-only to begin with" with scenar
 test "of two resumes at once, one gives way, and the permissions come back" with scenarios {
   set_time_limit(120s)
   with_bills(old_bills, () => {
-    kill_when(old_bills, () => bills_contain("Fay 999.990+"))
+    kill_once(:journaled_batch_written)
     outcomes = simulate(only: [:slow], () => tasks.map_index(2, _ => run_command(convert_bills)))
     expect outcomes.any(outcome => outcome.exit_code == 0)
     expect outcomes.all(outcome => outcome.exit_code == 0 or outcome.stderr.contains("in use"))
@@ -1220,16 +1229,12 @@ test "status answers at once, wherever a conversion is held up" with scenarios {
   set_time_limit(120s)
   operation = each(1..=260)
   with_each_start(() => {
-    (outcome, waited) = sim.pause_at_file_operation(
-      operation,
-      1m,
-      () => run_command(convert_bills),
-      _ => {
-        start = Clock.monotonic()
-        expect_true_status(run_command("status bills"))
-        Clock.monotonic() - start
-      },
-    )
+    (outcome, waited) = interrupt_at(operation, convert_bills, () => {
+      start = Clock.monotonic()
+      expect_true_status(run_command("status bills"))
+      Clock.monotonic() - start
+    })
+
     if operation == 260 { expect waited is none }  // So no operation was left out.
     expect outcome.exit_code == 0 and (waited else 0s) < 1s
   })
@@ -1241,14 +1246,10 @@ test "status finds no mismatch and misses no journal when a conversion overtakes
   operation = each(1..=30)
   progress = each(10, 30, 45, 60, 80, 100, 120, 1000)
   with_each_start(() => {
-    (outcome, overtaken) = sim.pause_at_file_operation(
-      operation,
-      1m,
-      () => run_command("status bills"),
-      _ => {
-        _ = scenarios.start_command(convert_bills).wait_for_exit(1ms * progress)
-      },
-    )
+    (outcome, overtaken) = interrupt_at(operation, "status bills", () => {
+      _ = scenarios.start_command(convert_bills).wait_for_exit(1ms * progress)
+    })
+
     if operation == 30 { expect overtaken is none }  // So no operation was left out.
     expect_true_status(outcome)
   })
@@ -1259,7 +1260,7 @@ test "when root resumes, nobody else gets a moment to write, and the mark is the
   set_time_limit(120s)
   with_bills(old_bills, () => {
     main_host().edit_disk(fake => { fake.ignores_modes = true })
-    kill_when(old_bills, () => bills_contain("Fay 999.990+"))
+    kill_once(:journaled_batch_written)
     if each(false, true) { replace_with_copy(0o540) }
 
     _ = simulate(() => run_command(convert_bills))
@@ -1454,13 +1455,12 @@ test "a restored backup is noticed when the only kind that grows has no records"
 test "a tag that's spoiled after the check stops the conversion until it's mended" with scenarios {
   (right, wrong, number) = each(("HDR", "hdr", 1), ("RM", "rm", 3), ("TRL", "trl", 5))
   with_kinds(old_mixed, () => {
-    once_reserved = find_kill(old_mixed, convert_bills, () => bills_contain("\0"))
+    once_reserved = find_kill(old_mixed, convert_bills, () => has_reached(:reserved))
     start_afresh(old_mixed)
-    (stopped, _) = sim.pause_at_file_operation(
+    (stopped, _) = interrupt_at(
       once_reserved,
-      1m,
-      () => run_command(convert_bills),
-      _ => write_file("bills", current_bills().replace(right, wrong)),
+      convert_bills,
+      () => write_file("bills", current_bills().replace(right, wrong)),
     )
     expect stopped.exit_code == 1 and stopped.stderr.starts_with("widen: record {number}: ")
 
@@ -1602,6 +1602,9 @@ fn with_letters(scene: fn()) {
   })
 }
 
+// They're one batch, which is still in the journal.
+fn kill_once_letters_are_written() { kill_when("abcd", () => bills_contain("d ")) }
+
 const letters_converted = CommandResult { stdout: "4 records converted\n" }
 
 fn expect_letters_once() {
@@ -1688,8 +1691,7 @@ test "a resume may add --remove-journal or leave it out" with scenarios {
   }
 
   with_bills(old_bills, () => {
-    text = each("\0", "Fay 999.990+", "Ann 001.250+")
-    kill_when(old_bills, command: first, () => bills_contain(text))
+    kill_once(each(:reserved, :journaled_batch_written, :last_batch_written), command: first)
     expect run_command(second) == CommandResult { stdout: "8 records converted\n" }
     expect read_file("bills") == new_bills and current_mode() == bills_mode
     expect has_journal() == not removes
@@ -1726,7 +1728,7 @@ test "next month's file is converted, whether it's moved in or written over" wit
 test "a refused run keeps the journal, whether or not it had finished" with scenarios {
   is_finished = each(false, true)
   with_bills(old_bills, () => {
-    kill_when(old_bills, () => bills_contain("Fay 999.990+"))
+    kill_once(:journaled_batch_written)
     if is_finished { expect_to_finish(new_bills) }
     log = journal_bytes()
     expect run_command("convert bills new new --remove-journal") == refused(other_layouts)
@@ -1742,7 +1744,7 @@ test "a refused run keeps the journal, whether or not it had finished" with scen
 test "a run that stops at a spoiled record keeps the journal" with scenarios {
   bills = old_bills.repeat(200)
   with_bills(bills, () => {
-    kill_when(bills, () => bills_contain("Hal 000.700-"))
+    kill_once(:first_batch_written, bills)
     set_first_digits([800], 'x')
     expect run_command(convert_and_remove).stderr.starts_with("widen: record 801: ")
     expect run_command("status bills").stdout.starts_with("unfinished")
@@ -1755,7 +1757,7 @@ fn set_folder_mode(mode: Int) {
 
 test "a journal that can't be removed is named, and the next run removes it" with scenarios {
   with_letters(() => {
-    kill_when("abcd", () => bills_contain("d "))
+    kill_once_letters_are_written()
     set_folder_mode(0o555)
     expect run_command(convert_and_remove) == CommandResult {
       exit_code: 3,
@@ -1818,7 +1820,7 @@ test "a lookup or a second conversion is right while the journal is removed" wit
     (convert_and_remove, convert_and_remove),
   )
   with_letters(() => {
-    if each(false, true) { kill_when("abcd", () => bills_contain("d ")) }
+    if each(false, true) { kill_once_letters_are_written() }
     scenarios.check_concurrent(first, second, busy: ["in use"])
   })
 }
@@ -1826,14 +1828,10 @@ test "a lookup or a second conversion is right while the journal is removed" wit
 test "status finds no mismatch when the journal is removed under it" with scenarios {
   operation = each(1..=30)
   with_each_start(() => {
-    (outcome, overtaken) = sim.pause_at_file_operation(
-      operation,
-      1m,
-      () => run_command("status bills"),
-      _ => {
-        _ = scenarios.start_command(convert_and_remove).wait_for_exit(1s)
-      },
-    )
+    (outcome, overtaken) = interrupt_at(operation, "status bills", () => {
+      _ = scenarios.start_command(convert_and_remove).wait_for_exit(1s)
+    })
+
     if operation == 30 { expect overtaken is none }  // So no operation was left out.
     expect_true_status(outcome)
   })
@@ -1851,15 +1849,11 @@ test "a journal stays if the file is added to, or another takes its name, before
     removed = find_kill("abcd", convert_and_remove, () => bills_contain("a ") and not has_journal())
     for operation in first..removed - 4 {
       start_afresh("abcd")
-      (outcome, _) = sim.pause_at_file_operation(
-        operation,
-        1m,
-        () => run_command(convert_and_remove),
-        _ => {
-          if is_renamed { rename("bills", "moved") }
-          write_file("bills", if is_renamed { "a b c d " } else { "a b c d e " })
-        },
-      )
+      (outcome, _) = interrupt_at(operation, convert_and_remove, () => {
+        if is_renamed { rename("bills", "moved") }
+        write_file("bills", if is_renamed { "a b c d " } else { "a b c d e " })
+      })
+
       expect outcome.exit_code == 1 and has_journal()
     }
   })
@@ -1892,6 +1886,8 @@ fn lock_to_read(at: Size, count: Width) -> io.File? {
   })
 }
 
+fn is_locked() -> Bool { lock_to_read(0, 1) is none }
+
 test "wherever a run stopped, nothing changes under a lock on any part of the file" with scenarios {
   set_time_limit(120s)
   (at, count) = each((0, 1), (3, 1), (4, 1), (1 << 40, 1), (0, 1 << 30))
@@ -1913,12 +1909,8 @@ test "whenever a reader gets a lock, its records stay as they were" with scenari
   with_letters(
     () => for operation in 1..1000 {
       start_afresh("abcd")
-      (_, paused) = sim.pause_at_file_operation(
-        operation,
-        1m,
-        () => run_command(convert_bills),
-        _ => (lock_to_read(2, 1), read_file("bills")),
-      )
+      (_, paused) =
+        interrupt_at(operation, convert_bills, () => (lock_to_read(2, 1), read_file("bills")))
       (reader, seen) = paused else break
       if reader is not none { expect read_file("bills") == seen }
     }
@@ -2092,17 +2084,14 @@ test "a run whose file is replaced during its check leaves the next run's journa
     with scenarios {
   (bills, command) = ("Ann001250\n", "convert bills two three")
   with_places(bills, () => {
+    locked = find_kill(bills, command, () => is_locked())
     drafted = find_kill(bills, command, () => read_file("bills.widen-draft") is not none)
     scenarios.remove_file("bills.widen-draft")
-    (first, second) = sim.pause_at_file_operation(
-      drafted - 15,
-      1m,
-      () => run_command(command),
-      _ => {
-        move_in("Bo 000999\n")
-        run_command(command)
-      },
-    )
+    (first, second) = interrupt_at(each(locked..drafted), command, () => {
+      move_in("Bo 000999\n")
+      run_command(command)
+    })
+
     expect first.exit_code == 1 and second?.exit_code == 0 and read_file("bills") == "Bo 009990\n"
     expect run_command("status bills").stdout == "finished: 1 of 1 record converted\n"
   })
@@ -2117,7 +2106,7 @@ type Reached = nothing | check | journal
 
 fn reached() -> Reached {
   if has_journal() or read_file("bills") != "abcd" { return :journal }
-  if lock_to_read(0, 1) is none { :check } else { :nothing }
+  if is_locked() { :check } else { :nothing }
 }
 
 // The second run has a head start, and is then killed or goes on beside the first. If its file has
@@ -2130,20 +2119,16 @@ test "wherever a file is replaced, its run and the next one never touch each oth
   with_letters(() => {
     for operation in 1..1000 {
       start_afresh("abcd")
-      (first, paused) = sim.pause_at_file_operation(
-        operation,
-        1m,
-        () => run_command(convert_and_remove),
-        _ => {
-          (stage, was_needed) = (reached(), is_marked())
-          log = journal_bytes()
-          move_in(corrected)
-          second = scenarios.start_command(convert_bills)
-          if second.wait_for_exit(head_start) is none and is_killed { second.signal(:kill) }
-          if was_needed { expect journal_bytes() == log }
-          (second, stage)
-        },
-      )
+      (first, paused) = interrupt_at(operation, convert_and_remove, () => {
+        (stage, was_needed) = (reached(), is_marked())
+        log = journal_bytes()
+        move_in(corrected)
+        second = scenarios.start_command(convert_bills)
+        if second.wait_for_exit(head_start) is none and is_killed { second.signal(:kill) }
+        if was_needed { expect journal_bytes() == log }
+        (second, stage)
+      })
+
       (second, stage) = paused else break
       if second.wait_for_exit(1m) == 0 and stage is not :nothing { expect has_journal() }
       if stage is :check { expect first.exit_code == 1 }
