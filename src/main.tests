@@ -477,13 +477,11 @@ test "a lookup of plain text is right when a conversion overtakes it" with scena
 }
 
 test "a record that another program adds is never lost, whenever it comes" with scenarios {
-  operation = each(1..=220)
   with_bills(old_bills, () => {
-    (outcome, added) = interrupt_at(operation, convert_bills, () => {
+    (outcome, added) = interrupt_anywhere(afresh, convert_bills, () => {
       write_file("bills", "{current_bills()}Ivy00001\n")
     })
 
-    if operation == 220 { expect added is none }  // So no operation was left out.
     if added is none { return }
 
     if outcome.exit_code == 0 {
@@ -521,16 +519,14 @@ test "a record that's spoiled after the check stops the conversion until it's me
 // The change keeps the file's size, so only its time of modification gives it away.
 test "a record that's spoiled before the journal is made stops the conversion from starting"
     with scenarios {
-  operation = each(1..=60)
   spoiled = old_bills.replace("Ann00125", "Ann0x125")
   with_bills(old_bills, () => {
-    (outcome, was_in_time) = interrupt_at(operation, convert_bills, () => {
+    (outcome, was_in_time) = interrupt_anywhere(afresh, convert_bills, () => {
       write_file("bills", spoiled)
       not has_journal()
     })
 
-    if operation == 60 { expect was_in_time == false }  // So no operation was left out.
-    if was_in_time == false { return }
+    if was_in_time != true { return }
 
     expect outcome.exit_code != 0
     expect_untouched(spoiled)
@@ -707,7 +703,9 @@ test "a lookup is right wherever it's held up while a reservation goes and comes
   set_time_limit(120s)
   with_bills(old_bills, () => {
     kill_once(:reserved)
-    for first in 1..30 {
+    for first in 1..=count_operations("lookup bills old new 8") + 1 {
+      // Unlike a real undo, this one leaves the mark. So if the journal stayed away for longer, the
+      // lookup would rightly report it missing.
       for second in 1..15 {
         expect look_up_across_restart(8, first, second) == new_bill(8)
       }
@@ -732,10 +730,8 @@ fn count_shared_writes() -> Int {
 
 test "wherever a run stopped, only a journaled batch is larger than the resume asks for"
     with scenarios {
-  operation = each(1..=220)
   with_bills(old_bills, () => {
-    was_killed = kill_at(operation, convert_bills)
-    if operation == 220 { expect not was_killed }  // So no operation was left out.
+    _ = interrupt_anywhere(afresh, convert_bills, () => kill())
     journaled =
       main_host().run_function(() => journal.open_to_read("bills")?.state.progress.journaled) else 0
     earlier = count_shared_writes()
@@ -900,7 +896,7 @@ test "a restored backup is resumed just if no record that has moved was changed"
 test "check doesn't pass a file that changes while it's read" with scenarios {
   with_bills(old_bills, () => {
     var exit_codes = List<Int>()
-    for operation in 1..40 {
+    for operation in 1..=count_operations("check bills old new") + 1 {
       write_file("bills", old_bills)
       (outcome, _) =
         interrupt_at(operation, "check bills old new", () => set_first_digits([0], 'x'))
@@ -967,8 +963,35 @@ test "a half-converted file that's renamed is refused until its journal is renam
   })
 }
 
-// Each way for a run to start: afresh, or after a kill at one of these points.
-const starts: List<Point?> = [none, :reserved, :journaled_batch_written]
+// A run starts afresh, or after a kill at some point.
+const afresh: Point? = none
+const starts: List<Point?> = [afresh, :reserved, :journaled_batch_written]
+
+fn count_operations(command: Str) -> Int {
+  before = sim.file_operations()
+  _ = run_command(command)
+  sim.file_operations() - before
+}
+
+fn start_from(start: Point?) {
+  if start is some(point) { kill_once(point) } else { start_afresh(old_bills) }
+}
+
+// Has the test try `interrupt_at` with each of a command's file operations, and with one past the
+// last, which shows that none was left out.
+fn interrupt_anywhere<T>(
+  start: Point?,
+  command: Str,
+  meanwhile: concurrent fn() -> T,
+) -> (CommandResult, T?) {
+  start_from(start)
+  count = count_operations(command)
+  start_from(start)
+  operation = each(1..=count + 1)
+  (outcome, done) = interrupt_at(operation, command, meanwhile)
+  expect (done is none) == (operation > count)
+  (outcome, done)
+}
 
 fn with_each_start(scene: fn()) {
   with_bills(old_bills, () => {
@@ -1098,12 +1121,11 @@ test "once it has finished, convert leaves the permissions alone" with scenarios
   with_bills(old_bills, () => {
     expect_to_finish(new_bills)
     set_mode(mode)
-    for operation in 1..50 {
+    for operation in 1..=count_operations(convert_bills) {
       _ = kill_at(operation, convert_bills)
       expect current_mode() == mode
     }
 
-    expect not kill_at(50, convert_bills)  // So no operation was left out.
     expect run_command(convert_bills).exit_code == exit_code and current_mode() == mode
   })
 }
@@ -1227,15 +1249,13 @@ test "another conversion's journal doesn't vouch for a file that's still marked"
 
 test "status answers at once, wherever a conversion is held up" with scenarios {
   set_time_limit(120s)
-  operation = each(1..=260)
-  with_each_start(() => {
-    (outcome, waited) = interrupt_at(operation, convert_bills, () => {
+  with_bills(old_bills, () => {
+    (outcome, waited) = interrupt_anywhere(each(starts), convert_bills, () => {
       start = Clock.monotonic()
       expect_true_status(run_command("status bills"))
       Clock.monotonic() - start
     })
 
-    if operation == 260 { expect waited is none }  // So no operation was left out.
     expect outcome.exit_code == 0 and (waited else 0s) < 1s
   })
 }
@@ -1243,14 +1263,12 @@ test "status answers at once, wherever a conversion is held up" with scenarios {
 test "status finds no mismatch and misses no journal when a conversion overtakes it"
     with scenarios {
   set_time_limit(120s)
-  operation = each(1..=30)
   progress = each(10, 30, 45, 60, 80, 100, 120, 1000)
-  with_each_start(() => {
-    (outcome, overtaken) = interrupt_at(operation, "status bills", () => {
+  with_bills(old_bills, () => {
+    (outcome, overtaken) = interrupt_anywhere(each(starts), "status bills", () => {
       _ = scenarios.start_command(convert_bills).wait_for_exit(1ms * progress)
     })
 
-    if operation == 30 { expect overtaken is none }  // So no operation was left out.
     expect_true_status(outcome)
   })
 }
@@ -1826,13 +1844,11 @@ test "a lookup or a second conversion is right while the journal is removed" wit
 }
 
 test "status finds no mismatch when the journal is removed under it" with scenarios {
-  operation = each(1..=30)
-  with_each_start(() => {
-    (outcome, overtaken) = interrupt_at(operation, "status bills", () => {
+  with_bills(old_bills, () => {
+    (outcome, overtaken) = interrupt_anywhere(each(starts), "status bills", () => {
       _ = scenarios.start_command(convert_and_remove).wait_for_exit(1s)
     })
 
-    if operation == 30 { expect overtaken is none }  // So no operation was left out.
     expect_true_status(outcome)
   })
 }
