@@ -1,57 +1,34 @@
-// These tests run the real main on a simulated machine.
+// These tests, and those in src/scenarios, run the real main on a simulated machine.
 import codec
-import file_details
 import sim
 import tasks
 import server/scenarios {
   CommandResult, kill, main_host, power_loss, read_file, run_command, write_file,
 }
-import ./protection
-
-const old_layout = "name text 3\ndue amount 5 places=2 sign=floating\nending=lf\n"
-const new_layout = "name text 4\ndue amount 8 places=3 point=dot sign=trailing\nending=lf\n"
-
-// The old records have 9 bytes, and the new ones 13.
-const old_bills = "Ann00125\nBo -0999\nCy      \nDee-0000\nEd    42\nFay99999\nGus00000\nHal  -70\n"
-
-const new_bills = "Ann 001.250+\nBo  009.990-\nCy          \nDee 000.000-\n"
-  + "Ed  000.420+\nFay 999.990+\nGus 000.000+\nHal 000.700-\n"
-
-// With two records to a batch, the last batch misses itself, and the other three are journaled.
-const convert_bills = "convert bills old new --batch-bytes 26"
-
-// Everyone may write, and no default has this mode.
-const bills_mode = 0o762
-
-fn set_mode(mode: Int) {
-  main_host().run_function(() => {
-    file_details.chmod("bills", mode)
-    io.sync("bills")
-  })
+import ./scenarios/helpers/billing {
+  Named, convert_and_remove, convert_bills, is_half_converted, letters_converted, lines_of, look_up,
+  needed_bytes, new_bill, new_bills, new_kinds, new_layout, new_mixed, odd_lengths, old_bills,
+  old_kinds, old_layout, old_mixed, set_first_digits, with_bills, with_kinds, with_lengths,
+  with_letters, with_places,
+}
+import ./scenarios/helpers/machine {
+  bills_contain, bills_mode, current_bills, current_mode, has_journal, is_marked, journal_bytes,
+  journal_state, move_in, rename, replace_with_copy, set_mode, start_afresh, write_layouts,
+}
+import ./scenarios/helpers/outcomes {
+  added_to, already_converted, changed_since, counted, expect_harmless_refusal,
+  expect_journal_to_be_missed, expect_letters_once, expect_lookups, expect_mark, expect_no_journal,
+  expect_no_mark, expect_protection, expect_to_finish, expect_untouched, in_use, other_file,
+  other_layouts, passed, refused,
+}
+import ./scenarios/helpers/stops {
+  Snapshot, afresh, convert_numbered, count_operations, find_kill, has_reached, interrupt_anywhere,
+  interrupt_at, kill_at, kill_once, kill_once_letters_are_written, kill_when, numbered_amounts,
+  run_until, snapshots_of, starts, with_each_start, with_stopped_amounts,
 }
 
-// Puts a new file in place of `bills`, with no journal.
-fn start_afresh(bills: Str) {
-  for name in ["bills", "bills.widen"] { scenarios.remove_file(name) }
-  write_file("bills", bills)
-  set_mode(bills_mode)
-}
-
-// Runs a test's commands on a machine that has the two layouts, and these records in `bills`.
-fn with_bills(bills: Str, scene: fn()) {
-  scenarios.run(main, autostart: false, files: [("old", old_layout), ("new", new_layout)], () => {
-    start_afresh(bills)
-    scene()
-  })
-}
-
-fn write_layouts(from: Str, to: Str) {
-  write_file("old", from)
-  write_file("new", to)
-}
-
-fn refused(message: Str) -> CommandResult {
-  CommandResult { exit_code: 1, stderr: "widen: {message}\n" }
+pub fn with_machine(files: [(Str, [u8])], scene: fn()) {
+  scenarios.run(main, autostart: false, files: files, () => scene())
 }
 
 test "check counts the records and changes nothing" with scenarios {
@@ -117,7 +94,7 @@ test "any number of records converts in batches of any size" with scenarios {
   batch_bytes = each(1, 26, 39, 1000)
   with_bills(old_bills[..count * 9], () => {
     expect run_command("convert bills old new --batch-bytes {batch_bytes}")
-      == CommandResult { stdout: "{records(count)} converted\n" }
+      == CommandResult { stdout: "{counted(count)} converted\n" }
     expect read_file("bills") == new_bills[..count * 13]
     expect run_command("check bills old new") == refused("the file's conversion has already begun")
   })
@@ -138,13 +115,6 @@ test "a journaled batch's new place has only its old records and zeros" with sce
   })
 }
 
-fn expect_untouched(bills: Str) {
-  expect read_file("bills") == bills
-  expect not has_journal() and read_file("bills.widen-draft") is none
-  expect current_mode() == bills_mode
-  expect_no_mark()
-}
-
 test "one record that won't fit stops the conversion from starting" with scenarios {
   var records = lines_of(old_bills.replace("Fay99999", "Fay09999"))
   index = each(0..8)
@@ -158,9 +128,6 @@ test "one record that won't fit stops the conversion from starting" with scenari
     expect_untouched(records.join(""))
   })
 }
-
-// The records grow by 32 bytes. The journal has its state, a batch of 18 bytes and the layouts.
-const needed_bytes = 32 + 8192 + 18 + old_layout.size + new_layout.size
 
 test "the conversion needs room for the growth and the journal, and no more" with scenarios {
   with_bills(old_bills, () => {
@@ -186,15 +153,6 @@ test "a reservation that fails is undone" with scenarios {
   })
 }
 
-fn expect_to_finish(expected: Str) {
-  expect run_command(convert_bills).exit_code == 0
-  power_loss()
-  expect read_file("bills") == expected
-  expect read_file("bills.widen-draft") is none
-  expect current_mode() == bills_mode
-  expect_no_mark()
-}
-
 test "after a kill, a power cut or a disk error, the same command finishes the job" with scenarios {
   set_time_limit(120s)
   with_bills(old_bills, () => {
@@ -213,74 +171,6 @@ test "so does a file of many blocks, when the faults go on into the next run" wi
     expect_to_finish(new_bills.repeat(200))
   })
 }
-
-// Runs a command, and holds it up just before the file operation with this number, for `meanwhile`
-// to run. The second result is none if the command ended first.
-fn interrupt_at<T>(
-  operation: Int,
-  command: Str,
-  meanwhile: concurrent fn() -> T,
-) -> (CommandResult, T?) {
-  sim.pause_at_file_operation(operation, 1m, () => run_command(command), _ => meanwhile())
-}
-
-// Returns false if the command ended first.
-fn kill_at(operation: Int, command: Str) -> Bool {
-  interrupt_at(operation, command, () => kill()).1 is not none
-}
-
-// Runs a command, and kills it at the first file operation where this holds. Returns that
-// operation's number.
-fn run_until(command: Str, is_wanted: concurrent fn() -> Bool) -> Int {
-  _ = scenarios.start_command(command)
-  for operation in 1..1000 {
-    looked = tasks.Notify.new()
-    (_, was_killed) = sim.pause_at_file_operation(
-      1,
-      1m,
-      () => looked.wait(1s),
-      _ => {
-        is_found = is_wanted()
-        if is_found { kill() }
-        looked.wake_all()
-        is_found
-      },
-    )
-    if was_killed == true { return operation }
-  }
-
-  panic("the conversion comes to that point")
-}
-
-// Does that to a conversion that starts afresh.
-fn find_kill(bills: Str, command: Str, is_wanted: concurrent fn() -> Bool) -> Int {
-  start_afresh(bills)
-  run_until(command, is_wanted)
-}
-
-fn kill_when(bills: Str, command: Str = convert_bills, is_wanted: concurrent fn() -> Bool) {
-  _ = find_kill(bills, command, is_wanted)
-}
-
-// Points in the conversion of `old_bills`, and the text that the file gains at each. The journaled
-// batch is the second, which has overwritten its own old records, so only the journal has those.
-table Point               | new_text: Str {
-  reserved                | "\0"
-  first_batch_written     | "Hal 000.700-"
-  journaled_batch_written | "Fay 999.990+"
-  third_batch_written     | "Dee 000.000-"
-  last_batch_written      | "Ann 001.250+"
-}
-
-fn has_reached(point: Point) -> Bool { bills_contain(point.new_text) }
-
-fn kill_once(point: Point, bills: Str = old_bills, command: Str = convert_bills) {
-  kill_when(bills, command, () => has_reached(point))
-}
-
-fn current_bills() -> Text { read_file("bills") else "" }
-
-fn bills_contain(text: Str) -> Bool { current_bills().contains(text) }
 
 test "a file is never converted twice, even if it would pass the check again" with scenarios {
   with_letters(() => {
@@ -339,12 +229,6 @@ test "a conversion that the first version began can be read and finished" with s
   })
 }
 
-const already_converted = "the file was already converted, and isn't in this old layout"
-const in_use = "the file is in use by another conversion or another program"
-const other_layouts = "the file's journal was made for other layouts"
-const changed_since = "the file was converted, and has been changed or replaced since"
-const other_file = "the file doesn't match its journal, so one of them was changed or replaced"
-
 test "a backup that's restored halfway isn't taken for the half-converted file" with scenarios {
   // With the second layout, the file's size stays the same.
   (layout, converted) = each(
@@ -382,12 +266,6 @@ test "of two conversions at once, one gives way" with scenarios {
   with_bills(old_bills, () => {
     scenarios.check_concurrent(convert_bills, convert_bills, busy: ["in use"])
   })
-}
-
-fn look_up(number: Int) -> CommandResult { run_command("lookup bills old new {number}") }
-
-fn new_bill(number: Int) -> CommandResult {
-  CommandResult { stdout: new_bills[(number - 1) * 13..number * 13] }
 }
 
 test "a lookup gives the same record before and after the conversion" with scenarios {
@@ -531,10 +409,6 @@ test "a record that's spoiled before the journal is made stops the conversion fr
     expect outcome.exit_code != 0
     expect_untouched(spoiled)
   })
-}
-
-fn added_to(own_size: Int) -> Text {
-  "the file has been added to; move all but its first {own_size} bytes elsewhere to go on"
 }
 
 test "an interrupted reservation isn't cut off another file, or for other layouts" with scenarios {
@@ -741,13 +615,6 @@ test "wherever a run stopped, only a journaled batch is larger than the resume a
   })
 }
 
-// Puts a byte in the first column of these unmoved records' amounts.
-fn set_first_digits(indexes: [Int], byte: u8) {
-  var contents = scenarios.read_file_bytes("bills") else []
-  for index in indexes { contents[index * 9 + 3] = byte }
-  write_file("bills", contents)
-}
-
 // Of 1,200 records, these are spoiled after the check, and are then mended to have a new amount.
 fn expect_mending_to_work(indexes: [Int]) {
   command = "convert bills old new --batch-bytes 3900"
@@ -790,25 +657,6 @@ fn with_plain_amounts(scene: fn()) {
 
 const convert_amounts = "convert bills old new --batch-bytes 2000"
 
-data Snapshot { bills: Text, log: List<u8> }
-
-// Returns each pair of a file and a journal that a kill of the command can leave, in order.
-fn snapshots_of(command: Str) -> List<Snapshot> {
-  original = current_bills()
-  var snapshots = List<Snapshot>()
-  for operation in 1..1000 {
-    start_afresh(original)
-    was_killed = kill_at(operation, command)
-    if journal_bytes() is some(log) {
-      snapshots.push_unique(Snapshot { bills: current_bills(), log })
-    }
-
-    if not was_killed { return snapshots }
-  }
-
-  panic("the command ends")
-}
-
 test "an earlier copy of the journal is refused once its unmoved records are overwritten"
     with scenarios {
   set_time_limit(120s)
@@ -819,10 +667,6 @@ test "an earlier copy of the journal is refused once its unmoved records are ove
     expect_harmless_refusal(convert_bills, other_file)
     expect look_up(900) == refused(other_file)
   })
-}
-
-fn journal_state() -> journal.State {
-  main_host().run_function(() => journal.open_to_read("bills")?.state) else panic("it has begun")
 }
 
 test "a journal is resumed just if the file still has what that journal relies on" with scenarios {
@@ -909,44 +753,6 @@ test "check doesn't pass a file that changes while it's read" with scenarios {
   })
 }
 
-fn numbered_amounts(width: Int) -> Text {
-  List.filled_by(9000, index => (index + 1).zero_pad(width)).join("")
-}
-
-const convert_numbered = "convert bills old new --batch-bytes 6000"
-
-// The file has the amounts 0001 to 9000, and its conversion was killed with 5,000 of them
-// converted.
-fn with_stopped_amounts(scene: fn()) {
-  amounts = numbered_amounts(4)
-  with_bills(amounts, () => {
-    write_layouts("due amount 4", "due amount 6")
-    kill_when(amounts, command: convert_numbered, () => {
-      has_journal() and journal_state().progress.pending == 4000
-    })
-
-    scene()
-  })
-}
-
-fn rename(from: Str, to: Str) {
-  main_host().run_function(() => io.rename("./{from}", "./{to}"))
-}
-
-fn expect_journal_to_be_missed(name: Str) {
-  for command in [
-    "status {name}",
-    "check {name} old new",
-    "lookup {name} old new 1",
-    "convert {name} old new",
-  ] {
-    expect run_command(command)
-      == refused("the file's conversion is unfinished, and its journal {name}.widen is missing")
-  }
-
-  expect scenarios.read_file_bytes("{name}.widen") is none
-}
-
 test "a half-converted file that's renamed is refused until its journal is renamed too"
     with scenarios {
   set_time_limit(120s)
@@ -961,59 +767,6 @@ test "a half-converted file that's renamed is refused until its journal is renam
     expect run_command("convert moved old new").stdout == "9,000 records converted\n"
     expect read_file("moved") == numbered_amounts(6)
   })
-}
-
-// A run starts afresh, or after a kill at some point.
-const afresh: Point? = none
-const starts: List<Point?> = [afresh, :reserved, :journaled_batch_written]
-
-fn count_operations(command: Str) -> Int {
-  before = sim.file_operations()
-  _ = run_command(command)
-  sim.file_operations() - before
-}
-
-fn start_from(start: Point?) {
-  if start is some(point) { kill_once(point) } else { start_afresh(old_bills) }
-}
-
-// Has the test try `interrupt_at` with each of a command's file operations, and with one past the
-// last, which shows that none was left out.
-fn interrupt_anywhere<T>(
-  start: Point?,
-  command: Str,
-  meanwhile: concurrent fn() -> T,
-) -> (CommandResult, T?) {
-  start_from(start)
-  count = count_operations(command)
-  start_from(start)
-  operation = each(1..=count + 1)
-  (outcome, done) = interrupt_at(operation, command, meanwhile)
-  expect (done is none) == (operation > count)
-  (outcome, done)
-}
-
-fn with_each_start(scene: fn()) {
-  with_bills(old_bills, () => {
-    if each(starts) is some(point) { kill_once(point) }
-    scene()
-  })
-}
-
-fn is_half_converted() -> Bool {
-  read_file("bills") != old_bills and read_file("bills") != new_bills
-}
-
-fn expect_mark() {
-  rename("bills", "moved")
-  expect_journal_to_be_missed("moved")
-  rename("moved", "bills")
-}
-
-fn expect_no_mark() {
-  rename("bills", "moved")
-  expect run_command("status moved") == CommandResult { stdout: "not begun\n" }
-  rename("moved", "bills")
 }
 
 test "after any fault, a half-converted file is known for one under another name" with scenarios {
@@ -1045,10 +798,6 @@ test "billing can't write to a half-converted file, and its owner can still resu
   })
 }
 
-fn current_mode() -> Int {
-  main_host().run_function(() => file_details.metadata_of(io.open("bills")).mode)
-}
-
 test "after any fault, a half-converted file is read-only, and gets its permissions back"
     with scenarios {
   set_time_limit(120s)
@@ -1063,11 +812,6 @@ test "after any fault, a half-converted file is read-only, and gets its permissi
   })
 }
 
-fn expect_protection() {
-  expect current_mode() == 0o540
-  expect_mark()
-}
-
 test "a conversion that the first version began is protected before it goes on" with scenarios {
   set_time_limit(120s)
   with_first_version(() => {
@@ -1075,13 +819,6 @@ test "a conversion that the first version began is protected before it goes on" 
     if is_half_converted() and has_reached(:third_batch_written) { expect_protection() }
     expect_to_finish(new_bills)
   })
-}
-
-fn replace_with_copy(mode: Int) {
-  contents = current_bills()
-  scenarios.remove_file("bills")
-  write_file("bills", contents)
-  set_mode(mode)
 }
 
 test "a resume protects a copy that has lost its mark, whatever its permissions" with scenarios {
@@ -1290,56 +1027,6 @@ test "when root resumes, nobody else gets a moment to write, and the mark is the
   })
 }
 
-const old_kinds = """
-  [header HDR]
-  period  text   6
-  [bill B]
-  account text   5
-  due     amount 6 places=2 sign=floating
-  [reading R]
-  meter   text   4
-  kwh     amount 7
-  [trailer TRL]
-  bills   amount 3 counts=bill
-  owed    amount 8 places=2 sign=floating sums=bill.due
-  ending=lf
-  """
-
-const new_kinds = """
-  [header HDR]
-  period  text   8
-  [bill B]
-  account text   5
-  due     amount 10 places=3 point=dot sign=trailing
-  [reading R]
-  meter   text   6
-  kwh     amount 9
-  [trailer TRL]
-  bills   amount 5 counts=bill
-  owed    amount 12 places=3 point=dot sign=trailing sums=bill.due
-  ending=lf
-  """
-
-const old_mixed = "HDR202701\nBAnn  012550\nRM0010004200\nBBo   -00999\nTRL00200011551\n"
-
-const new_mixed =
-  "HDR202701  \nBAnn  00125.500+\nRM001  000004200\nBBo   00009.990-\n" + "TRL000020000115.510+\n"
-
-fn with_kinds(bills: Str, scene: fn()) {
-  with_bills(bills, () => {
-    write_layouts(old_kinds, new_kinds)
-    scene()
-  })
-}
-
-fn expect_lookups(records: [Text]) {
-  for index, stdout in records { expect look_up(index + 1) == CommandResult { stdout } }
-  expect look_up(records.size + 1)
-    == refused("the file has only {records.size.with_noun("record", "records")}")
-}
-
-fn lines_of(text: Str) -> List<Text> { text.lines().map(line => "{line}\n") }
-
 test "a header, mixed records and a trailer are each converted by their own fields" with scenarios {
   with_kinds(old_mixed, () => {
     expect_lookups(lines_of(new_mixed))
@@ -1385,42 +1072,9 @@ test "a file has to be a header, whole body records and a trailer" with scenario
   })
 }
 
-// The old and new length of the header, a body record and the trailer. Each is in turn the only one
-// that grows, and the header and the trailer are both shorter and longer than a batch.
-const odd_lengths = [
-  [(2, 3), (4, 13), (1, 2)],
-  [(5000, 5001), (13, 13), (2, 2)],
-  [(2, 2), (13, 13), (5000, 5001)],
-  [(40, 40), (1, 13), (60, 60)],
-  [(1, 200), (9, 13), (0, 0)],
-  [(0, 0), (9, 13), (40, 200)],
-]
-
-// The records are plain text with no tag, so that any bytes would pass for one. The scene is given
-// the new records.
-fn with_lengths(lengths: [(Int, Int)], body_count: Int, scene: fn([Text])) {
-  var from = "", to = "", bills = "", new_records = List<Text>()
-  for index, name in ["header", "bill", "trailer"] {
-    (old_size, new_size) = lengths[index]
-    if old_size == 0 { continue }
-    from.add("[{name}]\nwords text {old_size}\n")
-    to.add("[{name}]\nwords text {new_size}\n")
-    for _ in 0..if name == "bill" { body_count } else { 1 } {
-      words = "{new_records.size}abcdef".repeat(old_size)
-      bills.add(words[..old_size])
-      new_records.push(words[..old_size].pad_end(new_size))
-    }
-  }
-
-  with_bills(bills, () => {
-    write_layouts(from, to)
-    scene(new_records)
-  })
-}
-
 test "a header and a trailer of any length convert around a body of any length" with scenarios {
   with_lengths(each(odd_lengths), each(0, 1, 2, 7), new_records => {
-    expect run_command(convert_bills).stdout == "{records(new_records.size)} converted\n"
+    expect run_command(convert_bills).stdout == "{counted(new_records.size)} converted\n"
     expect read_file("bills") == new_records.join("")
   })
 }
@@ -1485,11 +1139,6 @@ test "a tag that's spoiled after the check stops the conversion until it's mende
     write_file("bills", current_bills().replace(wrong, right))
     expect_to_finish(new_mixed)
   })
-}
-
-fn passed(count: Int, growth: Int, agreements: Str) -> CommandResult {
-  usual = "{count} records can be converted, and the file will grow by {growth} bytes"
-  CommandResult { stdout: "{usual}\n{agreements}\n" }
 }
 
 test "check prints each control, before the conversion and after it" with scenarios {
@@ -1612,24 +1261,6 @@ test "after any fault, mixed records keep their numbers and kinds, and their con
   })
 }
 
-// Any bytes pass for these records, so a converted file would pass the check again.
-fn with_letters(scene: fn()) {
-  with_bills("abcd", () => {
-    write_layouts("letter text 1", "letter text 2")
-    scene()
-  })
-}
-
-// They're one batch, which is still in the journal.
-fn kill_once_letters_are_written() { kill_when("abcd", () => bills_contain("d ")) }
-
-const letters_converted = CommandResult { stdout: "4 records converted\n" }
-
-fn expect_letters_once() {
-  expect read_file("bills") == "a b c d " and current_mode() == bills_mode
-  expect_lookups(["a ", "b ", "c ", "d "])
-}
-
 test "a file with a receipt isn't converted again, and is looked up as it is" with scenarios {
   with_letters(() => {
     expect run_command(convert_bills) == letters_converted
@@ -1638,16 +1269,6 @@ test "a file with a receipt isn't converted again, and is looked up as it is" wi
     expect_letters_once()
     expect not has_journal()
   })
-}
-
-const convert_and_remove = convert_bills + " --remove-journal"
-
-fn journal_bytes() -> List<u8>? { scenarios.read_file_bytes("bills.widen") }
-
-fn has_journal() -> Bool { journal_bytes() is not none }
-
-fn expect_no_journal() {
-  expect main_host().run_function(() => io.list_names(".")).all(name => not name.contains("widen"))
 }
 
 test "a monthly job clears up after itself, and the next month's starts afresh" with scenarios {
@@ -1693,7 +1314,7 @@ test "any number of records ends the same without its journal, with no space to 
   with_bills(old_bills[..count * 9], () => {
     main_host().edit_disk(fake => { fake.free_bytes = needed_bytes })
     expect run_command(convert_and_remove)
-      == CommandResult { stdout: "{records(count)} converted\n" }
+      == CommandResult { stdout: "{counted(count)} converted\n" }
     power_loss()
     expect_untouched(new_bills[..count * 13])
     expect_no_journal()
@@ -1875,25 +1496,6 @@ test "a journal stays if the file is added to, or another takes its name, before
   })
 }
 
-data FolderEntry { name: Text, contents: List<u8>, mode: Int, changed: system.FileTime? }
-
-fn whole_folder(has_times: Bool) -> List<FolderEntry> {
-  main_host().run_function(() => io.list_names(".").filter(name => name != "data").map(name => {
-    file = io.open("./{name}")
-    details = file_details.metadata_of(file)
-    changed = if has_times { some(details.changed) } else { none }
-    FolderEntry { name, contents: file.read_all(), mode: details.mode, changed }
-  }))
-}
-
-// Runs a command that has to be refused without a change to any file. If it gets as far as
-// reopening a protected file, that has other permissions for a moment, so no time is compared.
-fn expect_harmless_refusal(command: Str, message: Str, may_reopen: Bool = false) {
-  before = whole_folder(has_times: not may_reopen)
-  expect run_command(command) == refused(message)
-  expect whole_folder(has_times: not may_reopen) == before
-}
-
 // Returns none if the lock is refused.
 fn lock_to_read(at: Size, count: Width) -> io.File? {
   main_host().run_function(() => {
@@ -1933,26 +1535,6 @@ test "whenever a reader gets a lock, its records stay as they were" with scenari
   )
 }
 
-// The width of the id, and the amount's decimal places, in each of these layouts.
-table Named | id_width: Int | places: Int {
-  two       | 3             | 2
-  three     | 3             | 3
-  four      | 3             | 4
-  wide      | 4             | 3
-}
-
-// Most of these conversions keep the file's size, and a second one would multiply each amount.
-fn with_places(bills: Str, scene: fn()) {
-  with_bills(bills, () => {
-    for named in Named.all {
-      text = "id text {named.id_width}\ndue amount 6 places={named.places}\nending=lf\n"
-      write_file(named.name, text)
-    }
-
-    scene()
-  })
-}
-
 test "an untouched converted file is refused under an earlier layout" with scenarios {
   converted = CommandResult { stdout: "2 records converted\n" }
   with_places("Ann000012\nBo 000099\n", () => {
@@ -1981,6 +1563,7 @@ type Verb = check | lookup | convert
 type Parting = by_option | by_hand | by_renaming
 
 data Step { verb: Verb, from: Named, to: Named, parting: Parting }
+
 type Steps = List<Step> where it.size <= 20
 
 fn Step.command(self, name: Str) -> Text {
@@ -2090,12 +1673,6 @@ test "after any fault, a converted file isn't taken for old records under anothe
   })
 }
 
-// Moves another file to the name `bills`.
-fn move_in(contents: [u8]) {
-  write_file("incoming", contents)
-  rename("incoming", "bills")
-}
-
 test "a run whose file is replaced during its check leaves the next run's journal alone"
     with scenarios {
   (bills, command) = ("Ann001250\n", "convert bills two three")
@@ -2111,10 +1688,6 @@ test "a run whose file is replaced during its check leaves the next run's journa
     expect first.exit_code == 1 and second?.exit_code == 0 and read_file("bills") == "Bo 009990\n"
     expect run_command("status bills").stdout == "finished: 1 of 1 record converted\n"
   })
-}
-
-fn is_marked() -> Bool {
-  main_host().run_function(() => protection.is_marked(io.open("bills")))
 }
 
 // What the first of two runs had done when its file was replaced.
