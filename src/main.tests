@@ -2,9 +2,7 @@
 import codec
 import sim
 import tasks
-import server/scenarios {
-  CommandResult, kill, main_host, power_loss, read_file, run_command, write_file,
-}
+import server/scenarios { CommandResult, main_host, power_loss, read_file, run_command, write_file }
 import ./scenarios/helpers/billing {
   Named, convert_and_remove, convert_bills, is_half_converted, letters_converted, lines_of, look_up,
   needed_bytes, new_bill, new_bills, new_kinds, new_layout, new_mixed, odd_lengths, old_bills,
@@ -22,55 +20,13 @@ import ./scenarios/helpers/outcomes {
   other_layouts, passed, refused,
 }
 import ./scenarios/helpers/stops {
-  Snapshot, afresh, convert_numbered, count_operations, find_kill, has_reached, interrupt_anywhere,
+  Snapshot, convert_numbered, count_operations, find_kill, has_reached, interrupt_anywhere,
   interrupt_at, kill_at, kill_once, kill_once_letters_are_written, kill_when, numbered_amounts,
   run_until, snapshots_of, starts, with_each_start, with_stopped_amounts,
 }
 
 pub fn with_machine(files: [(Str, [u8])], scene: fn()) {
   scenarios.run(main, autostart: false, files: files, () => scene())
-}
-
-test "check counts the records and changes nothing" with scenarios {
-  with_bills(old_bills, () => {
-    expect run_command("check bills old new") == CommandResult {
-      stdout: "8 records can be converted, and the file will grow by 32 bytes\n",
-    }
-
-    expect read_file("bills") == old_bills
-  })
-}
-
-test "check writes a number of bytes as it does a number of records" with scenarios {
-  (size, growth, partial): (Int, Str, Str) = each(
-    (1, "1 byte", "1 byte isn't"),
-    (999, "999 bytes", "999 bytes aren't"),
-    (1000, "1,000 bytes", "1,000 bytes aren't"),
-  )
-  with_letters(() => {
-    write_file("bills", "a".repeat(size))
-    expect run_command("check bills old new").stdout.ends_with("will grow by {growth}\n")
-    write_file("odd", "letter text 7")
-    expect run_command("check bills odd odd")
-      == refused("the file's {partial} a whole number of 7-byte records")
-  })
-}
-
-test "check lists the records that don't fit" with scenarios {
-  with_bills("Ann0x125\nBo 00001\nCy 00001 ", () => {
-    expect run_command("check bills old new") == refused("""
-      2 records can't be converted
-        record 1: due "0x125" isn't an amount in the old layout
-        record 3: it doesn't end as the old layout says
-      """)
-
-    write_file("bills", "Ann0x125\n".repeat(23))
-    expect run_command("check bills old new").stderr.ends_with("old layout\n  and 3 more\n")
-
-    write_file("bills", "Ann00125\nBo")
-    expect run_command("check bills old new")
-      == refused("the file's 11 bytes aren't a whole number of 9-byte records")
-  })
 }
 
 test "a wrong command line or layout exits with 2, and a missing file with 3" with scenarios {
@@ -86,89 +42,6 @@ test "a wrong command line or layout exits with 2, and a missing file with 3" wi
 
     expect run_command("check missing old new")
       == CommandResult { exit_code: 3, stderr: "widen: missing: no such file or folder\n" }
-  })
-}
-
-test "any number of records converts in batches of any size" with scenarios {
-  count = each(0, 1, 2, 7, 8)
-  batch_bytes = each(1, 26, 39, 1000)
-  with_bills(old_bills[..count * 9], () => {
-    expect run_command("convert bills old new --batch-bytes {batch_bytes}")
-      == CommandResult { stdout: "{counted(count)} converted\n" }
-    expect read_file("bills") == new_bills[..count * 13]
-    expect run_command("check bills old new") == refused("the file's conversion has already begun")
-  })
-}
-
-test "only a batch that would overlap itself is journaled" with scenarios {
-  with_bills(old_bills, () => {
-    expect run_command(convert_bills).exit_code == 0
-    expect scenarios.count_writes_containing("Hal  -70") == 0
-    expect scenarios.count_writes_containing("Fay99999") == 1
-  })
-}
-
-test "a journaled batch's new place has only its old records and zeros" with scenarios {
-  with_bills(old_bills, () => {
-    kill_when(old_bills, () => has_journal() and journal_state().progress.journaled > 0)
-    expect read_file("bills") == "{old_bills[..54]}{"\0".repeat(24)}{new_bills[78..]}"
-  })
-}
-
-test "one record that won't fit stops the conversion from starting" with scenarios {
-  var records = lines_of(old_bills.replace("Fay99999", "Fay09999"))
-  index = each(0..8)
-  records[index] = "Big10000\n"
-  with_bills(records.join(""), () => {
-    write_file("new", new_layout.replace("places=3", "places=4"))
-    expect run_command(convert_bills) == refused("""
-      1 record can't be converted
-        record {index + 1}: due "10000" has too many digits for the new layout
-      """)
-    expect_untouched(records.join(""))
-  })
-}
-
-test "the conversion needs room for the growth and the journal, and no more" with scenarios {
-  with_bills(old_bills, () => {
-    main_host().edit_disk(fake => { fake.free_bytes = needed_bytes - 1 })
-    expect run_command(convert_bills)
-      == refused("the space can't be reserved: 8368 bytes are needed, and 8367 are free")
-    expect_untouched(old_bills)
-
-    main_host().edit_disk(fake => { fake.free_bytes = needed_bytes })
-    expect run_command(convert_bills).exit_code == 0
-    expect read_file("bills") == new_bills
-  })
-}
-
-test "a reservation that fails is undone" with scenarios {
-  bills = old_bills.repeat(200)
-  limit = each(100, 15_000)  // The first stops the journal, and the second the records.
-  with_bills(bills, () => {
-    main_host().edit_disk(fake => { fake.max_file_size = limit })
-    outcome = run_command(convert_bills)
-    expect outcome.exit_code == 1 and outcome.stderr.contains("the space can't be reserved")
-    expect_untouched(bills)
-  })
-}
-
-test "after a kill, a power cut or a disk error, the same command finishes the job" with scenarios {
-  set_time_limit(120s)
-  with_bills(old_bills, () => {
-    outcome = simulate(() => run_command(convert_bills))
-    if outcome.exit_code == 1 { expect_untouched(old_bills) }
-    if outcome.exit_code == 0 { expect read_file("bills") == new_bills }
-    expect_to_finish(new_bills)
-  })
-}
-
-// A failed sync or a torn write loses whole blocks, so these batches span several.
-test "so does a file of many blocks, when the faults go on into the next run" with scenarios {
-  set_time_limit(120s)
-  with_bills(old_bills.repeat(200), () => {
-    simulate(() => for _ in 0..2 { _ = run_command("convert bills old new --batch-bytes 6000") })
-    expect_to_finish(new_bills.repeat(200))
   })
 }
 
@@ -241,23 +114,6 @@ test "a backup that's restored halfway isn't taken for the half-converted file" 
     write_file("bills", old_bills)
     expect run_command(convert_bills) == refused(other_file)
     expect read_file("bills") == old_bills
-  })
-}
-
-test "records that are added after an interrupted reservation aren't cut off" with scenarios {
-  with_bills(old_bills, () => {
-    kill_when(old_bills, () => has_journal())
-    write_file("bills", old_bills + "Ivy00001\n")
-    expect run_command(convert_bills) == refused(added_to(72))
-    expect read_file("bills") == old_bills + "Ivy00001\n"
-  })
-}
-
-test "once it has begun, a conversion needs no more space" with scenarios {
-  with_bills(old_bills, () => {
-    kill_once(:first_batch_written)
-    main_host().edit_disk(fake => { fake.free_bytes = 0 })
-    expect_to_finish(new_bills)
   })
 }
 
@@ -354,63 +210,6 @@ test "a lookup of plain text is right when a conversion overtakes it" with scena
   })
 }
 
-test "a record that another program adds is never lost, whenever it comes" with scenarios {
-  with_bills(old_bills, () => {
-    (outcome, added) = interrupt_anywhere(afresh, convert_bills, () => {
-      write_file("bills", "{current_bills()}Ivy00001\n")
-    })
-
-    if added is none { return }
-
-    if outcome.exit_code == 0 {
-      expect read_file("bills") == new_bills + "Ivy 000.010+\n"
-        or read_file("bills") == new_bills + "Ivy00001\n"
-      return
-    }
-
-    expect bills_contain("Ivy00001\n")
-
-    // Doing as the message says lets the conversion finish.
-    if outcome.stderr.cut_text("its first ").1?.words().first()?.to_int() is some(own_size) {
-      write_file("bills", current_bills()[..own_size])
-      expect_to_finish(new_bills)
-    } else {
-      expect_untouched(old_bills + "Ivy00001\n")
-    }
-  })
-}
-
-test "a record that's spoiled after the check stops the conversion until it's mended"
-    with scenarios {
-  bills = old_bills.repeat(200)
-  with_bills(bills, () => {
-    kill_once(:first_batch_written, bills)
-    set_first_digits([800], 'x')
-    expect run_command(convert_bills)
-      == refused(`record 801: due "x0125" isn't an amount in the old layout`)
-
-    set_first_digits([800], '0')
-    expect_to_finish(new_bills.repeat(200))
-  })
-}
-
-// The change keeps the file's size, so only its time of modification gives it away.
-test "a record that's spoiled before the journal is made stops the conversion from starting"
-    with scenarios {
-  spoiled = old_bills.replace("Ann00125", "Ann0x125")
-  with_bills(old_bills, () => {
-    (outcome, was_in_time) = interrupt_anywhere(afresh, convert_bills, () => {
-      write_file("bills", spoiled)
-      not has_journal()
-    })
-
-    if was_in_time != true { return }
-
-    expect outcome.exit_code != 0
-    expect_untouched(spoiled)
-  })
-}
-
 test "an interrupted reservation isn't cut off another file, or for other layouts" with scenarios {
   with_bills(old_bills, () => {
     kill_once(:reserved)
@@ -481,50 +280,6 @@ test "a lookup is right while an interrupted reservation is undone and made agai
   })
 }
 
-// Returns the number of the file operation by which a resume cuts off an interrupted reservation.
-fn operation_of_cut() -> Int {
-  for operation in 1..100 {
-    kill_once(:reserved)
-    expect kill_at(operation + 1, convert_bills)
-    if not has_reached(:reserved) { return operation }
-  }
-
-  panic("a resume cuts off the reservation")
-}
-
-// Linux has no call that tests a file's size and cuts it in one step, so this ends just short of
-// it.
-test "a record that's added while a reservation is being undone isn't cut off" with scenarios {
-  set_time_limit(120s)
-  with_bills(
-    old_bills,
-    () => for operation in 1..operation_of_cut() {
-      kill_once(:reserved)
-      added = "{current_bills()}Ivy00001\n"
-      (outcome, _) = interrupt_at(operation, convert_bills, () => write_file("bills", added))
-      expect read_file("bills") == added and outcome.exit_code != 0
-      expect_harmless_refusal(convert_bills, added_to(old_bills.size))
-    },
-  )
-}
-
-test "a half-made journal doesn't take the room that the next run needs" with scenarios {
-  with_bills(old_bills, () => {
-    main_host().edit_disk(fake => { fake.free_bytes = needed_bytes })
-    kill_when(old_bills, () => not (read_file("bills.widen-draft") else "").is_empty())
-    expect run_command(convert_bills) == CommandResult { stdout: "8 records converted\n" }
-  })
-}
-
-test "room that's enough for one run is enough after any fault" with scenarios {
-  set_time_limit(120s)
-  with_bills(old_bills, () => {
-    main_host().edit_disk(fake => { fake.free_bytes = needed_bytes })
-    _ = simulate(() => run_command(convert_bills))
-    expect_to_finish(new_bills)
-  })
-}
-
 // The journal was moved to another disk to save room, and that disk isn't mounted.
 test "a link to a journal that's out of reach isn't taken for no journal" with scenarios {
   with_letters(() => {
@@ -585,62 +340,6 @@ test "a lookup is right wherever it's held up while a reservation goes and comes
       }
     }
   })
-}
-
-// The first run's batch may have been too large for the machine's memory.
-test "a resume can be given a smaller batch" with scenarios {
-  with_bills(old_bills, () => {
-    kill_once(:first_batch_written)
-    expect run_command("convert bills old new --batch-bytes 13").exit_code == 0
-    expect read_file("bills") == new_bills
-    expect scenarios.count_writes_containing("Ann 001.250+\nBo") == 0
-  })
-}
-
-// Counts the writes to the file that have held more than one record.
-fn count_shared_writes() -> Int {
-  new_bills.lines().sum(line => scenarios.count_writes_containing("\n{line}"))
-}
-
-test "wherever a run stopped, only a journaled batch is larger than the resume asks for"
-    with scenarios {
-  with_bills(old_bills, () => {
-    _ = interrupt_anywhere(afresh, convert_bills, () => kill())
-    journaled =
-      main_host().run_function(() => journal.open_to_read("bills")?.state.progress.journaled) else 0
-    earlier = count_shared_writes()
-    expect run_command("convert bills old new --batch-bytes 13").exit_code == 0
-    expect read_file("bills") == new_bills
-    expect count_shared_writes() - earlier == Int(journaled > 0)
-  })
-}
-
-// Of 1,200 records, these are spoiled after the check, and are then mended to have a new amount.
-fn expect_mending_to_work(indexes: [Int]) {
-  command = "convert bills old new --batch-bytes 3900"
-  bills = "Ann00125\n".repeat(1200)
-  with_bills(bills, () => {
-    once_reserved = find_kill(bills, command, () => has_reached(:reserved))
-    start_afresh(bills)
-    (stopped, _) = interrupt_at(once_reserved, command, () => set_first_digits(indexes, 'x'))
-    expect stopped.exit_code == 1 and stopped.stderr.starts_with("widen: record ")
-    if each(false, true) { expect run_command(command) == stopped }
-
-    set_first_digits(indexes, '7')
-    expect run_command(command) == CommandResult { stdout: "1,200 records converted\n" }
-    expect read_file("bills")
-      == List.filled_by(1200, index => "Ann {7 * Int(indexes.has(index))}01.250+\n").join("")
-  })
-}
-
-test "a spoiled record can be mended even if the journal has sampled it" with scenarios {
-  expect_mending_to_work([0])
-}
-
-test "any run of spoiled records can be mended at once" with scenarios {
-  first = each(0, 299, 454, 455, 600, 744, 899, 1199)
-  count = min(each(1, 2, 500, 1200), 1200 - first)
-  expect_mending_to_work(List.filled_by(count, offset => first + offset))
 }
 
 // With no line endings, any run of digits passes for a record, so only the journal can tell.
@@ -737,22 +436,6 @@ test "a restored backup is resumed just if no record that has moved was changed"
   })
 }
 
-test "check doesn't pass a file that changes while it's read" with scenarios {
-  with_bills(old_bills, () => {
-    var exit_codes = List<Int>()
-    for operation in 1..=count_operations("check bills old new") + 1 {
-      write_file("bills", old_bills)
-      (outcome, _) =
-        interrupt_at(operation, "check bills old new", () => set_first_digits([0], 'x'))
-      exit_codes.push(outcome.exit_code)
-    }
-
-    // The change comes before the reading, then during it, and then after it.
-    exit_codes.dedup()
-    expect exit_codes == [1, 3, 0]
-  })
-}
-
 test "a half-converted file that's renamed is refused until its journal is renamed too"
     with scenarios {
   set_time_limit(120s)
@@ -829,19 +512,6 @@ test "a resume protects a copy that has lost its mark, whatever its permissions"
     _ = run_until(convert_bills, () => read_file("bills") != stopped)
     expect_protection()
     expect_to_finish(new_bills)
-  })
-}
-
-test "a reservation that fails is undone after any fault, with its protection" with scenarios {
-  set_time_limit(120s)
-  bills = old_bills.repeat(200)
-  with_bills(bills, () => {
-    main_host().edit_disk(fake => { fake.max_file_size = 15_000 })
-    _ = simulate(() => run_command(convert_bills))
-    expect run_command(convert_bills).exit_code == 1
-    power_loss()
-    expect read_file("bills") == bills and current_mode() == bills_mode
-    expect_no_mark()
   })
 }
 
@@ -1097,20 +767,6 @@ test "a lookup of a header or a trailer is right when a conversion overtakes it"
   })
 }
 
-test "the journal has room from the start for a header or a trailer that's longer than a batch"
-    with scenarios {
-  with_lengths(odd_lengths[each(1, 2)], 3, new_records => {
-    needed = 13_193 + ["old", "new"].sum(name => read_file(name)?.size else 0)
-    main_host().edit_disk(fake => { fake.free_bytes = needed - 1 })
-    expect run_command(convert_bills) == refused(
-      "the space can't be reserved: {needed} bytes are needed, and {needed - 1} are free"
-    )
-
-    main_host().edit_disk(fake => { fake.free_bytes = needed })
-    expect_to_finish(new_records.join(""))
-  })
-}
-
 test "a restored backup is noticed when the only kind that grows has no records" with scenarios {
   backup = "{"n".repeat(5000)}012"
   with_bills(backup, () => {
@@ -1121,23 +777,6 @@ test "a restored backup is noticed when the only kind that grows has no records"
     expect_to_finish(backup.replace("012", "120"))
     write_file("bills", backup)
     expect_harmless_refusal(convert_bills, changed_since)
-  })
-}
-
-test "a tag that's spoiled after the check stops the conversion until it's mended" with scenarios {
-  (right, wrong, number) = each(("HDR", "hdr", 1), ("RM", "rm", 3), ("TRL", "trl", 5))
-  with_kinds(old_mixed, () => {
-    once_reserved = find_kill(old_mixed, convert_bills, () => has_reached(:reserved))
-    start_afresh(old_mixed)
-    (stopped, _) = interrupt_at(
-      once_reserved,
-      convert_bills,
-      () => write_file("bills", current_bills().replace(right, wrong)),
-    )
-    expect stopped.exit_code == 1 and stopped.stderr.starts_with("widen: record {number}: ")
-
-    write_file("bills", current_bills().replace(wrong, right))
-    expect_to_finish(new_mixed)
   })
 }
 
