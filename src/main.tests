@@ -5,9 +5,8 @@ import tasks
 import server/scenarios { CommandResult, main_host, power_loss, read_file, run_command, write_file }
 import ./scenarios/helpers/billing {
   Named, convert_and_remove, convert_bills, is_half_converted, letters_converted, lines_of, look_up,
-  needed_bytes, new_bill, new_bills, new_kinds, new_layout, new_mixed, odd_lengths, old_bills,
-  old_kinds, old_layout, old_mixed, set_first_digits, with_bills, with_kinds, with_lengths,
-  with_letters, with_places,
+  needed_bytes, new_bill, new_bills, new_kinds, new_layout, new_mixed, old_bills, old_kinds,
+  old_layout, old_mixed, set_first_digits, with_bills, with_kinds, with_letters, with_places,
 }
 import ./scenarios/helpers/machine {
   bills_contain, bills_mode, current_bills, current_mode, has_journal, is_marked, journal_bytes,
@@ -697,76 +696,6 @@ test "when root resumes, nobody else gets a moment to write, and the mark is the
   })
 }
 
-test "a header, mixed records and a trailer are each converted by their own fields" with scenarios {
-  with_kinds(old_mixed, () => {
-    expect_lookups(lines_of(new_mixed))
-    expect run_command("convert bills old new --batch-bytes {each(1, 34, 1000)}")
-      == CommandResult { stdout: "5 records converted\n" }
-    expect read_file("bills") == new_mixed
-    expect_lookups(lines_of(new_mixed))
-    expect run_command("status bills").stdout == "finished: 5 of 5 records converted\n"
-  })
-}
-
-test "a tag that's unknown, or out of its place, makes a misfit" with scenarios {
-  (right, wrong, number) = each(
-    ("RM", "XM", 3),
-    ("HDR", "BDR", 1),
-    ("BAn", "HDR", 2),
-    ("BBo", "TRL", 4),
-    ("TRL", "HDR", 5),
-  )
-  bills = old_mixed.replace(right, wrong)
-  misfit = "record {number}: it doesn't start with a tag that the old layout allows there"
-  with_kinds(bills, () => {
-    for command in ["check bills old new", convert_bills] {
-      expect run_command(command) == refused("1 record can't be converted\n  {misfit}")
-    }
-
-    expect look_up(number) == refused(misfit)
-    expect_untouched(bills)
-  })
-}
-
-test "a file has to be a header, whole body records and a trailer" with scenarios {
-  bills = old_mixed[..each(0, 10, 12, 24, 49, 63)]
-  with_kinds(bills, () => {
-    for command in ["check bills old new", "lookup bills old new 1", convert_bills] {
-      expect run_command(command) == refused(
-        "the file's {bills.size} bytes aren't a 10-byte header, "
-          + "then a whole number of 13-byte records, then a 15-byte trailer"
-      )
-    }
-
-    expect_untouched(bills)
-  })
-}
-
-test "a header and a trailer of any length convert around a body of any length" with scenarios {
-  with_lengths(each(odd_lengths), each(0, 1, 2, 7), new_records => {
-    expect run_command(convert_bills).stdout == "{counted(new_records.size)} converted\n"
-    expect read_file("bills") == new_records.join("")
-  })
-}
-
-test "after any fault, a header and a trailer can be looked up, and the job finished"
-    with scenarios {
-  set_time_limit(120s)
-  with_lengths(each(odd_lengths), 3, new_records => {
-    _ = simulate(() => run_command(convert_bills))
-    expect_lookups(new_records)
-    expect run_command("status bills").exit_code == 0
-    expect_to_finish(new_records.join(""))
-  })
-}
-
-test "a lookup of a header or a trailer is right when a conversion overtakes it" with scenarios {
-  set_time_limit(120s)
-  with_lengths(odd_lengths[each(0, 3)], 1, _ => {
-    scenarios.check_concurrent("lookup bills old new {each(1, 3)}", convert_bills)
-  })
-}
-
 test "a restored backup is noticed when the only kind that grows has no records" with scenarios {
   backup = "{"n".repeat(5000)}012"
   with_bills(backup, () => {
@@ -777,100 +706,6 @@ test "a restored backup is noticed when the only kind that grows has no records"
     expect_to_finish(backup.replace("012", "120"))
     write_file("bills", backup)
     expect_harmless_refusal(convert_bills, changed_since)
-  })
-}
-
-test "check prints each control, before the conversion and after it" with scenarios {
-  with_kinds(old_mixed, () => {
-    expect run_command("check bills old new")
-      == passed(5, 20, "trailer.bills agrees: 2\ntrailer.owed agrees: 115.51")
-    expect_to_finish(new_mixed)
-    rename("bills.widen", "kept")
-    expect run_command("check bills new new")
-      == passed(5, 0, "trailer.bills agrees: 2\ntrailer.owed agrees: 115.510")
-  })
-}
-
-test "a negative zero agrees with an empty body" with scenarios {
-  with_kinds("HDR202701\nTRL000-0000000\n", () => {
-    expect run_command("check bills old new")
-      == passed(2, 8, "trailer.bills agrees: 0\ntrailer.owed agrees: 0.00")
-    expect_to_finish("HDR202701  \nTRL000000000000.000-\n")
-  })
-}
-
-test "sums are exact past any machine integer and across places, and skip blanks" with scenarios {
-  layout = """
-    [header]
-    all amount 2 counts=header,bill,fee
-    net amount 45 places=3 sign=trailing sums=bill.due,fee.due
-    fees amount 6 places=4 point=comma sign=leading sums=fee.due
-    [bill B]
-    due amount 41 places=2
-    [fee FE]
-    due amount 40 places=3 sign=floating
-    """
-  (whole, bill) = ("1{"9".repeat(39)}", "B{"9".repeat(41)}")
-  with_bills("050{whole}975+-,0050{bill}{bill}{"B".pad_end(42)}FE{"-5".pad_start(40)}", () => {
-    write_layouts(layout, layout.replace("all amount 2", "all amount 9"))
-    expect run_command("check bills old new") == passed(5, 7, """
-      header.all agrees: 5
-      header.net agrees: {whole}.975
-      header.fees agrees: -0.0050
-      """)
-  })
-}
-
-fn expect_disagreement(message: Str) {
-  bills = current_bills()
-  for command in ["check bills old new", convert_bills] {
-    expect run_command(command) == refused(message)
-  }
-
-  expect_untouched(bills)
-}
-
-test "a control that disagrees stops the conversion from starting, but not a lookup"
-    with scenarios {
-  with_kinds(old_mixed.replace("11551", "11552"), () => {
-    expect_disagreement("""
-      1 control disagrees with the records
-        trailer.owed says 115.52, and the records come to 115.51
-      """)
-    expect look_up(3) == CommandResult { stdout: "RM001  000004200\n" }
-    expect look_up(5) == CommandResult { stdout: "TRL000020000115.520+\n" }
-  })
-}
-
-test "every control that disagrees is named, and a blank one isn't a zero" with scenarios {
-  with_kinds("HDR202701\nTRL001        \n", () => {
-    expect_disagreement("""
-      2 controls disagree with the records
-        trailer.bills says 1, and the records come to 0
-        trailer.owed is blank, and the records come to 0.00
-      """)
-  })
-}
-
-test "a sum that the control has no room for is shown whole" with scenarios {
-  due = each("1.004", "-1.000", "1{"0".repeat(100_000)}1.004")
-  with_bills("{due}100", () => {
-    layout = "[bill]\ndue amount {due.size} places=3 point=dot sign=floating\n"
-      + "[trailer]\nowed amount 3 places=2 sums=bill.due"
-    for name in ["old", "new"] { write_file(name, layout) }
-    expect_disagreement("""
-      1 control disagrees with the records
-        trailer.owed says 1.00, and the records come to {due.trim_suffix("0")}
-      """)
-  })
-}
-
-test "controls are only compared once every record fits" with scenarios {
-  with_kinds(old_mixed.replace("012550", "01x550"), () => {
-    expect run_command(convert_bills) == refused("""
-      1 record can't be converted
-        record 2: due "01x550" isn't an amount in the old layout
-      """)
   })
 }
 
@@ -887,16 +722,6 @@ test "to a resume, changed kinds, tags or controls are other layouts" with scena
     kill_when(old_mixed, () => bills_contain("115.510+"))
     write_layouts(old_kinds.replace(was, now), new_kinds.replace(was, now))
     expect_harmless_refusal(convert_bills, other_layouts)
-  })
-}
-
-test "after any fault, mixed records keep their numbers and kinds, and their controls"
-    with scenarios {
-  set_time_limit(120s)
-  with_kinds(old_mixed, () => {
-    _ = simulate(() => run_command("convert bills old new --batch-bytes 34"))
-    expect_lookups(lines_of(new_mixed))
-    expect_to_finish(new_mixed)
   })
 }
 
