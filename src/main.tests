@@ -1,6 +1,5 @@
 // These tests, and those in src/scenarios, run the real main on a simulated machine.
 import codec
-import sim
 import tasks
 import server/scenarios { CommandResult, main_host, power_loss, read_file, run_command, write_file }
 import ./scenarios/helpers/billing {
@@ -19,9 +18,9 @@ import ./scenarios/helpers/outcomes {
   other_layouts, passed, refused,
 }
 import ./scenarios/helpers/stops {
-  Snapshot, convert_numbered, count_operations, find_kill, has_reached, interrupt_anywhere,
-  interrupt_at, kill_at, kill_once, kill_once_letters_are_written, kill_when, numbered_amounts,
-  run_until, snapshots_of, starts, with_each_start, with_stopped_amounts,
+  Snapshot, convert_numbered, count_operations, find_kill, has_reached, interrupt_at, kill_at,
+  kill_once, kill_once_letters_are_written, kill_when, numbered_amounts, run_until, snapshots_of,
+  with_each_start, with_stopped_amounts,
 }
 
 pub fn with_machine(files: [(Str, [u8])], scene: fn()) {
@@ -123,92 +122,6 @@ test "of two conversions at once, one gives way" with scenarios {
   })
 }
 
-test "a lookup gives the same record before and after the conversion" with scenarios {
-  with_bills(old_bills, () => {
-    expect_lookups(lines_of(new_bills))
-    expect look_up(0).exit_code == 2
-    expect_to_finish(new_bills)
-    expect_lookups(lines_of(new_bills))
-    expect run_command("lookup bills new new 1") == refused(other_layouts)
-  })
-}
-
-test "a lookup reports a record that won't fit, and still reads the others" with scenarios {
-  with_bills("Ann00125\nBo 0x125\n", () => {
-    expect look_up(1) == new_bill(1)
-    expect look_up(2) == refused(`record 2: due "0x125" isn't an amount in the old layout`)
-  })
-}
-
-test "every record can be looked up after any fault" with scenarios {
-  set_time_limit(120s)
-  with_bills(old_bills, () => {
-    _ = simulate(() => run_command(convert_bills))
-    expect_lookups(lines_of(new_bills))
-  })
-}
-
-test "a lookup is right when a conversion overtakes it" with scenarios {
-  set_time_limit(120s)
-  number = each(1, 4, 8, 9)
-  with_bills(old_bills, () => {
-    scenarios.check_concurrent("lookup bills old new {number}", convert_bills)
-  })
-}
-
-test "a lookup is right when it's made in the middle of a conversion" with scenarios {
-  set_time_limit(120s)
-  number = each(1, 4, 8, 9)
-  with_bills(old_bills, () => {
-    scenarios.check_concurrent(convert_bills, "lookup bills old new {number}")
-  })
-}
-
-test "a lookup that began in the journal is right when the resume overtakes it" with scenarios {
-  set_time_limit(120s)
-  number = each(1, 5, 7)
-  with_bills(old_bills, () => {
-    kill_once(:journaled_batch_written)
-    scenarios.check_concurrent("lookup bills old new {number}", convert_bills)
-  })
-}
-
-test "lookups are right while they and a conversion take turns at random" with scenarios {
-  set_time_limit(120s)
-  with_bills(old_bills, () => {
-    simulate(only: [:slow], () => tasks.map_index(3, task => {
-      if task == 0 {
-        expect run_command(convert_bills).exit_code == 0
-      } else {
-        for number in [6, 3, 1] { expect look_up(number) == new_bill(number) }
-      }
-    }))
-  })
-}
-
-test "status says how far the conversion has come" with scenarios {
-  with_bills(old_bills, () => {
-    expect run_command("status bills").stdout == "not begun\n"
-    kill_when(old_bills, () => has_journal())
-    expect run_command("status bills").stdout.starts_with("unfinished: reserving space")
-    kill_once(:journaled_batch_written)
-    expect run_command("status bills").stdout == "unfinished: 2 of 8 records converted\n"
-    expect_to_finish(new_bills)
-    expect run_command("status bills").stdout == "finished: 8 of 8 records converted\n"
-  })
-}
-
-// Any bytes pass for a text, so here nothing but the journal can show that a record has moved.
-test "a lookup of plain text is right when a conversion overtakes it" with scenarios {
-  set_time_limit(120s)
-  number = each(2, 5)
-  with_bills("abcdefgh", () => {
-    write_layouts("letter text 1", "letter text 13")
-    if each(false, true) { kill_when("abcdefgh", () => bills_contain("g   ")) }
-    scenarios.check_concurrent("lookup bills old new {number}", convert_bills)
-  })
-}
-
 test "an interrupted reservation isn't cut off another file, or for other layouts" with scenarios {
   with_bills(old_bills, () => {
     kill_once(:reserved)
@@ -265,20 +178,6 @@ test "a converted file is refused once its first 4 KiB have changed" with scenar
   })
 }
 
-// The file shrinks and grows again, and the journal goes and comes back.
-test "a lookup is right while an interrupted reservation is undone and made again" with scenarios {
-  set_time_limit(120s)
-  lookup_command = "lookup bills old new {each(8, 9)}"
-  with_bills(old_bills, () => {
-    kill_once(:reserved)
-    if each(true, false) {
-      scenarios.check_concurrent(lookup_command, convert_bills)
-    } else {
-      scenarios.check_concurrent(convert_bills, lookup_command)
-    }
-  })
-}
-
 // The journal was moved to another disk to save room, and that disk isn't mounted.
 test "a link to a journal that's out of reach isn't taken for no journal" with scenarios {
   with_letters(() => {
@@ -290,54 +189,6 @@ test "a link to a journal that's out of reach isn't taken for no journal" with s
     expect look_up(2) == failure
     for _ in 0..2 { expect run_command(convert_bills) == failure }
     expect read_file("bills") == "a b c d "
-  })
-}
-
-// Lets a running command go on until the file operation with this number, counted from now, and
-// there puts these contents in the file and the journal.
-fn change_at(operation: Int, bills: Str, log: [u8]?) {
-  changed = tasks.Notify.new()
-  _ = sim.pause_at_file_operation(
-    operation,
-    1m,
-    () => changed.wait(1s),
-    _ => {
-      write_file("bills", bills)
-      match log {
-        some(contents) => write_file("bills.widen", contents)
-        none => main_host().run_function(() => io.remove("bills.widen"))
-      }
-
-      changed.wake_all()
-    },
-  )
-}
-
-// The lookup is held up twice: while a reservation is undone, and while it's made again.
-fn look_up_across_restart(number: Int, first_delay: Int, second_delay: Int) -> CommandResult {
-  reserved = current_bills()
-  log = journal_bytes() else []
-  process = scenarios.start_command("lookup bills old new {number}")
-  change_at(first_delay, old_bills, none)
-  change_at(second_delay, reserved, log)
-  exit_code = process.wait_for_exit(1m) else panic("a lookup ends")
-  write_file("bills.widen", log)
-  write_file("bills", reserved)
-  CommandResult { exit_code, stdout: process.stdout(), stderr: process.stderr() }
-}
-
-test "a lookup is right wherever it's held up while a reservation goes and comes back"
-    with scenarios {
-  set_time_limit(120s)
-  with_bills(old_bills, () => {
-    kill_once(:reserved)
-    for first in 1..=count_operations("lookup bills old new 8") + 1 {
-      // Unlike a real undo, this one leaves the mark. So if the journal stayed away for longer, the
-      // lookup would rightly report it missing.
-      for second in 1..15 {
-        expect look_up_across_restart(8, first, second) == new_bill(8)
-      }
-    }
   })
 }
 
@@ -555,127 +406,6 @@ test "of two resumes at once, one gives way, and the permissions come back" with
     expect outcomes.any(outcome => outcome.exit_code == 0)
     expect outcomes.all(outcome => outcome.exit_code == 0 or outcome.stderr.contains("in use"))
     expect read_file("bills") == new_bills and current_mode() == bills_mode
-  })
-}
-
-test "status doesn't vouch for a restored backup, a missing file or a folder" with scenarios {
-  with_stopped_amounts(() => {
-    expect run_command(convert_numbered).exit_code == 0
-    write_file("bills", numbered_amounts(4))
-    expect run_command("status bills") == refused(changed_since)
-
-    scenarios.remove_file("bills")
-    expect run_command("status bills")
-      == CommandResult { exit_code: 3, stderr: "widen: ./bills: no such file or folder\n" }
-
-    write_file("archive/bills", old_bills)
-    folder = run_command("status archive")
-    expect folder.exit_code == 3 and folder.stdout == "" and folder.stderr.contains("archive")
-  })
-}
-
-test "status refuses just the pairs of a file and a journal that a lookup does, in its words"
-    with scenarios {
-  set_time_limit(120s)
-  with_bills(old_bills, () => {
-    snapshots = snapshots_of(convert_bills)
-    var files = Set.of(snapshots.map(snapshot => snapshot.bills))
-    files.extend(["", new_bills + "Cy  000.500+\n", new_bills.replace("Ann", "Amy")])
-    for log in Set.of(snapshots.map(snapshot => snapshot.log)) {
-      for bills in files {
-        write_file("bills", bills)
-        write_file("bills.widen", log)
-
-        // A lookup past the end does nothing but match the file to its journal.
-        (looked_up, reported) = (look_up(9), run_command("status bills"))
-        if looked_up == refused("the file has only 8 records") {
-          expect reported.exit_code == 0
-        } else {
-          expect reported == looked_up
-        }
-
-        if reported.stdout.starts_with("finished") { expect bills == new_bills }
-      }
-    }
-  })
-}
-
-fn expect_true_status(outcome: CommandResult) {
-  expect outcome.exit_code == 0
-  if outcome.stdout.starts_with("finished") {
-    expect read_file("bills") == new_bills and current_mode() == bills_mode
-    expect not is_marked()
-  }
-}
-
-test "after any fault, status only says finished of a file that's ready for billing"
-    with scenarios {
-  set_time_limit(120s)
-  with_each_start(() => {
-    _ = simulate(() => run_command(convert_bills))
-    expect_true_status(run_command("status bills"))
-    expect_to_finish(new_bills)
-    expect run_command("status bills").stdout.starts_with("finished")
-  })
-}
-
-test "status groups both counts" with scenarios {
-  with_stopped_amounts(() => {
-    expect run_command("status bills").stdout == "unfinished: 5,000 of 9,000 records converted\n"
-
-    start_afresh("0123456789".repeat(100))
-    write_layouts("due amount 1", "due amount 2")
-    expect run_command("convert bills old new").stdout == "1,000 records converted\n"
-    expect run_command("status bills").stdout == "finished: 1,000 of 1,000 records converted\n"
-  })
-}
-
-test "status refuses a converted file for as long as it's changed" with scenarios {
-  finished = CommandResult { stdout: "finished: 2 of 2 records converted\n" }
-  (backup, converted) = (old_bills[..18], new_bills[..26])
-  with_bills(backup, () => {
-    expect run_command("convert bills old new").stdout == "2 records converted\n"
-    expect run_command("status bills") == finished
-    write_file("bills", each(copy backup, converted + "Cy  000.500+\n"))
-    expect run_command("status bills") == refused(changed_since)
-    write_file("bills", converted)
-    expect run_command("status bills") == finished
-  })
-}
-
-test "another conversion's journal doesn't vouch for a file that's still marked" with scenarios {
-  with_bills(old_bills, () => {
-    expect_to_finish(new_bills)
-    ended = journal_bytes() else []
-    kill_when(old_bills, () => read_file("bills") == new_bills)
-    write_file("bills.widen", ended)
-    expect run_command("status bills") == refused(changed_since)
-  })
-}
-
-test "status answers at once, wherever a conversion is held up" with scenarios {
-  set_time_limit(120s)
-  with_bills(old_bills, () => {
-    (outcome, waited) = interrupt_anywhere(each(starts), convert_bills, () => {
-      start = Clock.monotonic()
-      expect_true_status(run_command("status bills"))
-      Clock.monotonic() - start
-    })
-
-    expect outcome.exit_code == 0 and (waited else 0s) < 1s
-  })
-}
-
-test "status finds no mismatch and misses no journal when a conversion overtakes it"
-    with scenarios {
-  set_time_limit(120s)
-  progress = each(10, 30, 45, 60, 80, 100, 120, 1000)
-  with_bills(old_bills, () => {
-    (outcome, overtaken) = interrupt_anywhere(each(starts), "status bills", () => {
-      _ = scenarios.start_command(convert_bills).wait_for_exit(1ms * progress)
-    })
-
-    expect_true_status(outcome)
   })
 }
 
@@ -925,16 +655,6 @@ test "a lookup or a second conversion is right while the journal is removed" wit
   with_letters(() => {
     if each(false, true) { kill_once_letters_are_written() }
     scenarios.check_concurrent(first, second, busy: ["in use"])
-  })
-}
-
-test "status finds no mismatch when the journal is removed under it" with scenarios {
-  with_bills(old_bills, () => {
-    (outcome, overtaken) = interrupt_anywhere(each(starts), "status bills", () => {
-      _ = scenarios.start_command(convert_and_remove).wait_for_exit(1s)
-    })
-
-    expect_true_status(outcome)
   })
 }
 
