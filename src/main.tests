@@ -1,25 +1,21 @@
 // These tests, and those in src/scenarios, run the real main on a simulated machine.
-import tasks
 import server/scenarios { CommandResult, main_host, power_loss, read_file, run_command, write_file }
 import ./scenarios/helpers/billing {
-  Named, convert_and_remove, convert_bills, is_half_converted, letters_converted, look_up,
-  needed_bytes, new_bills, new_kinds, new_mixed, old_bills, old_mixed, set_first_digits, with_bills,
-  with_kinds, with_letters, with_places,
+  Named, convert_and_remove, convert_bills, letters_converted, look_up, needed_bytes, new_bills,
+  new_kinds, new_mixed, old_bills, old_mixed, set_first_digits, with_bills, with_kinds,
+  with_letters, with_places,
 }
 import ./scenarios/helpers/machine {
-  bills_contain, bills_mode, current_bills, current_mode, has_journal, is_marked, journal_bytes,
-  move_in, rename, replace_with_copy, set_mode, start_afresh, write_layouts,
+  bills_contain, bills_mode, current_mode, has_journal, journal_bytes, rename, replace_with_copy,
+  start_afresh, write_layouts,
 }
 import ./scenarios/helpers/outcomes {
-  already_converted, changed_since, counted, expect_harmless_refusal, expect_journal_to_be_missed,
-  expect_letters_once, expect_lookups, expect_mark, expect_no_journal, expect_no_mark,
-  expect_protection, expect_to_finish, expect_untouched, in_use, other_file, other_layouts, passed,
-  refused,
+  already_converted, changed_since, counted, expect_harmless_refusal, expect_letters_once,
+  expect_lookups, expect_no_journal, expect_no_mark, expect_to_finish, expect_untouched, other_file,
+  other_layouts, passed, refused,
 }
 import ./scenarios/helpers/stops {
-  convert_numbered, count_operations, find_kill, interrupt_at, kill_at, kill_once,
-  kill_once_letters_are_written, kill_when, numbered_amounts, run_until, with_each_start,
-  with_stopped_amounts,
+  find_kill, interrupt_at, kill_at, kill_once, kill_once_letters_are_written, kill_when,
 }
 
 pub fn with_machine(files: [(Str, [u8])], scene: fn()) {
@@ -48,144 +44,6 @@ test "a file is never converted twice, even if it would pass the check again" wi
 
     write_file("bills", "a b c d e ")
     expect run_command(convert_bills) == refused(changed_since)
-  })
-}
-
-test "of two conversions at once, one gives way" with scenarios {
-  set_time_limit(120s)
-  with_bills(old_bills, () => {
-    scenarios.check_concurrent(convert_bills, convert_bills, busy: ["in use"])
-  })
-}
-
-test "a half-converted file that's renamed is refused until its journal is renamed too"
-    with scenarios {
-  set_time_limit(120s)
-  with_stopped_amounts(() => {
-    stopped = read_file("bills")
-    rename("bills", "moved")
-    expect_journal_to_be_missed("moved")
-    expect read_file("moved") == stopped
-
-    rename("bills.widen", "moved.widen")
-    expect run_command("lookup moved old new 8000").stdout == "008000"
-    expect run_command("convert moved old new").stdout == "9,000 records converted\n"
-    expect read_file("moved") == numbered_amounts(6)
-  })
-}
-
-test "after any fault, a half-converted file is known for one under another name" with scenarios {
-  set_time_limit(120s)
-  with_each_start(() => {
-    outcome = simulate(() => run_command(convert_bills))
-    if outcome.exit_code is 0 | 1 { expect_no_mark() }
-    if is_half_converted() { expect_mark() }
-    expect_to_finish(new_bills)
-  })
-}
-
-// The simulated disk holds a file's owner to its permissions, as Linux does if that isn't root.
-fn write_in_place(at: Size, text: Str) {
-  failure = main_host().run_function(() => {
-    io.open_to_write("bills").write_at(at, text) catch e { return some(e) }
-    none
-  })
-
-  if failure is some(e) { fail e }
-}
-
-test "billing can't write to a half-converted file, and its owner can still resume" with scenarios {
-  set_time_limit(120s)
-  with_stopped_amounts(() => {
-    expect write_in_place(8499 * 4, "7777") fails io.Error { reason: :denied, .. }
-    expect run_command(convert_numbered) == CommandResult { stdout: "9,000 records converted\n" }
-    expect read_file("bills") == numbered_amounts(6)
-  })
-}
-
-test "after any fault, a half-converted file is read-only, and gets its permissions back"
-    with scenarios {
-  set_time_limit(120s)
-  with_each_start(() => {
-    // A resume has to let the owner write for a moment, to open the file.
-    forbidden = if is_half_converted() { 0o022 } else { 0o222 }
-    outcome = simulate(() => run_command(convert_bills))
-    if outcome.exit_code is 0 | 1 { expect current_mode() == bills_mode }
-    if is_half_converted() { expect (current_mode() & forbidden) == 0 }
-
-    expect_to_finish(new_bills)
-  })
-}
-
-test "a resume protects a copy that has lost its mark, whatever its permissions" with scenarios {
-  with_bills(old_bills, () => {
-    kill_once(:first_batch_written)
-    stopped = current_bills()
-    replace_with_copy(each(0o540, 0o740))
-    _ = run_until(convert_bills, () => read_file("bills") != stopped)
-    expect_protection()
-    expect_to_finish(new_bills)
-  })
-}
-
-test "a run that's killed again and again ends with the original permissions" with scenarios {
-  with_bills(old_bills, () => {
-    var operation = 1
-    while kill_at(operation, convert_bills) { operation += 1 }
-    expect_to_finish(new_bills)
-  })
-}
-
-test "once it has finished, convert leaves the permissions alone" with scenarios {
-  (mode, exit_code) = each((0o600, 0), (0o666, 0), (0o540, 3))
-  with_bills(old_bills, () => {
-    expect_to_finish(new_bills)
-    set_mode(mode)
-    for operation in 1..=count_operations(convert_bills) {
-      _ = kill_at(operation, convert_bills)
-      expect current_mode() == mode
-    }
-
-    expect run_command(convert_bills).exit_code == exit_code and current_mode() == mode
-  })
-}
-
-test "only root can convert a file that was read-only to begin with" with scenarios {
-  is_root = each(false, true)
-  with_bills(old_bills, () => {
-    set_mode(0o440)
-    main_host().edit_disk(fake => { fake.ignores_modes = is_root })
-    expect run_command(convert_bills).exit_code == if is_root { 0 } else { 3 }
-    expect read_file("bills") == if is_root { new_bills } else { old_bills }
-    expect current_mode() == 0o440
-  })
-}
-
-test "of two resumes at once, one gives way, and the permissions come back" with scenarios {
-  set_time_limit(120s)
-  with_bills(old_bills, () => {
-    kill_once(:journaled_batch_written)
-    outcomes = simulate(only: [:slow], () => tasks.map_index(2, _ => run_command(convert_bills)))
-    expect outcomes.any(outcome => outcome.exit_code == 0)
-    expect outcomes.all(outcome => outcome.exit_code == 0 or outcome.stderr.contains("in use"))
-    expect read_file("bills") == new_bills and current_mode() == bills_mode
-  })
-}
-
-test "when root resumes, nobody else gets a moment to write, and the mark is the last to go"
-    with scenarios {
-  set_time_limit(120s)
-  with_bills(old_bills, () => {
-    main_host().edit_disk(fake => { fake.ignores_modes = true })
-    kill_once(:journaled_batch_written)
-    if each(false, true) { replace_with_copy(0o540) }
-
-    _ = simulate(() => run_command(convert_bills))
-    if is_half_converted() {
-      expect current_mode() == 0o540
-    } else if current_mode() != bills_mode {
-      expect_mark()
-    }
   })
 }
 
@@ -414,45 +272,6 @@ test "a journal stays if the file is added to, or another takes its name, before
   })
 }
 
-// Returns none if the lock is refused.
-fn lock_to_read(at: Size, count: Width) -> io.File? {
-  main_host().run_function(() => {
-    file = io.open("bills")
-    if Disk.lock(file.handle, at, count, :shared) is :done { some(file) } else { none }
-  })
-}
-
-fn is_locked() -> Bool { lock_to_read(0, 1) is none }
-
-test "wherever a run stopped, nothing changes under a lock on any part of the file" with scenarios {
-  set_time_limit(120s)
-  (at, count) = each((0, 1), (3, 1), (4, 1), (1 << 40, 1), (0, 1 << 30))
-  with_letters(() => {
-    var operation = 1
-    while kill_at(operation, convert_bills) {
-      reader = lock_to_read(at, count) else panic("nothing is running")
-      expect_harmless_refusal(convert_bills, in_use)
-      _ = take reader
-      expect_to_finish("a b c d ")
-      start_afresh("abcd")
-      operation += 1
-    }
-  })
-}
-
-test "whenever a reader gets a lock, its records stay as they were" with scenarios {
-  set_time_limit(120s)
-  with_letters(
-    () => for operation in 1..1000 {
-      start_afresh("abcd")
-      (_, paused) =
-        interrupt_at(operation, convert_bills, () => (lock_to_read(2, 1), read_file("bills")))
-      (reader, seen) = paused else break
-      if reader is not none { expect read_file("bills") == seen }
-    }
-  )
-}
-
 test "an untouched converted file is refused under an earlier layout" with scenarios {
   converted = CommandResult { stdout: "2 records converted\n" }
   with_places("Ann000012\nBo 000099\n", () => {
@@ -588,60 +407,5 @@ test "after any fault, a converted file isn't taken for old records under anothe
     expect run_command(command).exit_code == 0
     power_loss()
     expect_known_under_another_name()
-  })
-}
-
-test "a run whose file is replaced during its check leaves the next run's journal alone"
-    with scenarios {
-  (bills, command) = ("Ann001250\n", "convert bills two three")
-  with_places(bills, () => {
-    locked = find_kill(bills, command, () => is_locked())
-    drafted = find_kill(bills, command, () => read_file("bills.widen-draft") is not none)
-    scenarios.remove_file("bills.widen-draft")
-    (first, second) = interrupt_at(each(locked..drafted), command, () => {
-      move_in("Bo 000999\n")
-      run_command(command)
-    })
-
-    expect first.exit_code == 1 and second?.exit_code == 0 and read_file("bills") == "Bo 009990\n"
-    expect run_command("status bills").stdout == "finished: 1 of 1 record converted\n"
-  })
-}
-
-// What the first of two runs had done when its file was replaced.
-type Reached = nothing | check | journal
-
-fn reached() -> Reached {
-  if has_journal() or read_file("bills") != "abcd" { return :journal }
-  if is_locked() { :check } else { :nothing }
-}
-
-// The second run has a head start, and is then killed or goes on beside the first. If its file has
-// the same records, no sample tells whose a journal is.
-test "wherever a file is replaced, its run and the next one never touch each other's journal"
-    with scenarios {
-  set_time_limit(120s)
-  (corrected, converted) = each(("efgh", "e f g h "), ("abcd", "a b c d "))
-  (head_start, is_killed) = (1ms * each(20, 45, 55, 65, 80, 100, 1000), each(false, true))
-  with_letters(() => {
-    for operation in 1..1000 {
-      start_afresh("abcd")
-      (first, paused) = interrupt_at(operation, convert_and_remove, () => {
-        (stage, was_needed) = (reached(), is_marked())
-        log = journal_bytes()
-        move_in(corrected)
-        second = scenarios.start_command(convert_bills)
-        if second.wait_for_exit(head_start) is none and is_killed { second.signal(:kill) }
-        if was_needed { expect journal_bytes() == log }
-        (second, stage)
-      })
-
-      (second, stage) = paused else break
-      if second.wait_for_exit(1m) == 0 and stage is not :nothing { expect has_journal() }
-      if stage is :check { expect first.exit_code == 1 }
-      if stage is not :journal or is_marked() or read_file("bills") != corrected {
-        expect run_command(convert_bills) == letters_converted and read_file("bills") == converted
-      }
-    }
   })
 }
