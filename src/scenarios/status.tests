@@ -137,7 +137,7 @@ test "status finds no mismatch and misses no journal when a conversion overtakes
   set_time_limit(120s)
   progress = each(10, 30, 45, 60, 80, 100, 120, 1000)
   with_bills(old_bills, () => {
-    (outcome, overtaken) = interrupt_anywhere(each(starts), "status bills", () => {
+    (outcome, _) = interrupt_anywhere(each(starts), "status bills", () => {
       _ = scenarios.start_command(convert_bills).wait_for_exit(1ms * progress)
     })
 
@@ -147,7 +147,7 @@ test "status finds no mismatch and misses no journal when a conversion overtakes
 
 test "status finds no mismatch when the journal is removed under it" with scenarios {
   with_bills(old_bills, () => {
-    (outcome, overtaken) = interrupt_anywhere(each(starts), "status bills", () => {
+    (outcome, _) = interrupt_anywhere(each(starts), "status bills", () => {
       _ = scenarios.start_command(convert_and_remove).wait_for_exit(1s)
     })
 
