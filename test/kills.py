@@ -7,19 +7,17 @@ records, or as many blocks of 10,000 as an argument says.
 import errno
 import os
 import random
-import resource
-import signal
 import subprocess
 import sys
 import threading
-import time
 from concurrent.futures import ThreadPoolExecutor
+from pathlib import Path
 
-PROGRAM = os.environ["PROGRAM"]
+from common import FILES, PROGRAM, convert_with_kills, run, status
+
 BLOCKS = int(sys.argv[1]) if len(sys.argv) > 1 else 200
 PER_BLOCK = 10_000
 COUNT = BLOCKS * PER_BLOCK
-FILES = ["bills", "old", "new"]
 MODE = 0o762
 
 OLD_LAYOUT = """
@@ -56,15 +54,24 @@ def numbered(template, block):
     return template.replace(b"*******", b"%07d" % block)
 
 
+def new_record(index):
+    return numbered(NEW_RECORDS[index % PER_BLOCK].encode(), index // PER_BLOCK).decode()
+
+
+def write_files():
+    Path("old").write_text(OLD_LAYOUT)
+    Path("new").write_text(NEW_LAYOUT)
+    with open("bills", "wb") as file:
+        for block in range(BLOCKS):
+            file.write(numbered(OLD_BLOCK, block))
+    os.chmod("bills", MODE)
+
+
 def expect_file(template):
     with open("bills", "rb") as file:
         for block in range(BLOCKS):
             assert file.read(len(template)) == numbered(template, block), f"block {block} differs"
         assert file.read() == b""
-
-
-def run(*arguments, **options):
-    return subprocess.run([PROGRAM, *arguments], capture_output=True, text=True, **options)
 
 
 def current_mode():
@@ -96,96 +103,80 @@ def expect_refusal(message, **options):
     assert current_mode() == MODE and not is_marked()
 
 
-def write_layout(name, layout):
-    with open(name, "w") as file:
-        file.write(layout)
-
-
 def set_last_digit(digit):
     with open("bills", "r+b") as file:
         file.seek(-2, os.SEEK_END)
         file.write(digit)
 
 
-def limit_file_size():
-    signal.signal(signal.SIGXFSZ, signal.SIG_IGN)
-    resource.setrlimit(resource.RLIMIT_FSIZE, (BLOCKS * len(NEW_BLOCK) - 1,) * 2)
-
-
-def converted_count():
-    outcome = run("status", "bills")
-    assert outcome.returncode == 0, outcome
-    words = outcome.stdout.replace(",", "").split()
+def converted_count(status_line):
+    words = status_line.replace(",", "").split()
     return int(words[1]) if words[1].isdigit() else 0
+
+
+def has_advanced(before, now):
+    return converted_count(now) >= converted_count(before) + COUNT // 25
+
+
+def expect_protection_if_half_converted():
+    if 0 < converted_count(status()) < COUNT:
+        assert current_mode() == 0o540 and is_marked() == keeps_marks()
 
 
 def look_up_until(stop):
     while not stop.is_set():
         # Half of the lookups aim at the records that are moving.
-        moving = max(COUNT - converted_count() - random.randrange(1, 100_000), 0)
+        moving = max(COUNT - converted_count(status()) - random.randrange(1, 100_000), 0)
         for index in (moving, random.randrange(COUNT)):
-            expected = numbered(NEW_RECORDS[index % PER_BLOCK].encode(), index // PER_BLOCK)
             outcome = run("lookup", *FILES, str(index + 1))
-            assert outcome.stdout == expected.decode(), outcome
+            assert outcome.stdout == new_record(index), outcome
 
 
-def convert_with_kills():
-    """Each run gets a little further than the last, and is then killed at a random moment."""
-    kills = 0
-    while True:
-        goal = converted_count() + COUNT // 25
-        process = subprocess.Popen([PROGRAM, "convert", *FILES, "--batch-bytes", "1000000"])
-        while process.poll() is None and converted_count() < goal:
-            time.sleep(0.002)
-        time.sleep(random.random() / 200)
-        process.kill()
-        if process.wait() == 0:
-            return kills
-        assert process.returncode == -signal.SIGKILL, process.returncode
-        kills += 1
-        if 0 < converted_count() < COUNT:
-            assert current_mode() == 0o540 and is_marked() == keeps_marks()
+def test_refusals_change_nothing():
+    # No energy has a sign, so under this layout each record that the check visits is a misfit.
+    Path("old").write_text(OLD_LAYOUT.replace("amount 8", "amount 8 sign=leading"))
+    expect_refusal(f"widen: {COUNT:,} records can't be converted")
+    Path("old").write_text(OLD_LAYOUT)
+
+    set_last_digit(b"x")
+    expect_refusal(f"record {COUNT}: due")
+    set_last_digit(OLD_BLOCK[-2:-1])
+
+    expect_refusal("the space can't be reserved", max_file_size=BLOCKS * len(NEW_BLOCK) - 1)
+    expect_file(OLD_BLOCK)
 
 
-write_layout("new", NEW_LAYOUT)
-with open("bills", "wb") as file:
-    for block in range(BLOCKS):
-        file.write(numbered(OLD_BLOCK, block))
-os.chmod("bills", MODE)
+def test_conversion_survives_kills():
+    stop = threading.Event()
+    lookups = ThreadPoolExecutor().submit(look_up_until, stop)
+    try:
+        kills = convert_with_kills(1_000_000, has_advanced, expect_protection_if_half_converted)
+    finally:
+        stop.set()
 
-# No energy has a sign, so under this layout each record that the check visits is a misfit.
-write_layout("old", OLD_LAYOUT.replace("amount 8", "amount 8 sign=leading"))
-expect_refusal(f"widen: {COUNT:,} records can't be converted")
-write_layout("old", OLD_LAYOUT)
+    lookups.result()
+    assert kills > 0
+    expect_file(NEW_BLOCK)
+    assert current_mode() == MODE and not is_marked()
+    assert os.path.getsize("bills.widen") == 8192
+    print(f"{COUNT} records survived {kills} kills")
 
-set_last_digit(b"x")
-expect_refusal(f"record {COUNT}: due")
-set_last_digit(OLD_BLOCK[-2:-1])
-expect_refusal("the space can't be reserved", preexec_fn=limit_file_size)
-expect_file(OLD_BLOCK)
 
-stop = threading.Event()
-lookups = ThreadPoolExecutor().submit(look_up_until, stop)
-try:
-    kills = convert_with_kills()
-finally:
-    stop.set()
+def test_removing_the_journal_can_be_repeated():
+    # The first run can't print its line, so it fails just after the removal, as if it were killed.
+    with open("/dev/full", "w") as full:
+        removal = subprocess.run([PROGRAM, "convert", *FILES, "--remove-journal"], stdout=full)
+    assert removal.returncode == 3 and sorted(os.listdir(".")) == sorted(FILES)
+    if keeps_marks():
+        assert run("convert", *FILES, "--remove-journal").stdout == f"{COUNT:,} records converted\n"
+        assert run("lookup", *FILES, str(COUNT)).stdout == new_record(COUNT - 1)
 
-lookups.result()
-assert kills > 0
-expect_file(NEW_BLOCK)
-assert current_mode() == MODE and not is_marked()
-assert os.path.getsize("bills.widen") == 8192
+    expect_file(NEW_BLOCK)
+    assert current_mode() == MODE and status() == "not begun\n"
 
-# The first run can't print its line, so it fails just after the removal, as if it had been killed.
-with open("/dev/full", "w") as full:
-    removal = subprocess.run([PROGRAM, "convert", *FILES, "--remove-journal"], stdout=full)
-assert removal.returncode == 3 and sorted(os.listdir(".")) == sorted(FILES)
-if keeps_marks():
-    assert run("convert", *FILES, "--remove-journal").stdout == f"{COUNT:,} records converted\n"
-    last = numbered(NEW_RECORDS[-1].encode(), BLOCKS - 1).decode()
-    assert run("lookup", *FILES, str(COUNT)).stdout == last
 
-expect_file(NEW_BLOCK)
-assert current_mode() == MODE and run("status", "bills").stdout == "not begun\n"
-print(f"{COUNT} records survived {kills} kills")
+# The file is large, so each test goes on with what the last one left.
+write_files()
+test_refusals_change_nothing()
+test_conversion_survives_kills()
+test_removing_the_journal_can_be_repeated()

@@ -6,19 +6,13 @@ killed again and again, and has 2 million records, or as many blocks of 10,000 a
 """
 import os
 import random
-import subprocess
 import sys
-import time
 from pathlib import Path
 
-PROGRAM = os.environ["PROGRAM"]
+from common import FILES, convert_with_kills, run
+
 BLOCKS = int(sys.argv[1]) if len(sys.argv) > 1 else 200
-FILES = ["bills", "old", "new"]
 PLACES = 6  # Values are counted in millionths.
-
-
-def run(*arguments):
-    return subprocess.run([PROGRAM, *arguments], capture_output=True, text=True)
 
 
 def shown(value, places):
@@ -104,26 +98,13 @@ class Billing:
             f"trailer.due agrees: {shown(self.number, self.trailer.places[side])}",
         ], outcome
 
+    def expect_lookups_at_both_ends(self):
+        assert run("lookup", *FILES, "1").stdout == self.header.record(self.sum, 1)
+        assert run("lookup", *FILES, str(self.count)).stdout == self.trailer.record(self.number, 1)
 
-def convert_with_kills(billing, batch_bytes):
-    """Each run is killed a moment after the status has changed."""
-    first, *_, last = billing.pieces(1)
-    kills = 0
-    while True:
-        before = run("status", "bills").stdout
-        command = [PROGRAM, "convert", *FILES, "--batch-bytes", str(batch_bytes)]
-        process = subprocess.Popen(command, stdout=subprocess.DEVNULL)
-        while process.poll() is None:
-            now = run("status", "bills").stdout
-            if now != before and "converted" in now:
-                time.sleep(random.random() / 200)
-                process.kill()
-        assert run("lookup", *FILES, "1").stdout == first
-        assert run("lookup", *FILES, str(billing.count)).stdout == last
-        if process.returncode == 0:
-            return kills
-        assert process.returncode == -9, process.returncode
-        kills += 1
+
+def has_new_count(before, now):
+    return now != before and "converted" in now
 
 
 def try_billing(billing, batch_bytes):
@@ -136,7 +117,7 @@ def try_billing(billing, batch_bytes):
 
     billing.state_sum(billing.sum)
     billing.expect_file(0)
-    kills = convert_with_kills(billing, batch_bytes)
+    kills = convert_with_kills(batch_bytes, has_new_count, billing.expect_lookups_at_both_ends)
     os.remove("bills.widen")
     billing.expect_file(1)
     return kills

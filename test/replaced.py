@@ -1,19 +1,12 @@
 #!/usr/bin/env python3
 """Stops the built program, $PROGRAM, partway through writing a batch, and then replaces its file."""
-import os
-import resource
-import signal
-import subprocess
 from pathlib import Path
 
+from common import FILES, run
+
 ANN, BO, CONVERTED = b"Ann001250\n", b"Bo 000999\n", b"Ann012500\n"
-FILE, JOURNAL = Path("f"), Path("f.widen")
-STATUS, LOOKUP, CONVERT = "status f", "lookup f old new 1", "convert f old new"
-
-
-def run(command, **options):
-    words = [os.environ["PROGRAM"], *command.split()]
-    return subprocess.run(words, capture_output=True, text=True, **options)
+FILE, JOURNAL = Path("bills"), Path("bills.widen")
+COMMANDS = [["status", "bills"], ["lookup", *FILES, "1"], ["convert", *FILES]]
 
 
 def put(contents):
@@ -24,14 +17,9 @@ def put(contents):
 
 def stop_in_first_batch(count):
     """A limit on the file's size cuts the write short, in the middle of an amount."""
-
-    def limit_file_size():
-        signal.signal(signal.SIGXFSZ, signal.SIG_IGN)
-        resource.setrlimit(resource.RLIMIT_FSIZE, (count * 9 + 5,) * 2)
-
     JOURNAL.unlink(missing_ok=True)
     put(ANN * count)
-    outcome = run(f"{CONVERT} --batch-bytes {count * 4}", preexec_fn=limit_file_size)
+    outcome = run("convert", *FILES, "--batch-bytes", str(count * 4), max_file_size=count * 9 + 5)
     assert outcome.returncode == 3 and b"Ann011250\n" in FILE.read_bytes(), outcome
 
 
@@ -43,13 +31,13 @@ for count in [3000, 4_000_000]:
     half_converted, journal = FILE.read_bytes(), JOURNAL.read_bytes()
     for corrected in [ANN * (count - 1) + BO, half_converted[:-10] + BO]:
         put(corrected)
-        for command in [STATUS, LOOKUP, CONVERT]:
-            outcome = run(command)
+        for command in COMMANDS:
+            outcome = run(*command)
             assert outcome.returncode == 1 and "doesn't match its journal" in outcome.stderr, outcome
         assert FILE.read_bytes() == corrected and JOURNAL.read_bytes() == journal
 
     put(half_converted)
-    for command in [STATUS, LOOKUP, CONVERT]:
-        outcome = run(command)
+    for command in COMMANDS:
+        outcome = run(*command)
         assert outcome.returncode == 0, outcome
     assert FILE.read_bytes() == CONVERTED * count
