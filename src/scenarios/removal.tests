@@ -3,15 +3,17 @@ import file_details
 import server/scenarios { CommandResult, main_host, power_loss, read_file, run_command, write_file }
 import ./helpers/billing {
   convert_and_remove, convert_bills, letters_converted, needed_bytes, new_bills, new_kinds,
-  new_mixed, old_bills, old_mixed, set_first_digits, with_bills, with_kinds, with_letters,
+  new_mixed, old_bills, old_mixed, set_first_digits, thousandths, with_bills, with_kinds,
+  with_letters, with_thousandths,
 }
 import ./helpers/machine {
   bills_contain, bills_mode, current_mode, has_journal, journal_bytes, rename, replace_with_copy,
   start_afresh, write_layouts,
 }
 import ./helpers/outcomes {
-  changed_since, counted, expect_letters_once, expect_lookups, expect_no_journal, expect_no_mark,
-  expect_to_finish, expect_untouched, other_file, other_layouts, passed, refused,
+  changed_since, counted, expect_harmless_refusal, expect_letters_once, expect_lookups,
+  expect_no_journal, expect_no_mark, expect_to_finish, expect_untouched, other_file, other_layouts,
+  passed, refused,
 }
 import ./helpers/stops { find_kill, interrupt_at, kill_once, kill_once_letters_are_written }
 
@@ -98,6 +100,14 @@ test "a refused run keeps the journal, whether or not it had finished" with scen
     expect run_command(convert_and_remove)
       == refused(if is_finished { changed_since } else { other_file })
     expect journal_bytes() == log and read_file("bills") == old_bills
+  })
+}
+
+test "a file that only has the journal's name isn't removed" with scenarios {
+  with_thousandths(thousandths, () => {
+    write_file("bills.widen", "not a journal\n")
+    command = "convert bills old new --remove-journal"
+    expect_harmless_refusal(command, "the journal bills.widen is damaged")
   })
 }
 

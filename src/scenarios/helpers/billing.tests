@@ -48,6 +48,19 @@ pub fn set_first_digits(indexes: [Int], byte: u8) {
   write_file("bills", contents)
 }
 
+pub const thousandths = "Ann   +012500\r\nBo    -000000\r\nCy           \r\n"
+
+// The amounts lose a decimal place, and every other option changes too.
+pub fn with_thousandths(bills: Str, scene: fn()) {
+  with_bills(bills, () => {
+    write_layouts(
+      "name text 6\ndue amount 7 places=3 sign=leading\nending=crlf\n",
+      "name text 4\ndue amount 11 places=2 point=comma sign=floating pad=spaces\nending=lf\n",
+    )
+    scene()
+  })
+}
+
 pub const old_kinds = """
   [header HDR]
   period  text   6
