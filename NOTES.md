@@ -44,9 +44,11 @@ A header and a trailer are records, so all of these hold for them, whatever thei
 ### Output
 - The first 20 misfits are listed, and the rest are counted. Every control that disagrees is listed.
 - What the records come to is shown with more decimal places than its control has, if it needs them.
+- `status` only says finished once the file's mark is empty and its permissions are back.
 - `lookup` prints the record's bytes as they are, and adds no line ending.
 
 ### Starting and resuming
+- An `fcntl` lock on any part of the file stops `convert`.
 - A file system that can't allocate space in advance counts as having no space.
 - A begun conversion isn't reversible: once a record has moved, the only way is forward.
 - If no record could have moved yet, a resume starts over, with a new check, during which the file is
@@ -65,11 +67,15 @@ A header and a trailer are records, so all of these hold for them, whatever thei
 - `FILE.widen-draft` is the program's own name, and a new conversion or `--remove-journal` removes
   a file that has it, unless another run is writing that.
 - While a run has a journal or its draft, another file at that name can't be converted.
+- The samples are each end of the unmoved records, and the start of the moved ones. If the file keeps
+  its size, a byte that converting has changed is sampled too.
+- A run whose file is renamed or replaced before its journal is made is refused. If that happens
+  later, the journal stays.
 - A finished journal doesn't match a file that's marked.
 - If the file is changed, renamed or replaced as its conversion ends, `--remove-journal` keeps the
   journal and fails.
 - No option overrides a mismatch, or removes a journal that's kept for want of a receipt.
-- An earlier version refuses a journal that holds its layouts, as this one's do.
+- Versions from before journals held the layouts refuse this one's journals.
 
 ### Permissions and receipts
 - A file that was read-only before its conversion, or has been made so since it finished, isn't made
@@ -78,5 +84,7 @@ A header and a trailer are records, so all of these hold for them, whatever thei
 - If the permissions were taken away, only a user who may change them can finish the conversion,
   unless they've been put back by hand. For anyone else `convert` exits with 3.
 - A receipt holds until the file's size, time of modification or first 4 KiB change.
+- Given a receipt's two layouts and no journal, `convert` just prints its line, and `lookup` reads the
+  record as it is. Otherwise, and always for `check`, the old layout has to be the file's own.
 - A file with no room for a receipt counts as one that can't keep one.
 - If a further conversion is undone, the file gets its receipt back.

@@ -65,15 +65,13 @@ file that has a journal. If the run was short of memory, give it a smaller `--ba
 | "the space can't be reserved" | Nothing has changed. Make room. |
 | "in use" | Stop the other program, or let the other conversion end. |
 | "symbolic link or has other hard links" | Use the name that the journal is beside. If there's no journal, use the file's own name, and remove its other hard links. |
-| "renamed or replaced as this run was starting" | Run the command again on the file that you want. |
-| "already begun" | Use `convert` or `status`. |
 | "made for other layouts" | Give the layouts that the conversion began with. |
 | "record N: …", from `convert` | That record was changed after the check. Run `chmod u+w FILE`, mend it in place, and resume. |
 | "has been added to" | Run `chmod u+w FILE`, move the addition elsewhere as the message says, and resume. |
 | "its journal … is missing" | If you renamed the file, rename its journal to match. If the journal is lost, start afresh. |
 | "doesn't match its journal" | Put back the file that the journal belongs to. To convert this one instead, first move the journal beside its own file, or remove it if that has gone. |
-| "the journal … is damaged" | Start afresh. |
-| "changed or replaced since" | Billing does that. You may remove the journal by hand if `status` has said finished, and you know that no backup has replaced the file since. |
+| "is damaged" | Start afresh. |
+| "changed or replaced since" | Billing may have changed it. You may remove the journal by hand if `status` has said finished, and you know that no backup has replaced the file since. |
 | "already converted" | To convert the file further, give its present layout as the old one. |
 
 **To start afresh from a backup** of the old records, remove both `FILE` and `FILE.widen`, and then
@@ -190,33 +188,17 @@ It makes no difference to a run that's refused, or that stops with records left.
 
 ## How the file is protected
 
-**Locks.** `convert` refuses a file that another program has locked, by `flock` or on any part by
-`fcntl`, or, where Linux can tell, has open for writing. It holds both kinds of lock while it runs.
-
-**The journal.** `convert`, `lookup` and `status` refuse a file that doesn't match its journal. Each
-run tests the journal's checksums, and compares it with any layouts that are given, the file's size,
-the place of any batch that it holds, and three *samples* of 4 KiB. Those are each end of the unmoved
-records, and the start of the moved ones. If the file keeps its size, a byte that converting has
-changed is sampled too. A finished journal shrinks to 8 KiB, and stops a second conversion.
-
-If the file is renamed or replaced before its journal is made, the run is refused, and leaves any
-other run's journal alone. If that happens later, the journal stays. An exact copy of the file resumes.
-
-**The mark and the permissions.** From before the file first changes until its conversion has
-finished or been undone, nobody has permission to write to it, though its owner or root can resume.
-It also has a *mark*, the extended attribute `user.widen`, and every command refuses a marked file
-that has no journal. Afterward the mark is left empty and the permissions are put back, and only then
-does `status` say finished.
-
-**The receipt.** Before it loses its mark, a converted file gets a *receipt*, the extended attribute
-`user.widen.receipt`. That says which layout it's in, whatever its name, so repeating `convert` is
-safe until the file is changed. With a receipt and no journal, the commands do this:
-
-| Given | `convert` | `lookup` | `check` |
-|-|-|-|-|
-| The last conversion's two layouts | Just prints its line | Reads the record as it is | As below |
-| The file's layout as the old one | Converts it further | Works as usual | Works as usual |
-| Any other old layout | Refuses it as "already converted" | Refuses it | Refuses it |
+- **Locks.** `convert` refuses a file that another program has locked, by `flock` or `fcntl`, or,
+  where Linux can tell, has open for writing. It holds both kinds of lock while it runs.
+- **The journal.** `convert`, `lookup` and `status` refuse a file that doesn't match its journal in
+  its size, a few *samples* of 4 KiB, or the place of the journal's batch. An exact copy resumes. A
+  finished journal shrinks to 8 KiB, and stops a second conversion.
+- **The mark.** Until its conversion has finished or been undone, the file is read-only, though its
+  owner or root can resume. It also has a *mark*, the extended attribute `user.widen`, and every
+  command refuses a marked file that has no journal.
+- **The receipt.** A converted file gets a *receipt*, the extended attribute `user.widen.receipt`,
+  which says which layout it's in. Until the file is changed, it's safe to repeat `convert` or
+  `lookup` even with no journal, and a wrong old layout is refused.
 
 ## Limits
 
@@ -282,63 +264,48 @@ safe until the file is changed. With a receipt and no journal, the commands do t
 
 ## What is proved
 
-These hold for every input, and a header and a trailer count as records. The proofs are about one run
-at a time, and suppose that nothing else changes or replaces the file. Matching a journal means the
-[comparisons above](#how-the-file-is-protected), which don't read the whole file.
+These hold for every input, including headers and trailers. The proofs are about one run at a time,
+and suppose that nothing else changes or replaces the file. Matching a journal doesn't read the whole
+file.
 
-- **Amounts.** A converted amount keeps every digit at its place value, and its sign. Its point,
-  sign and padding stand where the new layout says, and a blank one stays blank. An amount is
-  refused just if it's malformed, or the new field has no room for its digits or its sign.
-- **Records.** Fields have no gap or overlap. A record keeps its kind, and is converted by that
-  kind's fields. Each new field holds what the old one of that name held, a text gains or loses only
-  trailing spaces, and the record has the new ending. A record is refused just if a field doesn't
-  fit, or its tag or its ending is wrong.
-- **The check.** Unless a file operation fails, it passes just if the file is whole body records
-  between any header and trailer, every record fits, and every control has exactly the value that
-  the records come to. Once each record has been converted, a control agrees just if it did before.
-- **The start.** The journal isn't made and the file isn't grown until the check has passed. A run
-  only moves records if it has allocated the whole new size, and written and synced the new part, or
-  the journal says that an earlier run did. Those writes touch no old record. If one fails, an undo
-  is tried.
-- **Undoing.** A reservation is only cut off while the journal says that no record has moved, and
-  at the end of the old records. The journal durably stops saying so before the first record moves.
-- **Batches.** Each record is read from where the journal says that it is, and is written,
-  converted, at the new place for its number. No batch is written over the place where the journal
-  says that any record is. The journal only says that a batch is in it, or has moved, once those
-  bytes have been written and synced. A conversion that succeeds leaves no record pending, unless it
-  found a receipt and had nothing to do.
-- **Resuming.** A resume cuts and writes nothing until it has locked the file, and has matched the
-  journal to the file and the layouts.
-- **Lookups.** A lookup that goes by the journal reads the record with that number, from where the
-  journal says that it is, and converts it if it hasn't moved. Any other lookup converts the record
-  just if it finds no receipt for its two layouts.
-- **Status.** It only gives progress from a journal that it has matched to the file.
-- **Protection.** The file isn't grown and no record moves until the step that marks it and makes it
-  read-only has run and been synced. No command but `convert` changes any file.
-- **Receipts.** No conversion begins, `check` reads no record, and a lookup with no journal converts
-  none, if a receipt is found that names another layout than the old one.
-- **Removing the journal.** Once records may have moved, a run only removes its journal if that says
-  that the conversion has finished, and has just been matched to the file and the layouts. It also
-  waits until one step has reported a receipt, or another has reported that nothing passes for an old
-  record. A run that's beginning a conversion only removes a journal once it has made its own.
+- **Amounts** keep their exact value and sign, and are written as the new layout says. A blank one
+  stays blank. One is refused just if it's malformed, or there's no room for its digits or its sign.
+- **Records** keep their kind and each field's contents, apart from a text's trailing spaces, and get
+  the new ending. One is refused just if a field doesn't fit, or its tag or its ending is wrong.
+- **The check** passes just if the file is whole records that all fit, and every control agrees,
+  unless a file operation fails. Converting the records never changes whether a control agrees.
+- **A conversion only starts** once the check has passed. No record moves until the new space is
+  allocated and synced, or the journal says that it was, and the step that protects the file has run.
+- **Reserving space** touches no old record, and if it fails, an undo is tried. That only cuts the
+  file at the end of the old records, and while the journal says that none has moved.
+- **No batch is written where the journal says that a record is.** Each record is read from there, and
+  written, converted, at its new place. The journal only says that a batch is somewhere once it has
+  been synced there. A run that succeeds leaves none to move, unless it found a receipt and did nothing.
+- **A resume** cuts and writes nothing until it has locked the file, and has matched the journal to
+  the file and the layouts. `status` only gives progress from a journal that it has matched to the file.
+- **A lookup** that goes by the journal reads the record from where that says it is, and converts it
+  if it hasn't moved. Any other converts the record just if it finds no receipt for its two layouts.
+- **A receipt** that's found to name another layout than the old one stops a conversion from
+  beginning, `check` from reading, and a lookup with no journal from converting.
+- **A journal is only removed,** once records may have moved, if it says finished and has just been
+  matched. One step also has to report a receipt, or another that nothing passes for an old record.
+- **No command but `convert` changes any file.**
 
 ## What is only tested
 
-- **Input and output.** Layout files and the command line are read as they're written, and a control
-  takes in the kinds and fields that it names. `check` and `status` print the right misfits, controls
-  and numbers.
-- **Several runs.** Runs with kills between them add up to the right file. The locks keep out a
-  second run or a reader. Two runs on different files of one name leave each other's journals alone.
-- **Matching.** A journal is found, and reads back as it was saved. Its checksums cover the layouts
-  and the samples. Comparing its batch refuses another file, and no command refuses a good file or an
-  exact copy.
-- **Undoing.** An undo leaves the file as it was, and finds what another program has added to it.
-- **Lookups and status.** A lookup goes by the journal whenever there is one, and tries again when a
-  running conversion gets in its way. To `status`, a running conversion never looks like a mismatch.
-- **Protection.** The file is marked and read-only until the last record has moved, and then gets its
-  permissions back. A marked file is refused without its journal.
-- **Receipts.** A finished file gets one, and it holds until the file is changed.
-- **Removing the journal.** That takes `--remove-journal`, and leaves the file's bytes and permissions
+- Layouts and the command line are read as they're written, a control takes in the kinds and fields
+  that it names, and `check` and `status` print the right things.
+- Runs with kills between them add up to the right file. The locks keep out a second run or a reader,
+  and two runs on different files of one name leave each other's journals alone.
+- A journal is found, reads back as it was saved, and has checksums that cover the layouts and the
+  samples. Comparing its batch refuses another file, and no command refuses a good file or an exact copy.
+- An undo leaves the file as it was, and finds what another program has added to it.
+- A lookup goes by the journal whenever there is one, and a running conversion misleads neither it
+  nor `status`.
+- The file is marked and read-only until the last record has moved, and then gets its permissions
+  back. A marked file is refused without its journal.
+- A finished file gets a receipt, which holds until the file is changed.
+- Removing a finished journal takes `--remove-journal`, and leaves the file's bytes and permissions
   the same. The two reports that it waits for are true.
 
 The tests in src/scenarios run the program on a simulated machine, with a file of tests for each
